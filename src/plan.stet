@@ -1,0 +1,126 @@
+// A project plan, and the checks that make sure that it can be played to its end.
+import graph
+import ./calendar { Calendar }
+import ./timeline { Day, Work }
+
+// Positions in a plan's lists of tasks and of crews.
+pub type TaskId = Size
+pub type CrewId = Size
+
+pub type People = Int where it >= 1
+
+type Hundredths = Decimal(2)
+pub type Percent = Hundredths where 0 <= it <= 100
+
+// 100%, in the units of a Percent.
+pub const certain = 10_000
+
+pub data Estimate { low: Work, likely: Work, high: Work } where low <= likely <= high
+
+pub data Crew { name: Text, people: People }
+
+pub data Task {
+  name: Text,
+  estimate: Estimate,
+  calendar: Frozen<Calendar>,  // The days on which the task and all of its crews can work.
+  after: List<TaskId> = [],
+  needs: Map<CrewId, People> = Map(),
+  priority: Int? = none,  // The lowest goes first, and none goes last.
+}
+
+pub data Risk { name: Text, chance: Percent, delay: Estimate, hits: Set<TaskId> }
+
+pub type Plan {
+  pub readonly first_day: Day,
+  pub readonly crews: List<Crew>,
+  pub readonly tasks: List<Task>,
+  pub readonly risks: List<Risk>,
+}
+  // No plan has a circular dependency.
+  claim every ids: List<TaskId> { not is_loop(@tasks, ids) }
+
+// Why a plan could never finish.
+pub type Refusal =
+  | circular(List<TaskId>)  // Each task comes after the next, and the last comes after the first.
+  | crew_too_small(task: TaskId, crew: CrewId)
+  | no_working_day(TaskId)
+
+pub fn Plan.new(
+  first_day: Day,
+  take crews: List<Crew>,
+  take tasks: List<Task>,
+  take risks: List<Risk>,
+) -> Plan {
+  if find_loop(tasks) is some(ids) { fail Refusal.circular(ids) }
+  for id, task in tasks {
+    if not task.calendar.weekdays.has(true) { fail Refusal.no_working_day(id) }
+    for crew, people in task.needs {
+      if people > crews[crew].people { fail Refusal.crew_too_small(id, crew) }
+    }
+  }
+
+  Plan { first_day, crews, tasks, risks }
+}
+
+spec fn comes_after(tasks: [Task], later: Int, earlier: TaskId) -> Bool {
+  0 <= later < tasks.size and tasks[later].after.has(earlier)
+}
+
+// Whether each of these tasks waits for one of them, so that none of them could ever start.
+pub spec fn is_loop(tasks: [Task], ids: [TaskId]) -> Bool {
+  ids.size > 0 and every id in ids {
+    any other in ids { comes_after(tasks, id, other) }
+  }
+}
+
+fn find_loop(tasks: [Task]) -> List<TaskId>? {
+  claim if result is none {
+    every ids: List<TaskId> { not is_loop(tasks, ids) }
+  }
+
+  dependencies = graph.Graph.from_edges(tasks.size, links(tasks))
+    else panic("every predecessor is one of the tasks")
+  order = dependencies.reverse_toposort() catch cycle {
+    return cycle.nodes.map(node => TaskId(node))
+  }
+
+  prove every ids: List<TaskId> { not is_loop(tasks, ids) } by {
+    order_has_no_loop(tasks, order, ids)
+  }
+
+  none
+}
+
+// Returns a pair of a task and its predecessor for each dependency.
+fn links(tasks: [Task]) -> List<(Int, Int)> {
+  claim every id, task in tasks {
+    every earlier in task.after { result.has((id, earlier)) }
+  }
+
+  var pairs = List<(Int, Int)>()
+  for id, task in tasks {
+    for earlier in task.after { pairs.push((id, earlier)) }
+  }
+
+  pairs
+}
+
+// By induction along the order, no task is in a loop, as none of its predecessors is.
+proof fn order_has_no_loop(tasks: [Task], order: [u32], ids: [TaskId]) {
+  require every id in 0..tasks.size {
+    any at in 0..order.size { order[at] == id }
+  }
+
+  require every at in 0..order.size {
+    order[at] < tasks.size and every earlier in tasks[order[at]].after {
+      any before in 0..at { order[before] == earlier }
+    }
+  }
+
+  claim not is_loop(tasks, ids)
+
+  if is_loop(tasks, ids) {
+    prove every at in 0..order.size { not ids.has(order[at]) }
+    prove ids.has(ids[0])
+  }
+}
