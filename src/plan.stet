@@ -9,7 +9,7 @@ pub type CrewId = Size
 
 pub type People = Int where it >= 1
 
-type Hundredths = Decimal(2)
+pub type Hundredths = Decimal(2)
 pub type Percent = Hundredths where 0 <= it <= 100
 
 // 100%, in the units of a Percent.

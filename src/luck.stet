@@ -1,0 +1,98 @@
+// All that's left to chance in one trial: how long each task takes, and which risks strike.
+import random { Rng }
+import ./plan { Estimate, Plan, Risk, TaskId, certain }
+import ./timeline { Work }
+
+pub data Luck {
+  own_work: List<Work>,  // For each task, what was drawn from its estimate.
+  delays: List<Work?>,   // For each risk, the delay that it caused, or none if it didn't strike.
+  work: List<Size>,      // For each task, its own work and its delays together.
+}
+
+// Each trial has its own stream of numbers, so it comes out the same whichever others are played.
+pub fn draw(project: Plan, seed: Int, trial: Int) -> Luck {
+  claim result.work.size == project.tasks.size and result.own_work.size == project.tasks.size
+  claim result.delays.size == project.risks.size
+  claim every id, task in project.tasks {
+    task.estimate.low <= result.own_work[id] <= task.estimate.high
+  }
+
+  // A risk has one outcome, which is added to every task that it hits, and to no other.
+  claim every id in 0..project.tasks.size {
+    result.work[id]
+      == result.own_work[id] + total_delay(project.risks, result.delays, id, project.risks.size)
+  }
+
+  var rng = random.stream(seed, trial), own_work = List<Work>(), delays = List<Work?>()
+  for task in project.tasks { own_work.push(draw_work(edit rng, task.estimate)) }
+  for risk in project.risks { delays.push(draw_delay(edit rng, risk)) }
+
+  work = add_delays(own_work, project.risks, delays)
+  Luck { own_work, delays, work }
+}
+
+// What the first `count` risks add to a task.
+pub spec fn total_delay(risks: [Risk], delays: [Work?], id: TaskId, count: Int) -> Int {
+  if not (0 < count <= min(risks.size, delays.size)) { return 0 }
+  added = if risks[count - 1].hits.has(id) { delays[count - 1] else 0 } else { 0 }
+  total_delay(risks, delays, id, count - 1) + added
+}
+
+fn add_delays(own_work: [Work], risks: [Risk], delays: [Work?]) -> List<Size> {
+  require delays.size == risks.size
+  claim result.size == own_work.size
+  claim every id in 0..own_work.size {
+    result[id] == own_work[id] + total_delay(risks, delays, id, risks.size)
+  }
+
+  var work = own_work.map(amount => Size(amount))
+  for at, risk in risks {
+    invariant work.size == own_work.size
+    invariant every id in 0..work.size {
+      work[id] == own_work[id] + total_delay(risks, delays, id, at)
+    }
+
+    if delays[at] is some(delay) { strike(edit work, risk.hits, delay) }
+  }
+
+  work
+}
+
+fn strike(edit work: [Size], hits: Set<TaskId>, delay: Work) {
+  claim every id in 0..work.size {
+    work[id] == (old work)[id] + if hits.has(id) { delay } else { 0 }
+  }
+
+  for hit in hits {
+    invariant every id in 0..work.size {
+      work[id] == (old work)[id] + if hits.has(id) and not _rest.has(id) { delay } else { 0 }
+    }
+
+    work[hit] += delay
+  }
+}
+
+fn draw_delay(edit rng: Rng, risk: Risk) -> Work? {
+  claim if risk.chance == 0 { result is none }
+  claim if risk.chance == 100 { result is not none }
+  claim if result is some(delay) { risk.delay.low <= delay <= risk.delay.high }
+
+  // The delay is drawn either way, so that changing one risk's chance leaves other draws alone.
+  drawn = draw_work(edit rng, risk.delay)
+  if rng.below(certain) < risk.chance.units { drawn } else { none }
+}
+
+// A uniform draw is a fraction with this denominator.
+const fraction_scale = 1 << 30
+
+// Draws from the estimate's triangular distribution, by Stein and Keblis's method of weighting the
+// larger and the smaller of two uniform draws. It needs no floats, so every machine agrees.
+fn draw_work(edit rng: Rng, estimate: Estimate) -> Work {
+  claim estimate.low <= result <= estimate.high
+
+  first = rng.below(fraction_scale)
+  second = rng.below(fraction_scale)
+  rise = (estimate.likely - estimate.low) * max(first, second)
+  fall = (estimate.high - estimate.likely) * min(first, second)
+  estimate.low + (rise + fall + fraction_scale / 2) / fraction_scale
+}

@@ -1,0 +1,50 @@
+import ./plan { Percent }
+import ./samples { plan_of, task }
+
+test "draws follow the triangular distribution" {
+  var rng = random.new(1)
+  estimate = Estimate { low: 200, likely: 400, high: 1200 }
+  draws = List.filled_by(100_000, _ => draw_work(edit rng, estimate))
+  for limit in 200..1200 by 50 {
+    x = F64(limit) + 0.5
+    share = if x < 400.0 {
+      (x - 200.0).powi(2) / 200_000.0
+    } else {
+      1.0 - (1200.0 - x).powi(2) / 800_000.0
+    }
+
+    expect (F64(draws.count(work => work <= limit)) / 100_000.0 - share).abs() < 0.005
+  }
+}
+
+fn risk(chance: Percent, hits: [TaskId]) -> Risk {
+  Risk {
+    name: "risk",
+    chance,
+    delay: Estimate { low: 100, likely: 200, high: 900 },
+    hits: Set.of(hits),
+  }
+}
+
+test "a risk strikes all its tasks alike or none of them, as often as its chance says" {
+  project = plan_of([task(1), task(2), task(3)], risks: [risk(30, [0, 2])])
+  var struck = 0
+  for trial in 0..10_000 {
+    work = draw(project, 1, trial).work
+    expect work[0] - 100 == work[2] - 300 and work[1] == 200
+    if work[0] > 100 { struck += 1 }
+  }
+
+  expect 2850 <= struck <= 3150
+}
+
+test "two risks on one task add up" {
+  luck = draw(plan_of([task(1)], risks: [risk(100, [0]), risk(100, [0])]), 1, 1)
+  expect luck.delays is [some(first), some(second)] and luck.work[0] == 100 + first + second
+}
+
+test "changing one risk's chance leaves the other risks alone" (seed: Int, trial: Size) {
+  rare = draw(plan_of([task(1)], risks: [risk(0, [0]), risk(50, [0])]), seed, trial)
+  common = draw(plan_of([task(1)], risks: [risk(100, [0]), risk(50, [0])]), seed, trial)
+  expect rare.delays[1] == common.delays[1]
+}
