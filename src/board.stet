@@ -1,0 +1,230 @@
+// The state of one trial: what has started, what's done and who is free. The rules that every
+// schedule must keep are claims of this type, so they hold whichever tasks the scheduler picks.
+import ./plan { CrewId, Plan, Task, TaskId }
+import ./timeline { Tick }
+
+// A task has its people from `start` up to `finish`, including any days off in between.
+pub data Slot { start: Tick, finish: Tick }
+
+pub type Progress = waiting | running(Slot) | done(Slot)
+
+pub type Board {
+  pub readonly project: read Plan,
+  pub readonly work: [Size],              // For each task.
+  pub readonly progress: List<Progress>,  // For each task.
+  pub readonly free: List<Int>,           // For each crew.
+  pub readonly now: Tick,
+}
+  claim @work.size == @project.tasks.size and @progress.size == @project.tasks.size
+  claim @free.size == @project.crews.size
+  claim every state in @progress {
+    if state is :done(slot) { slot.finish <= @now }
+  }
+
+  // No task starts before its predecessors finish.
+  claim every id, task in @project.tasks {
+    if @progress[id].slot() is some(slot) { are_done_by(@progress, task.after, slot.start) }
+  }
+
+  // A task gets just the working time that it needs.
+  claim every id, task in @project.tasks {
+    if @progress[id].slot() is some(slot) { fits_work(task, slot, @work[id]) }
+  }
+
+  // Everyone is either free or on a running task.
+  claim every crew in 0..@free.size {
+    @free[crew] >= 0
+      and @free[crew] + held(@project.tasks, @progress, crew) == @project.crews[crew].people
+  }
+
+  // At no time, past or future, are more of a crew in use than it has.
+  claim every crew in 0..@free.size {
+    every tick: Int {
+      in_use(@project.tasks, @progress, crew, tick) <= @project.crews[crew].people
+    }
+  }
+
+pub spec fn Progress.slot(self) -> Slot? {
+  match self {
+    :waiting => none
+    :running(slot) | :done(slot) => slot
+  }
+}
+
+pub spec fn are_done_by(progress: [Progress], ids: [TaskId], tick: Int) -> Bool {
+  every id in ids {
+    id < progress.size and progress[id] is :done(slot) and slot.finish <= tick
+  }
+}
+
+pub spec fn fits_work(task: Task, slot: Slot, work: Int) -> Bool {
+  slot.start <= slot.finish and task.calendar.work_between(slot.start, slot.finish) == work
+}
+
+// How many of a crew a task has at some time.
+pub spec fn people_at(task: Task, slot: Slot?, crew: CrewId, tick: Int) -> Int {
+  if slot is some(known) and known.start <= tick < known.finish {
+    task.needs.get(crew) else 0
+  } else {
+    0
+  }
+}
+
+spec fn people_held(task: Task, state: Progress, crew: CrewId) -> Int {
+  if state is :running(_) { task.needs.get(crew) else 0 } else { 0 }
+}
+
+spec fn in_use(tasks: [Task], progress: [Progress], crew: CrewId, tick: Int) -> Int {
+  range_list(0, min(tasks.size, progress.size))
+    .sum(id => people_at(tasks[id], progress[id].slot(), crew, tick))
+}
+
+spec fn held(tasks: [Task], progress: [Progress], crew: CrewId) -> Int {
+  range_list(0, min(tasks.size, progress.size))
+    .sum(id => people_held(tasks[id], progress[id], crew))
+}
+
+pub fn Board.new(project: Plan, work: [Size]) -> Board {
+  require work.size == project.tasks.size
+
+  Board {
+    project,
+    work,
+    progress: List.filled(project.tasks.size, Progress.waiting),
+    free: project.crews.map(crew => Int(crew.people)),
+    now: timeline.start_of(project.first_day),
+  }
+}
+
+pub fn Board.is_unblocked(self, id: TaskId) -> Bool {
+  claim result == are_done_by(@progress, @project.tasks[id].after, @now)
+
+  @project.tasks[id].after.all(earlier => @progress[earlier] is :done(_))
+}
+
+// Returns the first of the task's crews that has too few people free, if any has.
+pub fn Board.short_crew(self, id: TaskId) -> CrewId? {
+  claim (result is none) == @has_people_for(id)
+
+  for crew, people in @project.tasks[id].needs {
+    if people > @free[crew] { return crew }
+  }
+
+  none
+}
+
+pub spec fn Board.has_people_for(self, id: TaskId) -> Bool {
+  id < @project.tasks.size and every crew, people in @project.tasks[id].needs {
+    crew < @free.size and people <= @free[crew]
+  }
+}
+
+// Hands a task its people.
+pub fn Board.start(edit self, id: TaskId) {
+  require id < @progress.size and @progress[id] is :waiting
+  proved require are_done_by(@progress, @project.tasks[id].after, @now) and @has_people_for(id)
+
+  task = @project.tasks[id]
+  slot = Slot { start: @now, finish: task.calendar.finish(@now, @work[id]) }
+  proof changing_one_task(@project.tasks, @progress, id, :running(slot))
+  proof only_running_tasks_remain(@project.tasks, @progress, @now)
+  add_people(edit @free, task, -1)
+  @progress[id] = :running(slot)
+}
+
+// Takes back a task's people.
+pub fn Board.finish(edit self, id: TaskId) {
+  proved require id < @progress.size and @progress[id] is :running(due) and due.finish <= @now
+
+  :running(slot) = @progress[id] else panic("only a running task can finish")
+  proof changing_one_task(@project.tasks, @progress, id, :done(slot))
+  add_people(edit @free, @project.tasks[id], 1)
+  @progress[id] = :done(slot)
+}
+
+// Marks a task that has no work as done. It needs neither people nor a working day.
+pub fn Board.pass_milestone(edit self, id: TaskId) {
+  require id < @progress.size and @progress[id] is :waiting
+  proved require are_done_by(@progress, @project.tasks[id].after, @now) and @work[id] == 0
+
+  slot = Slot { start: @now, finish: @now }
+  proof changing_one_task(@project.tasks, @progress, id, :done(slot))
+  @progress[id] = :done(slot)
+}
+
+pub fn Board.advance_to(edit self, tick: Tick) {
+  require tick >= @now
+
+  @now = tick
+}
+
+fn add_people(edit free: [Int], task: Task, sign: Int) {
+  require sign == 1 or sign == -1
+  claim every crew in 0..free.size {
+    free[crew] == (old free)[crew] + sign * (task.needs.get(crew) else 0)
+  }
+
+  for needed, people in task.needs {
+    invariant every crew in 0..free.size {
+      free[crew]
+        == (old free)[crew] + if _rest.has(crew) { 0 } else { sign * (task.needs.get(crew) else 0) }
+    }
+
+    free[needed] += sign * people
+  }
+}
+
+// Changing one task's progress changes each total by that task's share.
+proof fn changing_one_task(tasks: [Task], progress: [Progress], id: TaskId, next: Progress) {
+  require id < tasks.size and tasks.size == progress.size
+
+  spec changed = progress.with_item_at(id, next)
+  claim every crew: CrewId {
+    held(tasks, changed, crew) - people_held(tasks[id], next, crew)
+      == held(tasks, progress, crew) - people_held(tasks[id], progress[id], crew)
+  } by {
+    sum_differs_at(
+      range_list(0, tasks.size),
+      id,
+      at => people_held(tasks[at], changed[at], crew),
+      at => people_held(tasks[at], progress[at], crew),
+    )
+  }
+
+  claim every crew: CrewId {
+    every tick: Int {
+      in_use(tasks, changed, crew, tick) - people_at(tasks[id], next.slot(), crew, tick)
+        == in_use(tasks, progress, crew, tick)
+          - people_at(tasks[id], progress[id].slot(), crew, tick)
+    }
+  } by {
+    sum_differs_at(
+      range_list(0, tasks.size),
+      id,
+      at => people_at(tasks[at], changed[at].slot(), crew, tick),
+      at => people_at(tasks[at], progress[at].slot(), crew, tick),
+    )
+  }
+}
+
+// From now on, nobody is in use apart from those whom the running tasks hold.
+proof fn only_running_tasks_remain(tasks: [Task], progress: [Progress], now: Int) {
+  require tasks.size == progress.size
+  require every state in progress {
+    if state is :done(slot) { slot.finish <= now }
+  }
+
+  claim every crew: CrewId {
+    every tick: Int {
+      if tick >= now {
+        in_use(tasks, progress, crew, tick) <= held(tasks, progress, crew)
+      }
+    }
+  } by {
+    sum_le(
+      range_list(0, tasks.size),
+      at => people_at(tasks[at], progress[at].slot(), crew, tick),
+      at => people_held(tasks[at], progress[at], crew),
+    )
+  }
+}
