@@ -158,6 +158,53 @@ pub fn Board.advance_to(edit self, tick: Tick) {
   @now = tick
 }
 
+// Returns when each task ran, once all of them are done.
+pub fn Board.slots(self) -> List<Slot> {
+  claim is_sound(@project, @work, result)
+
+  var slots = List<Slot>()
+  for at, state in @progress {
+    invariant slots.size == at and every id in 0..at { @progress[id] == :done(slots[id]) }
+
+    :done(slot) = state else panic("every task of a plan that was accepted gets its turn")
+    slots.push(slot)
+  }
+
+  prove every crew in 0..@free.size {
+    every tick: Int {
+      people_busy(@project.tasks, slots, crew, tick)
+        == in_use(@project.tasks, @progress, crew, tick)
+    }
+  } by {
+    sum_same(
+      range_list(0, slots.size),
+      id => people_at(@project.tasks[id], slots.get(id), crew, tick),
+      id => people_at(@project.tasks[id], @progress[id].slot(), crew, tick),
+    )
+  }
+
+  slots
+}
+
+// The board's rules, as they apply to a finished trial.
+pub spec fn is_sound(project: Plan, work: [Size], slots: [Slot]) -> Bool {
+  slots.size == project.tasks.size
+    and work.size == project.tasks.size
+    and (every id, task in project.tasks {
+      every earlier in task.after {
+        earlier < slots.size and slots[earlier].finish <= slots[id].start
+      }
+    })
+    and (every id, task in project.tasks { fits_work(task, slots[id], work[id]) })
+    and every id, crew in project.crews {
+      every tick: Int { people_busy(project.tasks, slots, id, tick) <= crew.people }
+    }
+}
+
+spec fn people_busy(tasks: [Task], slots: [Slot], crew: CrewId, tick: Int) -> Int {
+  range_list(0, tasks.size).sum(id => people_at(tasks[id], slots.get(id), crew, tick))
+}
+
 fn add_people(edit free: [Int], task: Task, sign: Int) {
   require sign == 1 or sign == -1
   claim every crew in 0..free.size {

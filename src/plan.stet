@@ -35,6 +35,7 @@ pub type Plan {
   pub readonly crews: List<Crew>,
   pub readonly tasks: List<Task>,
   pub readonly risks: List<Risk>,
+  pub readonly successors: List<Set<TaskId>>,  // For each task, those that come right after it.
 }
   // No plan has a circular dependency.
   claim every ids: List<TaskId> { not is_loop(@tasks, ids) }
@@ -59,8 +60,13 @@ pub fn Plan.new(
     }
   }
 
-  Plan { first_day, crews, tasks, risks }
+  var successors = List.filled(tasks.size, Set<TaskId>())
+  for (id, earlier) in links(tasks) { successors[earlier].add(id) }
+
+  Plan { first_day, crews, tasks, risks, successors }
 }
+
+pub fn Plan.likely_work(self) -> List<Size> { @tasks.map(task => Size(task.estimate.likely)) }
 
 spec fn comes_after(tasks: [Task], later: Int, earlier: TaskId) -> Bool {
   0 <= later < tasks.size and tasks[later].after.has(earlier)

@@ -1,4 +1,5 @@
 // Plans for the tests to share.
+import bitset { BitSet }
 import ./calendar
 import ./plan { Crew, Estimate, People, Plan, Risk, Task, TaskId }
 
@@ -26,4 +27,47 @@ pub fn task(days: Int, after: [TaskId] = [], people: Int = 0, priority: Int? = n
 // A plan that has one crew.
 pub fn plan_of(tasks: [Task], people: People = 1, risks: [Risk] = []) -> Plan {
   Plan.new(monday, [Crew { name: "crew", people }], tasks, risks)
+}
+
+// Generated plans draw on few values, so that tasks often compete and finish together.
+pub type Few = Int where 0 <= it <= 3
+
+pub data Sketch {
+  half_days: Int where 0 <= it <= 7,
+  links: (u8, u8),   // It comes after the nth task before it if both have bit n set.
+  people: [Few; 2],  // From each of two crews of three.
+  week: Few,
+  priority: Few?,
+}
+
+pub fn sketched(sketches: [Sketch]) -> Plan {
+  weeks = [
+    calendar.monday_to_friday(),
+    calendar.Calendar { weekdays: [true; 7] },
+    calendar.Calendar { weekdays: [true; 7], days_off: BitSet.of([2, 5, 6, 11]) },
+    calendar.Calendar { weekdays: [false, true, false, false, false, true, true] },
+  ]
+
+  var tasks = List<Task>()
+  for id, sketch in sketches {
+    work = sketch.half_days * 50
+    var made = Task {
+      name: "task {id}",
+      estimate: Estimate { low: work / 2, likely: work, high: work * 2 },
+      calendar: Frozen.of(weeks[sketch.week]),
+      priority: sketch.priority,
+    }
+
+    for back in 0..min(id, 8) {
+      if ((sketch.links.0 & sketch.links.1) >> back) & 1 == 1 { made.after.push(id - 1 - back) }
+    }
+
+    for crew, people in sketch.people {
+      if people > 0 { made.needs[crew] = people }
+    }
+
+    tasks.push(made)
+  }
+
+  Plan.new(monday, [Crew { name: "a", people: 3 }, Crew { name: "b", people: 3 }], tasks, [])
 }

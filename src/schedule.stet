@@ -1,0 +1,121 @@
+// Plays one trial: walks the calendar, and hands free people to ready tasks by priority.
+import ./board { Board, Progress, Slot, are_done_by, is_sound }
+import ./plan { CrewId, Plan, Task, TaskId }
+import ./timeline { Tick }
+
+pub data Schedule {
+  slots: List<Slot>,          // For each task.
+  waited_for: List<CrewId?>,  // For each task, the last crew that it had to wait for, if any.
+}
+
+pub fn Schedule.finish(self) -> Tick { @slots.map(slot => slot.finish).max() else 0 }
+
+// `work` has the working time that each task takes in this trial.
+pub fn play(project: Plan, work: [Size]) -> Schedule {
+  claim if succeeds { is_sound(project, work, result.slots) }
+
+  var walk = Walk { state: Board.new(project, work), waited_for: List.filled(work.size, none) }
+  for id, task in project.tasks {
+    if task.after.is_empty() { walk.unblocked.push(id) }
+  }
+
+  loop {
+    walk.finish_due_tasks()
+    walk.queue_unblocked_tasks()
+    opening = walk.start_ready_tasks()
+    next = earlier_of(opening, walk.next_finish()) else break
+    walk.state.advance_to(next)
+  }
+
+  Schedule { slots: walk.state.slots(), waited_for: walk.waited_for }
+}
+
+// A task moves from `unblocked` to `ready`, and from there to `running`.
+type Walk {
+  state: Board,
+  waited_for: List<CrewId?>,
+  unblocked: List<TaskId> = [],
+  ready: List<TaskId> = [],        // In order of priority.
+  running: Heap<TaskId> = Heap(),  // With the next to finish on top.
+}
+  claim every id in @unblocked { can_follow(@state, id) }
+  claim every id in @ready { can_follow(@state, id) }
+
+spec fn can_follow(state: Board, id: TaskId) -> Bool {
+  id < state.progress.size and are_done_by(state.progress, state.project.tasks[id].after, state.now)
+}
+
+fn Walk.next_finish(self) -> Tick? { due(@state.progress[try @running.peek()]) }
+
+fn Walk.finish_due_tasks(edit self) {
+  while @running.peek() is some(id) and due(@state.progress[id]) <= @state.now {
+    @running.pop((a, b) => finishes_sooner(@state, a, b))
+    @state.finish(id)
+    @unblock_successors(id)
+  }
+}
+
+fn Walk.unblock_successors(edit self, finished: TaskId) {
+  for id in @state.project.successors[finished] {
+    if @state.is_unblocked(id) { @unblocked.push(id) }
+  }
+}
+
+// Milestones are passed before any people are handed out, so that a task doesn't lose its turn by
+// coming after one.
+fn Walk.queue_unblocked_tasks(edit self) {
+  while @unblocked.pop() is some(id) {
+    if @state.work[id] == 0 {
+      @state.pass_milestone(id)
+      @unblock_successors(id)
+    } else {
+      place = @ready.partition_point(other => goes_first(@state.project.tasks, other, id))
+      @ready.insert(place, id)
+    }
+  }
+}
+
+// Starts every ready task that can start now. If some can't because it's their day off, returns
+// when the first of those is next able to work.
+fn Walk.start_ready_tasks(edit self) -> Tick? {
+  var passed_over = List<TaskId>(), first_opening: Tick? = none
+  for id in replace(edit @ready, []) {
+    opening = @state.project.tasks[id].calendar.next_opening(@state.now)
+    if opening > @state.now {
+      first_opening = earlier_of(first_opening, opening)
+      passed_over.push(id)
+    } else if @state.short_crew(id) is some(crew) {
+      @waited_for[id] = crew
+      passed_over.push(id)
+    } else {
+      @state.start(id)
+      @running.push(id, (a, b) => finishes_sooner(@state, a, b))
+    }
+  }
+
+  @ready = passed_over
+  first_opening
+}
+
+// The lowest priority number goes first, and no number goes last. A tie goes by the plan's order.
+fn goes_first(tasks: [Task], a: TaskId, b: TaskId) -> Bool {
+  match (tasks[a].priority, tasks[b].priority) {
+    (some(first), some(second)) => (first, a) < (second, b)
+    (some(_), none) => true
+    (none, some(_)) => false
+    (none, none) => a < b
+  }
+}
+
+fn finishes_sooner(state: Board, a: TaskId, b: TaskId) -> Bool {
+  due(state.progress[a]) < due(state.progress[b])
+}
+
+fn due(progress: Progress) -> Tick {
+  :running(slot) = progress else panic("the heap only holds running tasks")
+  slot.finish
+}
+
+fn earlier_of(a: Tick?, b: Tick?) -> Tick? {
+  if a is some(first) and b is some(second) { min(first, second) } else { a else b }
+}

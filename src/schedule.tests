@@ -1,0 +1,74 @@
+import ./samples { Sketch, plan_of, sketched, task }
+
+fn starts(project: Plan) -> List<Int> {
+  play(project, project.likely_work()).slots.map(slot => Int(slot.start))
+}
+
+test "a task waits for its last predecessor, and then for a working day" {
+  expect starts(plan_of([task(2), task(5), task(1, [0, 1, 1])])) == [200, 200, 900]
+}
+
+test "people go to the lowest priority number, and then by the plan's order" {
+  tasks = [
+    task(1, people: 1),
+    task(1, people: 1, priority: 2),
+    task(1, people: 1, priority: 1),
+    task(1, people: 1, priority: 2),
+  ]
+
+  expect starts(plan_of(tasks)) == [500, 300, 200, 400]
+}
+
+test "a small task passes a larger one that doesn't fit yet" {
+  expect starts(plan_of([task(1, people: 2), task(1, people: 2), task(1, people: 1)], 3))
+    == [200, 300, 200]
+}
+
+test "a task doesn't lose its turn by coming after a milestone" {
+  tasks = [task(1, people: 1), task(0), task(0, [1]), task(1, [2], people: 1, priority: 1)]
+  expect starts(plan_of(tasks)) == [300, 200, 200, 200]
+}
+
+// Tries every task at every half day, and keeps no queue and no count of who is free.
+fn model(project: Plan) -> List<(Int?, Int?)> {
+  tasks = project.tasks
+  ids = List.filled_by(tasks.size, id => id)
+  var left = tasks.map(one => Int(one.estimate.likely)), now = 200
+  var began: List<Int?> = List.filled(tasks.size, none)
+  var ended: List<Int?> = List.filled(tasks.size, none)
+  while ended.has(none) {
+    // A sketch's predecessors come before it, so one pass follows a chain of milestones.
+    for id in ids {
+      if ended[id] is none
+          and left[id] == 0
+          and tasks[id].after.all(other => ended[other] is not none) {
+        began[id] = began[id] else now
+        ended[id] = now
+      }
+    }
+
+    for id in ids.sorted_by(id => tasks[id].priority else 99) {
+      if ended[id] is not none or tasks[id].after.any(other => ended[other] is none) { continue }
+      week = tasks[id].calendar
+      if not week.weekdays[(now / 100 - 2) % 7] or week.days_off.has(now / 100) { continue }
+      busy = ids.filter(other => began[other] is not none and ended[other] is none)
+      fits = tasks[id].needs.all(
+        (crew, people) => people + busy.sum(other => Int(tasks[other].needs.get(crew) else 0)) <= 3
+      )
+      if began[id] is none and fits { began[id] = now }
+      if began[id] is not none { left[id] -= 50 }
+    }
+
+    now += 50
+  }
+
+  ids.map(id => (began[id], ended[id]))
+}
+
+test "a schedule matches a walk through every half day" (sketches: List<Sketch>) {
+  project = sketched(sketches)
+  expected = model(project)
+  for id, slot in play(project, project.likely_work()).slots {
+    expect expected[id].0 == slot.start and expected[id].1 == slot.finish
+  }
+}
