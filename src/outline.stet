@@ -1,0 +1,102 @@
+// The shape of a plan file: headings such as `task Wiring`, each followed by its details, such as
+// `days 4 6 10`. What the values mean is left to plan_file.
+import unicode
+
+// Something wrong with a plan file, and the line that it's on, if it's on one.
+pub data Mistake { line: Int?, message: Text }
+
+pub type Heading = project | start | task
+
+pub table Detail | under: Heading | is_list: Bool {
+  days           | :task          | false
+  after          | :task          | true
+}
+
+// `value` is all that follows the line's first word.
+pub data Line { number: Int, value: Text }
+
+pub fn Line.mistake(self, message: Str) -> Mistake { Mistake { line: @number, message } }
+
+pub data Section { kind: Heading, heading: Line, details: List<(Detail, Line)> = [] }
+
+// Returns each item of a list as a line of its own.
+pub fn Section.items(self, detail: Detail) -> List<Line> {
+  @details.filter_map(((kind, line)) => if kind == detail { some(line) } else { none })
+}
+
+pub fn Section.optional(self, detail: Detail) -> Line? {
+  (try @details.first_where(((kind, _)) => kind == detail)).1
+}
+
+pub fn Section.required(self, detail: Detail) -> Line {
+  @optional(detail)
+    else fail @heading.mistake("{@kind.name} '{@heading.value}' has no '{detail.name}' line")
+}
+
+pub fn read(text: Str) -> List<Section> {
+  var sections = List<Section>()
+  for index, written in text.trim_prefix("\u{feff}").lines() {
+    spaced = unicode.trim(written).words().list().join(" ")
+    if spaced.is_empty() or spaced.starts_with("#") { continue }
+
+    (first_word, rest) = spaced.cut(' ')
+    word = first_word.lower_ascii()
+    line = Line { number: index + 1, value: rest else "" }
+    if Heading.from_name(word) is some(kind) {
+      sections.push(Section { kind, heading: line })
+    } else if Detail.from_name(word) is some(detail) {
+      if sections.last()?.kind != detail.under {
+        fail line.mistake("'{word}' belongs under a {detail.under.name}")
+      }
+
+      sections[sections.size - 1].add(detail, line)
+    } else {
+      known = Heading.all.map(kind => Text(kind.name)) + Detail.all.map(kind => Text(kind.name))
+      fail line.mistake("a line can't begin with '{first_word}', only with: {known.join(", ")}")
+    }
+
+    if rest is none { fail line.mistake("nothing follows '{word}'") }
+  }
+
+  sections
+}
+
+fn Section.add(edit self, detail: Detail, line: Line) {
+  if detail.is_list {
+    for item in line.value.split(',') {
+      if item.is_blank() { fail line.mistake("'{detail.name}' has an empty item") }
+      @details.push((detail, Line { number: line.number, value: item.trim() }))
+    }
+  } else if @optional(detail) is some(first) {
+    fail line.mistake("'{detail.name}' was already given on line {first.number}")
+  } else {
+    @details.push((detail, line))
+  }
+}
+
+// Finds the sections of one kind by name, whatever its case.
+pub type Names { kind: Heading, positions: Map<Text, Size> }
+
+pub fn Names.of(kind: Heading, sections: [Section]) -> Names {
+  var positions = Map<Text, Size>()
+  for at, section in sections {
+    line = section.heading
+    if line.value.has(',') { fail line.mistake("a name can't have a comma in it") }
+    key = unicode.name_key(line.value)
+    if positions.get(key) is some(first) {
+      fail line.mistake(
+        "{kind.name} '{line.value}' is already on line {sections[first].heading.number}"
+      )
+    }
+
+    positions[key] = at
+  }
+
+  Names { kind, positions }
+}
+
+pub fn Names.get(self, name: Str) -> Size? { @positions.get(unicode.name_key(name)) }
+
+pub fn Names.find(self, line: Line) -> Size {
+  @get(line.value) else fail line.mistake("there's no {@kind.name} called '{line.value}'")
+}
