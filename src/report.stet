@@ -1,0 +1,72 @@
+// Writes the results out for people to read.
+import printf
+import unicode
+import ./finishes { Level }
+import ./forecast { Forecast }
+import ./plan { Plan }
+import ./plan_file { PlanFile }
+import ./timeline { Day, Weekday }
+
+const bar_width = 20
+
+pub fn of_forecast(file: PlanFile, odds: Forecast, levels: [Level]) -> Text {
+  project = file.project
+  trials = "{odds.trials().with_commas()} {if odds.trials() == 1 { "trial" } else { "trials" }}"
+  paragraphs: List<Text> = [
+    heading(file, "{trials}, seed {odds.seed}"),
+    confidence_table(odds, levels),
+    chances(odds),
+    driver_table(project, odds),
+  ]
+
+  paragraphs.join("\n")
+}
+
+fn heading(file: PlanFile, played: Str) -> Text {
+  title = file.title.map(name => "{printf.replace_control_chars(name)}\n") else ""
+  tasks = file.project.tasks.size.with_noun("task", "tasks")
+  "{title}Starts {date(file.project.first_day)}. {tasks}, {played}.\n"
+}
+
+fn confidence_table(odds: Forecast, levels: [Level]) -> Text {
+  var rows: List<List<Text>> = [["Confidence", "Finish by"]]
+  for level in Set.of(levels).keys().sorted() {
+    rows.push(["{level.text().without_trailing_zeros()}%", date(odds.finishes.day_at(level))])
+  }
+
+  unicode.format_table(rows, [:right])
+}
+
+fn chances(odds: Forecast) -> Text {
+  "On likely estimates alone, the plan finishes {date(odds.likely_day)}.\n"
+    + "Chance of finishing by then: {chance_by(odds, odds.likely_day)}\n"
+}
+
+fn chance_by(odds: Forecast, day: Day) -> Text { share(odds.finishes.count_by(day), odds.trials()) }
+
+fn driver_table(project: Plan, odds: Forecast) -> Text {
+  ids = List.filled_by(project.tasks.size, id => id)
+  var rows: List<List<Text>> = [["Task", "Held up the end"]]
+  for id in ids.sorted_by(id => -odds.held_up[id]) {
+    count = odds.held_up[id]
+    is_milestone = project.tasks[id].estimate.high == 0
+    if is_milestone and count == 0 { continue }
+    bar = "#".repeat(count * bar_width / odds.trials())
+    rows.push([project.tasks[id].name, share(count, odds.trials()), bar])
+  }
+
+  unicode.format_table(rows, [:left, :right])
+}
+
+fn date(day: Day) -> Text {
+  "{Weekday.all[timeline.day_of_week(day)].label} {timeline.date_of(day)}"
+}
+
+// Rounds down, so that odds are never overstated. Only "always" is 100%, and only "never" is 0%.
+fn share(count: Int, total: Int) -> Text {
+  tenths = count * 1000 / total
+  if tenths == 0 and count > 0 { "<0.1%" } else { "{tenths / 10}.{tenths % 10}%" }
+}
+
+expect [0, 1, 10, 9999, 10_000].map(count => share(count, 10_000))
+  == ["0.0%", "<0.1%", "0.1%", "99.9%", "100.0%"]
