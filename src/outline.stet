@@ -5,11 +5,24 @@ import unicode
 // Something wrong with a plan file, and the line that it's on, if it's on one.
 pub data Mistake { line: Int?, message: Text }
 
-pub type Heading = project | start | task
+pub type Heading = project | start | calendar | crew | task
 
-pub table Detail | under: Heading | is_list: Bool {
-  days           | :task          | false
-  after          | :task          | true
+pub table Detail | is_list: Bool {
+  works          | true
+  off            | true
+  people         | false
+  follows        | false
+  days           | false
+  after          | true
+  needs          | true
+  priority       | false
+}
+
+table belongs_under(detail: Detail, kind: Heading) -> Bool {
+  :works or :off      | :calendar                            => true
+  :people or :follows | :crew                                => true
+  :days or :after or :needs or :priority or :follows | :task => true
+  _                   | _                                    => false
 }
 
 // `value` is all that follows the line's first word.
@@ -45,8 +58,10 @@ pub fn read(text: Str) -> List<Section> {
     if Heading.from_name(word) is some(kind) {
       sections.push(Section { kind, heading: line })
     } else if Detail.from_name(word) is some(detail) {
-      if sections.last()?.kind != detail.under {
-        fail line.mistake("'{word}' belongs under a {detail.under.name}")
+      if not (sections.last() is some(section) and belongs_under(detail, section.kind)) {
+        places =
+          Heading.all.filter(kind => belongs_under(detail, kind)).map(kind => Text(kind.name))
+        fail line.mistake("'{word}' belongs under a {places.join(" or a ")}")
       }
 
       sections[sections.size - 1].add(detail, line)

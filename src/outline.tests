@@ -20,6 +20,7 @@ fn mistake_in(text: Str) -> Text {
 test "a line that's out of shape is refused" {
   expect mistake_in("tsak a").starts_with("1: a line can't begin with 'tsak', only with: project,")
   expect mistake_in("task") == "1: nothing follows 'task'"
+  expect mistake_in("calendar a\nfollows b") == "2: 'follows' belongs under a crew or a task"
   expect mistake_in("days 1") == "1: 'days' belongs under a task"
   expect mistake_in("task a\nproject b\ndays 1") == "3: 'days' belongs under a task"
   expect mistake_in("task a\ndays 1\ndays 2") == "3: 'days' was already given on line 2"

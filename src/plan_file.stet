@@ -1,7 +1,7 @@
 // Turns the text of a plan file into a Plan, or fails with the first Mistake that it finds.
-import ./calendar
+import ./calendar { Calendar }
 import ./outline { Heading, Line, Mistake, Names, Section }
-import ./plan { Plan, Refusal, Task }
+import ./plan { Crew, CrewId, People, Plan, Refusal, Task }
 import ./values
 
 pub data PlanFile { title: Text?, project: Plan }
@@ -19,10 +19,12 @@ pub fn read(text: Str) -> PlanFile {
   }
 
   task_names = Names.of(:task, task_sections)
-  tasks = task_sections.map(section => read_task(section, task_names))
+  var calendars = read_calendars(of_kind(sections, :calendar))
+  crews = read_crews(of_kind(sections, :crew), calendars)
+  tasks = task_sections.map(section => read_task(section, task_names, crews, edit calendars))
 
-  project = Plan.new(first_day, [], tasks, []) catch refusal {
-    fail explain(refusal, task_sections)
+  project = Plan.new(first_day, crews.list, tasks, []) catch refusal {
+    fail explain(refusal, task_sections, crews.list)
   }
 
   PlanFile { title, project }
@@ -41,16 +43,87 @@ fn only_heading(sections: [Section], kind: Heading) -> Line? {
   }
 }
 
-fn read_task(section: Section, task_names: Names) -> Task {
-  Task {
-    name: section.heading.value,
-    estimate: values.estimate(section.required(:days)),
-    calendar: Frozen.of(calendar.monday_to_friday()),
-    after: section.items(:after).map(line => task_names.find(line)),
+type Calendars {
+  names: Names,
+  list: List<Calendar>,
+  standard: Size,                                       // The one to follow where none is named.
+  combined: Map<List<Size>, Frozen<Calendar>> = Map(),  // Tasks with the same calendars share one.
+}
+
+fn read_calendars(sections: [Section]) -> Calendars {
+  names = Names.of(:calendar, sections)
+  list = sections.map(read_calendar) + [calendar.monday_to_friday()]
+  standard = names.get("Standard") else (list.size - 1)
+  Calendars { names, list, standard }
+}
+
+fn read_calendar(section: Section) -> Calendar {
+  var made = calendar.monday_to_friday()
+  worked = section.items(:works)
+  if not worked.is_empty() { made.weekdays = values.weekdays(worked) }
+  for item in section.items(:off) {
+    (first, last) = values.day_range(item)
+    _ = made.days_off.add_range(first, last + 1)
+  }
+
+  made
+}
+
+fn Calendars.followed_by(self, section: Section) -> Size? {
+  @names.find(try section.optional(:follows))
+}
+
+// Returns the days that all of these calendars work, or the standard calendar if there are none.
+fn Calendars.common_days(edit self, ids: [Size]) -> Frozen<Calendar> {
+  @combined.get_or_insert_by(ids, () => {
+    var common = copy @list[ids.first() else @standard]
+    for id in ids { common.restrict_to(@list[id]) }
+    Frozen.of(common)
+  })
+}
+
+// `follows` has each crew's calendar.
+type Crews { names: Names, list: List<Crew>, follows: List<Size> }
+
+fn read_crews(sections: [Section], calendars: Calendars) -> Crews {
+  Crews {
+    names: Names.of(:crew, sections),
+    list: sections.map(section => Crew {
+      name: section.heading.value,
+      people: values.people(section.required(:people)),
+    }),
+    follows: sections.map(section => calendars.followed_by(section) else calendars.standard),
   }
 }
 
-fn explain(refusal: Refusal, tasks: [Section]) -> Mistake {
+fn read_task(section: Section, task_names: Names, crews: Crews, edit calendars: Calendars) -> Task {
+  needs = read_needs(section, crews.names)
+  var followed = needs.map((crew, _) => crews.follows[crew])
+  if calendars.followed_by(section) is some(own) { followed.push(own) }
+
+  Task {
+    name: section.heading.value,
+    estimate: values.estimate(section.required(:days)),
+    calendar: calendars.common_days(followed),
+    after: section.items(:after).map(line => task_names.find(line)),
+    needs,
+    priority: section.optional(:priority).map(values.priority),
+  }
+}
+
+fn read_needs(section: Section, crew_names: Names) -> Map<CrewId, People> {
+  var needs = Map<CrewId, People>()
+  for item in section.items(:needs) {
+    (people, name) = values.need(item)
+    crew = crew_names.find(name)
+    if needs.has(crew) { fail item.mistake("this task already needs '{name.value}'") }
+    needs[crew] = people
+  }
+
+  needs
+}
+
+fn explain(refusal: Refusal, tasks: [Section], crews: [Crew]) -> Mistake {
   match refusal {
     :circular(ids) => {
       first = tasks[ids[0]].heading
@@ -59,8 +132,11 @@ fn explain(refusal: Refusal, tasks: [Section]) -> Mistake {
         "circular dependency: '{first.value}' is after {names.join(", which is after ")}"
       )
     }
-    :crew_too_small(id, _) =>
-      tasks[id].heading.mistake("this task needs more people than there are")
+    :crew_too_small(id, crew_id) => {
+      line = tasks[id].heading
+      crew = crews[crew_id]
+      line.mistake("'{line.value}' needs more people than the {crew.people} in '{crew.name}'")
+    }
     :no_working_day(id) => {
       line = tasks[id].heading
       line.mistake("the calendars of '{line.value}' and its crews have no working day in common")

@@ -45,3 +45,73 @@ test "a dependency has to exist, and a loop is shown" {
   expect mistake_in("task a\ndays 1\nafter c\ntask b\ndays 1\nafter a\ntask c\ndays 1\nafter b")
     == "2: circular dependency: 'a' is after 'c', which is after 'b', which is after 'a'"
 }
+
+test "a task can have a priority, and need people from several crews" {
+  project = read(
+    opening
+      + "crew A\npeople 2\ncrew B team\npeople 5\ntask t\ndays 1\nneeds 4 b team, 1 a\npriority 3"
+  ).project
+  expect project.crews == [Crew { name: "A", people: 2 }, Crew { name: "B team", people: 5 }]
+  task = project.tasks[0]
+  expect task.needs.get(0) == 1 and task.needs.get(1) == 4 and task.priority == 3
+}
+
+test "what a task needs has to be there" {
+  before = "crew A\npeople 2\ntask t\ndays 1\nneeds "
+  expect mistake_in(before + "3 A") == "4: 't' needs more people than the 2 in 'A'"
+  expect mistake_in(before + "2 A, 1 a") == "6: this task already needs 'a'"
+  expect mistake_in(before + "1 B") == "6: there's no crew called 'B'"
+  expect mistake_in(before + "A") == "6: expected a number of people and a crew, but found 'A'"
+  expect mistake_in(before + "0 A")
+    == "6: expected a whole number of people, at least 1, but found '0'"
+}
+
+// Marks the days on which the first task can work, in the week from Monday 2027-02-01.
+fn first_week(text: Str) -> Text {
+  project = read(opening + text).project
+  days = project.tasks[0].calendar
+  List.filled_by(7, day => if days.works_on(project.first_day + day) { "x" } else { "." }).join("")
+}
+
+test "the standard calendar is Monday to Friday, unless the plan has its own" {
+  holidays = "\ncalendar standard\noff 2027-02-01, 2027-02-03 to 2027-02-04"
+  expect first_week("task t\ndays 1") == "xxxxx.."
+  expect first_week("task t\ndays 1" + holidays) == ".x..x.."
+  expect first_week("crew A\npeople 1\ntask t\ndays 1\nneeds 1 A" + holidays) == ".x..x.."
+  expect first_week("task t\ndays 1\nfollows c\ncalendar c\nworks sun to tue, Thursday" + holidays)
+    == "xx.x..x"
+}
+
+test "a task works only when its own calendar and its crews' all do" {
+  before = """
+    calendar Six days
+    works mon to sat
+    calendar Late week
+    works thu to sun
+    calendar Sundays
+    works sun
+    crew A
+    people 1
+    follows Six days
+    crew B
+    people 1
+    follows Late week
+    task t
+    days 1
+    needs 1 A
+    """
+
+  expect first_week(before) == "xxxxxx."
+  expect first_week(before + ", 1 B") == "...xxx."
+  expect first_week(before + "\nfollows Late week") == "...xxx."
+  expect mistake_in(before + "\nfollows Sundays")
+    == "14: the calendars of 't' and its crews have no working day in common"
+  expect mistake_in(before + "\nfollows Mondays") == "17: there's no calendar called 'Mondays'"
+}
+
+test "a calendar's days have to make sense" {
+  expect mistake_in("calendar c\nworks mon-fri\ntask t")
+    == "3: expected weekdays such as 'sat' or 'mon to fri', but found 'mon-fri'"
+  expect mistake_in("calendar c\noff 2027-03-02 to 2027-03-01\ntask t")
+    == "3: '2027-03-02 to 2027-03-01' ends before it begins"
+}
