@@ -48,6 +48,31 @@ test "the report has dates by confidence, and the tasks that drive them" with sc
   })
 }
 
+// Both tasks slip or neither does, so no trial ends on the Wednesday in between.
+test "a shared risk moves the date by its delay to all of its tasks" with scenarios {
+  plan = """
+    start 2027-02-01
+    task Dig
+      days 1
+    task Pour
+      days 1
+      after Dig
+    risk Frost
+      chance 25%
+      delay 1
+      hits Dig, Pour
+    """
+
+  with_tool(() => {
+    printed = run_command("- -c 73 -c 77 -c 100", input: plan).stdout
+    expect printed.contains(
+      "73%  Tue 2027-02-02\n       77%  Thu 2027-02-04\n      100%  Thu 2027-02-04"
+    )
+    expect printed.lines().last()?.words().list() is some(["Frost", struck, held_up])
+      and struck == held_up
+  })
+}
+
 test "the seed decides the report" with scenarios {
   with_tool(() => {
     first = run_command("shed.plan -n 500 --seed 7").stdout

@@ -5,7 +5,7 @@ import unicode
 // Something wrong with a plan file, and the line that it's on, if it's on one.
 pub data Mistake { line: Int?, message: Text }
 
-pub type Heading = project | start | calendar | crew | task
+pub type Heading = project | start | calendar | crew | task | risk
 
 pub table Detail | is_list: Bool {
   works          | true
@@ -16,13 +16,17 @@ pub table Detail | is_list: Bool {
   after          | true
   needs          | true
   priority       | false
+  chance         | false
+  delay          | false
+  hits           | true
 }
 
 table belongs_under(detail: Detail, kind: Heading) -> Bool {
-  :works or :off      | :calendar                            => true
-  :people or :follows | :crew                                => true
+  :works or :off             | :calendar                     => true
+  :people or :follows        | :crew                         => true
   :days or :after or :needs or :priority or :follows | :task => true
-  _                   | _                                    => false
+  :chance or :delay or :hits | :risk                         => true
+  _                          | _                             => false
 }
 
 // `value` is all that follows the line's first word.
@@ -44,6 +48,11 @@ pub fn Section.optional(self, detail: Detail) -> Line? {
 pub fn Section.required(self, detail: Detail) -> Line {
   @optional(detail)
     else fail @heading.mistake("{@kind.name} '{@heading.value}' has no '{detail.name}' line")
+}
+
+pub fn Section.required_items(self, detail: Detail) -> List<Line> {
+  _ = @required(detail)
+  @items(detail)
 }
 
 pub fn read(text: Str) -> List<Section> {

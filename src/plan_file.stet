@@ -1,7 +1,7 @@
 // Turns the text of a plan file into a Plan, or fails with the first Mistake that it finds.
 import ./calendar { Calendar }
 import ./outline { Heading, Line, Mistake, Names, Section }
-import ./plan { Crew, CrewId, People, Plan, Refusal, Task }
+import ./plan { Crew, CrewId, People, Plan, Refusal, Risk, Task }
 import ./values
 
 pub data PlanFile { title: Text?, project: Plan }
@@ -22,8 +22,9 @@ pub fn read(text: Str) -> PlanFile {
   var calendars = read_calendars(of_kind(sections, :calendar))
   crews = read_crews(of_kind(sections, :crew), calendars)
   tasks = task_sections.map(section => read_task(section, task_names, crews, edit calendars))
+  risks = read_risks(of_kind(sections, :risk), task_names)
 
-  project = Plan.new(first_day, crews.list, tasks, []) catch refusal {
+  project = Plan.new(first_day, crews.list, tasks, risks) catch refusal {
     fail explain(refusal, task_sections, crews.list)
   }
 
@@ -121,6 +122,16 @@ fn read_needs(section: Section, crew_names: Names) -> Map<CrewId, People> {
   }
 
   needs
+}
+
+fn read_risks(sections: [Section], task_names: Names) -> List<Risk> {
+  _ = Names.of(:risk, sections)  // Nothing refers to a risk, but a repeated one would count twice.
+  sections.map(section => Risk {
+    name: section.heading.value,
+    chance: values.chance(section.required(:chance)),
+    delay: values.estimate(section.required(:delay)),
+    hits: Set.of(section.required_items(:hits).map(line => task_names.find(line))),
+  })
 }
 
 fn explain(refusal: Refusal, tasks: [Section], crews: [Crew]) -> Mistake {

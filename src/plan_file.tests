@@ -1,3 +1,4 @@
+import ./forecast
 import ./plan { Estimate }
 
 const opening = "start 2027-02-01\n"
@@ -114,4 +115,39 @@ test "a calendar's days have to make sense" {
     == "3: expected weekdays such as 'sat' or 'mon to fri', but found 'mon-fri'"
   expect mistake_in("calendar c\noff 2027-03-02 to 2027-03-01\ntask t")
     == "3: '2027-03-02 to 2027-03-01' ends before it begins"
+}
+
+const two_tasks_and_risk = "task a\ndays 1\ntask b\ndays 1\nrisk r\ndelay 1 2 3\n"
+
+test "a risk has a chance, a delay and the tasks that it hits, once each" {
+  expect read("{opening}{two_tasks_and_risk}chance 12.5%\nhits b, a, B").project.risks == [
+    Risk {
+      name: "r",
+      chance: 12.5,
+      delay: Estimate { low: 100, likely: 200, high: 300 },
+      hits: Set.of([0, 1]),
+    },
+  ]
+}
+
+test "a risk that's incomplete or repeated is refused" {
+  expect mistake_in("{two_tasks_and_risk}hits a") == "6: risk 'r' has no 'chance' line"
+  expect mistake_in("{two_tasks_and_risk}chance 5%") == "6: risk 'r' has no 'hits' line"
+  expect mistake_in("{two_tasks_and_risk}chance 5%\nhits c") == "9: there's no task called 'c'"
+  expect mistake_in("{two_tasks_and_risk}risk R") == "8: risk 'R' is already on line 6"
+}
+
+test "a chance is a percentage" {
+  chance = each("0.2", "101%", "-1%", "%", "0.001%")
+  expect mistake_in("{two_tasks_and_risk}chance {chance}").starts_with("8: expected a chance from")
+}
+
+const clinic: [u8] = embed "../examples/clinic.plan"
+
+test "a damaged plan is either refused or played to its end" (position: u16, new_byte: u8?) {
+  var damaged = copy clinic
+  at = Int(position) % damaged.size
+  if new_byte is some(byte) { damaged[at] = byte } else { damaged.truncate(at) }
+  file = read(damaged.utf8_lossy()) catch _ { return }
+  expect forecast.play_trial(file.project, 1, 1).played.slots.size == file.project.tasks.size
 }

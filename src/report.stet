@@ -12,13 +12,14 @@ const bar_width = 20
 pub fn of_forecast(file: PlanFile, odds: Forecast, levels: [Level]) -> Text {
   project = file.project
   trials = "{odds.trials().with_commas()} {if odds.trials() == 1 { "trial" } else { "trials" }}"
-  paragraphs: List<Text> = [
+  var paragraphs: List<Text> = [
     heading(file, "{trials}, seed {odds.seed}"),
     confidence_table(odds, levels),
     chances(odds),
     driver_table(project, odds),
   ]
 
+  if not project.risks.is_empty() { paragraphs.push(risk_table(project, odds)) }
   paragraphs.join("\n")
 }
 
@@ -56,6 +57,21 @@ fn driver_table(project: Plan, odds: Forecast) -> Text {
   }
 
   unicode.format_table(rows, [:left, :right])
+}
+
+fn risk_table(project: Plan, odds: Forecast) -> Text {
+  positions = List.filled_by(project.risks.size, at => at)
+  var rows: List<List<Text>> = [["Risk", "Struck", "Held up the end"]]
+  for at in positions.sorted_by(at => -odds.strikes[at].held_up) {
+    strikes = odds.strikes[at]
+    rows.push([
+      project.risks[at].name,
+      share(strikes.struck, odds.trials()),
+      share(strikes.held_up, odds.trials()),
+    ])
+  }
+
+  unicode.format_table(rows, [:left, :right, :right])
 }
 
 fn date(day: Day) -> Text {

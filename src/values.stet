@@ -1,7 +1,7 @@
 // Reads the values on a plan file's lines. Their ranges are checked here, as they come in.
 import time { Date }
 import ./outline { Line }
-import ./plan { Estimate, Hundredths, People }
+import ./plan { Estimate, Hundredths, People, Percent }
 import ./timeline { Day, Weekday, Work }
 
 pub fn day(line: Line) -> Day {
@@ -54,6 +54,16 @@ pub fn need(line: Line) -> (People, Line) {
   (count, some(name)) =
     line.value.cut(' ') else fail expected(line, "a number of people and a crew")
   (people(Line { ..line, value: count }), Line { ..line, value: name })
+}
+
+// The percent sign is required, since 0.2 could mean 20% or 0.2%.
+pub fn chance(line: Line) -> Percent {
+  percent(line.value)
+    else fail expected(line, "a chance from 0% to 100%, with its % sign and at most two decimals")
+}
+
+fn percent(text: Str) -> Percent? {
+  Percent.of(try Hundredths.read((try text.strip_suffix("%")).trim()))
 }
 
 // Reads low, likely and high, or one number that stands for all three.
