@@ -1,12 +1,14 @@
 // The `odds` command. This is the only module that reads or writes anything.
 import cli
 import io
+import time { Date }
 import ./calendar { OutOfDates }
 import ./finishes { Level }
 import ./forecast { Trials }
 import ./outline { Mistake }
 import ./plan_file
 import ./report
+import ./timeline
 
 // Plays a project plan many times, and reports likely finish dates and the tasks that drive them.
 data Options {
@@ -14,12 +16,14 @@ data Options {
   trials: Trials = 10_000,  // how many times to play the plan
   seed: Int = 1,            // the same seed always gives the same report
   confidence: List<Level>,  // a level to report, in place of 10, 50, 80, 90 and 95
+  deadlines: List<Date>,    // also give the chance of finishing by this date
 }
 
 Options is cli.Cli {
   plan as "PLAN"
   trials as "-n --trials"
   confidence as "-c --confidence PERCENT"
+  deadlines as "--by DATE"
 }
 
 const usual_levels: List<Level> = [10, 50, 80, 90, 95]
@@ -33,7 +37,7 @@ fn answer(options: Options, text: Str) -> Text uses nothing {
   file = plan_file.read(text)
   odds = forecast.run(file.project, options.seed, options.trials)
   levels = if options.confidence.is_empty() { usual_levels } else { options.confidence }
-  report.of_forecast(file, odds, levels)
+  report.of_forecast(file, odds, levels, options.deadlines.map(timeline.day_of))
 }
 
 fn complain(exit_code: u8, message: Str) -> u8 {

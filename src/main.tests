@@ -88,6 +88,15 @@ test "chosen levels are listed once each, from the lowest" with scenarios {
   })
 }
 
+test "finishing on a deadline meets it" with scenarios {
+  with_tool(() => {
+    printed = run_command("shed.plan --by 2027-02-07 --by 2027-02-08 --by 9999-12-31").stdout
+    expect printed.contains("Chance of finishing by Sun 2027-02-07: 0.0%\n")
+    expect printed.contains("Chance of finishing by Mon 2027-02-08: 33.9%\n")
+    expect printed.contains("Chance of finishing by Fri 9999-12-31: 100.0%\n")
+  })
+}
+
 test "a plan that's refused exits with 1, and says where and why" with scenarios {
   with_tool(() => {
     write_file("loop.plan", shed.replace("days 5", "days 5\nafter Roof"))
@@ -110,7 +119,7 @@ test "a bad option or an unreadable file exits with 2" with scenarios {
     write_file("binary", [u8(255)])
     expect run_command("binary")
       == CommandResult { exit_code: 2, stderr: "odds: binary: it isn't UTF-8 text\n" }
-    for option in ["-n 0", "-c 0", "-c 100.01", "--seed x"] {
+    for option in ["-n 0", "-c 0", "-c 100.01", "--seed x", "--by 2027-02-30"] {
       expect run_command("shed.plan {option}") is CommandResult { exit_code: 2, stdout: "", .. }
     }
   })

@@ -9,13 +9,13 @@ import ./timeline { Day, Weekday }
 
 const bar_width = 20
 
-pub fn of_forecast(file: PlanFile, odds: Forecast, levels: [Level]) -> Text {
+pub fn of_forecast(file: PlanFile, odds: Forecast, levels: [Level], deadlines: [Day]) -> Text {
   project = file.project
   trials = "{odds.trials().with_commas()} {if odds.trials() == 1 { "trial" } else { "trials" }}"
   var paragraphs: List<Text> = [
     heading(file, "{trials}, seed {odds.seed}"),
     confidence_table(odds, levels),
-    chances(odds),
+    chances(odds, deadlines),
     driver_table(project, odds),
   ]
 
@@ -38,9 +38,14 @@ fn confidence_table(odds: Forecast, levels: [Level]) -> Text {
   unicode.format_table(rows, [:right])
 }
 
-fn chances(odds: Forecast) -> Text {
-  "On likely estimates alone, the plan finishes {date(odds.likely_day)}.\n"
-    + "Chance of finishing by then: {chance_by(odds, odds.likely_day)}\n"
+fn chances(odds: Forecast, deadlines: [Day]) -> Text {
+  var lines = "On likely estimates alone, the plan finishes {date(odds.likely_day)}.\n"
+  lines.add("Chance of finishing by then: {chance_by(odds, odds.likely_day)}\n")
+  for day in deadlines {
+    lines.add("Chance of finishing by {date(day)}: {chance_by(odds, day)}\n")
+  }
+
+  lines
 }
 
 fn chance_by(odds: Forecast, day: Day) -> Text { share(odds.finishes.count_by(day), odds.trials()) }
