@@ -17,6 +17,7 @@ data Options {
   seed: Int = 1,            // the same seed always gives the same report
   confidence: List<Level>,  // a level to report, in place of 10, 50, 80, 90 and 95
   deadlines: List<Date>,    // also give the chance of finishing by this date
+  show_trial: Trials?,      // print the schedule of trial N in place of the report
 }
 
 Options is cli.Cli {
@@ -35,6 +36,11 @@ const output_lost: u8 = 3
 // With no ports, the report can depend on nothing but the plan and the options.
 fn answer(options: Options, text: Str) -> Text uses nothing {
   file = plan_file.read(text)
+  if options.show_trial is some(number) {
+    trial = forecast.play_trial(file.project, options.seed, number)
+    return report.of_trial(file, options.seed, number, trial)
+  }
+
   odds = forecast.run(file.project, options.seed, options.trials)
   levels = if options.confidence.is_empty() { usual_levels } else { options.confidence }
   report.of_forecast(file, odds, levels, options.deadlines.map(timeline.day_of))

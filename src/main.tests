@@ -97,6 +97,47 @@ test "finishing on a deadline meets it" with scenarios {
   })
 }
 
+test "one trial's schedule shows who waited for whom" with scenarios {
+  plan = """
+    start 2027-02-01
+    crew Painters
+      people 1
+    task Hall
+      days 1.5
+      needs 1 Painters
+    task Stairs
+      days 2
+      needs 1 Painters
+      priority 1
+    task Order rug
+      days 1
+    task Done
+      days 0
+      after Hall, Order rug
+    risk Damp
+      chance 100%
+      delay 1.5
+      hits Stairs
+    """
+
+  expected = """
+    Starts Mon 2027-02-01. 4 tasks, trial 3, seed 1.
+    Finishes Fri 2027-02-05.
+    Damp struck, and added 1.50 days to each of its tasks.
+
+    Task       Start           Finish          Days  Held up the end  Waited for
+    Order rug  Mon 2027-02-01  Mon 2027-02-01  1.00
+    Stairs     Mon 2027-02-01  Thu 2027-02-04  3.50  yes
+    Hall       Thu 2027-02-04  Fri 2027-02-05  1.50  yes              Painters
+    Done       Fri 2027-02-05  Fri 2027-02-05  0.00
+
+    """
+
+  with_tool(() => {
+    expect run_command("- --show-trial 3", input: plan) == CommandResult { stdout: expected }
+  })
+}
+
 test "a plan that's refused exits with 1, and says where and why" with scenarios {
   with_tool(() => {
     write_file("loop.plan", shed.replace("days 5", "days 5\nafter Roof"))

@@ -2,10 +2,10 @@
 import printf
 import unicode
 import ./finishes { Level }
-import ./forecast { Forecast }
-import ./plan { Plan }
+import ./forecast { Forecast, Trial }
+import ./plan { Hundredths, Plan }
 import ./plan_file { PlanFile }
-import ./timeline { Day, Weekday }
+import ./timeline { Day, Weekday, finish_day, ticks_per_day }
 
 const bar_width = 20
 
@@ -21,6 +21,18 @@ pub fn of_forecast(file: PlanFile, odds: Forecast, levels: [Level], deadlines: [
 
   if not project.risks.is_empty() { paragraphs.push(risk_table(project, odds)) }
   paragraphs.join("\n")
+}
+
+pub fn of_trial(file: PlanFile, seed: Int, number: Int, trial: Trial) -> Text {
+  var summary = heading(file, "trial {number}, seed {seed}")
+  summary.add("Finishes {date(trial.last_day)}.\n")
+  for at, risk in file.project.risks {
+    delay = trial.drawn.delays[at] else continue
+    name = printf.replace_control_chars(risk.name)
+    summary.add("{name} struck, and added {days(delay)} days to each of its tasks.\n")
+  }
+
+  "{summary}\n{schedule_table(file.project, trial)}"
 }
 
 fn heading(file: PlanFile, played: Str) -> Text {
@@ -78,6 +90,33 @@ fn risk_table(project: Plan, odds: Forecast) -> Text {
 
   unicode.format_table(rows, [:left, :right, :right])
 }
+
+fn schedule_table(project: Plan, trial: Trial) -> Text {
+  slots = trial.played.slots
+  driving = Set.of(trial.driving)
+  var rows: List<List<Text>> = [
+    ["Task", "Start", "Finish", "Days", "Held up the end", "Waited for"],
+  ]
+  for id in List
+      .filled_by(slots.size, id => id)
+      .sorted_by(id => (slots[id].start, slots[id].finish)) {
+    // A milestone at the very end of a day both starts and finishes on that day.
+    last_day = finish_day(slots[id].finish, project.first_day)
+    first_day = min(slots[id].start / ticks_per_day, last_day)
+    rows.push([
+      project.tasks[id].name,
+      date(first_day),
+      date(last_day),
+      days(trial.drawn.work[id]),
+      if driving.has(id) { "yes" } else { "" },
+      if trial.played.waited_for[id] is some(crew) { project.crews[crew].name } else { "" },
+    ])
+  }
+
+  unicode.format_table(rows, [:left, :left, :left, :right])
+}
+
+fn days(work: Int) -> Text { Hundredths.units(work).text() }
 
 fn date(day: Day) -> Text {
   "{Weekday.all[timeline.day_of_week(day)].label} {timeline.date_of(day)}"
