@@ -1,7 +1,8 @@
 // Plays one trial: walks the calendar, and hands free people to ready tasks by priority.
 import ./board { Board, Progress, Slot, are_done_by, is_sound }
+import ./calendar { OutOfDates }
 import ./plan { CrewId, Plan, Task, TaskId }
-import ./timeline { Tick }
+import ./timeline { Day, Tick, ticks_per_day }
 
 pub data Schedule {
   slots: List<Slot>,          // For each task.
@@ -22,8 +23,8 @@ pub fn play(project: Plan, work: [Size]) -> Schedule {
   loop {
     walk.finish_due_tasks()
     walk.queue_unblocked_tasks()
-    opening = walk.start_ready_tasks()
-    next = earlier_of(opening, walk.next_finish()) else break
+    retry_at = walk.start_ready_tasks()
+    next = earlier_of(retry_at, walk.next_finish()) else break
     walk.state.advance_to(next)
   }
 
@@ -76,13 +77,15 @@ fn Walk.queue_unblocked_tasks(edit self) {
 }
 
 // Starts every ready task that can start now. If some can't because it's their day off, returns
-// when the first of those is next able to work.
+// the start of tomorrow, when they should be tried again.
 fn Walk.start_ready_tasks(edit self) -> Tick? {
-  var passed_over = List<TaskId>(), first_opening: Tick? = none
+  if @ready.is_empty() { return none }
+  today = Day.of(@state.now / ticks_per_day) else fail OutOfDates {}
+
+  var passed_over = List<TaskId>(), retry_at: Tick? = none
   for id in replace(edit @ready, []) {
-    opening = @state.project.tasks[id].calendar.next_opening(@state.now)
-    if opening > @state.now {
-      first_opening = earlier_of(first_opening, opening)
+    if not @state.project.tasks[id].calendar.works_on(today) {
+      retry_at = (today + 1) * ticks_per_day
       passed_over.push(id)
     } else if @state.short_crew(id) is some(crew) {
       @waited_for[id] = crew
@@ -94,7 +97,7 @@ fn Walk.start_ready_tasks(edit self) -> Tick? {
   }
 
   @ready = passed_over
-  first_opening
+  retry_at
 }
 
 // The lowest priority number goes first, and no number goes last. A tie goes by the plan's order.

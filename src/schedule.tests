@@ -29,6 +29,12 @@ test "a task doesn't lose its turn by coming after a milestone" {
   expect starts(plan_of(tasks)) == [300, 200, 200, 200]
 }
 
+test "a milestone can follow the last date's work, but more work can't" {
+  last_day = timeline.end_of_time / 100 - 1
+  expect starts(Plan.new(last_day, [], [task(1), task(0, [0])], []))[1] == timeline.end_of_time
+  expect starts(Plan.new(last_day, [], [task(1), task(1, [0])], [])) fails OutOfDates {}
+}
+
 // Tries every task at every half day, and keeps no queue and no count of who is free.
 fn model(project: Plan) -> List<(Int?, Int?)> {
   tasks = project.tasks

@@ -1,0 +1,21 @@
+#!/bin/sh
+# Runs large plans whose answers are known through the built program, $PROGRAM.
+set -eu
+
+# 50,000 one-day tasks in a row take 10,000 weeks.
+awk 'BEGIN {
+  print "start 2027-02-01\ntask t0\ndays 1"
+  for (i = 1; i < 50000; i++) print "task t" i "\ndays 1\nafter t" (i - 1)
+}' > chain.plan
+"$PROGRAM" chain.plan --trials 100 > out
+grep -qF '95%  Fri 2218-09-25' out
+test "$(grep -c '100.0%  #' out)" = 50000
+
+# 1,000 one-day tasks queue through a year's shutdown, and then take two people 100 weeks.
+awk 'BEGIN {
+  print "start 2027-02-01\ncalendar Standard\noff 2027-02-01 to 2028-01-30\ncrew Pair\npeople 2"
+  for (i = 0; i < 1000; i++) print "task t" i "\ndays 1\nneeds 1 Pair"
+}' > queue.plan
+"$PROGRAM" queue.plan --trials 1000 > out
+grep -qF '95%  Fri 2029-12-28' out
+test "$(grep -c '100.0%  #' out)" = 1000
