@@ -18,6 +18,15 @@ pub fn play_trial(project: Plan, seed: Int, number: Trials) -> Trial {
     board.is_sound(project, result.drawn.work, result.played.slots)
   }
 
+  claim if succeeds { result.drawn == luck.draw(project, seed, number) }
+
+  // No work is left over after the day that a trial is said to finish.
+  claim if succeeds {
+    every slot in result.played.slots {
+      slot.finish <= (result.last_day + 1) * timeline.ticks_per_day
+    }
+  }
+
   drawn = luck.draw(project, seed, number)
   played = schedule.play(project, drawn.work)
   driving = drivers.find(project, played)
