@@ -244,13 +244,6 @@ proof fn changing_one_task(tasks: [Task], progress: [Progress], id: TaskId, next
         == in_use(tasks, progress, crew, tick)
           - people_at(tasks[id], progress[id].slot(), crew, tick)
     }
-  } by {
-    sum_differs_at(
-      range_list(0, tasks.size),
-      id,
-      at => people_at(tasks[at], changed[at].slot(), crew, tick),
-      at => people_at(tasks[at], progress[at].slot(), crew, tick),
-    )
   }
 }
 
@@ -267,11 +260,5 @@ proof fn only_running_tasks_remain(tasks: [Task], progress: [Progress], now: Int
         in_use(tasks, progress, crew, tick) <= held(tasks, progress, crew)
       }
     }
-  } by {
-    sum_le(
-      range_list(0, tasks.size),
-      at => people_at(tasks[at], progress[at].slot(), crew, tick),
-      at => people_held(tasks[at], progress[at], crew),
-    )
   }
 }

@@ -47,11 +47,6 @@ fn add_delays(own_work: [Work], risks: [Risk], delays: [Work?]) -> List<Size> {
 
   var work = own_work.map(amount => Size(amount))
   for at, risk in risks {
-    invariant work.size == own_work.size
-    invariant every id in 0..work.size {
-      work[id] == own_work[id] + total_delay(risks, delays, id, at)
-    }
-
     if delays[at] is some(delay) { strike(edit work, risk.hits, delay) }
   }
 
