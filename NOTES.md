@@ -18,3 +18,20 @@
    80% of the trials.
 6. A shared risk strikes all its tasks or none.
 7. The same plan and seed always give the same report.
+
+## Other rules that a user would notice
+- Work begins on the morning of the start date. Time is counted in hundredths of a day, so people who
+  finish at noon begin their next task that afternoon.
+- A task takes all its people at once, and keeps them until it's done, even over its days off. It's
+  never interrupted, and spare people don't make it faster.
+- A task that takes no time in a trial needs neither people nor a working day, and doesn't count as
+  holding up the end. The report leaves a milestone out, unless a risk made it hold up the end.
+- Where tasks tie for holding up the end, they all count. A task that waited for people blames those
+  that had them and not its predecessors. If it was last short of several crews, it blames the first
+  that it lists.
+- Tasks' durations and different risks are all drawn independently, and delays to one task add up.
+- A calendar doesn't inherit Standard's days off.
+- A plan is refused if a task needs more people than its crew has, if its calendars share no day of
+  the week, or if any trial runs past the year 9999. Only the first mistake found is reported.
+- A name can't contain a comma.
+- Percentages are rounded down, so 100.0% means every trial. One that's too small to show is `<0.1%`.
