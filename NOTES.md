@@ -27,8 +27,8 @@
 - A task that takes no time in a trial needs neither people nor a working day, and doesn't count as
   holding up the end. The report leaves a milestone out, unless a risk made it hold up the end.
 - Where tasks tie for holding up the end, they all count. A task that waited for people blames those
-  that had them and not its predecessors. If it was last short of several crews, it blames the first
-  that it lists.
+  that had them and not its predecessors. If it was short of several crews just before it started,
+  it blames the first that it lists.
 - Tasks' durations and different risks are all drawn independently, and delays to one task add up.
 - A calendar doesn't inherit Standard's days off.
 - A plan is refused if a task needs more people than its crew has, if its calendars share no day of

@@ -1,6 +1,8 @@
+import ./board { Slot }
 import ./calendar { Calendar }
-import ./plan { Task }
-import ./samples { Sketch, plan_of, sketched, task }
+import ./luck
+import ./plan { Crew, Task }
+import ./samples { Sketch, crowd, monday, plan_of, sketched, task }
 
 fn drivers_of(project: Plan) -> List<TaskId> {
   find(project, schedule.play(project, project.likely_work()))
@@ -32,6 +34,83 @@ test "borrowing people over a weekend only holds a task up if they're back late"
   last = task(1, people: 1)
   expect drivers_of(plan_of([first, last, every_day(task(2, people: 1))])) == [0, 1]
   expect drivers_of(plan_of([first, last, every_day(task(3, people: 1))])) == [0, 1, 2]
+}
+
+fn needing(days: Int, crews: [CrewId]) -> Task {
+  Task { ..task(days), needs: Map.of(crews, crew => (crew, 1)) }
+}
+
+fn with_two_crews(tasks: [Task]) -> Plan {
+  Plan.new(monday, [Crew { name: "a", people: 1 }, Crew { name: "b", people: 1 }], tasks, [])
+}
+
+test "a task of another crew isn't blamed for finishing at the same time" {
+  expect drivers_of(with_two_crews([needing(2, [0]), needing(2, [1]), needing(1, [0])])) == [0, 2]
+}
+
+// Crew 0 is still free when task 1 is first tried, and then task 2 takes it.
+test "a task that's short of two crews blames the first that it lists, whatever else goes on" {
+  (first, third, unrelated) = (needing(2, [1]), needing(2, [0]), task(each(0, 1)))
+  expect drivers_of(with_two_crews([first, needing(1, [0, 1]), third, unrelated])) == [1, 2]
+  expect drivers_of(with_two_crews([first, needing(1, [1, 0]), third, unrelated])) == [0, 1]
+}
+
+// Looks at the last moment when a task could have been working but hadn't started, and returns the
+// crew that it lacked then, if any, and the tasks that it was waiting for. It only sees the slots.
+fn model_wait(project: Plan, slots: [Slot], id: TaskId) -> (CrewId?, List<TaskId>) {
+  waiter = project.tasks[id]
+  start = slots[id].start
+  var moment = start - 1
+  if start < slots[id].finish {
+    while moment >= 200 and not waiter.calendar.works_on(moment / 100) { moment -= 1 }
+  }
+
+  unfinished = waiter.after.filter(other => slots[other].finish > moment)
+  if moment < 200 or not unfinished.is_empty() { return (none, unfinished) }
+
+  ids = List.filled_by(slots.size, other => TaskId(other))
+  running = ids.filter(other => slots[other].start <= moment < slots[other].finish)
+  for crew, people in waiter.needs {
+    holders = running.filter(other => project.tasks[other].needs.has(crew))
+    busy = holders.sum(other => Int(project.tasks[other].needs[crew]))
+    if busy + people > project.crews[crew].people {
+      return (crew, holders.filter(other => slots[other].finish <= start))
+    }
+  }
+
+  panic("task {id} waited for no reason")
+}
+
+fn expect_model_blame(project: Plan, work: [Size]) {
+  played = schedule.play(project, work)
+  slots = played.slots
+  ids = List.filled_by(slots.size, id => TaskId(id))
+  waits = ids.map(id => model_wait(project, slots, id))
+  expect played.waited_for == waits.map(wait => wait.0)
+
+  var blamed = Set.of(ids.filter(id => slots.all(other => other.finish <= slots[id].finish)))
+  for _ in ids {
+    for id in blamed.keys() { blamed.extend(waits[id].1) }
+  }
+
+  expect find(project, played) == ids.filter(id => blamed.has(id) and work[id] > 0)
+}
+
+test "with crews and calendars, just the tasks that a model blames held up the end" (
+  sketches: List<Sketch>,
+  seed: Int,
+) {
+  project = sketched(sketches)
+  expect_model_blame(project, project.likely_work())
+  expect_model_blame(project, luck.draw(project, seed, 1).work)
+}
+
+test "the model blames the same tasks in crowded plans" {
+  for seed in 0..2000 {
+    project = sketched(crowd(seed))
+    expect_model_blame(project, project.likely_work())
+    expect_model_blame(project, luck.draw(project, seed, 1).work)
+  }
 }
 
 test "the drivers make an unbroken chain back to the first day" (sketches: List<Sketch>) {

@@ -1,5 +1,6 @@
 // Plans for the tests to share.
 import bitset { BitSet }
+import random
 import ./calendar
 import ./plan { Crew, Estimate, People, Plan, Risk, Task, TaskId }
 
@@ -36,6 +37,7 @@ pub data Sketch {
   half_days: Int where 0 <= it <= 7,
   links: (u8, u8),   // It comes after the nth task before it if both have bit n set.
   people: [Few; 2],  // From each of two crews of three.
+  is_second_crew_first: Bool = false,
   week: Few,
   priority: Few?,
 }
@@ -62,12 +64,25 @@ pub fn sketched(sketches: [Sketch]) -> Plan {
       if ((sketch.links.0 & sketch.links.1) >> back) & 1 == 1 { made.after.push(id - 1 - back) }
     }
 
-    for crew, people in sketch.people {
-      if people > 0 { made.needs[crew] = people }
+    for crew in if sketch.is_second_crew_first { [1, 0] } else { [0, 1] } {
+      if sketch.people[crew] > 0 { made.needs[crew] = sketch.people[crew] }
     }
 
     tasks.push(made)
   }
 
   Plan.new(monday, [Crew { name: "a", people: 3 }, Crew { name: "b", people: 3 }], tasks, [])
+}
+
+// Generated lists are mostly too short and plain for a three-way tie, so these are spread evenly.
+pub fn crowd(seed: Int) -> List<Sketch> {
+  var rng = random.new(seed)
+  List.filled_by(3 + rng.below(8), _ => Sketch {
+    half_days: rng.below(8),
+    links: (u8(rng.below(256)), u8(rng.below(256))),
+    people: [rng.below(4), rng.below(4)],
+    is_second_crew_first: rng.below(2) == 0,
+    week: rng.below(4),
+    priority: Few.of(rng.below(6)),
+  })
 }

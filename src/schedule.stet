@@ -82,7 +82,7 @@ fn Walk.start_ready_tasks(edit self) -> Tick? {
   if @ready.is_empty() { return none }
   today = Day.of(@state.now / ticks_per_day) else fail OutOfDates {}
 
-  var passed_over = List<TaskId>(), retry_at: Tick? = none
+  var passed_over = List<TaskId>(), retry_at: Tick? = none, overtaken_count = 0
   for id in replace(edit @ready, []) {
     if not @state.project.tasks[id].calendar.works_on(today) {
       retry_at = (today + 1) * ticks_per_day
@@ -93,7 +93,13 @@ fn Walk.start_ready_tasks(edit self) -> Tick? {
     } else {
       @state.start(id)
       @running.push(id, (a, b) => finishes_sooner(@state, a, b))
+      overtaken_count = passed_over.size
     }
+  }
+
+  // A task that overtook another may have left it short of a crew that it lists earlier.
+  for id in passed_over[..overtaken_count] {
+    if @state.project.tasks[id].calendar.works_on(today) { @waited_for[id] = @state.short_crew(id) }
   }
 
   @ready = passed_over
