@@ -42,7 +42,7 @@ pub data Sketch {
   priority: Few?,
 }
 
-pub fn sketched(sketches: [Sketch]) -> Plan {
+pub fn sketched(sketches: [Sketch], risks: [Risk] = []) -> Plan {
   weeks = [
     calendar.monday_to_friday(),
     calendar.Calendar { weekdays: [true; 7] },
@@ -71,7 +71,7 @@ pub fn sketched(sketches: [Sketch]) -> Plan {
     tasks.push(made)
   }
 
-  Plan.new(monday, [Crew { name: "a", people: 3 }, Crew { name: "b", people: 3 }], tasks, [])
+  Plan.new(monday, [Crew { name: "a", people: 3 }, Crew { name: "b", people: 3 }], tasks, risks)
 }
 
 // Generated lists are mostly too short and plain for a three-way tie, so these are spread evenly.
