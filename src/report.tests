@@ -1,0 +1,117 @@
+import time { Date }
+import ./finishes { Finishes }
+import ./forecast { Strikes }
+import ./plan_file
+import ./samples { monday }
+
+const kitchen = """
+  start 2027-02-01
+  task Order
+    days 0
+  task Strip
+    days 1
+  task Fit
+    days 0 0 2
+  task Sign off
+    days 0
+  task Paint
+    days 1
+  risk Damp
+    chance 50%
+    delay 1
+    hits Strip
+  risk Illness
+    chance 50%
+    delay 1
+    hits Sign off
+  """
+
+// No two of its numbers are the same, so none can stand in for another.
+test "each number is printed in its own row and column" {
+  file = plan_file.read(kitchen)
+  first = file.project.first_day
+  odds = Forecast {
+    seed: 7,
+    finishes: Finishes.of(List.filled_by(12, later => Day(first + later))),
+    likely_day: first + 1,
+    held_up: [0, 4, 0, 5, 11],
+    strikes: [Strikes { struck: 9, held_up: 1 }, Strikes { struck: 7, held_up: 3 }],
+  }
+
+  expect of_forecast(file, odds, [90, 25], [first + 9, first + 5]) == """
+    Starts Mon 2027-02-01. 5 tasks, 12 trials, seed 7.
+
+    Confidence  Finish by
+           25%  Wed 2027-02-03
+           90%  Thu 2027-02-11
+
+    On likely estimates alone, the plan finishes Tue 2027-02-02.
+    Chance of finishing by then: 16.6%
+    Chance of finishing by Wed 2027-02-10: 83.3%
+    Chance of finishing by Sat 2027-02-06: 50.0%
+
+    Task      Held up the end
+    Paint               91.6%  ##################
+    Sign off            41.6%  ########
+    Strip               33.3%  ######
+    Fit                  0.0%
+
+    Risk     Struck  Held up the end
+    Illness   58.3%            25.0%
+    Damp      75.0%             8.3%
+
+    """
+}
+
+type SomeDays = List<Day> where it.size > 0
+
+test "going down the printed table, levels rise, and each has the first date that met it" (
+  days: SomeDays,
+  levels: List<Level>,
+) {
+  odds = Forecast {
+    seed: 1,
+    finishes: Finishes.of(days),
+    likely_day: monday,
+    held_up: [],
+    strikes: [],
+  }
+
+  var shown = List<(Hundredths, Day)>()
+  for row in confidence_table(odds, levels).lines()[1..] {
+    [percent, _, written] = row.words().list() else panic("a level, a weekday and a date")
+    level = Hundredths.read(percent.trim_suffix("%")) else panic("a level")
+    day = timeline.day_of(Date.parse(written) else panic("a date"))
+    expect days.count(finish => finish <= day) * 10_000 >= level.units * days.size
+    expect days.count(finish => finish < day) * 10_000 < level.units * days.size
+    expect shown.all(((lower, earlier)) => lower < level and earlier <= day)
+    shown.push((level, day))
+  }
+
+  expect shown.size == Set.of(levels).size
+  expect levels.all(level => shown.any(row => row.0 == level))
+}
+
+test "a share is never overstated, and only never is 0%" {
+  for total in [1, 3, 7, 999, 1000, 1001, 2001] {
+    for count in 0..=total {
+      printed = share(count, total)
+      expect (printed == "0.0%") == (count == 0) and (printed == "100.0%") == (count == total)
+      expect (printed == "<0.1%") == (0 < count * 1000 < total)
+      if Hundredths.read(printed.trim_suffix("%")) is some(percent) {
+        expect percent.units * total <= count * 10_000 < (percent.units + 10) * total
+      }
+    }
+  }
+}
+
+test "a name can't send the terminal a command" {
+  file = plan_file.read(
+    "project P\u{1b}\nstart 2027-02-01\ncrew C\u{1b}\npeople 1\n"
+      + "task A\u{1b}\ndays 1\nneeds 1 C\u{1b}\ntask B\ndays 1\nneeds 1 C\u{1b}\n"
+      + "risk R\u{1b}\nchance 100%\ndelay 1\nhits B"
+  )
+  summary = of_forecast(file, forecast.run(file.project, 1, 1), [50], [])
+  expect summary.contains("2 tasks, 1 trial, seed 1.") and not summary.has('\u{1b}')
+  expect not of_trial(file, 1, 1, forecast.play_trial(file.project, 1, 1)).has('\u{1b}')
+}
