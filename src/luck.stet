@@ -17,6 +17,8 @@ pub fn draw(project: Plan, seed: Int, trial: Int) -> Luck {
     task.estimate.low <= result.own_work[id] <= task.estimate.high
   }
 
+  claim every at, risk in project.risks { is_possible(risk, result.delays[at]) }
+
   // A risk has one outcome, which is added to every task that it hits, and to no other.
   claim every id in 0..project.tasks.size {
     result.work[id]
@@ -29,6 +31,14 @@ pub fn draw(project: Plan, seed: Int, trial: Int) -> Luck {
 
   work = add_delays(own_work, project.risks, delays)
   Luck { own_work, delays, work }
+}
+
+// A risk at 0% never strikes, one at 100% always does, and a delay is within its estimate.
+pub spec fn is_possible(risk: Risk, outcome: Work?) -> Bool {
+  match outcome {
+    none => risk.chance < 100
+    some(delay) => risk.chance > 0 and risk.delay.low <= delay <= risk.delay.high
+  }
 }
 
 // What the first `count` risks add to a task.
@@ -68,9 +78,7 @@ fn strike(edit work: [Size], hits: Set<TaskId>, delay: Work) {
 }
 
 fn draw_delay(edit rng: Rng, risk: Risk) -> Work? {
-  claim if risk.chance == 0 { result is none }
-  claim if risk.chance == 100 { result is not none }
-  claim if result is some(delay) { risk.delay.low <= delay <= risk.delay.high }
+  claim is_possible(risk, result)
 
   // The delay is drawn either way, so that changing one risk's chance leaves other draws alone.
   drawn = draw_work(edit rng, risk.delay)

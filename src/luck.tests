@@ -1,4 +1,4 @@
-import ./plan { Percent }
+import ./plan { Percent, Task }
 import ./samples { plan_of, task }
 
 test "draws follow the triangular distribution" {
@@ -47,4 +47,41 @@ test "changing one risk's chance leaves the other risks alone" (seed: Int, trial
   rare = draw(plan_of([task(1)], risks: [risk(0, [0]), risk(50, [0])]), seed, trial)
   common = draw(plan_of([task(1)], risks: [risk(100, [0]), risk(50, [0])]), seed, trial)
   expect rare.delays[1] == common.delays[1]
+}
+
+test "risks and tasks are all drawn independently" {
+  uncertain = Task { ..task(1), estimate: Estimate { low: 0, likely: 500, high: 1000 } }
+  project = plan_of([uncertain, uncertain], risks: [risk(50, [0]), risk(50, [0])])
+
+  // Each of the 16 ways for these four even chances to fall should come up about 1,000 times.
+  var counts = Map<List<Bool>, Int>()
+  for trial in 0..16_000 {
+    luck = draw(project, 1, trial)
+    counts.increment(
+      luck.own_work.map(work => work < 500) + luck.delays.map(delay => delay is none)
+    )
+  }
+
+  expect counts.size == 16 and counts.all((_, count) => 880 <= count <= 1120)
+}
+
+test "a delay is drawn from the whole of its estimate" {
+  project = plan_of([task(1)], risks: [risk(50, [0])])
+  delays =
+    List.filled_by(10_000, trial => draw(project, 1, trial)).filter_map(luck => luck.delays[0])
+
+  // The triangle from 100 to 900 that peaks at 200 has a mean of 400, and an eighth below its peak.
+  expect 390 <= delays.sum(delay => Int(delay)) / delays.size <= 410
+  expect 110 <= delays.count(delay => delay < 200) * 1000 / delays.size <= 140
+}
+
+test "neighboring seeds share no trials" {
+  wide = Task { ..task(1), estimate: Estimate { low: 0, likely: 0, high: 1_000_000 } }
+  project = plan_of([wide, wide])
+  var seen = Set<List<Size>>()
+  for seed in -5..5 {
+    for trial in 1..=10 { seen.add(draw(project, seed, trial).work) }
+  }
+
+  expect seen.size == 100
 }
