@@ -17,8 +17,14 @@ pub type Board {
 }
   claim @work.size == @project.tasks.size and @progress.size == @project.tasks.size
   claim @free.size == @project.crews.size
+  claim @now >= timeline.start_of(@project.first_day)
   claim every state in @progress {
     if state is :done(slot) { slot.finish <= @now }
+  }
+
+  // No task starts before the plan does.
+  claim every state in @progress {
+    if state.slot() is some(slot) { slot.start >= timeline.start_of(@project.first_day) }
   }
 
   // No task starts before its predecessors finish.
@@ -57,8 +63,13 @@ pub spec fn are_done_by(progress: [Progress], ids: [TaskId], tick: Int) -> Bool 
   }
 }
 
+// Whether the slot has just this much working time, and no days off at either end.
 pub spec fn fits_work(task: Task, slot: Slot, work: Int) -> Bool {
-  slot.start <= slot.finish and task.calendar.work_between(slot.start, slot.finish) == work
+  if work == 0 { return slot.start == slot.finish }
+  slot.start < slot.finish
+    and task.calendar.work_between(slot.start, slot.finish) == work
+    and task.calendar.works_at(slot.start)
+    and task.calendar.works_at(slot.finish - 1)
 }
 
 // How many of a crew a task has at some time.
@@ -123,6 +134,7 @@ pub spec fn Board.has_people_for(self, id: TaskId) -> Bool {
 pub fn Board.start(edit self, id: TaskId) {
   require id < @progress.size and @progress[id] is :waiting
   proved require are_done_by(@progress, @project.tasks[id].after, @now) and @has_people_for(id)
+  proved require @work[id] > 0 and @project.tasks[id].calendar.works_at(@now)
 
   task = @project.tasks[id]
   slot = Slot { start: @now, finish: task.calendar.finish(@now, @work[id]) }
@@ -190,6 +202,7 @@ pub fn Board.slots(self) -> List<Slot> {
 pub spec fn is_sound(project: Plan, work: [Size], slots: [Slot]) -> Bool {
   slots.size == project.tasks.size
     and work.size == project.tasks.size
+    and (every slot in slots { slot.start >= timeline.start_of(project.first_day) })
     and (every id, task in project.tasks {
       every earlier in task.after {
         earlier < slots.size and slots[earlier].finish <= slots[id].start

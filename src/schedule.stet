@@ -40,7 +40,7 @@ type Walk {
   running: Heap<TaskId> = Heap(),  // With the next to finish on top.
 }
   claim every id in @unblocked { can_follow(@state, id) }
-  claim every id in @ready { can_follow(@state, id) }
+  claim every id in @ready { can_follow(@state, id) and @state.work[id] > 0 }
 
 spec fn can_follow(state: Board, id: TaskId) -> Bool {
   id < state.progress.size and are_done_by(state.progress, state.project.tasks[id].after, state.now)
