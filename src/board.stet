@@ -22,6 +22,8 @@ pub type Board {
     if state is :done(slot) { slot.finish <= @now }
   }
 
+  claim is_nothing_overdue(@progress, @now)
+
   // No task starts before the plan does.
   claim every state in @progress {
     if state.slot() is some(slot) { slot.start >= timeline.start_of(@project.first_day) }
@@ -30,6 +32,14 @@ pub type Board {
   // No task starts before its predecessors finish.
   claim every id, task in @project.tasks {
     if @progress[id].slot() is some(slot) { are_done_by(@progress, task.after, slot.start) }
+  }
+
+  // A task that has no work is passed as soon as its predecessors are done.
+  claim every id, task in @project.tasks {
+    if @work[id] == 0 and @progress[id].slot() is some(slot) {
+      slot.start == timeline.start_of(@project.first_day)
+        or is_one_done_at(@progress, task.after, slot.start)
+    }
   }
 
   // A task gets just the working time that it needs.
@@ -61,6 +71,25 @@ pub spec fn are_done_by(progress: [Progress], ids: [TaskId], tick: Int) -> Bool 
   every id in ids {
     id < progress.size and progress[id] is :done(slot) and slot.finish <= tick
   }
+}
+
+pub spec fn is_one_done_at(progress: [Progress], ids: [TaskId], tick: Int) -> Bool {
+  any id in ids {
+    id < progress.size and progress[id] is :done(slot) and slot.finish == tick
+  }
+}
+
+pub spec fn is_nothing_overdue(progress: [Progress], tick: Int) -> Bool {
+  every state in progress {
+    if state is :running(slot) { tick <= slot.finish }
+  }
+}
+
+// Whether the plan has only just begun, or one of the task's predecessors has only just finished.
+pub spec fn Board.is_first_chance(self, id: TaskId) -> Bool {
+  id < @project.tasks.size
+    and (@now == timeline.start_of(@project.first_day)
+      or is_one_done_at(@progress, @project.tasks[id].after, @now))
 }
 
 // Whether the slot has just this much working time, and no days off at either end.
@@ -130,11 +159,23 @@ pub spec fn Board.has_people_for(self, id: TaskId) -> Bool {
   }
 }
 
-// Hands a task its people.
-pub fn Board.start(edit self, id: TaskId) {
+// Whether one task's progress, and who is free, are all that has changed since `before`.
+pub spec fn Board.has_moved(self, before: Board, id: TaskId, next: Progress) -> Bool {
+  id < before.progress.size
+    and @progress == before.progress.with_item_at(id, next)
+    and identical(@project, before.project)
+    and @work == before.work
+    and @now == before.now
+}
+
+// Hands a task its people, and returns when it will finish.
+pub fn Board.start(edit self, id: TaskId) -> Tick {
   require id < @progress.size and @progress[id] is :waiting
   proved require are_done_by(@progress, @project.tasks[id].after, @now) and @has_people_for(id)
   proved require @work[id] > 0 and @project.tasks[id].calendar.works_at(@now)
+  claim if succeeds {
+    @has_moved(old self, id, :running(Slot { start: @now, finish: result }))
+  }
 
   task = @project.tasks[id]
   slot = Slot { start: @now, finish: task.calendar.finish(@now, @work[id]) }
@@ -142,11 +183,13 @@ pub fn Board.start(edit self, id: TaskId) {
   proof only_running_tasks_remain(@project.tasks, @progress, @now)
   add_people(edit @free, task, -1)
   @progress[id] = :running(slot)
+  slot.finish
 }
 
 // Takes back a task's people.
 pub fn Board.finish(edit self, id: TaskId) {
   proved require id < @progress.size and @progress[id] is :running(due) and due.finish <= @now
+  claim (old @progress)[id] is :running(ended) and @has_moved(old self, id, :done(ended))
 
   :running(slot) = @progress[id] else panic("only a running task can finish")
   proof changing_one_task(@project.tasks, @progress, id, :done(slot))
@@ -158,6 +201,8 @@ pub fn Board.finish(edit self, id: TaskId) {
 pub fn Board.pass_milestone(edit self, id: TaskId) {
   require id < @progress.size and @progress[id] is :waiting
   proved require are_done_by(@progress, @project.tasks[id].after, @now) and @work[id] == 0
+  proved require @is_first_chance(id)
+  claim @has_moved(old self, id, :done(Slot { start: @now, finish: @now }))
 
   slot = Slot { start: @now, finish: @now }
   proof changing_one_task(@project.tasks, @progress, id, :done(slot))
@@ -166,6 +211,7 @@ pub fn Board.pass_milestone(edit self, id: TaskId) {
 
 pub fn Board.advance_to(edit self, tick: Tick) {
   require tick >= @now
+  proved require is_nothing_overdue(@progress, tick)
 
   @now = tick
 }
@@ -209,6 +255,11 @@ pub spec fn is_sound(project: Plan, work: [Size], slots: [Slot]) -> Bool {
       }
     })
     and (every id, task in project.tasks { fits_work(task, slots[id], work[id]) })
+    and (every id, task in project.tasks {
+      if work[id] == 0 and slots[id].start > timeline.start_of(project.first_day) {
+        any earlier in task.after { slots.get(earlier)?.finish == slots[id].start }
+      }
+    })
     and every id, crew in project.crews {
       every tick: Int { people_busy(project.tasks, slots, id, tick) <= crew.people }
     }

@@ -6,7 +6,7 @@ test "a task keeps its people and blocks its successors until it finishes" {
   var board = Board.new(project, work)
   expect board.short_crew(1) is none
 
-  board.start(0)
+  expect board.start(0) == 300
   expect board.free == [1] and board.short_crew(1) == 0 and not board.is_unblocked(2)
 
   board.advance_to(300)

@@ -39,6 +39,10 @@ pub type Plan {
 }
   // No plan has a circular dependency.
   claim every ids: List<TaskId> { not is_loop(@tasks, ids) }
+  claim @successors.size == @tasks.size
+  claim every earlier, laters in @successors {
+    every later: TaskId { laters.has(later) == comes_after(@tasks, later, earlier) }
+  }
 
 // Why a plan could never finish.
 pub type Refusal =
@@ -60,10 +64,41 @@ pub fn Plan.new(
     }
   }
 
-  var successors = List.filled(tasks.size, Set<TaskId>())
-  for (id, earlier) in links(tasks) { successors[earlier].add(id) }
-
+  successors = successors_of(tasks)
   Plan { first_day, crews, tasks, risks, successors }
+}
+
+fn successors_of(tasks: [Task]) -> List<Set<TaskId>> {
+  claim result.size == tasks.size
+  claim every earlier, laters in result {
+    every later: TaskId { laters.has(later) == comes_after(tasks, later, earlier) }
+  }
+
+  var successors = List.filled(tasks.size, Set<TaskId>())
+  for id, task in tasks {
+    invariant every earlier, laters in successors {
+      every later: TaskId {
+        laters.has(later) == (later < id and comes_after(tasks, later, earlier))
+      }
+    }
+
+    for at, before in task.after {
+      invariant every earlier, laters in successors {
+        every later: TaskId {
+          laters.has(later)
+            == if later == id {
+              task.after[..at].has(earlier)
+            } else {
+              later < id and comes_after(tasks, later, earlier)
+            }
+        }
+      }
+
+      successors[before].add(id)
+    }
+  }
+
+  successors
 }
 
 pub fn Plan.likely_work(self) -> List<Size> { @tasks.map(task => Size(task.estimate.likely)) }

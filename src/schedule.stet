@@ -1,5 +1,5 @@
 // Plays one trial: walks the calendar, and hands free people to ready tasks by priority.
-import ./board { Board, Progress, Slot, are_done_by, is_sound }
+import ./board { Board, Slot, are_done_by, is_nothing_overdue, is_sound }
 import ./calendar { OutOfDates }
 import ./plan { CrewId, Plan, Task, TaskId }
 import ./timeline { Day, Tick, ticks_per_day }
@@ -36,27 +36,53 @@ type Walk {
   state: Board,
   waited_for: List<CrewId?>,
   unblocked: List<TaskId> = [],
-  ready: List<TaskId> = [],        // In order of priority.
-  running: Heap<TaskId> = Heap(),  // With the next to finish on top.
+  ready: List<TaskId> = [],     // In order of priority.
+  running: Heap<Due> = Heap(),  // With the next to finish on top.
 }
-  claim every id in @unblocked { can_follow(@state, id) }
+  claim every id in @unblocked { can_follow(@state, id) and @state.is_first_chance(id) }
   claim every id in @ready { can_follow(@state, id) and @state.work[id] > 0 }
+
+  // The heap has each running task once, with its finish, and has no others.
+  claim is_heap(@running.items(), is_sooner)
+  claim every due in @running.items() {
+    due.id < @state.progress.size
+      and @state.progress[due.id] is :running(slot)
+      and slot.finish == due.finish
+  }
+  claim every id, progress in @state.progress {
+    if progress is :running(slot) {
+      @running.items().count_of(Due { finish: slot.finish, id }) == 1
+    }
+  }
+
+data Due { finish: Tick, id: TaskId }
+
+fn is_sooner(a: Due, b: Due) -> Bool { a.finish < b.finish }
 
 spec fn can_follow(state: Board, id: TaskId) -> Bool {
   id < state.progress.size and are_done_by(state.progress, state.project.tasks[id].after, state.now)
 }
 
-fn Walk.next_finish(self) -> Tick? { due(@state.progress[try @running.peek()]) }
+fn Walk.next_finish(self) -> Tick? {
+  claim is_nothing_overdue(@state.progress, result else timeline.end_of_time)
+
+  proof heap_root_is_minimum(@running.items(), is_sooner)
+  @running.peek()?.finish
+}
 
 fn Walk.finish_due_tasks(edit self) {
-  while @running.peek() is some(id) and due(@state.progress[id]) <= @state.now {
-    @running.pop((a, b) => finishes_sooner(@state, a, b))
-    @state.finish(id)
-    @unblock_successors(id)
+  while @next_finish() == @state.now {
+    due = @running.pop(is_sooner) else panic("a task is due")
+    @state.finish(due.id)
+    @unblock_successors(due.id)
   }
 }
 
 fn Walk.unblock_successors(edit self, finished: TaskId) {
+  proved require finished < @state.progress.size
+    and @state.progress[finished] is :done(slot)
+    and slot.finish == @state.now
+
   for id in @state.project.successors[finished] {
     if @state.is_unblocked(id) { @unblocked.push(id) }
   }
@@ -65,6 +91,8 @@ fn Walk.unblock_successors(edit self, finished: TaskId) {
 // Milestones are passed before any people are handed out, so that a task doesn't lose its turn by
 // coming after one.
 fn Walk.queue_unblocked_tasks(edit self) {
+  claim @unblocked.is_empty()
+
   while @unblocked.pop() is some(id) {
     if @state.work[id] == 0 {
       @state.pass_milestone(id)
@@ -79,6 +107,8 @@ fn Walk.queue_unblocked_tasks(edit self) {
 // Starts every ready task that can start now. If some can't because it's their day off, returns
 // the start of tomorrow, when they should be tried again.
 fn Walk.start_ready_tasks(edit self) -> Tick? {
+  claim @unblocked == old @unblocked
+
   if @ready.is_empty() { return none }
   today = Day.of(@state.now / ticks_per_day) else fail OutOfDates {}
 
@@ -91,8 +121,8 @@ fn Walk.start_ready_tasks(edit self) -> Tick? {
       @waited_for[id] = crew
       passed_over.push(id)
     } else {
-      @state.start(id)
-      @running.push(id, (a, b) => finishes_sooner(@state, a, b))
+      finish = @state.start(id)
+      @running.push(Due { finish, id }, is_sooner)
       overtaken_count = passed_over.size
     }
   }
@@ -114,15 +144,6 @@ fn goes_first(tasks: [Task], a: TaskId, b: TaskId) -> Bool {
     (none, some(_)) => false
     (none, none) => a < b
   }
-}
-
-fn finishes_sooner(state: Board, a: TaskId, b: TaskId) -> Bool {
-  due(state.progress[a]) < due(state.progress[b])
-}
-
-fn due(progress: Progress) -> Tick {
-  :running(slot) = progress else panic("the heap only holds running tasks")
-  slot.finish
 }
 
 fn earlier_of(a: Tick?, b: Tick?) -> Tick? {
