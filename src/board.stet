@@ -1,6 +1,6 @@
 // The state of one trial: what has started, what's done and who is free. The rules that every
 // schedule must keep are claims of this type, so they hold whichever tasks the scheduler picks.
-import ./plan { CrewId, Plan, Task, TaskId }
+import ./plan { CrewId, Plan, Task, TaskId, is_loop }
 import ./timeline { Tick }
 
 // A task has its people from `start` up to `finish`, including any days off in between.
@@ -325,4 +325,17 @@ proof fn only_running_tasks_remain(tasks: [Task], progress: [Progress], now: Int
       }
     }
   }
+}
+
+// If only milestones finished at some time after the start, each would be after another of them.
+pub proof fn milestones_follow_work(project: Plan, work: [Size], slots: [Slot], tick: Int) {
+  require is_sound(project, work, slots)
+  claim if tick > timeline.start_of(project.first_day)
+      and (any slot in slots { slot.finish == tick }) {
+    any slot in slots { slot.start < slot.finish and slot.finish == tick }
+  }
+
+  spec ids = List.filled_by(slots.size, id => TaskId(id)).filter(id => slots[id].finish == tick)
+  prove every id in 0..slots.size { ids.has(id) == (slots[id].finish == tick) }
+  prove not is_loop(project.tasks, ids)
 }

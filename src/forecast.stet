@@ -27,8 +27,20 @@ pub fn play_trial(project: Plan, seed: Int, number: Trials) -> Trial {
     }
   }
 
+  // And that day is no later than it has to be: it's the plan's first, or some task works on it.
+  claim if succeeds {
+    result.last_day == project.first_day or any id, slot in result.played.slots {
+      slot.start < slot.finish
+        and (slot.finish - 1) / timeline.ticks_per_day == result.last_day
+        and project.tasks[id].calendar.works_on(result.last_day)
+    }
+  }
+
+  claim if succeeds { result.last_day >= project.first_day }
+
   drawn = luck.draw(project, seed, number)
   played = schedule.play(project, drawn.work)
+  proof board.milestones_follow_work(project, drawn.work, played.slots, played.finish())
   driving = drivers.find(project, played)
   last_day = finish_day(played.finish(), project.first_day)
   Trial { drawn, played, driving, last_day }
