@@ -6,6 +6,10 @@ import ./schedule { Schedule }
 // Where there's a tie, all the tied tasks count. A task that took no time passes the blame along,
 // but isn't counted itself.
 pub fn find(project: Plan, played: Schedule) -> List<TaskId> {
+  claim if succeeds {
+    every id: TaskId { result.count_of(id) <= 1 }
+  }
+
   slots = played.slots
   ids = List.filled_by(slots.size, id => TaskId(id))
   by_finish = ids.sorted_by(id => slots[id].finish)

@@ -19,7 +19,11 @@ pub fn Finishes.of(days: [Day]) -> Finishes {
 }
 
 // Returns how many trials finished on or before this day.
-pub fn Finishes.count_by(self, day: Day) -> Size { @days.count(finish => finish <= day) }
+pub fn Finishes.count_by(self, day: Day) -> Size {
+  claim result == @days.size - @days.count(finish => finish > day)
+
+  @days.count(finish => finish <= day)
+}
 
 // Returns the first day by which at least this share of the trials had finished.
 pub fn Finishes.day_at(self, level: Level) -> Day {
@@ -34,6 +38,11 @@ pub fn Finishes.day_at(self, level: Level) -> Day {
 pub proof fn higher_confidence_is_never_earlier(finishes: Finishes, lower: Level, higher: Level) {
   require lower <= higher
   claim finishes.day_at(lower) <= finishes.day_at(higher)
+}
+
+// A sponsor who is given a level's date, and asks for the chance of meeting it, hears no less.
+pub proof fn chance_agrees_with_level(finishes: Finishes, level: Level) {
+  claim finishes.count_by(finishes.day_at(level)) * certain >= level.units * finishes.days.size
 }
 
 test "a level gets the first day that enough trials met" {

@@ -3,7 +3,7 @@ import parallel
 import ./drivers
 import ./finishes { Finishes }
 import ./luck { Luck }
-import ./plan { Plan, TaskId }
+import ./plan { Plan, Risk, TaskId }
 import ./schedule { Schedule }
 import ./timeline { Day, finish_day }
 import ./board
@@ -37,6 +37,9 @@ pub fn play_trial(project: Plan, seed: Int, number: Trials) -> Trial {
   }
 
   claim if succeeds { result.last_day >= project.first_day }
+  claim if succeeds {
+    every id: TaskId { result.driving.count_of(id) <= 1 }
+  }
 
   drawn = luck.draw(project, seed, number)
   played = schedule.play(project, drawn.work)
@@ -63,18 +66,38 @@ pub fn Forecast.trials(self) -> Size { @finishes.days.size }
 const batch_count = 64
 
 pub fn run(project: Plan, seed: Int, trials: Trials) -> Forecast {
-  empty = Tally {
-    held_up: List.filled(project.tasks.size, 0),
-    strikes: List.filled(project.risks.size, Strikes {}),
+  // Every trial is counted once, and nothing else is.
+  claim if succeeds {
+    (every index in 0..trials { trial_at(project, seed, index) is not none })
+      and is_permutation(result.finishes.days, last_days(project, seed, 0, trials))
+      and are_counts_right(project, seed, 0, trials, result.held_up, result.strikes)
   }
 
-  total = parallel.fold(
-    trials,
+  batches = parallel.filled_by(
     batch_count,
-    empty,
-    (edit tally, index) => tally.count(project, play_trial(project, seed, index + 1)),
-    (edit tally, take later) => tally.merge(later),
+    batch => Tally.of(
+      project,
+      seed,
+      trials_before(batch, trials),
+      trials_before(batch + 1, trials),
+    ),
   )
+  prove every batch, tally in batches {
+    tally.covers(project, seed, trials_before(batch, trials), trials_before(batch + 1, trials))
+  }
+
+  var total = Tally.empty(project)
+  for batch, tally in batches {
+    invariant total.covers(project, seed, 0, trials_before(batch, trials))
+
+    spec (from, to) = (trials_before(batch, trials), trials_before(batch + 1, trials))
+    prove 0 <= from <= to
+    prove range_list(0, to) == range_list(0, from) + range_list(from, to)
+    prove last_days(project, seed, 0, to)
+      == last_days(project, seed, 0, from) + last_days(project, seed, from, to)
+    total.merge(tally)
+  }
+
   likely = schedule.play(project, project.likely_work())
   Forecast {
     seed,
@@ -85,9 +108,104 @@ pub fn run(project: Plan, seed: Int, trials: Trials) -> Forecast {
   }
 }
 
+// Returns how many of the trials are in the batches before this one.
+fn trials_before(batch: Size, trials: Trials) -> Int {
+  trials / batch_count * batch + min(batch, trials % batch_count)
+}
+
+// What the trial at this index comes to when it's played alone, as by --show-trial.
+spec fn trial_at(project: Plan, seed: Int, index: Int) -> Trial? {
+  if 0 <= index < Int.max_value() and play_trial(project, seed, index + 1) returns trial {
+    trial
+  } else {
+    none
+  }
+}
+
+spec fn last_days(project: Plan, seed: Int, from: Int, to: Int) -> [Day] {
+  range_list(from, to).map(index => trial_at(project, seed, index)?.last_day else 0)
+}
+
+spec fn are_counts_right(
+  project: Plan,
+  seed: Int,
+  from: Int,
+  to: Int,
+  held_up: [Int],
+  strikes: [Strikes],
+) -> Bool {
+  indexes = range_list(from, to)
+  held_up.size == project.tasks.size
+    and strikes.size == project.risks.size
+    and (every id, count in held_up {
+      count == indexes.count(index => was_driver(trial_at(project, seed, index), id))
+    })
+    and every at, risk in project.risks {
+      strikes[at].struck == indexes.count(index => was_struck(trial_at(project, seed, index), at))
+        and strikes[at].held_up
+          == indexes.count(index => was_held_up_by(trial_at(project, seed, index), at, risk))
+    }
+}
+
+spec fn was_driver(played: Trial?, id: TaskId) -> Bool {
+  played is some(trial) and trial.driving.has(id)
+}
+
+spec fn was_struck(played: Trial?, at: Int) -> Bool {
+  played is some(trial) and trial.drawn.delays.get(at) is some(some(_))
+}
+
+// Whether the risk really delayed a task that held up the end.
+spec fn was_held_up_by(played: Trial?, at: Int, risk: Risk) -> Bool {
+  played is some(trial)
+    and trial.drawn.delays.get(at) is some(some(delay))
+    and delay > 0
+    and any id in trial.driving { risk.hits.has(id) }
+}
+
+// What a run of trials adds up to.
 type Tally { last_days: List<Day> = [], held_up: List<Int>, strikes: List<Strikes> }
 
+spec fn Tally.covers(self, project: Plan, seed: Int, from: Int, to: Int) -> Bool {
+  @last_days == last_days(project, seed, from, to)
+    and (every index in from..to { trial_at(project, seed, index) is not none })
+    and are_counts_right(project, seed, from, to, @held_up, @strikes)
+}
+
+fn Tally.empty(project: Plan) -> Tally {
+  Tally {
+    held_up: List.filled(project.tasks.size, 0),
+    strikes: List.filled(project.risks.size, Strikes {}),
+  }
+}
+
+fn Tally.of(project: Plan, seed: Int, from: Int, to: Int) -> Tally {
+  require 0 <= from <= to
+  claim if succeeds { result.covers(project, seed, from, to) }
+
+  var tally = Tally.empty(project)
+  for index in from..to {
+    invariant tally.covers(project, seed, from, index)
+
+    trial = play_trial(project, seed, index + 1)
+    prove trial_at(project, seed, index) is some(same) and identical(same, trial)
+    tally.count(project, trial)
+  }
+
+  tally
+}
+
 fn Tally.count(edit self, project: Plan, trial: Trial) {
+  require @strikes.size == project.risks.size
+  claim @last_days == old @last_days + [trial.last_day]
+  claim @held_up.size == old @held_up.size and @strikes.size == old @strikes.size
+  claim every id, count in @held_up { count == (old @held_up)[id] + trial.driving.count_of(id) }
+  claim every at, risk in project.risks {
+    @strikes[at].struck == (old @strikes)[at].struck + (if was_struck(trial, at) { 1 } else { 0 })
+      and @strikes[at].held_up
+        == (old @strikes)[at].held_up + if was_held_up_by(trial, at, risk) { 1 } else { 0 }
+  }
+
   @last_days.push(trial.last_day)
   for id in trial.driving { @held_up[id] += 1 }
   for at, risk in project.risks {
@@ -98,6 +216,15 @@ fn Tally.count(edit self, project: Plan, trial: Trial) {
 }
 
 fn Tally.merge(edit self, later: Tally) {
+  require later.held_up.size == @held_up.size and later.strikes.size == @strikes.size
+  claim @last_days == old @last_days + later.last_days
+  claim @held_up.size == old @held_up.size and @strikes.size == old @strikes.size
+  claim every id, count in @held_up { count == (old @held_up)[id] + later.held_up[id] }
+  claim every at, sum in @strikes {
+    sum.struck == (old @strikes)[at].struck + later.strikes[at].struck
+      and sum.held_up == (old @strikes)[at].held_up + later.strikes[at].held_up
+  }
+
   @last_days.extend(later.last_days)
   for id, count in later.held_up { @held_up[id] += count }
   for at, more in later.strikes {
