@@ -1,5 +1,3 @@
-import ./board { Slot }
-import ./calendar { Calendar }
 import ./luck
 import ./plan { Crew, Task }
 import ./samples { Sketch, crowd, monday, plan_of, sketched, task }

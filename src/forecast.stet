@@ -37,9 +37,7 @@ pub fn play_trial(project: Plan, seed: Int, number: Trials) -> Trial {
   }
 
   claim if succeeds { result.last_day >= project.first_day }
-  claim if succeeds {
-    every id: TaskId { result.driving.count_of(id) <= 1 }
-  }
+  claim if succeeds { drivers.are_drivers(project, result.played, result.driving) }
 
   drawn = luck.draw(project, seed, number)
   played = schedule.play(project, drawn.work)

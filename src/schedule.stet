@@ -14,6 +14,7 @@ pub fn Schedule.finish(self) -> Tick { @slots.map(slot => slot.finish).max() els
 // `work` has the working time that each task takes in this trial.
 pub fn play(project: Plan, work: [Size]) -> Schedule {
   claim if succeeds { is_sound(project, work, result.slots) }
+  claim if succeeds { result.waited_for.size == work.size }
 
   var walk = Walk { state: Board.new(project, work), waited_for: List.filled(work.size, none) }
   for id, task in project.tasks {
@@ -39,6 +40,7 @@ type Walk {
   ready: List<TaskId> = [],     // In order of priority.
   running: Heap<Due> = Heap(),  // With the next to finish on top.
 }
+  claim @waited_for.size == @state.work.size
   claim every id in @unblocked { can_follow(@state, id) and @state.is_first_chance(id) }
   claim every id in @ready { can_follow(@state, id) and @state.work[id] > 0 }
 
