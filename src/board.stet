@@ -23,6 +23,9 @@ pub type Board {
   }
 
   claim is_nothing_overdue(@progress, @now)
+  claim every state in @progress {
+    if state.slot() is some(slot) { slot.start <= @now }
+  }
 
   // No task starts before the plan does.
   claim every state in @progress {
@@ -60,6 +63,13 @@ pub type Board {
     }
   }
 
+  // No task has ever been kept waiting when it could have started.
+  claim every id in 0..@progress.size {
+    every tick in timeline.start_of(@project.first_day)..(@progress[id].slot()?.start else @now) {
+      @work[id] == 0 or was_held_back(@project, @progress, id, tick)
+    }
+  }
+
 pub spec fn Progress.slot(self) -> Slot? {
   match self {
     :waiting => none
@@ -83,6 +93,30 @@ pub spec fn is_nothing_overdue(progress: [Progress], tick: Int) -> Bool {
   every state in progress {
     if state is :running(slot) { tick <= slot.finish }
   }
+}
+
+spec fn was_held_back(project: Plan, progress: [Progress], id: TaskId, tick: Int) -> Bool {
+  task = project.tasks.get(id) else return false
+  not task.calendar.works_at(tick)
+    or not are_done_by(progress, task.after, tick)
+    or any crew, people in task.needs {
+      crew < project.crews.size
+        and in_use(project.tasks, progress, crew, tick) + people > project.crews[crew].people
+    }
+}
+
+// Whether the task is waiting, and its predecessors are done.
+pub spec fn Board.is_ready(self, id: TaskId) -> Bool {
+  id < @progress.size
+    and @progress[id] is :waiting
+    and are_done_by(@progress, @project.tasks[id].after, @now)
+}
+
+// Whether the task lacks people, or else has no working time before `until`.
+pub spec fn Board.must_wait(self, id: TaskId, until: Int) -> Bool {
+  id < @progress.size
+    and (not @has_people_for(id)
+      or every tick in @now..until { not @project.tasks[id].calendar.works_at(tick) })
 }
 
 // Whether the plan has only just begun, or one of the task's predecessors has only just finished.
@@ -212,13 +246,18 @@ pub fn Board.pass_milestone(edit self, id: TaskId) {
 pub fn Board.advance_to(edit self, tick: Tick) {
   require tick >= @now
   proved require is_nothing_overdue(@progress, tick)
+  proved require every id in 0..@progress.size {
+    if @is_ready(id) { @must_wait(id, tick) }
+  }
 
+  proof running_tasks_stay(@project.tasks, @progress, @now, tick)
   @now = tick
 }
 
 // Returns when each task ran, once all of them are done.
 pub fn Board.slots(self) -> List<Slot> {
-  claim is_sound(@project, @work, result)
+  proved require every state in @progress { state is :done(_) }
+  claim is_sound(@project, @work, result) and is_prompt(@project, @work, result)
 
   var slots = List<Slot>()
   for at, state in @progress {
@@ -263,6 +302,21 @@ pub spec fn is_sound(project: Plan, work: [Size], slots: [Slot]) -> Bool {
     and every id, crew in project.crews {
       every tick: Int { people_busy(project.tasks, slots, id, tick) <= crew.people }
     }
+}
+
+// Whether a task only ever waits for a working day, for a predecessor or for people.
+pub spec fn is_prompt(project: Plan, work: [Size], slots: [Slot]) -> Bool {
+  slots.size == project.tasks.size and work.size == slots.size and every id, task in project.tasks {
+    every tick in timeline.start_of(project.first_day)..slots[id].start {
+      work[id] == 0
+        or not task.calendar.works_at(tick)
+        or (any earlier in task.after { earlier < slots.size and slots[earlier].finish > tick })
+        or any crew, people in task.needs {
+          crew < project.crews.size
+            and people_busy(project.tasks, slots, crew, tick) + people > project.crews[crew].people
+        }
+    }
+  }
 }
 
 spec fn people_busy(tasks: [Task], slots: [Slot], crew: CrewId, tick: Int) -> Int {
@@ -323,6 +377,40 @@ proof fn only_running_tasks_remain(tasks: [Task], progress: [Progress], now: Int
       if tick >= now {
         in_use(tasks, progress, crew, tick) <= held(tasks, progress, crew)
       }
+    }
+  }
+}
+
+// With nobody at work, any task can have its people. So if none is ready, any that were still
+// waiting would each be waiting for another, and that would be a loop.
+pub proof fn idle_means_finished(state: Board) {
+  require every progress in state.progress { progress is not :running(_) }
+  require every id in 0..state.progress.size {
+    not (state.is_ready(id) and state.has_people_for(id))
+  }
+
+  claim every progress in state.progress { progress is :done(_) }
+
+  prove every crew in 0..state.free.size { held(state.project.tasks, state.progress, crew) == 0 }
+  prove every id in 0..state.progress.size { state.has_people_for(id) }
+
+  spec ids = List
+    .filled_by(state.progress.size, id => TaskId(id))
+    .filter(id => state.progress[id] is :waiting)
+  prove every id in 0..state.progress.size { ids.has(id) == (state.progress[id] is :waiting) }
+  prove not is_loop(state.project.tasks, ids)
+}
+
+// Until the next finish, everyone whom the running tasks hold is in use.
+proof fn running_tasks_stay(tasks: [Task], progress: [Progress], now: Int, until: Int) {
+  require tasks.size == progress.size and is_nothing_overdue(progress, until)
+  require every state in progress {
+    if state is :running(slot) { slot.start <= now }
+  }
+
+  claim every crew: CrewId {
+    every tick in now..until {
+      in_use(tasks, progress, crew, tick) >= held(tasks, progress, crew)
     }
   }
 }

@@ -16,6 +16,7 @@ pub data Trial { drawn: Luck, played: Schedule, driving: List<TaskId>, last_day:
 pub fn play_trial(project: Plan, seed: Int, number: Trials) -> Trial {
   claim if succeeds {
     board.is_sound(project, result.drawn.work, result.played.slots)
+      and board.is_prompt(project, result.drawn.work, result.played.slots)
   }
 
   claim if succeeds { result.drawn == luck.draw(project, seed, number) }

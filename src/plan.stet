@@ -39,6 +39,16 @@ pub type Plan {
 }
   // No plan has a circular dependency.
   claim every ids: List<TaskId> { not is_loop(@tasks, ids) }
+
+  // No task needs more people than its crew has, or comes after a task that isn't there.
+  claim every task in @tasks {
+    every crew, people in task.needs { crew < @crews.size and people <= @crews[crew].people }
+  }
+
+  claim every task in @tasks {
+    every earlier in task.after { earlier < @tasks.size }
+  }
+
   claim @successors.size == @tasks.size
   claim every earlier, laters in @successors {
     every later: TaskId { laters.has(later) == comes_after(@tasks, later, earlier) }
