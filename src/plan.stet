@@ -66,6 +66,23 @@ pub fn Plan.new(
   take tasks: List<Task>,
   take risks: List<Risk>,
 ) -> Plan {
+  // The plan is the one that was given, with no dependency or need left out.
+  claim if succeeds {
+    result.first_day == first_day
+      and identical(result.crews, old crews)
+      and identical(result.tasks, old tasks)
+      and identical(result.risks, old risks)
+  }
+
+  // A task is only said to lack people or working days if it does.
+  claim if fails :crew_too_small(id, crew) {
+    (old tasks)[id].needs.get(crew) is some(people) and people > (old crews)[crew].people
+  }
+
+  claim if fails :no_working_day(id) {
+    every day: Day { not (old tasks)[id].calendar.works_on(day) }
+  }
+
   if find_loop(tasks) is some(ids) { fail Refusal.circular(ids) }
   for id, task in tasks {
     if not task.calendar.weekdays.has(true) { fail Refusal.no_working_day(id) }

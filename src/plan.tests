@@ -1,3 +1,4 @@
+import random
 import ./samples { plan_of, task }
 
 test "a loop is shown without the tasks that only lead to it" {
@@ -27,15 +28,37 @@ fn can_all_finish(tasks: [Task]) -> Bool {
   done.size == tasks.size
 }
 
+fn expect_refused_just_if_circular(tasks: [Task]) {
+  _ = plan_of(tasks) catch refusal {
+    :circular(shown) = refusal else panic("nothing else is wrong with these tasks")
+    expect not can_all_finish(tasks)
+    expect shown.size > 0 and Set.of(shown).size == shown.size
+    for at, id in shown { expect tasks[id].after.has(shown[(at + 1) % shown.size]) }
+    return
+  }
+
+  expect can_all_finish(tasks)
+}
+
 test "of all ways to link four tasks, just the circular ones are refused, each with a real loop" {
   ids: List<TaskId> = [0, 1, 2, 3]
   for bits in 0..1 << 16 {
-    tasks = ids.map(id => task(1, ids.filter(other => (bits >> (id * 4 + other)) & 1 == 1)))
-    found = find_loop(tasks)
-    expect (found is none) == can_all_finish(tasks)
-    if found is some(shown) {
-      expect shown.size > 0 and Set.of(shown).size == shown.size
-      for at, id in shown { expect tasks[id].after.has(shown[(at + 1) % shown.size]) }
-    }
+    expect_refused_just_if_circular(
+      ids.map(id => task(1, ids.filter(other => (bits >> (id * 4 + other)) & 1 == 1)))
+    )
   }
+}
+
+// With about one link for each task, many of these have a loop and many don't.
+test "the same goes for up to 40 tasks that are linked at random" {
+  var rng = random.new(1), circular_count = 0
+  for _ in 0..2000 {
+    count = 5 + rng.below(36)
+    var tasks = List.filled(count, task(1))
+    for _ in 0..count { tasks[rng.below(count)].after.push(rng.below(count)) }
+    expect_refused_just_if_circular(tasks)
+    if not can_all_finish(tasks) { circular_count += 1 }
+  }
+
+  expect 200 <= circular_count <= 1800
 }
