@@ -1,5 +1,8 @@
+import random { Rng }
+import time { Date }
 import ./forecast
-import ./plan { Estimate }
+import ./plan { Estimate, Hundredths }
+import ./timeline
 
 const opening = "start 2027-02-01\n"
 
@@ -55,6 +58,11 @@ test "a task can have a priority, and need people from several crews" {
   expect project.crews == [Crew { name: "A", people: 2 }, Crew { name: "B team", people: 5 }]
   task = project.tasks[0]
   expect task.needs.get(0) == 1 and task.needs.get(1) == 4 and task.priority == 3
+}
+
+test "a priority is a whole number" {
+  expect read(opening + "task t\ndays 1\npriority -2").project.tasks[0].priority == -2
+  expect mistake_in("task t\ndays 1\npriority 1.5") == "4: expected a whole number, but found '1.5'"
 }
 
 test "what a task needs has to be there" {
@@ -140,6 +148,102 @@ test "a risk that's incomplete or repeated is refused" {
 test "a chance is a percentage" {
   chance = each("0.2", "101%", "-1%", "%", "0.001%")
   expect mistake_in("{two_tasks_and_risk}chance {chance}").starts_with("8: expected a chance from")
+}
+
+// A calendar as a person would write it. Weekdays run from 1 for Monday, and days off are counted
+// from the plan's start.
+data Rota { weekdays: List<Int>, first_off: Int, last_off: Int }
+
+fn after_start(days: Int) -> Date {
+  Date.from_day_number((Date.parse("2027-02-01") else panic("a date")).day_number() + days)
+}
+
+fn Rota.works(self, days: Int) -> Bool {
+  @weekdays.has(after_start(days).weekday()) and not (@first_off <= days <= @last_off)
+}
+
+fn Rota.written(self) -> Text {
+  names = @weekdays.map(day => Text(["mon", "tue", "wed", "thu", "fri", "sat", "sun"][day - 1]))
+  "works {names.join(", ")}\noff {after_start(@first_off)} to {after_start(@last_off)}"
+}
+
+// All of them work on Wednesdays, so that any of them can be combined.
+fn any_rota(edit rng: Rng) -> Rota {
+  first_off = rng.below(40)
+  weekdays = some_of(edit rng, 7).map(day => day + 1) + [3]
+  Rota { weekdays, first_off, last_off: first_off + rng.below(9) }
+}
+
+// Returns some of the numbers below `count`, in any order.
+fn some_of(edit rng: Rng, count: Size) -> List<Size> {
+  var numbers = List.filled_by(count, number => Size(number))
+  rng.shuffle(edit numbers)
+  numbers.truncate(rng.below(count + 1))
+  numbers
+}
+
+fn any_estimate(edit rng: Rng) -> (Estimate, Text) {
+  ticks = List.filled_by(3, _ => rng.below(2000)).sorted()
+  written = ticks.map(amount => "{amount / 100}.{(amount % 100).zero_pad(2)}").join(" ")
+  (Estimate { low: ticks[0], likely: ticks[1], high: ticks[2] }, written)
+}
+
+test "a plan that's written out at random is read as it was meant" (seed: Int) {
+  var rng = random.new(seed), text = Text(opening)
+  rotas = List.filled_by(3, _ => any_rota(edit rng))
+  names = ["Early", "Standard", "Late"]
+  for at, rota in rotas { text.add("calendar {names[at]}\n{rota.written()}\n") }
+
+  // The third crew names no calendar, so it follows Standard.
+  text.add("crew c0\npeople 3\nfollows Late\ncrew c1\npeople 4\nfollows Early\ncrew c2\npeople 5\n")
+  crew_rotas = [2, 0, 1]
+
+  var meant = List<(Task, List<Int>)>()
+  for id in 0..8 {
+    (estimate, days) = any_estimate(edit rng)
+    var task = Task { name: "t{id}", estimate, calendar: Frozen.of(calendar.monday_to_friday()) }
+    var followed = List<Int>()
+    text.add("task t{id}\ndays {days}\n")
+    task.after = some_of(edit rng, id)
+    for earlier in task.after { text.add("after t{earlier}\n") }
+    for crew in some_of(edit rng, 3) {
+      task.needs[crew] = 1 + rng.below(3)
+      followed.push(crew_rotas[crew])
+      text.add("needs {task.needs[crew]} c{crew}\n")
+    }
+
+    if some_of(edit rng, 3).first() is some(own) {
+      followed.push(own)
+      text.add("follows {names[own]}\n")
+    }
+
+    task.priority = some_of(edit rng, 3).first()
+    if task.priority is some(priority) { text.add("priority {priority}\n") }
+    meant.push((task, if followed.is_empty() { [1] } else { followed }))
+  }
+
+  var risks = List<Risk>()
+  for at in 0..3 {
+    (delay, days) = any_estimate(edit rng)
+    (chance, hits) = (Hundredths.units(rng.below(10_001)), some_of(edit rng, 8) + [at])
+    text.add(
+      "risk r{at}\nchance {chance}%\ndelay {days}\nhits {hits.map(id => "t{id}").join(", ")}\n"
+    )
+    risks.push(Risk { name: "r{at}", chance, delay, hits: Set.of(hits) })
+  }
+
+  project = read(text).project
+  expect project.crews.map(crew => Int(crew.people)) == [3, 4, 5]
+  expect project.risks == risks and project.tasks.size == meant.size
+  for id, (task, followed) in meant {
+    found = project.tasks[id]
+    expect found == Task { ..task, calendar: found.calendar }
+    expect found.needs.keys() == task.needs.keys()
+    for days in 0..50 {
+      expect found.calendar.works_on(timeline.day_of(after_start(days)))
+        == followed.all(at => rotas[at].works(days))
+    }
+  }
 }
 
 const clinic: [u8] = embed "../examples/clinic.plan"

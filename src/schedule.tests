@@ -1,4 +1,4 @@
-import ./samples { Sketch, plan_of, sketched, task }
+import ./samples { Sketch, crowd, plan_of, sketched, task }
 
 fn starts(project: Plan) -> List<Int> {
   play(project, project.likely_work()).slots.map(slot => Int(slot.start))
@@ -17,6 +17,12 @@ test "people go to the lowest priority number, and then by the plan's order" {
   ]
 
   expect starts(plan_of(tasks)) == [500, 300, 200, 400]
+}
+
+test "any priority number, however large or negative, goes before none" {
+  priorities: List<Int?> = [none, Int.max_value(), 0, -1, Int.min_value()]
+  tasks = priorities.map(priority => task(1, people: 1, priority: priority))
+  expect starts(plan_of(tasks)) == [600, 500, 400, 300, 200]
 }
 
 test "a small task passes a larger one that doesn't fit yet" {
@@ -71,10 +77,17 @@ fn model(project: Plan) -> List<(Int?, Int?)> {
   ids.map(id => (began[id], ended[id]))
 }
 
-test "a schedule matches a walk through every half day" (sketches: List<Sketch>) {
-  project = sketched(sketches)
+fn expect_model_schedule(project: Plan) {
   expected = model(project)
   for id, slot in play(project, project.likely_work()).slots {
     expect expected[id].0 == slot.start and expected[id].1 == slot.finish
   }
+}
+
+test "a schedule matches a walk through every half day" (sketches: List<Sketch>) {
+  expect_model_schedule(sketched(sketches))
+}
+
+test "so do the schedules of crowded plans" {
+  for seed in 0..2000 { expect_model_schedule(sketched(crowd(seed))) }
 }
