@@ -138,12 +138,64 @@ test "one trial's schedule shows who waited for whom" with scenarios {
   })
 }
 
+const clinic: [u8] = embed "../examples/clinic.plan"
+const readme: [u8] = embed "../README.md"
+
+// A change to the order of the draws would change every report that users have kept.
+test "the sample plan still gives the report that README.md shows" with scenarios {
+  with_tool(() => {
+    printed = run_command("- --by 2027-04-30", input: clinic).stdout
+    indented = printed.lines().map(line => if line.is_empty() { Text("") } else { "    {line}" })
+    expect readme.contains("clinic.plan --by 2027-04-30\n{indented.join("\n")}\n\nThe date")
+  })
+}
+
+fn row_of(name: Str, printed: Str) -> Text {
+  printed.lines().first_where(line => line.starts_with("{name} ")) else panic("no row for {name}")
+}
+
+test "a report adds up the trials that --show-trial prints" with scenarios {
+  with_tool(() => {
+    report = run_command("- --seed 5 -n 10 -c 10 -c 70 -c 100", input: clinic).stdout
+    var trials = List<Text>()
+    for number in 1..=10 {
+      trials.push(run_command("- --seed 5 --show-trial {number}", input: clinic).stdout)
+    }
+
+    // Each is a weekday and then a date.
+    finishes = trials
+      .map(trial => Text(row_of("Finishes", trial).trim_prefix("Finishes ").trim_suffix(".")))
+      .sorted_by(finish => finish[4..])
+    expect report.contains(
+      " 10%  {finishes[0]}\n       70%  {finishes[6]}\n      100%  {finishes[9]}\n"
+    )
+    for task in ["Permit", "Deliver scanner", "Wiring", "Fire alarm", "Plumbing", "Inspection"] {
+      count = trials.count(trial => row_of(task, trial).contains(" yes"))
+      expect row_of(task, report).contains(" {count * 10}.0%")
+    }
+
+    for risk in ["Asbestos", "Port strike"] {
+      count = trials.count(trial => trial.contains("{risk} struck"))
+      expect row_of(risk, report).trim_prefix(risk).words().first() == "{count * 10}.0%"
+    }
+  })
+}
+
 test "a plan that's refused exits with 1, and says where and why" with scenarios {
   with_tool(() => {
     write_file("loop.plan", shed.replace("days 5", "days 5\nafter Roof"))
     expect run_command("loop.plan") == CommandResult {
       exit_code: 1,
       stderr: "odds: loop.plan:3: circular dependency: 'Walls' is after 'Roof', which is after 'Walls'\n",
+    }
+
+    expect run_command("-", input: "start 2027-02-01")
+      == CommandResult { exit_code: 1, stderr: "odds: standard input: the plan has no tasks\n" }
+
+    // Its likely estimates fit, but some of its trials don't, and they mustn't just be left out.
+    expect run_command("-", input: "start 9999-12-27\ntask Late\ndays 1 1 5.5") == CommandResult {
+      exit_code: 1,
+      stderr: "odds: standard input: the work can run past the year 9999\n",
     }
 
     expect run_command("-", input: shed.replace("2027-02-01", "9999-12-30")) == CommandResult {

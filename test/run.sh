@@ -26,6 +26,14 @@ expect_text out '2 tasks, 10,000 trials, seed 1.'
 mv out first
 expect_exit 0 "$PROGRAM" - < shed.plan
 diff first out
+expect_exit 0 env STET_CORES=1 "$PROGRAM" shed.plan
+diff first out
+
+# A report that can't be written isn't passed off as a success.
+if [ -w /dev/full ]; then
+  expect_exit 3 sh -c '"$PROGRAM" shed.plan > /dev/full'
+  expect_text err 'the report is incomplete'
+fi
 
 # A loop is shown in full, however long it is.
 awk 'BEGIN {
