@@ -38,6 +38,13 @@ test "a risk strikes all its tasks alike or none of them, as often as its chance
   expect 2850 <= struck <= 3150
 }
 
+test "a chance of less than 1% is kept, and so is one just short of 100%" {
+  project = plan_of([task(1)], risks: [risk(0.5, [0]), risk(99.5, [0])])
+  outcomes = List.filled_by(20_000, trial => draw(project, 1, trial).delays)
+  expect 70 <= outcomes.count(delays => delays[0] is not none) <= 130
+  expect 70 <= outcomes.count(delays => delays[1] is none) <= 130
+}
+
 test "two risks on one task add up" {
   luck = draw(plan_of([task(1)], risks: [risk(100, [0]), risk(100, [0])]), 1, 1)
   expect luck.delays is [some(first), some(second)] and luck.work[0] == 100 + first + second

@@ -27,6 +27,23 @@ test "a line that's out of shape is refused" {
   expect mistake_in("task a\nafter b,") == "2: 'after' has an empty item"
 }
 
+// One that was let through anywhere else would be ignored, and its writer wouldn't know.
+test "a detail is only accepted under the headings that use it" {
+  accepted = Heading.all.map(kind => {
+    details = Detail.all.filter(detail => mistake_in("{kind.name} a\n{detail.name} 1") == "none")
+    "{kind.name}:{details.map(detail => " {detail.name}").join("")}"
+  })
+
+  expect accepted == [
+    "project:",
+    "start:",
+    "calendar: works off",
+    "crew: people follows",
+    "task: follows days after needs priority",
+    "risk: chance delay hits",
+  ]
+}
+
 test "a name has to be unique, and fit in a list" {
   expect mistake_in("task Été\ntask été") == "2: task 'été' is already on line 1"
   expect mistake_in("task a, b") == "1: a name can't have a comma in it"

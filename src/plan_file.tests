@@ -50,6 +50,16 @@ test "a dependency has to exist, and a loop is shown" {
     == "2: circular dependency: 'a' is after 'c', which is after 'b', which is after 'a'"
 }
 
+test "a refusal names the tasks and the crew that are at fault, and no others" {
+  before =
+    "crew A\npeople 5\ncrew B\npeople 2\ncalendar c\nworks sun\ntask fine\ndays 1\ntask t\ndays 1\n"
+  expect mistake_in(before + "needs 3 A, 3 B") == "10: 't' needs more people than the 2 in 'B'"
+  expect mistake_in(before + "needs 1 A\nfollows c")
+    == "10: the calendars of 't' and its crews have no working day in common"
+  expect mistake_in(before + "after fine, u\ntask u\ndays 1\nafter t")
+    == "10: circular dependency: 't' is after 'u', which is after 't'"
+}
+
 test "a task can have a priority, and need people from several crews" {
   project = read(
     opening

@@ -105,6 +105,34 @@ test "a share is never overstated, and only never is 0%" {
   }
 }
 
+test "a schedule is in order of starts, with each task's own first day and crew" {
+  file = plan_file.read("""
+    start 2027-02-01
+    crew Joiners
+      people 1
+    crew Tilers
+      people 1
+    task Splashback
+      days 1
+      needs 1 Tilers
+    task Floor
+      days 2
+      needs 1 Tilers
+      priority 1
+    task Units
+      days 6
+      needs 1 Joiners
+    """)
+
+  expect schedule_table(file.project, forecast.play_trial(file.project, 1, 1)) == """
+    Task        Start           Finish          Days  Held up the end  Waited for
+    Floor       Mon 2027-02-01  Tue 2027-02-02  2.00
+    Units       Mon 2027-02-01  Mon 2027-02-08  6.00  yes
+    Splashback  Wed 2027-02-03  Wed 2027-02-03  1.00                   Tilers
+
+    """
+}
+
 test "a name can't send the terminal a command" {
   file = plan_file.read(
     "project P\u{1b}\nstart 2027-02-01\ncrew C\u{1b}\npeople 1\n"
