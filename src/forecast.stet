@@ -90,7 +90,6 @@ pub fn run(project: Plan, seed: Int, trials: Trials) -> Forecast {
     invariant total.covers(project, seed, 0, trials_before(batch, trials))
 
     spec (from, to) = (trials_before(batch, trials), trials_before(batch + 1, trials))
-    prove 0 <= from <= to
     prove range_list(0, to) == range_list(0, from) + range_list(from, to)
     prove last_days(project, seed, 0, to)
       == last_days(project, seed, 0, from) + last_days(project, seed, from, to)

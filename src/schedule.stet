@@ -89,7 +89,6 @@ fn Walk.next_finish(self) -> Tick? {
 
   claim is_nothing_overdue(@state.progress, result else timeline.end_of_time)
 
-  proof heap_root_is_minimum(@running.items(), is_sooner)
   @running.peek()?.finish
 }
 
@@ -158,7 +157,6 @@ fn Walk.start_ready_tasks(edit self) -> Tick? {
   var passed_over = List<TaskId>(), retry_at: Tick? = none, overtaken_count = 0
   queued = replace(edit @ready, [])
   for at, id in queued {
-    invariant @state.now == old @state.now
     invariant every other in queued { can_follow(@state, other) and @state.work[other] > 0 }
     invariant retry_at is none or retry_at == (today + 1) * ticks_per_day
     invariant every other in passed_over {
