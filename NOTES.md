@@ -10,14 +10,17 @@
   another task depends on it.
 
 ## Rules that must always hold
-1. No task starts before its predecessors finish.
+1. No task starts before the plan's start date, or before its predecessors finish.
 2. No task uses more people than are free.
 3. A task gets all the time that it needs, and only working days count toward it.
-4. Circular dependencies are refused, with the loop shown.
-5. A higher confidence level never gets an earlier date, and the date for 80% was met in at least
+4. A task only waits for a predecessor, a working day or people.
+5. A trial finishes on the last day that any task works, or on the start date if none does.
+6. Circular dependencies are refused, with the loop shown.
+7. A higher confidence level never gets an earlier date, and the date for 80% was met in at least
    80% of the trials.
-6. A shared risk strikes all its tasks or none.
-7. The same plan and seed always give the same report.
+8. A shared risk strikes all its tasks or none.
+9. A report counts every trial once.
+10. The same plan and seed always give the same report.
 
 ## Other rules that a user would notice
 - Work begins on the morning of the start date. Time is counted in hundredths of a day, so people who
@@ -29,6 +32,9 @@
 - Where tasks tie for holding up the end, they all count. A task that waited for people blames those
   that had them and not its predecessors. If it was short of several crews just before it started,
   it blames the first that it lists.
+- Predecessors tie if only the task's days off lie between their finishes. A milestone has no days
+  off, so it blames just those that finished at the very moment that it was passed.
+- A risk whose delay is drawn as 0 has struck, but hasn't held up the end.
 - Tasks' durations and different risks are all drawn independently, and delays to one task add up.
 - A calendar doesn't inherit Standard's days off.
 - A plan is refused if a task needs more people than its crew has, if its calendars share no day of

@@ -108,23 +108,39 @@ crew. 20,000 tasks take about half a minute.
 
 ## What's proved, and what's tested
 
-These are proved, for every plan once it has been read, and every trial that reaches its end:
+These are proved, for every plan once it has been read, and every trial that reaches its end. Each
+item also says where its proof stops.
 
-- No task starts before its predecessors finish.
+- No task starts before the plan's start date, or before its predecessors finish.
 - At no time are more of a crew in use than it has.
-- Between a task's start and its finish there's exactly the working time that was drawn for it, and
-  no task runs past the day on which its trial is said to finish. Which days are working days is only
-  tested.
-- A risk adds the same delay to all its tasks or to none, and never to another task. Every draw lies
-  between its low and its high.
-- No plan with a circular dependency is accepted. That other plans are accepted, and that the loop
-  shown is a real one, is only tested, on every way to link four tasks.
+- Every task gets its turn, and only ever waits for a predecessor, a working day or people. One that
+  takes no time is passed as soon as its predecessors are done. That people go to the task with the
+  best priority is only tested, against a slow model.
+- Between a task's start and its finish there's exactly the working time that was drawn for it, with
+  no days off at either end. Which days are working days is only tested.
+- No task runs past the day on which its trial is said to finish, and some task works on that day,
+  unless it's the start date.
+- A risk adds the same delay to all its tasks or to none, and never to another task. One at 0% never
+  strikes, and one at 100% always does. Every duration and delay that's drawn lies between its low
+  and its high. That draws are independent and have the right distribution is only tested.
+- The tasks that held up a trial's end are those that took some time and either finished last or
+  were waited for, as described above, and no others. This relies on the trial's record of which
+  crew each task was short of, which is only tested, against a model that sees just the schedule.
+- A forecast counts each trial once: its last day, the tasks that held up its end, the risks that
+  struck, and the risks that delayed one of those tasks.
 - A higher confidence level never gets an earlier date, and each level gets the first date that
-  enough trials met. Gathering the trials' dates is only tested.
+  enough trials met. The chance of finishing by that date is at least the level.
+- No plan with a circular dependency is accepted, nor one with a task that needs more people than
+  its crew has. That other plans are accepted, and that the loop shown is a real one, is only
+  tested, on every way to link four tasks and on random ways to link up to 40.
 
-The compiler checks that making a report uses no clock, no outside randomness and no other file. It's
-checked in every trial that every task got its turn.
+The proofs take the claims of Stet's libraries as given, and that work on several cores has a plain
+loop's result. The compiler checks that making a report uses no clock, no outside randomness and no
+other file. It's checked in every trial that no task starts twice.
 
-The rest is only tested: that people go to tasks by priority and without needless waiting (against a
-slow model), that draws have the right distribution, which tasks held up the end, reading the plan,
-and printing the report.
+The rest is only tested:
+
+- Reading the plan and the options, by examples and by plans that are written out at random.
+- Printing the report, including its rounding, and that it adds up what `--show-trial` prints.
+- The date on likely estimates alone.
+- That a trial does reach its end, unless it runs past the year 9999.
