@@ -101,6 +101,12 @@ test "the standard calendar is Monday to Friday, unless the plan has its own" {
     == "xx.x..x"
 }
 
+test "the standard calendar can be named, though the plan hasn't written one" {
+  six_days = "calendar Six days\nworks mon to sat\ncrew A\npeople 1\nfollows Six days\n"
+  expect first_week(six_days + "task t\ndays 1\nneeds 1 A\nfollows Standard") == "xxxxx.."
+  expect first_week("crew A\npeople 1\nfollows standard\ntask t\ndays 1\nneeds 1 A") == "xxxxx.."
+}
+
 test "a task works only when its own calendar and its crews' all do" {
   before = """
     calendar Six days
