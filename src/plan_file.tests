@@ -190,6 +190,9 @@ fn any_rota(edit rng: Rng) -> Rota {
   Rota { weekdays, first_off, last_off: first_off + rng.below(9) }
 }
 
+// What Standard is in a plan that doesn't write it. Its one day off is before the start.
+const unwritten_standard = Rota { weekdays: [1, 2, 3, 4, 5], first_off: -1, last_off: -1 }
+
 // Returns some of the numbers below `count`, in any order.
 fn some_of(edit rng: Rng, count: Size) -> List<Size> {
   var numbers = List.filled_by(count, number => Size(number))
@@ -204,14 +207,24 @@ fn any_estimate(edit rng: Rng) -> (Estimate, Text) {
   (Estimate { low: ticks[0], likely: ticks[1], high: ticks[2] }, written)
 }
 
-test "a plan that's written out at random is read as it was meant" (seed: Int) {
+test "a plan that's written out at random is read as it was meant" (
+  seed: Int,
+  is_standard_written: Bool,
+) {
   var rng = random.new(seed), text = Text(opening)
-  rotas = List.filled_by(3, _ => any_rota(edit rng))
+  var rotas = List.filled_by(3, _ => any_rota(edit rng))
   names = ["Early", "Standard", "Late"]
-  for at, rota in rotas { text.add("calendar {names[at]}\n{rota.written()}\n") }
+  for at, name in names {
+    if name == "Standard" and not is_standard_written {
+      rotas[at] = unwritten_standard
+    } else {
+      text.add("calendar {name}\n{rotas[at].written()}\n")
+    }
+  }
 
-  // The third crew names no calendar, so it follows Standard.
+  // The third crew follows Standard, whether or not it says so.
   text.add("crew c0\npeople 3\nfollows Late\ncrew c1\npeople 4\nfollows Early\ncrew c2\npeople 5\n")
+  if rng.below(2) == 0 { text.add("follows Standard\n") }
   crew_rotas = [2, 0, 1]
 
   var meant = List<(Task, List<Int>)>()
