@@ -119,8 +119,12 @@ pub fn Names.of(kind: Heading, sections: [Section]) -> Names {
   Names { kind, positions }
 }
 
-pub fn Names.get(self, name: Str) -> Size? { @positions.get(unicode.name_key(name)) }
+// A name that no section has gets the position after the last.
+pub fn Names.get_or_add(edit self, name: Str) -> Size {
+  @positions.get_or_insert(unicode.name_key(name), @positions.size)
+}
 
 pub fn Names.find(self, line: Line) -> Size {
-  @get(line.value) else fail line.mistake("there's no {@kind.name} called '{line.value}'")
+  @positions.get(unicode.name_key(line.value))
+    else fail line.mistake("there's no {@kind.name} called '{line.value}'")
 }

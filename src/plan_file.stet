@@ -52,9 +52,9 @@ type Calendars {
 }
 
 fn read_calendars(sections: [Section]) -> Calendars {
-  names = Names.of(:calendar, sections)
-  list = sections.map(read_calendar) + [calendar.monday_to_friday()]
-  standard = names.get("Standard") else (list.size - 1)
+  var names = Names.of(:calendar, sections), list = sections.map(read_calendar)
+  standard = names.get_or_add("Standard")
+  if standard == list.size { list.push(calendar.monday_to_friday()) }
   Calendars { names, list, standard }
 }
 
