@@ -19,3 +19,12 @@ awk 'BEGIN {
 "$PROGRAM" queue.plan --trials 1000 > out
 grep -qF '95%  Fri 2029-12-28' out
 test "$(grep -c '100.0%  #' out)" = 1000
+
+# 20,000 one-day tasks queue for one person, and take 4,000 weeks. This needs a second or two.
+awk 'BEGIN {
+  print "start 2027-02-01\ncrew Solo\npeople 1"
+  for (i = 0; i < 20000; i++) print "task t" i "\ndays 1\nneeds 1 Solo"
+}' > backlog.plan
+timeout 50 "$PROGRAM" backlog.plan --trials 500 > out || { echo "the backlog took too long"; exit 1; }
+grep -qF '95%  Fri 2103-09-28' out
+test "$(grep -c '100.0%  #' out)" = 20000
