@@ -1,0 +1,53 @@
+#!/bin/sh
+# Checks that a trial's time grows in step with the plan, whatever its shape. $PROGRAM plays 32 times
+# the tasks for a 32nd of the trials, which should take about as long. Time that grew with the square
+# of the plan would be 32 times as long.
+set -eu
+
+# Takes a count of tasks, and awk's code to print the details of task i.
+plan() {
+  awk -v count="$1" 'BEGIN {
+    srand(1)
+    print "start 2027-02-01\ncalendar Six days\nworks mon to sat"
+    for (c = 0; c < 10; c++) print "crew c" c "\npeople 5" (c % 2 ? "\nfollows Six days" : "")
+    for (i = 0; i < count; i++) { print "task t" i "\ndays 1 2 4"; '"$2"' }
+  }'
+}
+
+# This is the processor's time and not the clock's, so that other work on the machine doesn't count.
+milliseconds_to_play() {
+  ("$PROGRAM" "$1" --trials "$2" > out && times > spent) || exit 1
+  awk -F '[ms]' 'NR == 2 { printf "%d", ($1 * 60 + $2) * 1000 }' spent
+}
+
+exit_code=0
+check() {
+  plan 500 "$2" > small.plan
+  plan 16000 "$2" > large.plan
+  small=$(milliseconds_to_play small.plan 6400)
+  large=$(milliseconds_to_play large.plan 200)
+  echo "$1: $small ms for the small plan, and $large ms for the large one"
+  if [ "$large" -gt $((small * 4)) ]; then
+    echo "  That's more than four times as long."
+    exit_code=1
+  fi
+}
+
+in_a_row='if (i > 0) print "after t" (i - 1)'
+any_crew='print "needs " 1 + int(rand() * 4) " c" int(rand() * 10)'
+
+check 'in a row' "$in_a_row"
+check 'side by side' ''
+check 'all after the first' 'if (i > 0) print "after t0"'
+check 'the last after all the others' '
+  if (i == count - 1) for (j = 0; j < i; j++) print "after t" j
+  else '"$in_a_row"
+check 'queued for one crew' 'print "needs 2 c0"'
+check 'queued for two crews at once' 'print (i % 2 ? "needs 2 c0, 1 c1" : "needs 3 c1")'
+check 'jobs of four steps, for ten crews' "$any_crew"'
+  print "priority " int(rand() * 5)
+  if (i % 4 > 0) print "after t" (i - 1)'
+check 'a risk for each task' "$in_a_row"'
+  print "risk r" i "\nchance 50%\ndelay 1\nhits t" i'
+
+exit "$exit_code"
