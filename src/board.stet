@@ -1,7 +1,7 @@
 // The state of one trial: what has started, what's done and who is free. The rules that every
 // schedule must keep are claims of this type, so they hold whichever tasks the scheduler picks.
 import ./plan { CrewId, Plan, Task, TaskId, is_loop }
-import ./timeline { Tick }
+import ./timeline { Day, Tick, ticks_per_day }
 
 // A task has its people from `start` up to `finish`, including any days off in between.
 pub data Slot { start: Tick, finish: Tick }
@@ -187,6 +187,19 @@ pub fn Board.short_crew(self, id: TaskId) -> CrewId? {
   none
 }
 
+// Whether it's one of the task's working days, and its people are free.
+pub fn Board.can_start(self, id: TaskId) -> Bool {
+  claim result == @is_open_to(id)
+
+  @short_crew(id) is none
+    and Day.of(@now / ticks_per_day) is some(today)
+    and @project.tasks[id].calendar.works_on(today)
+}
+
+pub spec fn Board.is_open_to(self, id: TaskId) -> Bool {
+  @has_people_for(id) and @project.tasks[id].calendar.works_at(@now)
+}
+
 pub spec fn Board.has_people_for(self, id: TaskId) -> Bool {
   id < @project.tasks.size and every crew, people in @project.tasks[id].needs {
     crew < @free.size and people <= @free[crew]
@@ -210,6 +223,9 @@ pub fn Board.start(edit self, id: TaskId) -> Tick {
   claim if succeeds {
     @has_moved(old self, id, :running(Slot { start: @now, finish: result }))
   }
+
+  claim if fails { identical(self, old self) }
+  claim every crew, people in @free { people <= (old @free)[crew] }
 
   task = @project.tasks[id]
   slot = Slot { start: @now, finish: task.calendar.finish(@now, @work[id]) }
@@ -399,6 +415,17 @@ pub proof fn idle_means_finished(state: Board) {
     .filter(id => state.progress[id] is :waiting)
   prove every id in 0..state.progress.size { ids.has(id) == (state.progress[id] is :waiting) }
   prove not is_loop(state.project.tasks, ids)
+}
+
+// What holds up one task holds up all of its kind.
+pub proof fn kinds_wait_together(state: Board) {
+  claim every id, kind in state.project.kind_of {
+    state.has_people_for(id) == state.has_people_for(kind)
+      and state.is_open_to(id) == state.is_open_to(kind)
+  } by {
+    prove plan.are_alike(state.project.tasks[id], state.project.tasks[kind])
+    prove state.has_people_for(id) == state.has_people_for(kind)
+  }
 }
 
 // Until the next finish, everyone whom the running tasks hold is in use.

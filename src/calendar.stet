@@ -16,6 +16,11 @@ pub fn Calendar.works_on(self, day: Day) -> Bool {
   @weekdays[day_of_week(day)] and not @days_off.has(day)
 }
 
+pub proof fn same_days_work_alike(a: Calendar, b: Calendar) {
+  require a.weekdays == b.weekdays and a.days_off.key() == b.days_off.key()
+  claim every day: Day { a.works_on(day) == b.works_on(day) }
+}
+
 // Keeps only the days that `other` works too.
 pub fn Calendar.restrict_to(edit self, other: Calendar) {
   claim every day: Day {

@@ -1,6 +1,6 @@
 import ./luck
 import ./plan { Crew, Task }
-import ./samples { Sketch, crowd, monday, plan_of, sketched, task }
+import ./samples { Sketch, crowd, monday, plan_of, queues, sketched, task }
 
 fn drivers_of(project: Plan) -> List<TaskId> {
   find(project, schedule.play(project, project.likely_work()))
@@ -106,6 +106,14 @@ test "with crews and calendars, just the tasks that a model blames held up the e
 test "the model blames the same tasks in crowded plans" {
   for seed in 0..2000 {
     project = sketched(crowd(seed))
+    expect_model_blame(project, project.likely_work())
+    expect_model_blame(project, luck.draw(project, seed, 1).work)
+  }
+}
+
+test "the model blames the same tasks in long queues" {
+  for seed in 0..500 {
+    project = sketched(queues(seed))
     expect_model_blame(project, project.likely_work())
     expect_model_blame(project, luck.draw(project, seed, 1).work)
   }

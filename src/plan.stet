@@ -7,6 +7,10 @@ import ./timeline { Day, Work }
 pub type TaskId = Size
 pub type CrewId = Size
 
+// Tasks are of one kind if they need the same people on the same days. The first of them stands for
+// the kind.
+pub type Kind = TaskId
+
 pub type People = Int where it >= 1
 
 pub type Hundredths = Decimal(2)
@@ -36,6 +40,7 @@ pub type Plan {
   pub readonly tasks: List<Task>,
   pub readonly risks: List<Risk>,
   pub readonly successors: List<Set<TaskId>>,  // For each task, those that come right after it.
+  pub readonly kind_of: List<Kind>,            // For each task.
 }
   // No plan has a circular dependency.
   claim every ids: List<TaskId> { not is_loop(@tasks, ids) }
@@ -53,6 +58,9 @@ pub type Plan {
   claim every earlier, laters in @successors {
     every later: TaskId { laters.has(later) == comes_after(@tasks, later, earlier) }
   }
+
+  claim @kind_of.size == @tasks.size
+  claim every id, kind in @kind_of { kind < @tasks.size and are_alike(@tasks[id], @tasks[kind]) }
 
 // Why a plan could never finish.
 pub type Refusal =
@@ -92,7 +100,44 @@ pub fn Plan.new(
   }
 
   successors = successors_of(tasks)
-  Plan { first_day, crews, tasks, risks, successors }
+  kind_of = kinds_of(tasks)
+  Plan { first_day, crews, tasks, risks, successors, kind_of }
+}
+
+pub spec fn are_alike(a: Task, b: Task) -> Bool {
+  a.needs == b.needs and every day: Day { a.calendar.works_on(day) == b.calendar.works_on(day) }
+}
+
+// The order of a task's needs counts too, since it decides which crew is blamed for a wait.
+data Demand { needs: List<MapEntry<CrewId, People>>, weekdays: [Bool; 7] }
+
+fn kinds_of(tasks: [Task]) -> List<Kind> {
+  claim result.size == tasks.size
+  claim every id, kind in result { kind < tasks.size and are_alike(tasks[id], tasks[kind]) }
+
+  // A set of days off is large, so it has a map of its own, which copies each set just once.
+  var by_days_off = Map<List<u64>, Map<Demand, Kind>>(), kinds = List<Kind>()
+  for id, task in tasks {
+    invariant kinds.size == id
+    invariant every at, first in kinds { first < id and are_alike(tasks[at], tasks[first]) }
+    invariant every days_off, firsts in by_days_off {
+      every key, kind in firsts {
+        kind < id
+          and tasks[kind].calendar.days_off.key() == days_off
+          and tasks[kind].calendar.weekdays == key.weekdays
+          and tasks[kind].needs.entry_list() == key.needs
+      }
+    }
+
+    edit by_demand = by_days_off.get_or_insert(task.calendar.days_off.key(), Map())
+    demand = Demand { needs: task.needs.entry_list(), weekdays: task.calendar.weekdays }
+    kind = Kind(by_demand.get_or_insert(demand, id))
+    proof calendar.same_days_work_alike(task.calendar, tasks[kind].calendar)
+    prove are_alike(task, tasks[kind])
+    kinds.push(kind)
+  }
+
+  kinds
 }
 
 fn successors_of(tasks: [Task]) -> List<Set<TaskId>> {

@@ -1,3 +1,4 @@
+import bitset { BitSet }
 import random
 import ./samples { plan_of, task }
 
@@ -15,6 +16,20 @@ test "a task can need a whole crew, but no more" {
 test "a task needs some day to work on" {
   idle = Task { ..task(1), calendar: Frozen.of(Calendar { weekdays: [false; 7] }) }
   expect plan_of([idle]) fails :no_working_day(0)
+}
+
+test "tasks are of one kind if they need the same people on the same days" {
+  holiday = Frozen.of(Calendar { ..calendar.monday_to_friday(), days_off: BitSet.of([3]) })
+  tasks = [
+    task(1, people: 1),
+    task(1, people: 2),
+    task(5, [1], people: 1, priority: 1),
+    Task { ..task(1, people: 1), calendar: holiday },
+    Task { ..task(1, people: 1), calendar: Frozen.of(Calendar { weekdays: [true; 7] }) },
+    Task { ..task(2, people: 1), calendar: holiday },
+  ]
+
+  expect plan_of(tasks, 2).kind_of == [0, 1, 0, 3, 4, 3]
 }
 
 fn can_all_finish(tasks: [Task]) -> Bool {

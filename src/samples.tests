@@ -86,3 +86,14 @@ pub fn crowd(seed: Int) -> List<Sketch> {
     priority: Few.of(rng.below(6)),
   })
 }
+
+// Two crowds whose tasks have just three sets of people and days, so that many wait in the same
+// queue.
+pub fn queues(seed: Int) -> List<Sketch> {
+  var rng = random.new(seed)
+  sketches = crowd(seed) + crowd(-1 - seed)
+  sketches.map(sketch => {
+    like = sketches[rng.below(3)]
+    Sketch { ..sketch, people: like.people, week: like.week }
+  })
+}

@@ -1,9 +1,10 @@
 // Plays one trial: walks the calendar, and hands free people to ready tasks by priority.
+import ./backlog { Backlog, goes_first }
 import ./board {
   Board, Slot, are_done_by, idle_means_finished, is_nothing_overdue, is_prompt, is_sound,
 }
 import ./calendar { OutOfDates }
-import ./plan { CrewId, Plan, Task, TaskId }
+import ./plan { CrewId, Kind, Plan, TaskId }
 import ./timeline { Day, Tick, ticks_per_day }
 
 pub data Schedule {
@@ -21,7 +22,12 @@ pub fn play(project: Plan, work: [Size]) -> Schedule {
 
   claim if succeeds { result.waited_for.size == work.size }
 
-  var walk = Walk { state: Board.new(project, work), waited_for: List.filled(work.size, none) }
+  var walk = Walk {
+    state: Board.new(project, work),
+    ready: Backlog.new(project),
+    waits: Waits.new(work.size),
+  }
+
   for id, task in project.tasks {
     if task.after.is_empty() { walk.unblocked.push(id) }
   }
@@ -31,26 +37,29 @@ pub fn play(project: Plan, work: [Size]) -> Schedule {
 
     walk.finish_due_tasks()
     walk.queue_unblocked_tasks()
-    retry_at = walk.start_ready_tasks()
+    walk.start_ready_tasks()
+    retry_at = walk.note_waits()
     next = earlier_of(retry_at, walk.next_finish()) else break
     walk.state.advance_to(next)
   }
 
   proof idle_means_finished(walk.state)
-  Schedule { slots: walk.state.slots(), waited_for: walk.waited_for }
+  Schedule { slots: walk.state.slots(), waited_for: walk.waits.waited_for }
 }
 
 // A task moves from `unblocked` to `ready`, and from there to `running`.
 type Walk {
   state: Board,
-  waited_for: List<CrewId?>,
+  waits: Waits,
   unblocked: List<TaskId> = [],
-  ready: List<TaskId> = [],     // In order of priority.
+  ready: Backlog,
   running: Heap<Due> = Heap(),  // With the next to finish on top.
 }
-  claim @waited_for.size == @state.work.size
+  claim @waits.waited_for.size == @state.work.size and identical(@ready.project, @state.project)
   claim every id in @unblocked { can_follow(@state, id) and @state.is_first_chance(id) }
-  claim every id in @ready { can_follow(@state, id) and @state.work[id] > 0 }
+  claim every id in 0..@state.work.size {
+    if @ready.has(id) { can_follow(@state, id) and @state.work[id] > 0 }
+  }
 
   // The heap has each running task once, with its finish, and has no others.
   claim is_heap(@running.items(), is_sooner)
@@ -135,59 +144,109 @@ fn Walk.queue_unblocked_tasks(edit self) {
       @state.pass_milestone(id)
       @unblock_successors(id)
     } else {
-      place = @ready.partition_point(other => goes_first(@state.project.tasks, other, id))
-      @ready.insert(place, id)
+      @ready.add(id)
+      @waits.ready_at[id] = @state.now
     }
   }
 }
 
-// Starts every ready task that can start now. If some can't because it's their day off, returns
-// the start of tomorrow, when they should be tried again.
-fn Walk.start_ready_tasks(edit self) -> Tick? {
+// Starts every ready task that can start now, in order of priority.
+fn Walk.start_ready_tasks(edit self) {
   proved require @has_every_ready_task() and @unblocked.is_empty()
   claim @unblocked.is_empty()
-  claim if succeeds { @has_every_ready_task() }
-  claim if succeeds {
-    every id in @ready { is_stuck(@state, id, result) }
+  claim if succeeds { @has_every_ready_task() and @has_started_all() }
+
+  // The first task of each queue that may yet start.
+  var next_up = Heap<TaskId>()
+  for at, kind in @ready.kinds {
+    invariant every seen in @ready.kinds[..at] { @has_offered(seen, next_up.items()) }
+
+    @offer(kind, edit next_up)
   }
 
-  if @ready.is_empty() { return none }
+  while next_up.pop((a, b) => goes_first(@state.project.tasks, a, b)) is some(first) {
+    invariant @has_every_ready_task() and @unblocked.is_empty()
+    invariant every kind in 0..@state.work.size { @has_offered(kind, next_up.items()) }
+
+    kind = @state.project.kind_of[first]
+    if @state.can_start(kind) {
+      @start_first(kind)
+      @offer(kind, edit next_up)
+    }
+  }
+
+  proof board.kinds_wait_together(@state)
+  prove @has_started_all()
+  @ready.tidy()
+}
+
+fn Walk.offer(self, kind: Kind, edit next_up: Heap<TaskId>) {
+  claim @has_offered(kind, next_up.items())
+  claim every id in (old next_up).items() { next_up.items().has(id) }
+
+  if @state.can_start(kind) and @ready.first(kind) is some(id) {
+    next_up.push(id, (a, b) => goes_first(@state.project.tasks, a, b))
+  }
+}
+
+fn Walk.start_first(edit self, kind: Kind) {
+  proved require @has_every_ready_task() and @unblocked.is_empty() and @state.is_open_to(kind)
+  claim @unblocked.is_empty() and identical(@state.project, old @state.project)
+  claim if succeeds { @has_every_ready_task() }
+  claim every id: TaskId {
+    if @ready.has(id) { (old @ready).has(id) }
+  }
+
+  claim every id: TaskId {
+    if @state.is_open_to(id) { (old @state).is_open_to(id) }
+  }
+
+  id = @ready.take_first(kind)
+  finish = @state.start(id)
+  @running.push(Due { finish, id }, is_sooner)
+  @waits.end(id, kind)
+}
+
+// Whether a task of this kind is next up, if one is ready and could start.
+spec fn Walk.has_offered(self, kind: Int, next_up: [TaskId]) -> Bool {
+  kind_of = @state.project.kind_of
+  not @state.is_open_to(kind)
+    or (every id in 0..kind_of.size { not (@ready.has(id) and kind_of[id] == kind) })
+    or any id in next_up { kind_of.get(id) == kind }
+}
+
+spec fn Walk.has_started_all(self) -> Bool {
+  every id in 0..@state.work.size { not (@ready.has(id) and @state.is_open_to(id)) }
+}
+
+// Notes why each queue has to wait. If for some it's a day off, returns the start of tomorrow, when
+// they should be tried again.
+fn Walk.note_waits(edit self) -> Tick? {
+  proved require @has_started_all()
+  claim identical(self, Walk { ..old self, waits: @waits })
+  claim if succeeds {
+    every id in 0..@state.work.size {
+      if @ready.has(id) { is_stuck(@state, id, result) }
+    }
+  }
+
+  if @ready.kinds.is_empty() { return none }
   today = Day.of(@state.now / ticks_per_day) else fail OutOfDates {}
 
-  var passed_over = List<TaskId>(), retry_at: Tick? = none, overtaken_count = 0
-  queued = replace(edit @ready, [])
-  for at, id in queued {
-    invariant every other in queued { can_follow(@state, other) and @state.work[other] > 0 }
+  var retry_at: Tick? = none
+  for at, kind in @ready.kinds {
     invariant retry_at is none or retry_at == (today + 1) * ticks_per_day
-    invariant every other in passed_over {
-      other < @state.progress.size
-        and (not @state.has_people_for(other)
-          or (retry_at is not none and not @state.project.tasks[other].calendar.works_on(today)))
+    invariant every seen in @ready.kinds[..at] {
+      retry_at is not none or @state.project.tasks[seen].calendar.works_on(today)
     }
 
-    invariant every other in 0..@state.progress.size {
-      if @state.is_ready(other) { passed_over.has(other) or queued[at..].has(other) }
-    }
-
-    if not @state.project.tasks[id].calendar.works_on(today) {
+    if not @state.project.tasks[kind].calendar.works_on(today) {
       retry_at = (today + 1) * ticks_per_day
-      passed_over.push(id)
-    } else if @state.short_crew(id) is some(crew) {
-      @waited_for[id] = crew
-      passed_over.push(id)
-    } else {
-      finish = @state.start(id)
-      @running.push(Due { finish, id }, is_sooner)
-      overtaken_count = passed_over.size
+    } else if @state.short_crew(kind) is some(crew) {
+      @waits.last_short[kind] = Shortage { crew, at: @state.now }
     }
   }
 
-  // A task that overtook another may have left it short of a crew that it lists earlier.
-  for id in passed_over[..overtaken_count] {
-    if @state.project.tasks[id].calendar.works_on(today) { @waited_for[id] = @state.short_crew(id) }
-  }
-
-  @ready = passed_over
   retry_at
 }
 
@@ -196,13 +255,26 @@ spec fn is_stuck(state: Board, id: TaskId, retry_at: Tick?) -> Bool {
   if retry_at is some(tick) { state.must_wait(id, tick) } else { not state.has_people_for(id) }
 }
 
-// The lowest priority number goes first, and no number goes last. A tie goes by the plan's order.
-fn goes_first(tasks: [Task], a: TaskId, b: TaskId) -> Bool {
-  match (tasks[a].priority, tasks[b].priority) {
-    (some(first), some(second)) => (first, a) < (second, b)
-    (some(_), none) => true
-    (none, some(_)) => false
-    (none, none) => a < b
+data Shortage { crew: CrewId, at: Tick }
+
+// A shortage is noted once for a whole queue, and counts for the tasks that were in it then.
+data Waits {
+  last_short: List<Shortage?>,  // At each kind's position.
+  ready_at: List<Tick>,         // For each task.
+  waited_for: List<CrewId?>,    // For each task that has started.
+}
+
+fn Waits.new(task_count: Size) -> Waits {
+  Waits {
+    last_short: List.filled(task_count, none),
+    ready_at: List.filled(task_count, 0),
+    waited_for: List.filled(task_count, none),
+  }
+}
+
+fn Waits.end(edit self, id: TaskId, kind: Kind) {
+  if @last_short[kind] is some(shortage) and @ready_at[id] <= shortage.at {
+    @waited_for[id] = shortage.crew
   }
 }
 

@@ -1,4 +1,4 @@
-import ./samples { Sketch, crowd, plan_of, sketched, task }
+import ./samples { Sketch, crowd, plan_of, queues, sketched, task }
 
 fn starts(project: Plan) -> List<Int> {
   play(project, project.likely_work()).slots.map(slot => Int(slot.start))
@@ -90,4 +90,8 @@ test "a schedule matches a walk through every half day" (sketches: List<Sketch>)
 
 test "so do the schedules of crowded plans" {
   for seed in 0..2000 { expect_model_schedule(sketched(crowd(seed))) }
+}
+
+test "so do those of plans with long queues" {
+  for seed in 0..500 { expect_model_schedule(sketched(queues(seed))) }
 }
