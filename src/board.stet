@@ -170,10 +170,27 @@ pub fn Board.new(project: Plan, work: [Size]) -> Board {
   }
 }
 
-pub fn Board.is_unblocked(self, id: TaskId) -> Bool {
+// Moves `checked` past the task's predecessors that are done, and returns whether they all are.
+pub fn Board.is_unblocked(self, id: TaskId, edit checked: Size) -> Bool {
+  proved require @are_first_done(id, checked)
+  claim @are_first_done(id, checked)
   claim result == are_done_by(@progress, @project.tasks[id].after, @now)
 
-  @project.tasks[id].after.all(earlier => @progress[earlier] is :done(_))
+  after = @project.tasks[id].after
+  while checked < after.size and @progress[after[checked]] is :done(_) {
+    invariant @are_first_done(id, checked)
+
+    checked += 1
+  }
+
+  checked == after.size
+}
+
+// Whether the first `count` predecessors that the task lists are done.
+pub spec fn Board.are_first_done(self, id: Int, count: Int) -> Bool {
+  task = @project.tasks.get(id) else return false
+  count <= task.after.size
+    and every at in 0..count { @progress.get(task.after[at]) is some(:done(_)) }
 }
 
 // Returns the first of the task's crews that has too few people free, if any has.

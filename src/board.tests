@@ -7,11 +7,12 @@ test "a task keeps its people and blocks its successors until it finishes" {
   expect board.short_crew(1) is none
 
   expect board.start(0) == 300
-  expect board.free == [1] and board.short_crew(1) == 0 and not board.is_unblocked(2)
+  var checked: Size = 0
+  expect board.free == [1] and board.short_crew(1) == 0 and not board.is_unblocked(2, edit checked)
 
   board.advance_to(300)
   board.finish(0)
-  expect board.free == [3] and board.is_unblocked(2)
+  expect board.free == [3] and board.is_unblocked(2, edit checked)
 
   board.pass_milestone(2)
   expect board.progress

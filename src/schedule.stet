@@ -24,6 +24,7 @@ pub fn play(project: Plan, work: [Size]) -> Schedule {
 
   var walk = Walk {
     state: Board.new(project, work),
+    checked: List.filled(work.size, 0),
     ready: Backlog.new(project),
     waits: Waits.new(work.size),
   }
@@ -40,7 +41,12 @@ pub fn play(project: Plan, work: [Size]) -> Schedule {
     walk.start_ready_tasks()
     retry_at = walk.note_waits()
     next = earlier_of(retry_at, walk.next_finish()) else break
+    prove walk.has_every_ready_task()
+    spec before = walk.state
     walk.state.advance_to(next)
+    prove every id in 0..work.size {
+      if walk.state.is_ready(id) { before.is_ready(id) }
+    }
   }
 
   proof idle_means_finished(walk.state)
@@ -51,11 +57,14 @@ pub fn play(project: Plan, work: [Size]) -> Schedule {
 type Walk {
   state: Board,
   waits: Waits,
+  checked: List<Size>,  // For each task, how many of its predecessors needn't be looked at again.
   unblocked: List<TaskId> = [],
   ready: Backlog,
   running: Heap<Due> = Heap(),  // With the next to finish on top.
 }
   claim @waits.waited_for.size == @state.work.size and identical(@ready.project, @state.project)
+  claim @checked.size == @state.work.size
+  claim every id, count in @checked { @state.are_first_done(id, count) }
   claim every id in @unblocked { can_follow(@state, id) and @state.is_first_chance(id) }
   claim every id in 0..@state.work.size {
     if @ready.has(id) { can_follow(@state, id) and @state.work[id] > 0 }
@@ -127,7 +136,7 @@ fn Walk.unblock_successors(edit self, finished: TaskId) {
   claim @has_every_ready_task() and identical(@state, old @state)
 
   for id in @state.project.successors[finished] {
-    if @state.is_unblocked(id) { @unblocked.push(id) }
+    if @state.is_unblocked(id, edit @checked[id]) { @unblocked.push(id) }
   }
 }
 
