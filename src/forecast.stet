@@ -1,4 +1,5 @@
 // Plays a plan many times, and counts what happened.
+import bitset { BitSet }
 import parallel
 import ./drivers
 import ./finishes { Finishes }
@@ -206,10 +207,12 @@ fn Tally.count(edit self, project: Plan, trial: Trial) {
 
   @last_days.push(trial.last_day)
   for id in trial.driving { @held_up[id] += 1 }
+
+  driving = BitSet.of(trial.driving)
   for at, risk in project.risks {
     delay = trial.drawn.delays[at] else continue
     @strikes[at].struck += 1
-    if delay > 0 and trial.driving.any(id => risk.hits.has(id)) { @strikes[at].held_up += 1 }
+    if delay > 0 and risk.hits.any(id => driving.has(id)) { @strikes[at].held_up += 1 }
   }
 }
 
