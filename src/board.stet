@@ -177,11 +177,7 @@ pub fn Board.is_unblocked(self, id: TaskId, edit checked: Size) -> Bool {
   claim result == are_done_by(@progress, @project.tasks[id].after, @now)
 
   after = @project.tasks[id].after
-  while checked < after.size and @progress[after[checked]] is :done(_) {
-    invariant @are_first_done(id, checked)
-
-    checked += 1
-  }
+  while checked < after.size and @progress[after[checked]] is :done(_) { checked += 1 }
 
   checked == after.size
 }

@@ -34,6 +34,7 @@ pub fn play(project: Plan, work: [Size]) -> Schedule {
   }
 
   loop {
+    // This is why, once no queued task can start and none is running, all are done.
     invariant walk.has_every_ready_task()
 
     walk.finish_due_tasks()
@@ -42,11 +43,7 @@ pub fn play(project: Plan, work: [Size]) -> Schedule {
     retry_at = walk.note_waits()
     next = earlier_of(retry_at, walk.next_finish()) else break
     prove walk.has_every_ready_task()
-    spec before = walk.state
     walk.state.advance_to(next)
-    prove every id in 0..work.size {
-      if walk.state.is_ready(id) { before.is_ready(id) }
-    }
   }
 
   proof idle_means_finished(walk.state)
@@ -135,7 +132,13 @@ fn Walk.unblock_successors(edit self, finished: TaskId) {
 
   claim @has_every_ready_task() and identical(@state, old @state)
 
-  for id in @state.project.successors[finished] {
+  successors = @state.project.successors[finished]
+  for id in successors {
+    invariant identical(@state, old @state) and identical(@ready, old @ready)
+    invariant every other in 0..@state.progress.size {
+      if @state.is_ready(other) { @has_queued(other) or _rest.has(other) }
+    }
+
     if @state.is_unblocked(id, edit @checked[id]) { @unblocked.push(id) }
   }
 }
