@@ -5,9 +5,23 @@
   runs from low to high and peaks at likely. If people mean "one time in ten it's worse than high",
   the late dates come out too early.
 - **May a small task pass a larger one of higher priority that doesn't fit yet?** It may, so nobody
-  stands idle while there's work that they could do. The larger task can wait longer because of it.
+  stands idle while there's work that they could do. But a stream of small tasks can keep the
+  larger one waiting for weeks, even at priority 1. The alternative is to hold people for it.
 - **Does a task hold up the end by keeping people busy?** It's counted as doing so, just as when
   another task depends on it.
+- **Should every kind of tie be blamed?** In three kinds only one side is, so the other can show 0.0%
+  though any slip in it would move the end. It mostly matters for tasks whose `days` is one number.
+  The alternative is to blame both sides, which would sometimes blame a task that could safely slip.
+  - A task's predecessor finishes just as another task frees its people. The predecessor is blamed.
+  - Two crews that it's short of come free together. The one that it lists first is blamed.
+  - One predecessor ends on Friday and another on Sunday, and a weekday task follows them through a
+    milestone. The Sunday one is blamed, though without the milestone both would be.
+- **Should a calendar that nothing follows be refused?** It's ignored, so that plans can share a set
+  of calendars. But holidays under `calendar Holidays`, or `calendar Standard # ours` (where the `#`
+  is part of the name), are then left out with no warning, and the dates come out too early.
+- **Should a task whose low is 0 always wait for its people?** When it's drawn as 0, it doesn't. So
+  `days 0 0 0.1`, for someone who is away for two months, is done on the first day in 9% of trials,
+  and on likely estimates alone. The alternative is to let only `days 0` skip the wait.
 
 ## Rules that must always hold
 1. No task starts before the plan's start date, or before its predecessors finish.
@@ -29,9 +43,9 @@
   never interrupted, and spare people don't make it faster.
 - A task that takes no time in a trial needs neither people nor a working day, and doesn't count as
   holding up the end. The report leaves a milestone out, unless a risk made it hold up the end.
-- Where tasks tie for holding up the end, they all count. A task that waited for people blames those
-  that had them and not its predecessors. If it was short of several crews just before it started,
-  it blames the first that it lists.
+- A task that was ready and waited for people blames those that had them, and any other task blames
+  its predecessors. If it was short of several crews just before it started, it blames the first that
+  it lists. Where those predecessors or those holders tie, or tasks tie for last, they all count.
 - Predecessors tie if only the task's days off lie between their finishes. A milestone has no days
   off, so it blames just those that finished at the very moment that it was passed.
 - A risk whose delay is drawn as 0 has struck, but hasn't held up the end.

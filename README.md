@@ -103,8 +103,13 @@ A plan needs a `start` and at least one task. The details in bold are required. 
 A crew with no calendar follows the one called Standard, and so does a task with neither a calendar
 nor a crew. That's Monday to Friday, unless you write your own `calendar Standard`.
 
-On four cores, 10,000 trials of 1,000 tasks take about a second, or ten if all the tasks queue for one
-crew. 20,000 tasks take about half a minute.
+On four cores, 10,000 trials of 1,000 tasks take about a second, and 20,000 tasks up to half a minute.
+Two sorts of plan are slower, and `--trials` can make up for it:
+
+- Those where thousands of tasks wait at once and most have different `needs`. 5,000 tasks that each
+  need their own mix of ten crews take about two minutes.
+- Those where hundreds of tasks keep finishing at the same moment. 5,000 tasks of exactly one day,
+  for a crew of 200, take about half a minute.
 
 ## What's proved, and what's tested
 
@@ -143,4 +148,5 @@ The rest is only tested:
 - Reading the plan and the options, by examples and by plans that are written out at random.
 - Printing the report, including its rounding, and that it adds up what `--show-trial` prints.
 - The date on likely estimates alone.
+- That the time taken grows in step with the plan, for eight shapes of plan.
 - That a trial does reach its end, unless it runs past the year 9999.
