@@ -56,6 +56,7 @@ pub fn Backlog.take_first(edit self, kind: Kind) -> TaskId {
 pub fn Backlog.tidy(edit self) {
   claim identical(@project, old @project)
   claim every id: TaskId { @has(id) == (old self).has(id) }
+  claim every kind in @kinds { @queues[kind].size > 0 }
 
   @kinds.retain(kind => not @queues[kind].is_empty())
 }
