@@ -279,6 +279,10 @@ pub fn Board.advance_to(edit self, tick: Tick) {
     if @is_ready(id) { @must_wait(id, tick) }
   }
 
+  // Only a finish can make a task ready, and time alone can't.
+  claim every id: TaskId { @is_ready(id) == (old self).is_ready(id) }
+  claim identical(self, Board { ..old self, now: tick })
+
   proof running_tasks_stay(@project.tasks, @progress, @now, tick)
   @now = tick
 }
