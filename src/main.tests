@@ -205,6 +205,17 @@ test "a plan that's refused exits with 1, and says where and why" with scenarios
   })
 }
 
+test "holidays under a calendar that nothing follows are refused, and not lost" with scenarios {
+  name = each("Holidays", "Standard # ours")
+  plan = "start 2027-02-01\ncalendar {name}\noff 2027-02-03 to 2027-02-12\ntask Build\ndays 5\n"
+  with_tool(() => {
+    expect run_command("-", input: plan) == CommandResult {
+      exit_code: 1,
+      stderr: "odds: standard input:2: no crew or task follows calendar '{name}'\n",
+    }
+  })
+}
+
 test "a bad option or an unreadable file exits with 2" with scenarios {
   with_tool(() => {
     expect run_command("x")
