@@ -141,6 +141,47 @@ test "a calendar's days have to make sense" {
     == "3: '2027-03-02 to 2027-03-01' ends before it begins"
 }
 
+test "a plan is accepted just if every calendar but Standard is followed" {
+  names: List<Text> = ["Holidays", "standard", "Standard # ours", "Six days"]
+  for seed in 0..1000 {
+    var rng = random.new(seed), text = "", followed = Set.of([Text("standard")])
+    written = some_of(edit rng, names.size).map(at => names[at])
+    for name in written { text.add("calendar {name}\noff 2027-02-03\n") }
+
+    // No task needs the second crew.
+    for section in [
+      "crew a\npeople 1",
+      "task t\ndays 1\nneeds 1 a",
+      "crew b\npeople 1",
+      "task u\ndays 0",
+    ] {
+      text.add("{section}\n")
+      name = written.get(rng.below(6)) else continue
+      text.add("follows {name.upper_ascii()}\n")
+      followed.add(name)
+    }
+
+    expect mistake_in(text) == match written.find_where(name => not followed.has(name)) {
+      some(at) => "{2 + 2 * at}: no crew or task follows calendar '{written[at]}'"
+      none => "none"
+    }
+  }
+}
+
+test "any other mistake is reported ahead of a calendar that nothing follows" {
+  rest = each(
+    "",
+    "task t\ndays 5\nfollows Sixdays",
+    "crew A\npeople 1\nfollows Sixdays\ntask t\ndays 5",
+    "task t\ndays 5\nrisk r\nchance 5%\ndelay 1\nhits u",
+    "task t\ndays 5\nafter t",
+    "crew A\npeople 1\ntask t\ndays 5\nneeds 2 A",
+    "calendar c\nworks sun\ncrew A\npeople 1\ntask t\ndays 5\nneeds 1 A\nfollows c",
+  )
+  other = mistake_in("\n\n{rest}")
+  expect other != "none" and mistake_in("calendar Six days\nworks mon to sat\n{rest}") == other
+}
+
 const two_tasks_and_risk = "task a\ndays 1\ntask b\ndays 1\nrisk r\ndelay 1 2 3\n"
 
 test "a risk has a chance, a delay and the tasks that it hits, once each" {
