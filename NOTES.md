@@ -16,9 +16,6 @@
   - Two crews that it's short of come free together. The one that it lists first is blamed.
   - One predecessor ends on Friday and another on Sunday, and a weekday task follows them through a
     milestone. The Sunday one is blamed, though without the milestone both would be.
-- **Should a calendar that nothing follows be refused?** It's ignored, so that plans can share a set
-  of calendars. But holidays under `calendar Holidays`, or `calendar Standard # ours` (where the `#`
-  is part of the name), are then left out with no warning, and the dates come out too early.
 - **Should a task whose low is 0 always wait for its people?** When it's drawn as 0, it doesn't. So
   `days 0 0 0.1`, for someone who is away for two months, is done on the first day in 9% of trials,
   and on likely estimates alone. The alternative is to let only `days 0` skip the wait.
@@ -35,6 +32,7 @@
 8. A shared risk strikes all its tasks or none.
 9. A report counts every trial once.
 10. The same plan and seed always give the same report.
+11. No calendar but Standard is accepted unless a crew or a task follows it.
 
 ## Other rules that a user would notice
 - Work begins on the morning of the start date. Time is counted in hundredths of a day, so people who
@@ -53,5 +51,7 @@
 - A calendar doesn't inherit Standard's days off.
 - A plan is refused if a task needs more people than its crew has, if its calendars share no day of
   the week, or if any trial runs past the year 9999. Only the first mistake found is reported.
+- A calendar that nothing follows is reported after any other mistake in the plan's text. If there
+  are several, the first in the file is named. A crew that no task needs still follows its calendar.
 - A name can't contain a comma.
 - Percentages are rounded down, so 100.0% means every trial. One that's too small to show is `<0.1%`.

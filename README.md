@@ -101,7 +101,9 @@ A plan needs a `start` and at least one task. The details in bold are required. 
 | | **`hits`** | The tasks that it delays together. |
 
 A crew with no calendar follows the one called Standard, and so does a task with neither a calendar
-nor a crew. That's Monday to Friday, unless you write your own `calendar Standard`.
+nor a crew. That's Monday to Friday, unless you write your own `calendar Standard`. A plan is refused
+if it has any other calendar that no crew or task follows, since its days off would be lost. A `#`
+after a name is part of the name, so `calendar Standard # ours` isn't Standard.
 
 On four cores, 10,000 trials of 1,000 tasks take about a second, and 20,000 tasks up to half a minute.
 Two sorts of plan are slower, and `--trials` can make up for it:

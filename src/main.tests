@@ -216,6 +216,28 @@ test "holidays under a calendar that nothing follows are refused, and not lost" 
   })
 }
 
+test "Standard needs no follower, and a crew that no task needs counts as one" with scenarios {
+  plan = """
+    start 2027-02-01
+    calendar Standard
+      off 2027-02-02
+    calendar Away
+      off 2027-02-03
+    calendar Every day
+      works mon to sun
+    crew Spare
+      people 1
+      follows away
+    task Cure
+      days 6
+      follows Every day
+    """
+
+  with_tool(() => {
+    expect run_command("- -c 80", input: plan).stdout.contains("80%  Sat 2027-02-06\n")
+  })
+}
+
 test "a bad option or an unreadable file exits with 2" with scenarios {
   with_tool(() => {
     expect run_command("x")

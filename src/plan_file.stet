@@ -28,6 +28,8 @@ pub fn read(text: Str) -> PlanFile {
     fail explain(refusal, task_sections, crews.list)
   }
 
+  // This comes last, since a misspelt `follows` is the better thing to show.
+  calendars.check_all_followed(sections)
   PlanFile { title, project }
 }
 
@@ -72,6 +74,16 @@ fn read_calendar(section: Section) -> Calendar {
 
 fn Calendars.followed_by(self, section: Section) -> Size? {
   @names.find(try section.optional(:follows))
+}
+
+// The days off of a calendar that nothing follows would be left out with no warning.
+fn Calendars.check_all_followed(self, sections: [Section]) {
+  followed = Set.of(sections.filter_map(section => @followed_by(section)))
+  for at, section in of_kind(sections, :calendar) {
+    if at != @standard and not followed.has(at) {
+      fail section.heading.mistake("no crew or task follows calendar '{section.heading.value}'")
+    }
+  }
 }
 
 // Returns the days that all of these calendars work, or the standard calendar if there are none.

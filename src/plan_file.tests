@@ -113,8 +113,6 @@ test "a task works only when its own calendar and its crews' all do" {
     works mon to sat
     calendar Late week
     works thu to sun
-    calendar Sundays
-    works sun
     crew A
     people 1
     follows Six days
@@ -129,9 +127,9 @@ test "a task works only when its own calendar and its crews' all do" {
   expect first_week(before) == "xxxxxx."
   expect first_week(before + ", 1 B") == "...xxx."
   expect first_week(before + "\nfollows Late week") == "...xxx."
-  expect mistake_in(before + "\nfollows Sundays")
-    == "14: the calendars of 't' and its crews have no working day in common"
-  expect mistake_in(before + "\nfollows Mondays") == "17: there's no calendar called 'Mondays'"
+  expect mistake_in(before + "\nfollows Sundays\ncalendar Sundays\nworks sun")
+    == "12: the calendars of 't' and its crews have no working day in common"
+  expect mistake_in(before + "\nfollows Mondays") == "15: there's no calendar called 'Mondays'"
 }
 
 test "a calendar's days have to make sense" {
