@@ -73,6 +73,36 @@ test "a shared risk moves the date by its delay to all of its tasks" with scenar
   })
 }
 
+test "a sign-off waits for its signer, except on likely estimates alone" with scenarios {
+  plan = """
+    start 2027-02-01
+    calendar Away
+      off 2027-02-01 to 2027-03-31
+    crew Boss
+      people 1
+      follows Away
+    task Sign
+      days 0 0 0.1
+      needs 1 Boss
+    """
+
+  with_tool(() => {
+    expect run_command("- -c 80", input: plan).stdout == """
+      Starts Mon 2027-02-01. 1 task, 10,000 trials, seed 1.
+
+      Confidence  Finish by
+             80%  Thu 2027-04-01
+
+      On likely estimates alone, the plan finishes Mon 2027-02-01.
+      Chance of finishing by then: 0.0%
+
+      Task  Held up the end
+      Sign           100.0%  ####################
+
+      """
+  })
+}
+
 test "the seed decides the report" with scenarios {
   with_tool(() => {
     first = run_command("shed.plan -n 500 --seed 7").stdout
