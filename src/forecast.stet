@@ -22,6 +22,14 @@ pub fn play_trial(project: Plan, seed: Int, number: Trials) -> Trial {
 
   claim if succeeds { result.drawn == luck.draw(project, seed, number) }
 
+  // Only a milestone can be done without its people and one of its working days.
+  claim if succeeds {
+    every id, slot in result.played.slots {
+      project.tasks[id].estimate.high == 0
+        or (slot.start < slot.finish and project.tasks[id].calendar.works_at(slot.start))
+    }
+  }
+
   // No work is left over after the day that a trial is said to finish.
   claim if succeeds {
     every slot in result.played.slots {
