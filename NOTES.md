@@ -16,9 +16,6 @@
   - Two crews that it's short of come free together. The one that it lists first is blamed.
   - One predecessor ends on Friday and another on Sunday, and a weekday task follows them through a
     milestone. The Sunday one is blamed, though without the milestone both would be.
-- **Should a task whose low is 0 always wait for its people?** When it's drawn as 0, it doesn't. So
-  `days 0 0 0.1`, for someone who is away for two months, is done on the first day in 9% of trials,
-  and on likely estimates alone. The alternative is to let only `days 0` skip the wait.
 
 ## Rules that must always hold
 1. No task starts before the plan's start date, or before its predecessors finish.
@@ -33,14 +30,15 @@
 9. A report counts every trial once.
 10. The same plan and seed always give the same report.
 11. No calendar but Standard is accepted unless a crew or a task follows it.
+12. In a trial, only a milestone can be done without its people and one of its working days.
 
 ## Other rules that a user would notice
 - Work begins on the morning of the start date. Time is counted in hundredths of a day, so people who
   finish at noon begin their next task that afternoon.
 - A task takes all its people at once, and keeps them until it's done, even over its days off. It's
   never interrupted, and spare people don't make it faster.
-- A task that takes no time in a trial needs neither people nor a working day, and doesn't count as
-  holding up the end. The report leaves a milestone out, unless a risk made it hold up the end.
+- A task that takes no time needs neither people nor a working day, and doesn't count as holding up
+  the end. The report leaves a milestone out, unless a risk made it hold up the end.
 - A task that was ready and waited for people blames those that had them, and any other task blames
   its predecessors. If it was short of several crews just before it started, it blames the first that
   it lists. Where those predecessors or those holders tie, or tasks tie for last, they all count.

@@ -100,6 +100,10 @@ A plan needs a `start` and at least one task. The details in bold are required. 
 | | **`delay`** | Working days, written as for `days`. One delay is drawn, and added to each task. |
 | | **`hits`** | The tasks that it delays together. |
 
+In a trial, a task whose high is above 0 takes at least 0.01 days of its own, so it waits for its
+people and a working day like any other. A risk's delay can still be 0. On likely estimates alone, a
+likely of 0 takes no time and waits for neither.
+
 A crew with no calendar follows the one called Standard, and so does a task with neither a calendar
 nor a crew. That's Monday to Friday, unless you write your own `calendar Standard`. A plan is refused
 if it has any other calendar that no crew or task follows, since its days off would be lost. A `#`
@@ -123,6 +127,7 @@ item also says where its proof stops.
 - Every task gets its turn, and only ever waits for a predecessor, a working day or people. One that
   takes no time is passed as soon as its predecessors are done. That people go to the task with the
   best priority is only tested, against a slow model.
+- A task whose high is above 0 always takes some time, and starts on one of its working days.
 - Between a task's start and its finish there's exactly the working time that was drawn for it, with
   no days off at either end. Which days are working days is only tested.
 - No task runs past the day on which its trial is said to finish, and some task works on that day,

@@ -17,6 +17,7 @@ pub fn draw(project: Plan, seed: Int, trial: Int) -> Luck {
     task.estimate.low <= result.own_work[id] <= task.estimate.high
   }
 
+  claim every id, task in project.tasks { task.estimate.high == 0 or result.own_work[id] > 0 }
   claim every at, risk in project.risks { is_possible(risk, result.delays[at]) }
 
   // A risk has one outcome, which is added to every task that it hits, and to no other.
@@ -26,7 +27,7 @@ pub fn draw(project: Plan, seed: Int, trial: Int) -> Luck {
   }
 
   var rng = random.stream(seed, trial), own_work = List<Work>(), delays = List<Work?>()
-  for task in project.tasks { own_work.push(draw_work(edit rng, task.estimate)) }
+  for task in project.tasks { own_work.push(draw_own_work(edit rng, task.estimate)) }
   for risk in project.risks { delays.push(draw_delay(edit rng, risk)) }
 
   work = add_delays(own_work, project.risks, delays)
@@ -75,6 +76,12 @@ fn strike(edit work: [Size], hits: Set<TaskId>, delay: Work) {
 
     work[hit] += delay
   }
+}
+
+// Only a milestone may take no time, since a task that takes none doesn't wait for its people.
+fn draw_own_work(edit rng: Rng, estimate: Estimate) -> Work {
+  drawn = draw_work(edit rng, estimate)
+  if drawn == 0 and estimate.high > 0 { 1 } else { drawn }
 }
 
 fn draw_delay(edit rng: Rng, risk: Risk) -> Work? {

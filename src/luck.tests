@@ -82,6 +82,22 @@ test "a delay is drawn from the whole of its estimate" {
   expect 110 <= delays.count(delay => delay < 200) * 1000 / delays.size <= 140
 }
 
+test "a task's draw of 0 becomes a hundredth of a day, and every other draw is left alone" {
+  slight = Estimate { low: 0, likely: 0, high: 3 }
+  risks = [Risk { ..risk(100, [0]), delay: slight }]
+  project = plan_of([Task { ..task(0), estimate: slight }, task(0)], risks: risks)
+  var zeros = 0
+  for trial in 0..1000 {
+    var rng = random.stream(1, trial)
+    plain = [slight, samples.exactly(0), slight].map(estimate => draw_work(edit rng, estimate))
+    luck = draw(project, 1, trial)
+    expect luck.own_work == [max(plain[0], 1), 0] and luck.delays[0] == plain[2]
+    if plain == [0, 0, 0] { zeros += 1 }
+  }
+
+  expect zeros > 0
+}
+
 test "neighboring seeds share no trials" {
   wide = Task { ..task(1), estimate: Estimate { low: 0, likely: 0, high: 1_000_000 } }
   project = plan_of([wide, wide])
