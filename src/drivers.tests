@@ -1,6 +1,8 @@
+import arrays
+import random
 import ./luck
 import ./plan { Crew, Task }
-import ./samples { Sketch, crowd, monday, plan_of, queues, sketched, task }
+import ./samples { Few, Sketch, crowd, monday, plan_of, queues, sketched, task, ties }
 
 fn drivers_of(project: Plan) -> List<TaskId> {
   find(project, schedule.play(project, project.likely_work()))
@@ -53,42 +55,79 @@ test "a task that's short of two crews blames the first that it lists, whatever 
   expect drivers_of(with_two_crews([first, needing(1, [1, 0]), third, unrelated])) == [0, 1]
 }
 
-// Looks at the last moment when a task could have been working but hadn't started, and returns the
-// crew that it lacked then, if any, and the tasks that it was waiting for. It only sees the slots.
-fn model_wait(project: Plan, slots: [Slot], id: TaskId) -> (CrewId?, List<TaskId>) {
+// The last moment when a task could have been working but hadn't started. It's 199, just before the
+// project begins, if there was none.
+fn model_moment(project: Plan, slots: [Slot], id: TaskId) -> Int {
+  var moment = slots[id].start - 1
+  while moment >= 200 and not project.tasks[id].calendar.works_on(moment / 100) { moment -= 1 }
+
+  moment
+}
+
+fn model_holders(project: Plan, slots: [Slot], crew: CrewId, moment: Int) -> List<TaskId> {
+  List
+    .filled_by(slots.size, id => TaskId(id))
+    .filter(
+      id => slots[id].start <= moment < slots[id].finish and project.tasks[id].needs.has(crew)
+    )
+}
+
+fn model_is_short(project: Plan, id: TaskId, crew: CrewId, holders: [TaskId]) -> Bool {
+  busy = holders.sum(other => Int(project.tasks[other].needs[crew]))
+  busy + project.tasks[id].needs[crew] > project.crews[crew].people
+}
+
+// The "Waited for" column: the first crew that a task lacked at that moment, if it was ready.
+fn model_waited_for(project: Plan, slots: [Slot], id: TaskId) -> CrewId? {
+  waiter = project.tasks[id]
+  moment = model_moment(project, slots, id)
+  if slots[id].start == slots[id].finish or moment < 200 { return none }
+  if waiter.after.any(other => slots[other].finish > moment) { return none }
+  waiter.needs.keys().first_where(
+    crew => model_is_short(project, id, crew, model_holders(project, slots, crew, moment))
+  ) else panic("task {id} waited for no reason")
+}
+
+// Returns the tasks that this one blames. It only sees the slots.
+fn model_blame(project: Plan, slots: [Slot], id: TaskId) -> List<TaskId> {
   waiter = project.tasks[id]
   start = slots[id].start
-  var moment = start - 1
-  if start < slots[id].finish {
-    while moment >= 200 and not waiter.calendar.works_on(moment / 100) { moment -= 1 }
+  if start == slots[id].finish {
+    return waiter.after.filter(other => slots[other].finish == start)
   }
 
-  unfinished = waiter.after.filter(other => slots[other].finish > moment)
-  if moment < 200 or not unfinished.is_empty() { return (none, unfinished) }
-
-  ids = List.filled_by(slots.size, other => TaskId(other))
-  running = ids.filter(other => slots[other].start <= moment < slots[other].finish)
-  for crew, people in waiter.needs {
-    holders = running.filter(other => project.tasks[other].needs.has(crew))
-    busy = holders.sum(other => Int(project.tasks[other].needs[crew]))
-    if busy + people > project.crews[crew].people {
-      return (crew, holders.filter(other => slots[other].finish <= start))
+  // A sketch's predecessors come before it, so one pass follows a chain of milestones.
+  var own = Set.of(waiter.after)
+  for other in reverse 0..id {
+    if own.has(other) and slots[other].start == slots[other].finish {
+      own.extend(project.tasks[other].after)
     }
   }
 
-  panic("task {id} waited for no reason")
+  moment = model_moment(project, slots, id)
+  if moment < 200 { return own.keys() }
+
+  var blamed = own.keys().filter(other => slots[other].finish > moment)
+  for crew, _ in waiter.needs {
+    holders = model_holders(project, slots, crew, moment)
+    if model_is_short(project, id, crew, holders.filter(other => not own.has(other))) {
+      blamed.append(holders.filter(other => slots[other].finish <= start))
+    }
+  }
+
+  blamed
 }
 
 fn expect_model_blame(project: Plan, work: [Size]) {
   played = schedule.play(project, work)
   slots = played.slots
   ids = List.filled_by(slots.size, id => TaskId(id))
-  waits = ids.map(id => model_wait(project, slots, id))
-  expect played.waited_for == waits.map(wait => wait.0)
+  expect played.waited_for == ids.map(id => model_waited_for(project, slots, id))
 
+  blames = ids.map(id => model_blame(project, slots, id))
   var blamed = Set.of(ids.filter(id => slots.all(other => other.finish <= slots[id].finish)))
   for _ in ids {
-    for id in blamed.keys() { blamed.extend(waits[id].1) }
+    for id in blamed.keys() { blamed.extend(blames[id]) }
   }
 
   expect find(project, played) == ids.filter(id => blamed.has(id) and work[id] > 0)
@@ -116,6 +155,51 @@ test "the model blames the same tasks in long queues" {
     project = sketched(queues(seed))
     expect_model_blame(project, project.likely_work())
     expect_model_blame(project, luck.draw(project, seed, 1).work)
+  }
+}
+
+test "the model blames the same tasks in plans that are full of ties" {
+  for seed in 0..5000 {
+    project = sketched(ties(seed))
+    expect_model_blame(project, project.likely_work())
+  }
+}
+
+test "the order of a task's needs never changes which tasks held up the end" {
+  for seed in 0..1000 {
+    var rng = random.new(seed)
+    for sketches in [crowd(seed), ties(seed)] {
+      reordered =
+        sketches.map(sketch => Sketch { ..sketch, is_second_crew_first: rng.below(2) == 0 })
+      expect drivers_of(sketched(reordered)) == drivers_of(sketched(sketches))
+    }
+  }
+}
+
+// A slip can also change who goes first, and then it can move the end any distance either way.
+test "where tasks take whole crews, one whose slip just pushes the end back is always blamed" {
+  for seed in 0..1000 {
+    project = sketched(ties(seed).map(sketch => {
+      Sketch {
+        ..sketch,
+        people: arrays.map(sketch.people, count => Few(count.sign() * 3)),
+        week: 1,
+      }
+    }))
+
+    played = schedule.play(project, project.likely_work())
+    found = find(project, played)
+    for id in 0..project.tasks.size {
+      var work = project.likely_work()
+      if work[id] == 0 { continue }
+      work[id] += 1
+      slipped = schedule.play(project, work)
+      moves =
+        List.filled_by(work.size, other => slipped.slots[other].start - played.slots[other].start)
+      if slipped.finish() > played.finish() and moves.all(move => 0 <= move <= 1) {
+        expect found.has(id)
+      }
+    }
   }
 }
 

@@ -97,3 +97,16 @@ pub fn queues(seed: Int) -> List<Sketch> {
     Sketch { ..sketch, people: like.people, week: like.week }
   })
 }
+
+// Whole days, small needs and many milestones, so that most tasks start just as several finish. In
+// half of these plans all tasks work the same days.
+pub fn ties(seed: Int) -> List<Sketch> {
+  var rng = random.new(seed)
+  sketches = crowd(seed) + crowd(-1 - seed)
+  sketches.map(sketch => Sketch {
+    ..sketch,
+    half_days: 2 * rng.below(3),
+    people: [rng.below(3), rng.below(2)],
+    week: if seed % 2 == 0 { sketch.week } else { 0 },
+  })
+}
