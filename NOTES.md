@@ -9,13 +9,12 @@
   larger one waiting for weeks, even at priority 1. The alternative is to hold people for it.
 - **Does a task hold up the end by keeping people busy?** It's counted as doing so, just as when
   another task depends on it.
-- **Should every kind of tie be blamed?** In three kinds only one side is, so the other can show 0.0%
-  though any slip in it would move the end. It mostly matters for tasks whose `days` is one number.
-  The alternative is to blame both sides, which would sometimes blame a task that could safely slip.
-  - A task's predecessor finishes just as another task frees its people. The predecessor is blamed.
-  - Two crews that it's short of come free together. The one that it lists first is blamed.
-  - One predecessor ends on Friday and another on Sunday, and a weekday task follows them through a
-    milestone. The Sunday one is blamed, though without the milestone both would be.
+- **Should a task blame those who freed its people, when the only ones free before that went to
+  another task?** It doesn't, since the rule looks at who was free just before it started. So a task
+  can still show 0.0% though any slip in it moves the end. Crew A has two people. H takes 3 days and
+  one of them, and P takes 3 days. Y (1 day) and X (2 days) come after P, and need one each. One was
+  free, so H isn't blamed. But Y takes that one, and if H takes 3.01 days, the plan ends on Monday
+  and not on Friday. The alternative is to count the needs of all the tasks that start together.
 
 ## Rules that must always hold
 1. No task starts before the plan's start date, or before its predecessors finish.
@@ -31,6 +30,7 @@
 10. The same plan and seed always give the same report.
 11. No calendar but Standard is accepted unless a crew or a task follows it.
 12. In a trial, only a milestone can be done without its people and one of its working days.
+13. The order of a task's `needs` never changes which tasks held up the end.
 
 ## Other rules that a user would notice
 - Work begins on the morning of the start date. Time is counted in hundredths of a day, so people who
@@ -39,11 +39,10 @@
   never interrupted, and spare people don't make it faster.
 - A task that takes no time needs neither people nor a working day, and doesn't count as holding up
   the end. The report leaves a milestone out, unless a risk made it hold up the end.
-- A task that was ready and waited for people blames those that had them, and any other task blames
-  its predecessors. If it was short of several crews just before it started, it blames the first that
-  it lists. Where those predecessors or those holders tie, or tasks tie for last, they all count.
-- Predecessors tie if only the task's days off lie between their finishes. A milestone has no days
-  off, so it blames just those that finished at the very moment that it was passed.
+- Tasks that tie for last all held up the end. A milestone has no days off, so it blames just the
+  predecessors that finished at the very moment that it was passed.
+- "Waited for" names a crew only if the task was ready, and short of it, just before it started. If
+  it was short of several, it names the first that the task lists.
 - A risk whose delay is drawn as 0 has struck, but hasn't held up the end.
 - Tasks' durations and different risks are all drawn independently, and delays to one task add up.
 - A calendar doesn't inherit Standard's days off.

@@ -23,11 +23,11 @@ risks. It reports finish dates by confidence level, and how often each task held
     Task             Held up the end
     Install scanner           100.0%  ####################
     Inspection                100.0%  ####################
-    Partitions                 54.6%  ##########
+    Partitions                 54.7%  ##########
     Deliver scanner            45.3%  #########
-    Wiring                     40.2%  ########
-    Permit                     38.0%  #######
-    Fire alarm                 34.1%  ######
+    Wiring                     40.3%  ########
+    Permit                     38.1%  #######
+    Fire alarm                 34.2%  ######
     Plaster                    20.5%  ####
     Dry out                    20.5%  ####
     Strip out                  16.6%  ###
@@ -38,8 +38,19 @@ risks. It reports finish dates by confidence level, and how often each task held
     Asbestos      15.2%            12.2%
 
 The date for 80% is the first by which 80% of the trials had finished. A task *held up the end* if it
-finished last, or if a task that held up the end was waiting for it, either as a predecessor or for
-its people. A risk held up the end if it delayed such a task.
+finished last, or if a task that held up the end blames it. A risk held up the end if it delayed such
+a task.
+
+A task that took time looks at the last hundredth of a day of its working time before it started,
+whether or not it was ready then. It blames:
+
+- each predecessor that hadn't finished before that hundredth began;
+- for every crew that then had too few people free for it, each task that had people of that crew
+  then and let them go by the time it started. People on its own predecessors count as free.
+
+Its predecessors include those that it follows through tasks that took no time. If it started at its
+first working moment of the project, it blames them all. So both sides of a tie are blamed, and this
+will sometimes blame a task that could safely slip.
 
 | Option | What it does |
 |-|-|
@@ -136,8 +147,7 @@ item also says where its proof stops.
   strikes, and one at 100% always does. Every duration and delay that's drawn lies between its low
   and its high. That draws are independent and have the right distribution is only tested.
 - The tasks that held up a trial's end are those that took some time and either finished last or
-  were waited for, as described above, and no others. This relies on the trial's record of which
-  crew each task was short of, which is only tested, against a model that sees just the schedule.
+  were blamed, by the rule above, and no others.
 - A forecast counts each trial once: its last day, the tasks that held up its end, the risks that
   struck, and the risks that delayed one of those tasks.
 - A higher confidence level never gets an earlier date, and each level gets the first date that
@@ -154,6 +164,9 @@ The rest is only tested:
 
 - Reading the plan and the options, by examples and by plans that are written out at random.
 - Printing the report, including its rounding, and that it adds up what `--show-trial` prints.
+- That no calendar but Standard is accepted unless a crew or a task follows it.
+- That the order of a task's `needs` doesn't change which tasks held up the end.
+- The "Waited for" column of `--show-trial`, against a model that sees just the schedule.
 - The date on likely estimates alone.
 - That the time taken grows in step with the plan, for eight shapes of plan.
 - That a trial does reach its end, unless it runs past the year 9999.

@@ -352,7 +352,7 @@ pub spec fn is_prompt(project: Plan, work: [Size], slots: [Slot]) -> Bool {
   }
 }
 
-spec fn people_busy(tasks: [Task], slots: [Slot], crew: CrewId, tick: Int) -> Int {
+pub spec fn people_busy(tasks: [Task], slots: [Slot], crew: CrewId, tick: Int) -> Int {
   range_list(0, tasks.size).sum(id => people_at(tasks[id], slots.get(id), crew, tick))
 }
 

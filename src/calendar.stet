@@ -46,20 +46,28 @@ pub spec fn Calendar.work_between(self, from: Int, to: Int) -> Int {
   @work_between(from, to - 1) + if @works_at(to - 1) { 1 } else { 0 }
 }
 
-// Returns the first working tick at or after `from`.
-pub fn Calendar.next_opening(self, from: Tick) -> Tick {
-  claim if succeeds { from <= result and @works_at(result) }
-  claim if succeeds {
-    every tick in from..result { not @works_at(tick) }
+// The last working tick in `from..to`, or the tick before `from` if there's none.
+pub spec fn Calendar.last_tick(self, from: Int, to: Int) -> Int {
+  decreases to - from
+
+  if to <= from { from - 1 } else if @works_at(to - 1) { to - 1 } else { @last_tick(from, to - 1) }
+}
+
+pub fn Calendar.last_working(self, from: Tick, to: Tick) -> Int {
+  claim result == @last_tick(from, to) and result < max(from, to)
+
+  var at = to
+  while at > from {
+    invariant at <= to and @last_tick(from, at) == @last_tick(from, to)
+
+    day = (at - 1) / ticks_per_day
+    if @works_on(day) { return at - 1 }
+    morning = day * ticks_per_day
+    prove every tick in morning..at + 1 { @last_tick(from, tick) == @last_tick(from, morning) }
+    at = morning
   }
 
-  var at = from
-  while at < end_of_time {
-    if @works_on(at / ticks_per_day) { return at }
-    at += rest_of_day(at)
-  }
-
-  fail OutOfDates {}
+  from - 1
 }
 
 // Returns when `work` ticks of work are done, if they begin at `start`.

@@ -4,8 +4,9 @@ test "work stops for the weekend" {
   expect week.finish(200, 500) == 700
   expect week.finish(200, 501) == 901
   expect week.finish(650, 100) == 950
-  expect week.next_opening(699) == 699
-  expect week.next_opening(700) == 900
+  expect week.last_working(200, 901) == 900
+  expect week.last_working(200, 900) == 699
+  expect week.last_working(700, 900) == 699 and week.last_working(800, 900) == 799
 }
 
 test "no work takes no time, even on a day off" { expect monday_to_friday().finish(750, 0) == 750 }
@@ -25,5 +26,5 @@ test "work can end on the last date, but not after it" {
   week = monday_to_friday()
   expect week.finish(end_of_time - 100, 100) == end_of_time
   expect week.finish(end_of_time - 100, 101) fails OutOfDates {}
-  expect week.next_opening(end_of_time) fails OutOfDates {}
+  expect week.last_working(0, end_of_time) == end_of_time - 1 and week.last_working(0, 200) == -1
 }

@@ -1,15 +1,18 @@
 // Finds the tasks that held up the end of a trial, by going back from the last to finish and asking
 // of each task what it was waiting for.
-import ./board { Slot }
-import ./calendar { Calendar }
-import ./plan { CrewId, Plan, TaskId }
+import ./board { Slot, people_at, people_busy }
+import ./loans { Handover, Loans }
+import ./plan { CrewId, Plan, Task, TaskId }
+import ./predecessors { Steps, follows, follows_within, is_in_order, took_no_time }
 import ./schedule { Schedule }
+import ./usage { Usage }
+import ./timeline
 
 // Where there's a tie, all the tied tasks count. A task that took no time passes the blame along,
 // but isn't counted itself.
 pub fn find(project: Plan, played: Schedule) -> List<TaskId> {
-  proved require is_traceable(project, played)
-  claim if succeeds { are_drivers(project, played, result) }
+  proved require is_traceable(project, played.slots)
+  claim are_drivers(project, played.slots, result)
 
   slots = played.slots
   on_chain = trace_back(project, played)
@@ -25,103 +28,306 @@ pub fn find(project: Plan, played: Schedule) -> List<TaskId> {
 
 // Marks the tasks that finished last, those that they were waiting for, and so on.
 fn trace_back(project: Plan, played: Schedule) -> List<Bool> {
-  proved require is_traceable(project, played)
-  claim if succeeds { is_chain(project, played, result) }
+  proved require is_traceable(project, played.slots)
+  claim is_chain(project, played.slots, result)
 
   slots = played.slots
-  ids = List.filled_by(slots.size, id => TaskId(id))
-  by_finish = ids.sorted_by(id => slots[id].finish)
   end = played.finish()
+  ids = List.filled_by(slots.size, id => TaskId(id))
+  usages = usage.of_crews(project, slots)
+  var trace = Trace {
+    project,
+    slots,
+    usages,
+    chain: Chain {
+      is_on: slots.map(slot => slot.finish == end),
+      pending: ids.filter(id => slots[id].finish == end),
+    },
+    searched_from: List.filled(slots.size, timeline.end_of_time),
+    cleared: usages.map(used => List.filled(used.busy.size, Size(0))),
+    lent: Loans.new(project, slots),
+  }
 
-  var on_chain = List.filled(slots.size, false), pending = ids.filter(id => slots[id].finish == end)
-  while pending.pop() is some(id) {
-    invariant on_chain.size == slots.size
-    invariant every other in pending { other < slots.size }
-    invariant every other, is_on in on_chain {
-      (is_on or pending.has(other)) == is_blamed(project, played, on_chain, other)
+  while trace.chain.pending.pop() is some(id) {
+    invariant identical(trace.project, project) and trace.slots == slots
+    invariant every other in trace.chain.pending { trace.chain.has(other) }
+    invariant every other, is_on in trace.chain.is_on {
+      if is_on {
+        is_blamed(project, slots, trace.chain.is_on, other)
+      } else {
+        not is_last(slots, other)
+      }
     }
 
-    if on_chain[id] { continue }
-    on_chain[id] = true
-    pending.append(awaited(project, played, by_finish, id))
-  }
-
-  on_chain
-}
-
-// Returns the tasks that this one was waiting for.
-fn awaited(project: Plan, played: Schedule, by_finish: [TaskId], id: TaskId) -> List<TaskId> {
-  proved require is_traceable(project, played) and is_by_finish(played.slots, by_finish)
-  claim if succeeds {
-    every other: TaskId {
-      result.has(other) == was_waiting_for(project, played, id, other)
+    invariant every later, is_on in trace.chain.is_on {
+      if is_on and not trace.chain.pending.has(later) {
+        every other: TaskId {
+          not was_waiting_for(project, slots, later, other) or trace.chain.has(other)
+        }
+      }
     }
+
+    trace.blame_awaited(id)
   }
 
-  match played.waited_for[id] {
-    some(crew) => last_holders(project, played, by_finish, id, crew)
-    none => project.tasks[id].after.filter(other => follows_at_once(project, played, other, id))
+  trace.chain.is_on
+}
+
+// The tasks that have been blamed so far. Those in `pending` have yet to pass the blame on.
+data Chain { is_on: List<Bool>, pending: List<TaskId> }
+
+fn Chain.add(edit self, id: TaskId) {
+  claim @grew_from(old self)
+  claim every other: TaskId { @has(other) == ((old self).has(other) or other == id) }
+
+  if @is_on[id] { return }
+  @is_on[id] = true
+  @pending.push(id)
+}
+
+spec fn Chain.has(self, id: TaskId) -> Bool { id < @is_on.size and @is_on[id] }
+
+spec fn Chain.grew_from(self, before: Chain) -> Bool {
+  @is_on.size == before.is_on.size and every id: TaskId {
+    (@has(id) or not before.has(id))
+      and @pending.has(id) == (before.pending.has(id) or (@has(id) and not before.has(id)))
   }
 }
 
-// Returns the tasks that had some of the crew while this one waited, and let them go just before it
-// started.
-fn last_holders(
-  project: Plan,
-  played: Schedule,
-  by_finish: [TaskId],
+// Many tasks can blame the same many others, so this notes what needn't be gone through again.
+type Trace {
+  project: read Plan,
+  slots: [Slot],
+  usages: [Usage],  // For each crew.
+  chain: Chain,
+  // For each task, a moment such that its predecessors that finished later are all on the chain.
+  searched_from: List<Int>,
+  // For each crew, at each of its changes, how many from there on have nobody left to blame.
+  cleared: List<List<Size>>,
+  lent: Loans,
+}
+  claim is_traceable(@project, @slots) and @chain.is_on.size == @slots.size
+  claim identical(@lent.project, @project) and @lent.slots == @slots
+  claim @usages.size == @project.crews.size and @cleared.size == @usages.size
+  claim every crew, used in @usages { used.describes(@project.tasks, @slots, crew) }
+  claim is_searched(@project.tasks, @slots, @searched_from, @chain, 0, [])
+  claim every crew, used in @usages { is_cleared(@slots, used, @cleared[crew], @chain) }
+
+// Adds the tasks that this one was waiting for.
+fn Trace.blame_awaited(edit self, id: TaskId) {
+  proved require id < @slots.size
+  claim identical(@project, old @project) and @slots == old @slots and @chain.grew_from(old @chain)
+  claim every other: TaskId {
+    @chain.has(other) == ((old @chain).has(other) or was_waiting_for(@project, @slots, id, other))
+  }
+
+  slot = @slots[id]
+  if slot.start == slot.finish { return @blame_predecessors(id, slot.start - 1) }
+
+  task = @project.tasks[id]
+  moment = task.calendar.last_working(timeline.start_of(@project.first_day), slot.start)
+  @blame_predecessors(id, moment)
+  spec before = @chain
+  for crew, _ in task.needs {
+    invariant identical(@project, old @project)
+      and @slots == old @slots
+      and @chain.grew_from(before)
+    invariant every other: TaskId {
+      @chain.has(other)
+        == (before.has(other) or any done, _ in task.needs {
+          not _rest.has(done) and kept_people(@project, @slots, id, done, moment, other)
+        })
+    }
+
+    @blame_holders(id, crew, moment)
+  }
+}
+
+// Adds the task's predecessors that hadn't finished by `moment`.
+fn Trace.blame_predecessors(edit self, id: TaskId, moment: Int) {
+  proved require id < @slots.size
+  claim identical(@project, old @project) and @slots == old @slots and @chain.grew_from(old @chain)
+  claim every other: TaskId {
+    @chain.has(other)
+      == ((old @chain).has(other) or was_unfinished(@project.tasks, @slots, id, moment, other))
+  }
+
+  search(@project.tasks, @slots, id, moment, edit @searched_from, edit @chain)
+}
+
+fn search(
+  tasks: [Task],
+  slots: [Slot],
   id: TaskId,
-  crew: CrewId,
-) -> List<TaskId> {
-  proved require is_traceable(project, played) and is_by_finish(played.slots, by_finish)
-  proved require id < played.slots.size and played.waited_for[id] == crew
-  claim if succeeds {
-    every other: TaskId {
-      result.has(other) == was_waiting_for(project, played, id, other)
+  moment: Int,
+  edit searched_from: [Int],
+  edit chain: Chain,
+) {
+  proved require is_in_order(tasks, slots)
+    and id < slots.size
+    and is_searched(tasks, slots, searched_from, chain, 0, [])
+  claim chain.grew_from(old chain) and is_searched(tasks, slots, searched_from, chain, 0, [])
+  claim every other: TaskId {
+    chain.has(other) == ((old chain).has(other) or was_unfinished(tasks, slots, id, moment, other))
+  }
+
+  var pending: List<TaskId> = [id]
+  while pending.pop() is some(later) {
+    invariant chain.grew_from(old chain)
+      and is_searched(tasks, slots, searched_from, chain, moment, pending)
+    invariant searched_from[id] <= moment or pending.has(id)
+    invariant every other in pending {
+      other < slots.size
+        and (other == id or (took_no_time(slots, other) and follows(tasks, slots, id, other)))
+    }
+
+    invariant every other: TaskId {
+      if chain.has(other) {
+        (old chain).has(other) or was_unfinished(tasks, slots, id, moment, other)
+      }
+    }
+
+    if searched_from[later] <= moment { continue }
+    searched_from[later] = moment
+    spec before = chain
+    spec waiting = pending
+    for at, earlier in tasks[later].after {
+      invariant chain.grew_from(before)
+      invariant every other: TaskId {
+        chain.has(other)
+          == (before.has(other)
+            or (tasks[later].after[..at].has(other) and slots[other].finish > moment))
+      }
+
+      invariant every other: TaskId {
+        pending.has(other)
+          == (waiting.has(other)
+            or (tasks[later].after[..at].has(other)
+              and slots[other].finish > moment
+              and took_no_time(slots, other)))
+      }
+
+      if slots[earlier].finish <= moment { continue }
+      chain.add(earlier)
+      if slots[earlier].start == slots[earlier].finish { pending.push(earlier) }
+    }
+
+    prove every earlier in tasks[later].after { follows(tasks, slots, id, earlier) } by {
+      predecessors.follows_further(tasks, slots, id, later, earlier)
     }
   }
 
-  start = played.slots[id].start
-  finished_count = by_finish.partition_point(other => played.slots[other].finish <= start)
-  var holders = List<TaskId>()
-  for at, other in reverse by_finish[..finished_count] {
-    invariant every holder in holders { was_waiting_for(project, played, id, holder) }
-    invariant every seen in at..by_finish.size {
-      if was_waiting_for(project, played, id, by_finish[seen]) { holders.has(by_finish[seen]) }
+  prove every other in 0..slots.size {
+    every steps: Steps {
+      if follows_within(tasks, slots, id, other, steps.count) and slots[other].finish > moment {
+        chain.has(other)
+      }
+    }
+  } by {
+    search_reaches(tasks, slots, searched_from, chain, id, other, steps.count)
+  }
+}
+
+// Adds the tasks that had people of the crew at `moment` and let them go by the time that this one
+// started, if too few were free for it.
+fn Trace.blame_holders(edit self, id: TaskId, crew: CrewId, moment: Int) {
+  proved require id < @slots.size
+    and moment < @slots[id].start < @slots[id].finish
+    and @project.tasks[id].needs.has(crew)
+  claim identical(@project, old @project) and @slots == old @slots and @chain.grew_from(old @chain)
+  claim every other: TaskId {
+    @chain.has(other)
+      == ((old @chain).has(other) or kept_people(@project, @slots, id, crew, moment, other))
+  }
+
+  used = @usages[crew]
+  first = used.count_by(moment)
+  prove used.busy[first] == people_busy(@project.tasks, @slots, crew, moment)
+  lacking = @project.tasks[id].needs[crew] - (@project.crews[crew].people - used.busy[first])
+  prove loans.lent(@project.tasks, @slots, id, crew, moment) >= 0
+  if lacking <= 0 { return }
+
+  handover = Handover { crew, moment, until: @slots[id].start }
+
+  // Predecessors' people cost the most to count, so that's only done if it could add to the chain.
+  if next_holder(@project.tasks, @slots, used, handover, first, @chain, edit @cleared[crew])
+      is none {
+    return
+  }
+
+  if @lent.cover(id, handover, used, lacking) { return }
+  add_holders(@project.tasks, @slots, used, handover, first, edit @chain, edit @cleared[crew])
+}
+
+fn add_holders(
+  tasks: [Task],
+  slots: [Slot],
+  used: Usage,
+  handover: Handover,
+  first: Size,
+  edit chain: Chain,
+  edit cleared: [Size],
+) {
+  proved require used.describes(tasks, slots, handover.crew)
+    and is_cleared(slots, used, cleared, chain)
+  proved require first <= used.changes.size
+    and every at, change in used.changes { (at < first) == (change.tick <= handover.moment) }
+  claim chain.grew_from(old chain) and is_cleared(slots, used, cleared, chain)
+  claim every other: TaskId {
+    chain.has(other) == ((old chain).has(other) or let_go(tasks, slots, handover, other))
+  }
+
+  while next_holder(tasks, slots, used, handover, first, chain, edit cleared) is some(holder) {
+    invariant chain.grew_from(old chain) and is_cleared(slots, used, cleared, chain)
+    invariant every other: TaskId {
+      if chain.has(other) {
+        (old chain).has(other) or let_go(tasks, slots, handover, other)
+      }
     }
 
-    if not follows_at_once(project, played, other, id) { break }
-
-    // One that ran wholly in this task's days off didn't keep it waiting.
-    was_in_the_way = project.tasks[id].calendar.next_opening(played.slots[other].start) < start
-    if was_in_the_way and project.tasks[other].needs.has(crew) { holders.push(other) }
+    chain.add(holder)
   }
-
-  holders
 }
 
-// Whether `later` started at its first chance after `earlier` finished.
-fn follows_at_once(project: Plan, played: Schedule, earlier: TaskId, later: TaskId) -> Bool {
-  proved require is_traceable(project, played)
-  claim if succeeds {
-    result == is_next_chance(
-      project.tasks[later].calendar,
-      played.slots[earlier].finish,
-      played.slots[later],
-    )
+// Returns a task that let people go in the handover and isn't on the chain, if there is one.
+// `first` is the crew's first change after the handover's moment.
+fn next_holder(
+  tasks: [Task],
+  slots: [Slot],
+  used: Usage,
+  handover: Handover,
+  first: Size,
+  chain: Chain,
+  edit cleared: [Size],
+) -> TaskId? {
+  proved require used.describes(tasks, slots, handover.crew)
+    and is_cleared(slots, used, cleared, chain)
+  proved require first <= used.changes.size
+    and every at, change in used.changes { (at < first) == (change.tick <= handover.moment) }
+  claim is_cleared(slots, used, cleared, chain)
+  claim if result is some(id) {
+    let_go(tasks, slots, handover, id)
+  } else {
+    every id: TaskId { not let_go(tasks, slots, handover, id) or chain.has(id) }
   }
 
-  finish = played.slots[earlier].finish
-  slot = played.slots[later]
-  if slot.start == slot.finish { return finish == slot.start }
-  project.tasks[later].calendar.next_opening(finish) == slot.start
+  while used.changes.get(first + cleared[first]) is some(change) and change.tick <= handover.until {
+    invariant is_cleared(slots, used, cleared, chain)
+
+    if slots[change.task].start <= handover.moment and not chain.is_on[change.task] {
+      return change.task
+    }
+
+    cleared[first] += 1
+  }
+
+  none
 }
 
-// Whether these are just the tasks that held up the end, given the crew that each task waited for.
-pub spec fn are_drivers(project: Plan, played: Schedule, ids: [TaskId]) -> Bool {
+// Whether these are just the tasks that held up the end.
+pub spec fn are_drivers(project: Plan, slots: [Slot], ids: [TaskId]) -> Bool {
   any on_chain: List<Bool> {
-    is_chain(project, played, on_chain)
-      and lists_chain(played.slots, on_chain, played.slots.size, ids)
+    is_chain(project, slots, on_chain) and lists_chain(slots, on_chain, slots.size, ids)
   }
 }
 
@@ -136,53 +342,140 @@ spec fn lists_chain(slots: [Slot], on_chain: [Bool], count: Int, ids: [TaskId]) 
 spec fn took_time(slot: Slot) -> Bool { slot.start < slot.finish }
 
 // A task is on the chain just if it finished last, or one that's on the chain was waiting for it.
-spec fn is_chain(project: Plan, played: Schedule, on_chain: [Bool]) -> Bool {
-  on_chain.size == played.slots.size
-    and every id, is_on in on_chain { is_on == is_blamed(project, played, on_chain, id) }
+spec fn is_chain(project: Plan, slots: [Slot], on_chain: [Bool]) -> Bool {
+  on_chain.size == slots.size
+    and every id, is_on in on_chain { is_on == is_blamed(project, slots, on_chain, id) }
 }
 
-spec fn is_blamed(project: Plan, played: Schedule, on_chain: [Bool], id: TaskId) -> Bool {
-  id < played.slots.size
-    and ((every slot in played.slots { slot.finish <= played.slots[id].finish })
-      or any later, is_on in on_chain { is_on and was_waiting_for(project, played, later, id) })
+spec fn is_blamed(project: Plan, slots: [Slot], on_chain: [Bool], id: TaskId) -> Bool {
+  is_last(slots, id)
+    or any later, is_on in on_chain { is_on and was_waiting_for(project, slots, later, id) }
 }
 
-// Whether `later` started at its first chance after `earlier` finished, and either lacked people
-// that `earlier` had, or lacked none and comes after it.
-spec fn was_waiting_for(project: Plan, played: Schedule, later: TaskId, earlier: TaskId) -> Bool {
-  count = min(project.tasks.size, min(played.slots.size, played.waited_for.size))
-  if later >= count or earlier >= count { return false }
-  task = project.tasks[later]
-  (first, second) = (played.slots[earlier], played.slots[later])
-  is_next_chance(task.calendar, first.finish, second) and match played.waited_for[later] {
-    some(crew) => project.tasks[earlier].needs.has(crew)
-      and not is_off(task.calendar, first.start, second.start)
-    none => task.after.has(earlier)
+spec fn is_last(slots: [Slot], id: TaskId) -> Bool {
+  id < slots.size and every slot in slots { slot.finish <= slots[id].finish }
+}
+
+// A task that took time goes by its last working tick before it started. If it had none, that's the
+// tick before the project's first, when no predecessor had finished and nobody was at work. A
+// milestone has no days off and needs nobody.
+spec fn was_waiting_for(project: Plan, slots: [Slot], later: TaskId, earlier: TaskId) -> Bool {
+  opaque
+
+  if later >= min(project.tasks.size, slots.size) { return false }
+  (task, slot) = (project.tasks[later], slots[later])
+  if not took_time(slot) {
+    return was_unfinished(project.tasks, slots, later, slot.start - 1, earlier)
   }
+
+  moment = task.calendar.last_tick(timeline.start_of(project.first_day), slot.start)
+  was_unfinished(project.tasks, slots, later, moment, earlier)
+    or any crew, _ in task.needs { kept_people(project, slots, later, crew, moment, earlier) }
 }
 
-spec fn is_next_chance(days: Calendar, tick: Int, slot: Slot) -> Bool {
-  tick == slot.start or (took_time(slot) and tick < slot.start and is_off(days, tick, slot.start))
+spec fn was_unfinished(
+  tasks: [Task],
+  slots: [Slot],
+  later: TaskId,
+  moment: Int,
+  earlier: TaskId,
+) -> Bool {
+  earlier < slots.size and slots[earlier].finish > moment and follows(tasks, slots, later, earlier)
 }
 
-spec fn is_off(days: Calendar, from: Int, to: Int) -> Bool {
-  every tick in from..to { not days.works_at(tick) }
+// Whether `earlier` had people of a crew that had too few free for `later`, and let them go by the
+// time that it started. Those on its own predecessors count as free.
+spec fn kept_people(
+  project: Plan,
+  slots: [Slot],
+  later: TaskId,
+  crew: CrewId,
+  moment: Int,
+  earlier: TaskId,
+) -> Bool {
+  tasks = project.tasks
+  later < min(tasks.size, slots.size)
+    and crew < project.crews.size
+    and earlier < min(tasks.size, slots.size)
+    and people_at(tasks[earlier], slots[earlier], crew, moment) > 0
+    and slots[earlier].finish <= slots[later].start
+    and project.crews[crew].people
+        - people_busy(tasks, slots, crew, moment)
+        + loans.lent(tasks, slots, later, crew, moment)
+      < (tasks[later].needs.get(crew) else 0)
 }
 
 // What the search relies on. It's true of every schedule that was played.
-pub spec fn is_traceable(project: Plan, played: Schedule) -> Bool {
-  played.slots.size == project.tasks.size
-    and played.waited_for.size == project.tasks.size
-    and every id, slot in played.slots {
-      slot.start == slot.finish
-        or (took_time(slot) and project.tasks[id].calendar.works_at(slot.start))
+pub spec fn is_traceable(project: Plan, slots: [Slot]) -> Bool {
+  is_in_order(project.tasks, slots)
+    and (every slot in slots { slot.start >= timeline.start_of(project.first_day) })
+    and every id, crew in project.crews {
+      every tick: Int { people_busy(project.tasks, slots, id, tick) <= crew.people }
     }
 }
 
-spec fn is_by_finish(slots: [Slot], ids: [TaskId]) -> Bool {
-  (every id in ids { id < slots.size })
-    and (every id in 0..slots.size { ids.has(id) })
-    and every later in 0..ids.size {
-      every earlier in 0..later { slots[ids[earlier]].finish <= slots[ids[later]].finish }
+spec fn let_go(tasks: [Task], slots: [Slot], handover: Handover, id: TaskId) -> Bool {
+  id < min(tasks.size, slots.size)
+    and tasks[id].needs.has(handover.crew)
+    and slots[id].start <= handover.moment < slots[id].finish <= handover.until
+}
+
+// Whether each task's search got to its predecessors, and went on through those that took no time,
+// unless they're still to be searched from `moment`.
+spec fn is_searched(
+  tasks: [Task],
+  slots: [Slot],
+  searched_from: [Int],
+  chain: Chain,
+  moment: Int,
+  pending: [TaskId],
+) -> Bool {
+  searched_from.size == tasks.size
+    and slots.size == tasks.size
+    and every id, from in searched_from {
+      every earlier in tasks[id].after {
+        if earlier < slots.size and slots[earlier].finish > from {
+          chain.has(earlier)
+            and (not took_no_time(slots, earlier)
+              or searched_from[earlier] <= from
+              or (moment <= from and pending.has(earlier)))
+        }
+      }
     }
+}
+
+// Whether, of the changes that are cleared from each one on, those of tasks that had started before
+// it are all of tasks on the chain.
+spec fn is_cleared(slots: [Slot], used: Usage, cleared: [Size], chain: Chain) -> Bool {
+  cleared.size == used.changes.size + 1 and every first, count in cleared {
+    every at in first..min(first + count, used.changes.size) {
+      id = used.changes[at].task
+      id >= slots.size or slots[id].start >= used.changes[first].tick or chain.has(id)
+    }
+  }
+}
+
+proof fn search_reaches(
+  tasks: [Task],
+  slots: [Slot],
+  searched_from: [Int],
+  chain: Chain,
+  id: TaskId,
+  other: TaskId,
+  steps: Int,
+) {
+  require is_in_order(tasks, slots) and is_searched(tasks, slots, searched_from, chain, 0, [])
+  require id < slots.size and other < slots.size and slots[other].finish > searched_from[id]
+  require follows_within(tasks, slots, id, other, steps)
+  decreases steps
+  claim chain.has(other)
+
+  prove every direct in tasks[id].after {
+    if took_no_time(slots, direct) and follows_within(tasks, slots, direct, other, steps - 1) {
+      chain.has(other)
+    }
+  } by {
+    predecessors.in_time_within(tasks, slots, direct, other, steps - 1)
+    search_reaches(tasks, slots, searched_from, chain, direct, other, steps - 1)
+  }
 }

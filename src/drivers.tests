@@ -1,5 +1,6 @@
 import arrays
 import random
+import ./calendar { Calendar }
 import ./luck
 import ./plan { Crew, Task }
 import ./samples { Few, Sketch, crowd, monday, plan_of, queues, sketched, task, ties }
@@ -36,6 +37,18 @@ test "borrowing people over a weekend only holds a task up if they're back late"
   expect drivers_of(plan_of([first, last, every_day(task(3, people: 1))])) == [0, 1, 2]
 }
 
+test "the largest crew can change hands without a count overflowing" {
+  most = Int.max_value()
+  tasks = [task(1, people: most - 1), task(1, people: 1), task(0, [0]), task(1, [2], people: most)]
+  expect drivers_of(plan_of(tasks + [task(1, people: most)], most)) == [0, 1, 3, 4]
+}
+
+test "a predecessor's people count once, however many ways a task follows it" {
+  before = [task(1, people: 1), task(1, people: 2), task(0, [0]), task(0, [0, 2])]
+  expect drivers_of(plan_of(before + [task(1, [0, 0, 2, 3], people: 1)], 3)) == [0, 4]
+  expect drivers_of(plan_of(before + [task(1, [0, 0, 2, 3], people: 2)], 3)) == [0, 1, 4]
+}
+
 fn needing(days: Int, crews: [CrewId]) -> Task {
   Task { ..task(days), needs: Map.of(crews, crew => (crew, 1)) }
 }
@@ -49,10 +62,12 @@ test "a task of another crew isn't blamed for finishing at the same time" {
 }
 
 // Crew 0 is still free when task 1 is first tried, and then task 2 takes it.
-test "a task that's short of two crews blames the first that it lists, whatever else goes on" {
+test "a task that's short of two crews blames both, and is said to wait for the first that it lists" {
   (first, third, unrelated) = (needing(2, [1]), needing(2, [0]), task(each(0, 1)))
-  expect drivers_of(with_two_crews([first, needing(1, [0, 1]), third, unrelated])) == [1, 2]
-  expect drivers_of(with_two_crews([first, needing(1, [1, 0]), third, unrelated])) == [0, 1]
+  listed = each(0, 1)
+  project = with_two_crews([first, needing(1, [listed, 1 - listed]), third, unrelated])
+  expect drivers_of(project) == [0, 1, 2]
+  expect schedule.play(project, project.likely_work()).waited_for[1] == listed
 }
 
 // The last moment when a task could have been working but hadn't started. It's 199, just before the

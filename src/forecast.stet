@@ -47,7 +47,9 @@ pub fn play_trial(project: Plan, seed: Int, number: Trials) -> Trial {
   }
 
   claim if succeeds { result.last_day >= project.first_day }
-  claim if succeeds { drivers.are_drivers(project, result.played, result.driving) }
+  claim if succeeds {
+    drivers.are_drivers(project, result.played.slots, result.driving)
+  }
 
   drawn = luck.draw(project, seed, number)
   played = schedule.play(project, drawn.work)

@@ -108,7 +108,7 @@ pub spec fn are_alike(a: Task, b: Task) -> Bool {
   a.needs == b.needs and every day: Day { a.calendar.works_on(day) == b.calendar.works_on(day) }
 }
 
-// The order of a task's needs counts too, since it decides which crew is blamed for a wait.
+// The order of a task's needs counts too, since it decides which crew it's said to wait for.
 data Demand { needs: List<MapEntry<CrewId, People>>, weekdays: [Bool; 7] }
 
 fn kinds_of(tasks: [Task]) -> List<Kind> {

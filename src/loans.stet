@@ -1,0 +1,562 @@
+// Counts the people of a crew who were on a task's own predecessors at some moment.
+import ./board { Slot, people_at }
+import ./plan { CrewId, Plan, Task, TaskId }
+import ./predecessors { Steps, follows, follows_within, is_in_order, took_no_time }
+import ./timeline { Tick }
+import ./usage { Usage }
+
+// The tasks that start at `until` may take people of the crew whom others had at `moment`.
+pub data Handover { crew: CrewId, moment: Int, until: Tick }
+
+// Some tasks that had people of the crew at that moment, and how many they had in all.
+data Lenders { tasks: Set<TaskId> = Set(), people: Int = 0 }
+
+// For each milestone, the lenders that it follows, or else enough of them for any task.
+type Behind = Map<TaskId, Lenders>
+
+// Many tasks can follow one milestone, so what's behind it is only worked out once. Few trials ask,
+// so that waits until one does.
+pub type Loans {
+  pub readonly project: read Plan,
+  pub readonly slots: [Slot],
+  next_milestones: List<List<TaskId>> = [],  // For each task, those that come right after it.
+  behind: Map<Handover, Behind> = Map(),
+}
+  claim is_in_order(@project.tasks, @slots)
+  claim @next_milestones.is_empty() or are_next(@project.tasks, @slots, @next_milestones)
+  claim every handover, behind in @behind { is_complete(@project.tasks, @slots, handover, behind) }
+
+pub fn Loans.new(project: Plan, slots: [Slot]) -> Loans {
+  proved require is_in_order(project.tasks, slots)
+  claim identical(result.project, project) and result.slots == slots
+
+  Loans { project, slots }
+}
+
+// Whether the task's predecessors had at least `wanted` of the crew.
+pub fn Loans.cover(edit self, id: TaskId, handover: Handover, used: Usage, wanted: Int) -> Bool {
+  proved require used.describes(@project.tasks, @slots, handover.crew)
+    and handover.moment < handover.until
+  proved require id < @slots.size and handover.until == @slots[id].start < @slots[id].finish
+  proved require @project.tasks[id].needs.get(handover.crew) is some(people) and wanted <= people
+  claim identical(@project, old @project) and @slots == old @slots
+  claim result == (lent(@project.tasks, @slots, id, handover.crew, handover.moment) >= wanted)
+
+  (tasks, slots) = (@project.tasks, @slots)
+  if not tasks[id].after.any(
+    earlier => handover.moment < slots[earlier].start == slots[earlier].finish
+  ) {
+    return has_lent(tasks, slots, id, handover, Map(), wanted)
+  }
+
+  if @next_milestones.is_empty() { @next_milestones = next_milestones(@project, slots) }
+  if not @behind.has(handover) {
+    @behind[handover] = find_behind(tasks, slots, @next_milestones, handover, used)
+  }
+
+  has_lent(tasks, slots, id, handover, @behind[handover], wanted)
+}
+
+fn has_lent(
+  tasks: [Task],
+  slots: [Slot],
+  id: TaskId,
+  handover: Handover,
+  behind: Behind,
+  wanted: Int,
+) -> Bool {
+  proved require is_in_order(tasks, slots)
+    and id < tasks.size
+    and is_sound(tasks, slots, handover, behind)
+  proved require every direct in tasks[id].after {
+    if took_no_time(slots, direct) and handover.moment < slots[direct].start {
+      people_behind(behind, direct) >= wanted or has_all(tasks, slots, handover, behind, direct)
+    }
+  }
+
+  claim result == (lent(tasks, slots, id, handover.crew, handover.moment) >= wanted)
+
+  var found = Lenders {}
+  for at, direct in tasks[id].after {
+    invariant found.are_behind(tasks, slots, handover, id)
+    invariant every seen in tasks[id].after[..at] {
+      found.has_all_via(tasks, slots, handover, behind, seen)
+    }
+
+    proof predecessors.follows_by_one_step(tasks, slots, id, direct)
+    found.add(tasks, slots, handover, direct)
+    lenders = behind.get(direct) else continue
+    spec before = found
+    for lender in lenders.tasks {
+      invariant found.are_behind(tasks, slots, handover, id)
+      invariant every other in before.tasks { found.tasks.has(other) }
+      invariant every other in lenders.tasks { _rest.has(other) or found.tasks.has(other) }
+
+      if found.people >= wanted {
+        proof no_more_than_lent(tasks, slots, handover, found, id)
+        return true
+      }
+
+      proof predecessors.follows_by_one_step(tasks, slots, id, lender)
+      found.add(tasks, slots, handover, lender)
+    }
+  }
+
+  proof no_more_than_lent(tasks, slots, handover, found, id)
+  proof all_or_enough(tasks, slots, handover, behind, found, id, wanted)
+  found.people >= wanted
+}
+
+fn next_milestones(project: Plan, slots: [Slot]) -> List<List<TaskId>> {
+  proved require slots.size == project.tasks.size
+  claim are_next(project.tasks, slots, result)
+
+  project.successors.map(laters => laters.keys().filter(id => slots[id].start == slots[id].finish))
+}
+
+fn find_behind(
+  tasks: [Task],
+  slots: [Slot],
+  next: [List<TaskId>],
+  handover: Handover,
+  used: Usage,
+) -> Behind {
+  proved require is_in_order(tasks, slots) and are_next(tasks, slots, next)
+  proved require used.describes(tasks, slots, handover.crew) and handover.moment < handover.until
+  claim is_complete(tasks, slots, handover, result)
+
+  changes = used.between(handover.moment, handover.until)
+  enough = changes.map(change => change.people).max() else 0
+  var behind = Map<TaskId, Lenders>()
+  for at, change in changes {
+    invariant is_sound(tasks, slots, handover, behind)
+    invariant every lender: TaskId { is_passed_on(tasks, slots, handover, behind, enough, lender) }
+    invariant every seen in changes[..at] {
+      people_of(tasks, slots, handover, seen.task) == 0
+        or is_handed_in(tasks, slots, handover, behind, enough, seen.task)
+    }
+
+    if slots[change.task].start <= handover.moment {
+      pass_on(tasks, slots, next, handover, enough, change.task, edit behind)
+    }
+  }
+
+  prove is_enough(tasks, slots, handover, enough)
+  prove every lender in 0..tasks.size {
+    if people_of(tasks, slots, handover, lender) > 0 and slots[lender].finish <= handover.until {
+      is_handed_in(tasks, slots, handover, behind, enough, lender)
+    }
+  }
+
+  proof passing_on_is_complete(tasks, slots, handover, behind, enough)
+  behind
+}
+
+// Adds a lender to each milestone that follows it. It stops at one that has `enough` people behind
+// it already, or else every lender would go through every milestone.
+fn pass_on(
+  tasks: [Task],
+  slots: [Slot],
+  next: [List<TaskId>],
+  handover: Handover,
+  enough: Int,
+  lender: TaskId,
+  edit behind: Behind,
+) {
+  proved require is_in_order(tasks, slots) and are_next(tasks, slots, next)
+  proved require people_of(tasks, slots, handover, lender) > 0
+    and is_sound(tasks, slots, handover, behind)
+  proved require is_passed_on(tasks, slots, handover, behind, enough, lender)
+  claim is_sound(tasks, slots, handover, behind) and only_gains(old behind, behind, lender)
+  claim is_passed_on(tasks, slots, handover, behind, enough, lender)
+  claim is_handed_in(tasks, slots, handover, behind, enough, lender)
+
+  var pending: List<TaskId> = [lender]
+  while pending.pop() is some(earlier) {
+    invariant is_sound(tasks, slots, handover, behind) and only_gains(old behind, behind, lender)
+    invariant every id in pending { id == lender or is_behind(behind, id, lender) }
+    invariant every id: TaskId {
+      if (id == lender or is_behind(behind, id, lender)) and not pending.has(id) {
+        has_reached_next(tasks, slots, handover, behind, enough, lender, id)
+      }
+    }
+
+    spec before = behind
+    spec waiting = pending
+    for at, id in next[earlier] {
+      invariant is_sound(tasks, slots, handover, behind) and only_gains(before, behind, lender)
+      invariant every other: TaskId {
+        pending.has(other)
+          == (waiting.has(other)
+            or (is_behind(behind, other, lender) and not is_behind(before, other, lender)))
+      }
+
+      invariant every seen in next[earlier][..at] {
+        has_reached(slots, handover, behind, enough, lender, seen)
+      }
+
+      proof predecessors.follows_by_one_step(tasks, slots, id, lender)
+      if slots[id].start <= handover.until
+          and add_behind(tasks, slots, handover, enough, lender, id, edit behind) {
+        pending.push(id)
+      }
+    }
+  }
+}
+
+// Returns false if the milestone has that lender already, or has enough.
+fn add_behind(
+  tasks: [Task],
+  slots: [Slot],
+  handover: Handover,
+  enough: Int,
+  lender: TaskId,
+  id: TaskId,
+  edit behind: Behind,
+) -> Bool {
+  proved require slots.size == tasks.size and is_sound(tasks, slots, handover, behind)
+  proved require people_of(tasks, slots, handover, lender) > 0
+  proved require took_no_time(slots, id) and follows(tasks, slots, id, lender)
+  claim is_sound(tasks, slots, handover, behind) and only_gains(old behind, behind, lender)
+  claim is_behind(behind, id, lender) or people_behind(behind, id) >= enough
+  claim every other: TaskId {
+    (is_behind(behind, other, lender) and not is_behind(old behind, other, lender))
+      == (result and other == id)
+  }
+
+  edit lenders = behind.get_or_insert(id, Lenders {})
+  if lenders.people >= enough or lenders.tasks.has(lender) { return false }
+  lenders.add(tasks, slots, handover, lender)
+  true
+}
+
+// Adds the task, if it had any of the crew.
+fn Lenders.add(edit self, tasks: [Task], slots: [Slot], handover: Handover, id: TaskId) {
+  proved require id < tasks.size
+    and slots.size == tasks.size
+    and @people == total(tasks, slots, handover, @tasks)
+  claim @people == total(tasks, slots, handover, @tasks) and @people >= old @people
+  claim every other: TaskId {
+    @tasks.has(other)
+      == ((old @tasks).has(other) or (other == id and people_of(tasks, slots, handover, id) > 0))
+  }
+
+  people = tasks[id].needs.get(handover.crew) else return
+  if slots[id].start <= handover.moment < slots[id].finish and @tasks.add(id) {
+    @people += people
+    proof sum_differs_at(
+      range_list(0, tasks.size),
+      id,
+      at => if @tasks.has(at) { people_of(tasks, slots, handover, at) } else { 0 },
+      at => if (old @tasks).has(at) { people_of(tasks, slots, handover, at) } else { 0 },
+    )
+  }
+}
+
+// How many of the crew were on the task's predecessors at that moment.
+pub spec fn lent(tasks: [Task], slots: [Slot], id: TaskId, crew: CrewId, moment: Int) -> Int {
+  range_list(0, tasks.size).sum(other => {
+    if follows(tasks, slots, id, other) {
+      people_at(tasks[other], slots.get(other), crew, moment)
+    } else {
+      0
+    }
+  })
+}
+
+spec fn people_of(tasks: [Task], slots: [Slot], handover: Handover, id: TaskId) -> Int {
+  if id < tasks.size {
+    people_at(tasks[id], slots.get(id), handover.crew, handover.moment)
+  } else {
+    0
+  }
+}
+
+spec fn total(tasks: [Task], slots: [Slot], handover: Handover, ids: Set<TaskId>) -> Int {
+  range_list(0, tasks.size)
+    .sum(at => if ids.has(at) { people_of(tasks, slots, handover, at) } else { 0 })
+}
+
+spec fn are_next(tasks: [Task], slots: [Slot], next: [List<TaskId>]) -> Bool {
+  next.size == tasks.size and every earlier, ids in next {
+    every id: TaskId {
+      ids.has(id) == (id < tasks.size and took_no_time(slots, id) and tasks[id].after.has(earlier))
+    }
+  }
+}
+
+// Whether these are all lenders that the task follows, and their people are counted right.
+spec fn Lenders.are_behind(
+  self,
+  tasks: [Task],
+  slots: [Slot],
+  handover: Handover,
+  id: TaskId,
+) -> Bool {
+  @people == total(tasks, slots, handover, @tasks) and every lender in @tasks {
+    people_of(tasks, slots, handover, lender) > 0 and follows(tasks, slots, id, lender)
+  }
+}
+
+// Whether these include the task, if it's a lender, and those that are known to be behind it.
+spec fn Lenders.has_all_via(
+  self,
+  tasks: [Task],
+  slots: [Slot],
+  handover: Handover,
+  behind: Behind,
+  id: TaskId,
+) -> Bool {
+  (people_of(tasks, slots, handover, id) == 0 or @tasks.has(id))
+    and every lender: TaskId { not is_behind(behind, id, lender) or @tasks.has(lender) }
+}
+
+spec fn is_behind(behind: Behind, id: TaskId, lender: TaskId) -> Bool {
+  behind.get(id) is some(lenders) and lenders.tasks.has(lender)
+}
+
+spec fn people_behind(behind: Behind, id: TaskId) -> Int { behind.get(id)?.people else 0 }
+
+spec fn is_sound(tasks: [Task], slots: [Slot], handover: Handover, behind: Behind) -> Bool {
+  every id, lenders in behind {
+    took_no_time(slots, id) and lenders.are_behind(tasks, slots, handover, id)
+  }
+}
+
+spec fn has_all(
+  tasks: [Task],
+  slots: [Slot],
+  handover: Handover,
+  behind: Behind,
+  id: TaskId,
+) -> Bool {
+  every lender: TaskId {
+    if people_of(tasks, slots, handover, lender) > 0 and follows(tasks, slots, id, lender) {
+      is_behind(behind, id, lender)
+    }
+  }
+}
+
+// Whether no task that started at the end of the handover needs more of the crew than this.
+spec fn is_enough(tasks: [Task], slots: [Slot], handover: Handover, people: Int) -> Bool {
+  tasks.size == slots.size and every id, slot in slots {
+    if handover.until == slot.start < slot.finish
+        and tasks[id].needs.get(handover.crew) is some(needed) {
+      needed <= people
+    }
+  }
+}
+
+spec fn is_complete(tasks: [Task], slots: [Slot], handover: Handover, behind: Behind) -> Bool {
+  is_sound(tasks, slots, handover, behind) and every id, slot in slots {
+    if slot.start == slot.finish <= handover.until {
+      is_enough(tasks, slots, handover, people_behind(behind, id))
+        or has_all(tasks, slots, handover, behind, id)
+    }
+  }
+}
+
+// Whether the only change is that some milestones have gained this lender.
+spec fn only_gains(before: Behind, after: Behind, lender: TaskId) -> Bool {
+  every id: TaskId {
+    people_behind(before, id) <= people_behind(after, id)
+      and (not is_behind(before, id, lender) or is_behind(after, id, lender))
+      and every other: TaskId {
+        other == lender or is_behind(before, id, other) == is_behind(after, id, other)
+      }
+  }
+}
+
+// Whether the milestone has the lender, or has no use for it.
+spec fn has_reached(
+  slots: [Slot],
+  handover: Handover,
+  behind: Behind,
+  enough: Int,
+  lender: TaskId,
+  id: TaskId,
+) -> Bool {
+  id >= slots.size
+    or slots[id].start > handover.until
+    or is_behind(behind, id, lender)
+    or people_behind(behind, id) >= enough
+}
+
+// Whether the lender has reached each milestone that comes right after `earlier`.
+spec fn has_reached_next(
+  tasks: [Task],
+  slots: [Slot],
+  handover: Handover,
+  behind: Behind,
+  enough: Int,
+  lender: TaskId,
+  earlier: TaskId,
+) -> Bool {
+  every id, task in tasks {
+    if took_no_time(slots, id) and task.after.has(earlier) {
+      has_reached(slots, handover, behind, enough, lender, id)
+    }
+  }
+}
+
+spec fn is_handed_in(
+  tasks: [Task],
+  slots: [Slot],
+  handover: Handover,
+  behind: Behind,
+  enough: Int,
+  lender: TaskId,
+) -> Bool {
+  has_reached_next(tasks, slots, handover, behind, enough, lender, lender)
+}
+
+spec fn is_passed_on(
+  tasks: [Task],
+  slots: [Slot],
+  handover: Handover,
+  behind: Behind,
+  enough: Int,
+  lender: TaskId,
+) -> Bool {
+  every id: TaskId {
+    if is_behind(behind, id, lender) {
+      has_reached_next(tasks, slots, handover, behind, enough, lender, id)
+    }
+  }
+}
+
+proof fn more_lenders_have_more(
+  tasks: [Task],
+  slots: [Slot],
+  handover: Handover,
+  few: Set<TaskId>,
+  many: Set<TaskId>,
+) {
+  claim total(tasks, slots, handover, many) >= 0
+  claim if (every id in few { many.has(id) }) {
+    total(tasks, slots, handover, few) <= total(tasks, slots, handover, many)
+  }
+}
+
+proof fn no_more_than_lent(
+  tasks: [Task],
+  slots: [Slot],
+  handover: Handover,
+  found: Lenders,
+  id: TaskId,
+) {
+  require found.are_behind(tasks, slots, handover, id)
+  claim found.people <= lent(tasks, slots, id, handover.crew, handover.moment)
+}
+
+// Either some milestone alone has enough behind it, or every lender has been found.
+proof fn all_or_enough(
+  tasks: [Task],
+  slots: [Slot],
+  handover: Handover,
+  behind: Behind,
+  found: Lenders,
+  id: TaskId,
+  wanted: Int,
+) {
+  require is_in_order(tasks, slots) and id < tasks.size and is_sound(tasks, slots, handover, behind)
+  require found.are_behind(tasks, slots, handover, id)
+  require every direct in tasks[id].after {
+    found.has_all_via(tasks, slots, handover, behind, direct)
+  }
+
+  require every direct in tasks[id].after {
+    if took_no_time(slots, direct) and handover.moment < slots[direct].start {
+      people_behind(behind, direct) >= wanted or has_all(tasks, slots, handover, behind, direct)
+    }
+  }
+
+  claim found.people >= wanted
+    or found.people == lent(tasks, slots, id, handover.crew, handover.moment)
+
+  prove every direct in tasks[id].after { people_behind(behind, direct) <= found.people } by {
+    more_lenders_have_more(tasks, slots, handover, found.tasks, found.tasks)
+    if behind.get(direct) is some(lenders) {
+      more_lenders_have_more(tasks, slots, handover, lenders.tasks, found.tasks)
+    }
+  }
+
+  if found.people < wanted {
+    prove every lender in 0..tasks.size {
+      if people_of(tasks, slots, handover, lender) > 0 and follows(tasks, slots, id, lender) {
+        found.tasks.has(lender)
+      }
+    } by {
+      predecessors.follows_by_one_step(tasks, slots, id, lender)
+      prove every direct in tasks[id].after {
+        if follows(tasks, slots, direct, lender) { handover.moment < slots[direct].start }
+      } by {
+        predecessors.follows_in_time(tasks, slots, direct, lender)
+      }
+    }
+  }
+}
+
+proof fn passing_on_is_complete(
+  tasks: [Task],
+  slots: [Slot],
+  handover: Handover,
+  behind: Behind,
+  enough: Int,
+) {
+  require is_in_order(tasks, slots) and is_sound(tasks, slots, handover, behind)
+  require is_enough(tasks, slots, handover, enough)
+  require every lender: TaskId { is_passed_on(tasks, slots, handover, behind, enough, lender) }
+  require every lender in 0..tasks.size {
+    if people_of(tasks, slots, handover, lender) > 0 and slots[lender].finish <= handover.until {
+      is_handed_in(tasks, slots, handover, behind, enough, lender)
+    }
+  }
+
+  claim is_complete(tasks, slots, handover, behind)
+
+  prove every id, slot in slots {
+    every lender: TaskId {
+      every steps: Steps {
+        if slot.start == slot.finish
+            and people_of(tasks, slots, handover, lender) > 0
+            and follows_within(tasks, slots, id, lender, steps.count) {
+          has_reached(slots, handover, behind, enough, lender, id)
+        }
+      }
+    }
+  } by {
+    reaches_within(tasks, slots, handover, behind, enough, lender, id, steps.count)
+  }
+}
+
+proof fn reaches_within(
+  tasks: [Task],
+  slots: [Slot],
+  handover: Handover,
+  behind: Behind,
+  enough: Int,
+  lender: TaskId,
+  id: TaskId,
+  steps: Int,
+) {
+  require is_in_order(tasks, slots) and is_sound(tasks, slots, handover, behind)
+  require every other: TaskId { is_passed_on(tasks, slots, handover, behind, enough, other) }
+  require lender < tasks.size
+    and (slots[lender].finish > handover.until
+      or is_handed_in(tasks, slots, handover, behind, enough, lender))
+  require took_no_time(slots, id) and follows_within(tasks, slots, id, lender, steps)
+  decreases steps
+  claim has_reached(slots, handover, behind, enough, lender, id)
+
+  prove every direct in tasks[id].after {
+    if took_no_time(slots, direct) and follows_within(tasks, slots, direct, lender, steps - 1) {
+      has_reached(slots, handover, behind, enough, lender, id)
+    }
+  } by {
+    reaches_within(tasks, slots, handover, behind, enough, lender, direct, steps - 1)
+    few = behind.get(direct) else Lenders {}
+    many = behind.get(id) else Lenders {}
+    more_lenders_have_more(tasks, slots, handover, few.tasks, many.tasks)
+  }
+}

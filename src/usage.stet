@@ -1,0 +1,187 @@
+// Who had a crew's people at any moment of a trial that has been played.
+import ./board { Slot, people_at, people_busy }
+import ./plan { CrewId, Plan, Task, TaskId }
+import ./timeline { Tick }
+
+// A task takes some of the crew, or lets them go if `people` is negative.
+pub data Change { tick: Tick, task: TaskId, people: Int }
+
+pub type Usage {
+  pub readonly changes: List<Change>,  // In order of time.
+  pub readonly busy: List<Int>,        // How many were at work before each change, and at the end.
+}
+  claim every later in 0..@changes.size {
+    every earlier in 0..later { @changes[earlier].tick <= @changes[later].tick }
+  }
+
+  claim @busy.size == @changes.size + 1
+  claim every at, people in @busy { people == @changes[..at].sum(change => change.people) }
+
+pub fn of_crews(project: Plan, slots: [Slot]) -> List<Usage> {
+  proved require slots.size == project.tasks.size
+  claim result.size == project.crews.size
+  claim every crew, used in result { used.describes(project.tasks, slots, crew) }
+
+  var changes = List.filled(project.crews.size, List<Change>())
+  for id in 0..slots.size {
+    invariant changes.size == project.crews.size
+    invariant every crew, listed in changes { are_changes(listed, project.tasks, slots, crew, id) }
+
+    spec before = changes
+    add_changes(edit changes, id, project.tasks[id], slots[id])
+    prove every crew, listed in changes {
+      are_changes(listed, project.tasks, slots, crew, id + 1)
+    } by {
+      one_more_task(before[crew], project.tasks, slots, crew, id)
+    }
+  }
+
+  var usages = List<Usage>()
+  spec all = changes
+  for at, listed in take changes {
+    invariant usages.size == at
+    invariant every crew, used in usages { used.describes(project.tasks, slots, crew) }
+
+    spec unsorted = listed
+    used = Usage.of(listed)
+    proof order_is_ignored(unsorted, used.changes, project.tasks, slots, at)
+    usages.push(used)
+  }
+
+  usages
+}
+
+fn add_changes(edit changes: [List<Change>], id: TaskId, task: Task, slot: Slot) {
+  claim every crew, listed in changes {
+    listed == (old changes)[crew] + changes_of(id, task, slot, crew)
+  }
+
+  if slot.start >= slot.finish { return }
+  for needed, people in task.needs {
+    invariant every crew, listed in changes {
+      listed
+        == if _rest.has(crew) {
+          (old changes)[crew][..]
+        } else {
+          (old changes)[crew] + changes_of(id, task, slot, crew)
+        }
+    }
+
+    changes[needed].push(Change { tick: slot.start, task: id, people })
+    changes[needed].push(Change { tick: slot.finish, task: id, people: -people })
+  }
+}
+
+fn Usage.of(take changes: List<Change>) -> Usage {
+  claim is_permutation(result.changes, old changes)
+
+  // People are let go before they're taken, so that no count is larger than the crew.
+  changes.sort_by_int(change => change.tick * 2 + if change.people > 0 { 1 } else { 0 })
+  var busy = List.filled(changes.size + 1, 0)
+  for at, change in changes {
+    invariant busy.size == changes.size + 1
+    invariant every done in 0..at + 1 { busy[done] == changes[..done].sum(made => made.people) }
+
+    busy[at + 1] = busy[at] + change.people
+  }
+
+  Usage { changes, busy }
+}
+
+// Returns how many changes had been made by `moment`.
+pub fn Usage.count_by(self, moment: Int) -> Size {
+  claim result <= @changes.size
+  claim every at, change in @changes { (at < result) == (change.tick <= moment) }
+  claim @busy[result] == taken_by(@changes, moment)
+
+  count = @changes.partition_point(change => change.tick <= moment)
+  prove @changes == @changes[..count] + @changes[count..]
+  prove taken_by(@changes[count..], moment) == 0
+  prove taken_by(@changes[..count], moment) == @changes[..count].sum(change => change.people)
+  count
+}
+
+// Returns the changes that came after `moment`, up to and including `until`.
+pub fn Usage.between(self, moment: Int, until: Tick) -> [Change] {
+  claim every change in @changes {
+    if moment < change.tick <= until { result.has(change) }
+  }
+
+  @changes[@count_by(moment)..@count_by(until)]
+}
+
+pub spec fn Usage.describes(self, tasks: [Task], slots: [Slot], crew: CrewId) -> Bool {
+  are_changes(@changes, tasks, slots, crew, tasks.size)
+}
+
+// Whether these are the changes that the first `count` tasks made to the crew.
+pub spec fn are_changes(
+  changes: [Change],
+  tasks: [Task],
+  slots: [Slot],
+  crew: CrewId,
+  count: Int,
+) -> Bool {
+  0 <= count <= tasks.size
+    and tasks.size == slots.size
+    and (every change in changes {
+      change.task < count
+        and tasks[change.task].needs.has(crew)
+        and slots[change.task].start < slots[change.task].finish
+        and (change.tick == slots[change.task].start or change.tick == slots[change.task].finish)
+    })
+    and (every id in 0..count {
+      if slots[id].start < slots[id].finish and tasks[id].needs.get(crew) is some(people) {
+        changes.has(Change { tick: slots[id].start, task: id, people })
+          and changes.has(Change { tick: slots[id].finish, task: id, people: -people })
+      }
+    })
+    and every moment: Int {
+      taken_by(changes, moment)
+        == range_list(0, count).sum(id => people_at(tasks[id], slots.get(id), crew, moment))
+    }
+}
+
+spec fn changes_of(id: TaskId, task: Task, slot: Slot, crew: CrewId) -> [Change] {
+  if slot.start < slot.finish and task.needs.get(crew) is some(people) {
+    [
+      Change { tick: slot.start, task: id, people },
+      Change { tick: slot.finish, task: id, people: -people },
+    ]
+  } else {
+    []
+  }
+}
+
+pub spec fn taken_by(changes: [Change], moment: Int) -> Int {
+  changes.sum(change => if change.tick <= moment { change.people } else { 0 })
+}
+
+proof fn one_more_task(changes: [Change], tasks: [Task], slots: [Slot], crew: CrewId, id: TaskId) {
+  require id < tasks.size and are_changes(changes, tasks, slots, crew, id)
+  claim are_changes(
+    changes + changes_of(id, tasks[id], slots[id], crew),
+    tasks,
+    slots,
+    crew,
+    id + 1,
+  )
+
+  spec added = changes_of(id, tasks[id], slots[id], crew)
+  prove every moment: Int {
+    taken_by(added, moment) == people_at(tasks[id], slots.get(id), crew, moment)
+  }
+
+  prove every moment: Int {
+    taken_by(changes + added, moment) == taken_by(changes, moment) + taken_by(added, moment)
+  }
+}
+
+proof fn order_is_ignored(a: [Change], b: [Change], tasks: [Task], slots: [Slot], crew: CrewId) {
+  require is_permutation(b, a) and are_changes(a, tasks, slots, crew, tasks.size)
+  claim are_changes(b, tasks, slots, crew, tasks.size)
+
+  prove every moment: Int { taken_by(a, moment) == taken_by(b, moment) } by {
+    permutation_sum(b, a, change => if change.tick <= moment { change.people } else { 0 })
+  }
+}
