@@ -120,13 +120,14 @@ nor a crew. That's Monday to Friday, unless you write your own `calendar Standar
 if it has any other calendar that no crew or task follows, since its days off would be lost. A `#`
 after a name is part of the name, so `calendar Standard # ours` isn't Standard.
 
-On four cores, 10,000 trials of 1,000 tasks take about a second, and 20,000 tasks up to half a minute.
+On four cores, 10,000 trials of 1,000 tasks take about a second, and 20,000 tasks up to a minute.
 Two sorts of plan are slower, and `--trials` can make up for it:
 
 - Those where thousands of tasks wait at once and most have different `needs`. 5,000 tasks that each
   need their own mix of ten crews take about two minutes.
-- Those where hundreds of tasks keep finishing at the same moment. 5,000 tasks of exactly one day,
-  for a crew of 200, take about half a minute.
+- Those where thousands of milestones are passed at the same moment, and what follows them needs
+  thousands of people, or of crews, that come free just then. With 4,000 milestones in a row before
+  one task for 2,000 people, each trial can take a second.
 
 ## What's proved, and what's tested
 
@@ -168,5 +169,5 @@ The rest is only tested:
 - That the order of a task's `needs` doesn't change which tasks held up the end.
 - The "Waited for" column of `--show-trial`, against a model that sees just the schedule.
 - The date on likely estimates alone.
-- That the time taken grows in step with the plan, for eight shapes of plan.
+- That the time taken grows in step with the plan, for thirteen shapes of plan.
 - That a trial does reach its end, unless it runs past the year 9999.

@@ -14,6 +14,25 @@ plan() {
   }'
 }
 
+# The same for a plan that's all ties. Its awk code prints the i'th pair of one-day tasks, p and x.
+# Gate is a milestone after all the p's. Side has the last person of crew A on the first day.
+tied_plan() {
+  awk -v count="$(($1 / 2))" '
+    function task(name, days, after, needs) {
+      print "task " name "\ndays " days
+      if (after != "") print "after " after
+      if (needs != "") print "needs " needs
+    }
+
+    BEGIN {
+      print "start 2027-02-01\ncrew A\npeople " count + 1
+      task("Side", 1, "", "1 A")
+      task("Gate", 0)
+      for (i = 0; i < count; i++) print "after p" i
+      for (i = 0; i < count; i++) { '"$2"' }
+    }'
+}
+
 # This is the processor's time and not the clock's, so that other work on the machine doesn't count.
 milliseconds_to_play() {
   ("$PROGRAM" "$1" --trials "$2" > out && times > spent) || exit 1
@@ -22,8 +41,8 @@ milliseconds_to_play() {
 
 exit_code=0
 check() {
-  plan 500 "$2" > small.plan
-  plan 16000 "$2" > large.plan
+  "$make_plan" 500 "$2" > small.plan
+  "$make_plan" 16000 "$2" > large.plan
   small=$(milliseconds_to_play small.plan 6400)
   large=$(milliseconds_to_play large.plan 200)
   echo "$1: $small ms for the small plan, and $large ms for the large one"
@@ -33,6 +52,7 @@ check() {
   fi
 }
 
+make_plan=plan
 in_a_row='if (i > 0) print "after t" (i - 1)'
 any_crew='print "needs " 1 + int(rand() * 4) " c" int(rand() * 10)'
 
@@ -49,5 +69,23 @@ check 'jobs of four steps, for ten crews' "$any_crew"'
   if (i % 4 > 0) print "after t" (i - 1)'
 check 'a risk for each task' "$in_a_row"'
   print "risk r" i "\nchance 50%\ndelay 1\nhits t" i'
+
+make_plan=tied_plan
+first_day='task("p" i, 1, "", "1 A")'
+
+check 'a large crew that changes hands' "$first_day"'
+  task("x" i, 1, "Side", "1 A")'
+check 'a large crew on both sides of a milestone' "$first_day"'
+  task("x" i, 1, "Gate", "1 A")'
+check 'a row of milestones, with a task after each' "$first_day"'
+  task("m" i, 0, i ? "m" (i - 1) : "Gate")
+  task("x" i, 1, "m" i, "1 A")'
+check 'one task for half the crew, after a milestone' "$first_day"'
+  task("x" i, 1, "Gate", i == 0 ? int(count / 2) " A" : i < count / 2 ? "1 A" : "")'
+check 'many small crews on both sides of a milestone' '
+  print "crew c" i "\npeople 2"
+  task("p" i, 1, "", "1 c" i)
+  task("side" i, 1, "", "1 c" i)
+  task("x" i, 1, "Gate", "1 c" i)'
 
 exit "$exit_code"
