@@ -1,14 +1,6 @@
 # Notes
 
 ## Open questions
-- **Are low and high hard limits?** They're taken to be: a duration is drawn from the triangle that
-  runs from low to high and peaks at likely. If people mean "one time in ten it's worse than high",
-  the late dates come out too early.
-- **May a small task pass a larger one of higher priority that doesn't fit yet?** It may, so nobody
-  stands idle while there's work that they could do. But a stream of small tasks can keep the
-  larger one waiting for weeks, even at priority 1. The alternative is to hold people for it.
-- **Does a task hold up the end by keeping people busy?** It's counted as doing so, just as when
-  another task depends on it.
 - **Should a task blame those who freed its people, when the only ones free before that went to
   another task?** It doesn't, since the rule looks at who was free just before it started. So a task
   can still show 0.0% though any slip in it moves the end. Crew A has two people. H takes 3 days and
@@ -45,7 +37,6 @@
   it was short of several, it names the first that the task lists.
 - A risk whose delay is drawn as 0 has struck, but hasn't held up the end.
 - Tasks' durations and different risks are all drawn independently, and delays to one task add up.
-- A calendar doesn't inherit Standard's days off.
 - A plan is refused if a task needs more people than its crew has, if its calendars share no day of
   the week, or if any trial runs past the year 9999. Only the first mistake found is reported.
 - A calendar that nothing follows is reported after any other mistake in the plan's text. If there

@@ -38,8 +38,8 @@ risks. It reports finish dates by confidence level, and how often each task held
     Asbestos      15.2%            12.2%
 
 The date for 80% is the first by which 80% of the trials had finished. A task *held up the end* if it
-finished last, or if a task that held up the end blames it. A risk held up the end if it delayed such
-a task.
+finished last, or if a task that held up the end blames it. Keeping people busy counts, just as being
+a predecessor does. A risk held up the end if it delayed such a task.
 
 A task that took time looks at the last hundredth of a day of its working time before it started,
 whether or not it was ready then. It blames:
@@ -111,14 +111,24 @@ A plan needs a `start` and at least one task. The details in bold are required. 
 | | **`delay`** | Working days, written as for `days`. One delay is drawn, and added to each task. |
 | | **`hits`** | The tasks that it delays together. |
 
+Low and high are hard limits. A duration or a delay is drawn from the triangle that runs from low to
+high and peaks at likely. If your high means "one time in ten it's worse", the late dates will come
+out too early.
+
+People aren't held back for a task of higher priority that doesn't fit yet. A smaller task may pass
+it, and a stream of them can keep it waiting for weeks, even at priority 1.
+
 In a trial, a task whose high is above 0 takes at least 0.01 days of its own, so it waits for its
 people and a working day like any other. A risk's delay can still be 0. On likely estimates alone, a
 likely of 0 takes no time and waits for neither.
 
 A crew with no calendar follows the one called Standard, and so does a task with neither a calendar
-nor a crew. That's Monday to Friday, unless you write your own `calendar Standard`. A plan is refused
-if it has any other calendar that no crew or task follows, since its days off would be lost. A `#`
-after a name is part of the name, so `calendar Standard # ours` isn't Standard.
+nor a crew. That's Monday to Friday, unless you write your own `calendar Standard`. Other calendars
+don't inherit Standard's days off, so list a holiday in each calendar that has it.
+
+A plan is refused if it has a calendar, other than Standard, that no crew or task follows, since its
+days off would be lost. A `#` after a name is part of the name, so `calendar Standard # ours` isn't
+Standard.
 
 On four cores, 10,000 trials of 1,000 tasks take about a second, and 20,000 tasks up to a minute.
 Two sorts of plan are slower, and `--trials` can make up for it:
