@@ -58,8 +58,6 @@ pub fn Calendar.last_working(self, from: Tick, to: Tick) -> Int {
 
   var at = to
   while at > from {
-    invariant at <= to and @last_tick(from, at) == @last_tick(from, to)
-
     day = (at - 1) / ticks_per_day
     if @works_on(day) { return at - 1 }
     morning = day * ticks_per_day

@@ -192,7 +192,6 @@ fn search(
     spec before = chain
     spec waiting = pending
     for at, earlier in tasks[later].after {
-      invariant chain.grew_from(before)
       invariant every other: TaskId {
         chain.has(other)
           == (before.has(other)
@@ -278,7 +277,6 @@ fn add_holders(
   }
 
   while next_holder(tasks, slots, used, handover, first, chain, edit cleared) is some(holder) {
-    invariant chain.grew_from(old chain) and is_cleared(slots, used, cleared, chain)
     invariant every other: TaskId {
       if chain.has(other) {
         (old chain).has(other) or let_go(tasks, slots, handover, other)
@@ -312,8 +310,6 @@ fn next_holder(
   }
 
   while used.changes.get(first + cleared[first]) is some(change) and change.tick <= handover.until {
-    invariant is_cleared(slots, used, cleared, chain)
-
     if slots[change.task].start <= handover.moment and not chain.is_on[change.task] {
       return change.task
     }

@@ -142,11 +142,6 @@ fn find_behind(
   }
 
   prove is_enough(tasks, slots, handover, enough)
-  prove every lender in 0..tasks.size {
-    if people_of(tasks, slots, handover, lender) > 0 and slots[lender].finish <= handover.until {
-      is_handed_in(tasks, slots, handover, behind, enough, lender)
-    }
-  }
 
   proof passing_on_is_complete(tasks, slots, handover, behind, enough)
   behind

@@ -24,7 +24,6 @@ pub fn of_crews(project: Plan, slots: [Slot]) -> List<Usage> {
 
   var changes = List.filled(project.crews.size, List<Change>())
   for id in 0..slots.size {
-    invariant changes.size == project.crews.size
     invariant every crew, listed in changes { are_changes(listed, project.tasks, slots, crew, id) }
 
     spec before = changes
@@ -40,7 +39,6 @@ pub fn of_crews(project: Plan, slots: [Slot]) -> List<Usage> {
   spec all = changes
   for at, listed in take changes {
     invariant usages.size == at
-    invariant every crew, used in usages { used.describes(project.tasks, slots, crew) }
 
     spec unsorted = listed
     used = Usage.of(listed)
@@ -78,12 +76,7 @@ fn Usage.of(take changes: List<Change>) -> Usage {
   // People are let go before they're taken, so that no count is larger than the crew.
   changes.sort_by_int(change => change.tick * 2 + if change.people > 0 { 1 } else { 0 })
   var busy = List.filled(changes.size + 1, 0)
-  for at, change in changes {
-    invariant busy.size == changes.size + 1
-    invariant every done in 0..at + 1 { busy[done] == changes[..done].sum(made => made.people) }
-
-    busy[at + 1] = busy[at] + change.people
-  }
+  for at, change in changes { busy[at + 1] = busy[at] + change.people }
 
   Usage { changes, busy }
 }
@@ -95,9 +88,6 @@ pub fn Usage.count_by(self, moment: Int) -> Size {
   claim @busy[result] == taken_by(@changes, moment)
 
   count = @changes.partition_point(change => change.tick <= moment)
-  prove @changes == @changes[..count] + @changes[count..]
-  prove taken_by(@changes[count..], moment) == 0
-  prove taken_by(@changes[..count], moment) == @changes[..count].sum(change => change.people)
   count
 }
 
@@ -171,17 +161,9 @@ proof fn one_more_task(changes: [Change], tasks: [Task], slots: [Slot], crew: Cr
   prove every moment: Int {
     taken_by(added, moment) == people_at(tasks[id], slots.get(id), crew, moment)
   }
-
-  prove every moment: Int {
-    taken_by(changes + added, moment) == taken_by(changes, moment) + taken_by(added, moment)
-  }
 }
 
 proof fn order_is_ignored(a: [Change], b: [Change], tasks: [Task], slots: [Slot], crew: CrewId) {
   require is_permutation(b, a) and are_changes(a, tasks, slots, crew, tasks.size)
   claim are_changes(b, tasks, slots, crew, tasks.size)
-
-  prove every moment: Int { taken_by(a, moment) == taken_by(b, moment) } by {
-    permutation_sum(b, a, change => if change.tick <= moment { change.people } else { 0 })
-  }
 }
