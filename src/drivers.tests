@@ -1,9 +1,8 @@
-import arrays
 import random
 import ./calendar { Calendar }
 import ./luck
 import ./plan { Crew, Task }
-import ./samples { Few, Sketch, crowd, monday, plan_of, queues, sketched, task, ties }
+import ./samples { Sketch, crowd, monday, plan_of, queues, sketched, task, ties }
 
 fn drivers_of(project: Plan) -> List<TaskId> {
   find(project, schedule.play(project, project.likely_work()))
@@ -197,7 +196,7 @@ test "where tasks take whole crews, one whose slip just pushes the end back is a
     project = sketched(ties(seed).map(sketch => {
       Sketch {
         ..sketch,
-        people: arrays.map(sketch.people, count => Few(count.sign() * 3)),
+        people: [min(sketch.people[0] * 3, 3), min(sketch.people[1] * 3, 3)],
         week: 1,
       }
     }))

@@ -36,7 +36,6 @@ pub fn of_crews(project: Plan, slots: [Slot]) -> List<Usage> {
   }
 
   var usages = List<Usage>()
-  spec all = changes
   for at, listed in take changes {
     invariant usages.size == at
 
