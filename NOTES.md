@@ -31,8 +31,7 @@
   never interrupted, and spare people don't make it faster.
 - A task that takes no time needs neither people nor a working day, and doesn't count as holding up
   the end. The report leaves a milestone out, unless a risk made it hold up the end.
-- Tasks that tie for last all held up the end. A milestone has no days off, so it blames just the
-  predecessors that finished at the very moment that it was passed.
+- Tasks that tie for last all held up the end.
 - "Waited for" names a crew only if the task was ready, and short of it, just before it started. If
   it was short of several, it names the first that the task lists.
 - A risk whose delay is drawn as 0 has struck, but hasn't held up the end.

@@ -49,8 +49,11 @@ whether or not it was ready then. It blames:
   then and let them go by the time it started. People on its own predecessors count as free.
 
 Its predecessors include those that it follows through tasks that took no time. If it started at its
-first working moment of the project, it blames them all. So both sides of a tie are blamed, and this
-will sometimes blame a task that could safely slip.
+first working moment of the project, it blames them all. A milestone has no days off, so it passes
+blame on to just the predecessors that finished at the very moment that it was passed.
+
+This will sometimes blame a task that could safely slip. It can also miss one that couldn't, where
+tasks that start together compete for people who were free just before.
 
 | Option | What it does |
 |-|-|
