@@ -267,6 +267,17 @@ test "the sample plan still gives the report that README.md shows" with scenario
   })
 }
 
+test "a status date gives the report of a plan that starts then, under its own start"
+    with scenarios {
+  options = each("-n 100 --by 2027-05-31", "--show-trial 2")
+  plan = clinic.utf8_lossy()
+  with_tool(() => {
+    moved = run_command("- {options}", input: plan.replace("2027-02-01", "2027-03-07")).stdout
+    expect run_command("- {options}", input: "{plan}status 2027-03-07").stdout
+      == moved.replace("Starts Sun 2027-03-07", "Starts Mon 2027-02-01")
+  })
+}
+
 fn row_of(name: Str, printed: Str) -> Text {
   printed.lines().first_where(line => line.starts_with("{name} ")) else panic("no row for {name}")
 }

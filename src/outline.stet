@@ -5,7 +5,7 @@ import unicode
 // Something wrong with a plan file, and the line that it's on, if it's on one.
 pub data Mistake { line: Int?, message: Text }
 
-pub type Heading = project | start | calendar | crew | task | risk
+pub type Heading = project | start | status | calendar | crew | task | risk
 
 pub table Detail | is_list: Bool {
   works          | true

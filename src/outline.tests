@@ -37,6 +37,7 @@ test "a detail is only accepted under the headings that use it" {
   expect accepted == [
     "project:",
     "start:",
+    "status:",
     "calendar: works off",
     "crew: people follows",
     "task: follows days after needs priority",

@@ -35,7 +35,7 @@ pub data Task {
 pub data Risk { name: Text, chance: Percent, delay: Estimate, hits: Set<TaskId> }
 
 pub type Plan {
-  pub readonly first_day: Day,
+  pub readonly first_day: Day,  // Work is played from its morning. It's the status date, if any.
   pub readonly crews: List<Crew>,
   pub readonly tasks: List<Task>,
   pub readonly risks: List<Risk>,

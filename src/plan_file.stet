@@ -2,16 +2,17 @@
 import ./calendar { Calendar }
 import ./outline { Heading, Line, Mistake, Names, Section }
 import ./plan { Crew, CrewId, People, Plan, Refusal, Risk, Task }
+import ./timeline { Day }
 import ./values
 
-pub data PlanFile { title: Text?, project: Plan }
+pub data PlanFile { title: Text?, dates: Dates, project: Plan }
+
+pub data Dates { start: Day, status: Day? }
 
 pub fn read(text: Str) -> PlanFile {
   sections = outline.read(text)
   title = only_heading(sections, :project)?.value
-  start = only_heading(sections, :start)
-    else fail Mistake { line: none, message: "the plan needs a line such as 'start 2027-02-01'" }
-  first_day = values.day(start)
+  dates = read_dates(sections)
 
   task_sections = of_kind(sections, :task)
   if task_sections.is_empty() {
@@ -24,13 +25,14 @@ pub fn read(text: Str) -> PlanFile {
   tasks = task_sections.map(section => read_task(section, task_names, crews, edit calendars))
   risks = read_risks(of_kind(sections, :risk), task_names)
 
+  first_day = dates.status else dates.start
   project = Plan.new(first_day, crews.list, tasks, risks) catch refusal {
     fail explain(refusal, task_sections, crews.list)
   }
 
   // This comes last, since a misspelt `follows` is the better thing to show.
   calendars.check_all_followed(sections)
-  PlanFile { title, project }
+  PlanFile { title, dates, project }
 }
 
 fn of_kind(sections: [Section], kind: Heading) -> List<Section> {
@@ -44,6 +46,20 @@ fn only_heading(sections: [Section], kind: Heading) -> Line? {
     [first, second, ..] =>
       fail second.heading.mistake("'{kind.name}' was already given on line {first.heading.number}")
   }
+}
+
+fn read_dates(sections: [Section]) -> Dates {
+  start_line = only_heading(sections, :start)
+    else fail Mistake { line: none, message: "the plan needs a line such as 'start 2027-02-01'" }
+  start = values.day(start_line)
+
+  status_line = only_heading(sections, :status) else return Dates { start, status: none }
+  status = values.day(status_line)
+  if status < start {
+    fail status_line.mistake("the status date is before the start")
+  }
+
+  Dates { start, status }
 }
 
 type Calendars {

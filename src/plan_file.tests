@@ -30,6 +30,19 @@ test "a plan needs one real start date, and a task" {
   expect mistake_in("") == "0: the plan has no tasks"
 }
 
+test "a plan is played from its one status date, which can't be before the start" {
+  one_task = "task a\ndays 1\n"
+  days = each(0, 1, 40)
+  file = read("{opening}{one_task}status {after_start(days)}")
+  expect file.project.first_day == file.dates.start + days
+  expect file.dates.status == file.project.first_day
+
+  expect mistake_in("{one_task}status 2027-01-31") == "4: the status date is before the start"
+  expect mistake_in("status 2027-02-08\nstatus 2027-02-15\n{one_task}")
+    == "3: 'status' was already given on line 2"
+  expect mistake_in("status today\n{one_task}").starts_with("2: expected a date")
+}
+
 test "an estimate is one number, or three in order" {
   days = each("1 2", "1 2 3 4", "2 1 3", "1 3 2")
   expect mistake_in("task a\ndays {days}")

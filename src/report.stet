@@ -38,7 +38,7 @@ pub fn of_trial(file: PlanFile, seed: Int, number: Int, trial: Trial) -> Text {
 fn heading(file: PlanFile, played: Str) -> Text {
   title = file.title.map(name => "{printf.replace_control_chars(name)}\n") else ""
   tasks = file.project.tasks.size.with_noun("task", "tasks")
-  "{title}Starts {date(file.project.first_day)}. {tasks}, {played}.\n"
+  "{title}Starts {date(file.dates.start)}. {tasks}, {played}.\n"
 }
 
 fn confidence_table(odds: Forecast, levels: [Level]) -> Text {
