@@ -32,6 +32,12 @@ pub type Board {
     if state.slot() is some(slot) { slot.start >= timeline.start_of(@project.first_day) }
   }
 
+  // What was begun before the plan's first morning doesn't wait for anything.
+  claim every id, task in @project.tasks {
+    task.stage is :not_started
+      or @progress[id].slot()?.start == timeline.start_of(@project.first_day)
+  }
+
   // No task starts before its predecessors finish.
   claim every id, task in @project.tasks {
     if @progress[id].slot() is some(slot) { are_done_by(@progress, task.after, slot.start) }
@@ -158,16 +164,18 @@ spec fn held(tasks: [Task], progress: [Progress], crew: CrewId) -> Int {
     .sum(id => people_held(tasks[id], progress[id], crew))
 }
 
+// Returns the board on the first morning. Finished tasks are done by then, having taken no time.
 pub fn Board.new(project: Plan, work: [Size]) -> Board {
-  require work.size == project.tasks.size
+  proved require project.allows(work)
 
-  Board {
-    project,
-    work,
-    progress: List.filled(project.tasks.size, Progress.waiting),
-    free: project.crews.map(crew => Int(crew.people)),
-    now: timeline.start_of(project.first_day),
-  }
+  now = timeline.start_of(project.first_day)
+  progress = project.tasks.map(task => if task.is_finished() {
+    Progress.done(Slot { start: now, finish: now })
+  } else {
+    :waiting
+  })
+
+  Board { project, work, progress, free: project.crews.map(crew => Int(crew.people)), now }
 }
 
 // Moves `checked` past the task's predecessors that are done, and returns whether they all are.
@@ -425,7 +433,9 @@ pub proof fn idle_means_finished(state: Board) {
   claim every progress in state.progress { progress is :done(_) }
 
   prove every crew in 0..state.free.size { held(state.project.tasks, state.progress, crew) == 0 }
-  prove every id in 0..state.progress.size { state.has_people_for(id) }
+  prove every id, progress in state.progress {
+    progress is not :waiting or state.has_people_for(id)
+  }
 
   spec ids = List
     .filled_by(state.progress.size, id => TaskId(id))

@@ -2,7 +2,7 @@ import random
 import ./calendar { Calendar }
 import ./luck
 import ./plan { Crew, Task }
-import ./samples { Sketch, crowd, monday, plan_of, queues, sketched, task, ties }
+import ./samples { Sketch, crowd, monday, plan_of, queues, sketched, task, ties, with_progress }
 
 fn drivers_of(project: Plan) -> List<TaskId> {
   find(project, schedule.play(project, project.likely_work()))
@@ -176,6 +176,16 @@ test "the model blames the same tasks in plans that are full of ties" {
   for seed in 0..5000 {
     project = sketched(ties(seed))
     expect_model_blame(project, project.likely_work())
+  }
+}
+
+test "the model blames the same tasks in plans that are partly done" {
+  for seed in 0..1000 {
+    for sketches in [crowd(seed), ties(seed)] {
+      project = with_progress(sketched(sketches), seed)
+      expect_model_blame(project, project.likely_work())
+      expect_model_blame(project, luck.draw(project, seed, 1).work)
+    }
   }
 }
 

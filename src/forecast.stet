@@ -22,10 +22,21 @@ pub fn play_trial(project: Plan, seed: Int, number: Trials) -> Trial {
 
   claim if succeeds { result.drawn == luck.draw(project, seed, number) }
 
-  // Only a milestone can be done without its people and one of its working days.
+  // Finished work stays finished: it gets no time, no delay and no blame, and so holds nobody.
   claim if succeeds {
     every id, slot in result.played.slots {
-      project.tasks[id].estimate.high == 0
+      if project.tasks[id].is_finished() {
+        result.drawn.work[id] == 0
+          and slot.start == slot.finish == timeline.start_of(project.first_day)
+          and not result.driving.has(id)
+      }
+    }
+  }
+
+  // Of the rest, only a milestone can be done without its people and one of its working days.
+  claim if succeeds {
+    every id, slot in result.played.slots {
+      project.tasks[id].remaining().high == 0
         or (slot.start < slot.finish and project.tasks[id].calendar.works_at(slot.start))
     }
   }

@@ -1,10 +1,10 @@
 // All that's left to chance in one trial: how long each task takes, and which risks strike.
 import random { Rng }
-import ./plan { Estimate, Plan, Risk, TaskId, certain }
+import ./plan { Estimate, Plan, Risk, Task, TaskId, certain }
 import ./timeline { Work }
 
 pub data Luck {
-  own_work: List<Work>,  // For each task, what was drawn from its estimate.
+  own_work: List<Work>,  // For each task, what was drawn from its remaining work.
   delays: List<Work?>,   // For each risk, the delay that it caused, or none if it didn't strike.
   work: List<Size>,      // For each task, its own work and its delays together.
 }
@@ -14,23 +14,29 @@ pub fn draw(project: Plan, seed: Int, trial: Int) -> Luck {
   claim result.work.size == project.tasks.size and result.own_work.size == project.tasks.size
   claim result.delays.size == project.risks.size
   claim every id, task in project.tasks {
-    task.estimate.low <= result.own_work[id] <= task.estimate.high
+    task.remaining().low <= result.own_work[id] <= task.remaining().high
   }
 
-  claim every id, task in project.tasks { task.estimate.high == 0 or result.own_work[id] > 0 }
+  claim every id, task in project.tasks { task.remaining().high == 0 or result.own_work[id] > 0 }
   claim every at, risk in project.risks { is_possible(risk, result.delays[at]) }
 
-  // A risk has one outcome, which is added to every task that it hits, and to no other.
-  claim every id in 0..project.tasks.size {
+  // A risk has one outcome, which is added to every unfinished task that it hits, and to no other.
+  claim every id, task in project.tasks {
     result.work[id]
-      == result.own_work[id] + total_delay(project.risks, result.delays, id, project.risks.size)
+      == if task.is_finished() {
+        0
+      } else {
+        result.own_work[id] + total_delay(project.risks, result.delays, id, project.risks.size)
+      }
   }
 
+  // Finished tasks and their risks are drawn too, so that recording progress leaves other draws
+  // alone.
   var rng = random.stream(seed, trial), own_work = List<Work>(), delays = List<Work?>()
-  for task in project.tasks { own_work.push(draw_own_work(edit rng, task.estimate)) }
+  for task in project.tasks { own_work.push(draw_own_work(edit rng, task.remaining())) }
   for risk in project.risks { delays.push(draw_delay(edit rng, risk)) }
 
-  work = add_delays(own_work, project.risks, delays)
+  work = add_delays(project.tasks, own_work, project.risks, delays)
   Luck { own_work, delays, work }
 }
 
@@ -49,32 +55,37 @@ pub spec fn total_delay(risks: [Risk], delays: [Work?], id: TaskId, count: Int) 
   total_delay(risks, delays, id, count - 1) + added
 }
 
-fn add_delays(own_work: [Work], risks: [Risk], delays: [Work?]) -> List<Size> {
-  require delays.size == risks.size
+fn add_delays(tasks: [Task], own_work: [Work], risks: [Risk], delays: [Work?]) -> List<Size> {
+  require own_work.size == tasks.size and delays.size == risks.size
   claim result.size == own_work.size
-  claim every id in 0..own_work.size {
-    result[id] == own_work[id] + total_delay(risks, delays, id, risks.size)
+  claim every id, task in tasks {
+    result[id]
+      == own_work[id]
+        + if task.is_finished() { 0 } else { total_delay(risks, delays, id, risks.size) }
   }
 
   var work = own_work.map(amount => Size(amount))
   for at, risk in risks {
-    if delays[at] is some(delay) { strike(edit work, risk.hits, delay) }
+    if delays[at] is some(delay) { strike(tasks, edit work, risk.hits, delay) }
   }
 
   work
 }
 
-fn strike(edit work: [Size], hits: Set<TaskId>, delay: Work) {
-  claim every id in 0..work.size {
-    work[id] == (old work)[id] + if hits.has(id) { delay } else { 0 }
+fn strike(tasks: [Task], edit work: [Size], hits: Set<TaskId>, delay: Work) {
+  require work.size == tasks.size
+  claim every id, task in tasks {
+    work[id] == (old work)[id] + if hits.has(id) and not task.is_finished() { delay } else { 0 }
   }
 
   for hit in hits {
-    invariant every id in 0..work.size {
-      work[id] == (old work)[id] + if hits.has(id) and not _rest.has(id) { delay } else { 0 }
+    invariant every id, task in tasks {
+      work[id]
+        == (old work)[id]
+          + if hits.has(id) and not task.is_finished() and not _rest.has(id) { delay } else { 0 }
     }
 
-    work[hit] += delay
+    if not tasks[hit].is_finished() { work[hit] += delay }
   }
 }
 

@@ -1,5 +1,5 @@
 import ./plan { Percent, Task }
-import ./samples { plan_of, task }
+import ./samples { crowd, monday, plan_of, sketched, task, with_progress }
 
 test "draws follow the triangular distribution" {
   var rng = random.new(1)
@@ -54,6 +54,24 @@ test "changing one risk's chance leaves the other risks alone" (seed: Int, trial
   rare = draw(plan_of([task(1)], risks: [risk(0, [0]), risk(50, [0])]), seed, trial)
   common = draw(plan_of([task(1)], risks: [risk(100, [0]), risk(50, [0])]), seed, trial)
   expect rare.delays[1] == common.delays[1]
+}
+
+test "a risk delays only its unfinished tasks" {
+  done = Task { ..task(5), stage: :finished(monday - 1) }
+  luck = draw(plan_of([task(1), done, task(2)], risks: [risk(100, [0, 1, 2])]), 1, 1)
+  expect luck.delays is [some(delay)] and luck.work == [100 + delay, 0, 200 + delay]
+}
+
+test "recording progress leaves the draws of the other tasks, and of every risk, alone" {
+  for seed in 0..1000 {
+    project = sketched(crowd(seed), [risk(50, [0]), risk(50, [0, 1, 2])])
+    updated = with_progress(project, seed)
+    (before, after) = (draw(project, seed, 1), draw(updated, seed, 1))
+    expect after.delays == before.delays
+    for id, one in updated.tasks {
+      if one.stage is :not_started { expect after.work[id] == before.work[id] }
+    }
+  }
 }
 
 test "risks and tasks are all drawn independently" {

@@ -16,6 +16,7 @@ pub table Detail | is_list: Bool {
   after          | true
   needs          | true
   priority       | false
+  finished       | false
   chance         | false
   delay          | false
   hits           | true
@@ -25,6 +26,7 @@ table belongs_under(detail: Detail, kind: Heading) -> Bool {
   :works or :off             | :calendar                     => true
   :people or :follows        | :crew                         => true
   :days or :after or :needs or :priority or :follows | :task => true
+  :finished                  | :task                         => true
   :chance or :delay or :hits | :risk                         => true
   _                          | _                             => false
 }

@@ -23,6 +23,9 @@ pub data Estimate { low: Work, likely: Work, high: Work } where low <= likely <=
 
 pub data Crew { name: Text, people: People }
 
+// How far a task had got by the plan's first day.
+pub type Stage = not_started | finished(Day)
+
 pub data Task {
   name: Text,
   estimate: Estimate,
@@ -30,6 +33,17 @@ pub data Task {
   after: List<TaskId> = [],
   needs: Map<CrewId, People> = Map(),
   priority: Int? = none,  // The lowest goes first, and none goes last.
+  stage: Stage = :not_started,
+}
+
+pub fn Task.is_finished(self) -> Bool { @stage is :finished(_) }
+
+// The work that's still to be played.
+pub fn Task.remaining(self) -> Estimate {
+  match @stage {
+    :not_started => @estimate
+    :finished(_) => Estimate { low: 0, likely: 0, high: 0 }
+  }
 }
 
 pub data Risk { name: Text, chance: Percent, delay: Estimate, hits: Set<TaskId> }
@@ -45,13 +59,16 @@ pub type Plan {
   // No plan has a circular dependency.
   claim every ids: List<TaskId> { not is_loop(@tasks, ids) }
 
-  // No task needs more people than its crew has, or comes after a task that isn't there.
+  // No unfinished task needs more people than its crew has.
   claim every task in @tasks {
-    every crew, people in task.needs { crew < @crews.size and people <= @crews[crew].people }
+    every crew, people in task.needs {
+      crew < @crews.size and (task.is_finished() or people <= @crews[crew].people)
+    }
   }
 
+  // No task comes after one that isn't there, or has got ahead of one.
   claim every task in @tasks {
-    every earlier in task.after { earlier < @tasks.size }
+    every earlier in task.after { earlier < @tasks.size and is_in_turn(task, @tasks[earlier]) }
   }
 
   claim @successors.size == @tasks.size
@@ -62,11 +79,13 @@ pub type Plan {
   claim @kind_of.size == @tasks.size
   claim every id, kind in @kind_of { kind < @tasks.size and are_alike(@tasks[id], @tasks[kind]) }
 
-// Why a plan could never finish.
+// Why a plan could never finish, or can't have got as far as it says.
 pub type Refusal =
   | circular(List<TaskId>)  // Each task comes after the next, and the last comes after the first.
   | crew_too_small(task: TaskId, crew: CrewId)
   | no_working_day(TaskId)
+  | predecessor_unfinished(task: TaskId, earlier: TaskId)
+  | predecessor_finished_later(task: TaskId, earlier: TaskId)
 
 pub fn Plan.new(
   first_day: Day,
@@ -95,13 +114,37 @@ pub fn Plan.new(
   for id, task in tasks {
     if not task.calendar.weekdays.has(true) { fail Refusal.no_working_day(id) }
     for crew, people in task.needs {
-      if people > crews[crew].people { fail Refusal.crew_too_small(id, crew) }
+      if people > crews[crew].people and not task.is_finished() {
+        fail Refusal.crew_too_small(id, crew)
+      }
     }
+
+    check_predecessors(tasks, id)
   }
 
   successors = successors_of(tasks)
   kind_of = kinds_of(tasks)
   Plan { first_day, crews, tasks, risks, successors, kind_of }
+}
+
+// Whether the task's progress is possible, given that of one of its predecessors.
+pub spec fn is_in_turn(task: Task, earlier: Task) -> Bool {
+  match task.stage {
+    :not_started => true
+    :finished(day) => earlier.stage is :finished(before) and before <= day
+  }
+}
+
+fn check_predecessors(tasks: [Task], id: TaskId) {
+  claim succeeds == every earlier in tasks[id].after { is_in_turn(tasks[id], tasks[earlier]) }
+
+  if tasks[id].stage is :not_started { return }
+  for earlier in tasks[id].after {
+    :finished(before) = tasks[earlier].stage else fail Refusal.predecessor_unfinished(id, earlier)
+    if tasks[id].stage is :finished(day) and day < before {
+      fail Refusal.predecessor_finished_later(id, earlier)
+    }
+  }
 }
 
 pub spec fn are_alike(a: Task, b: Task) -> Bool {
@@ -173,7 +216,12 @@ fn successors_of(tasks: [Task]) -> List<Set<TaskId>> {
   successors
 }
 
-pub fn Plan.likely_work(self) -> List<Size> { @tasks.map(task => Size(task.estimate.likely)) }
+pub fn Plan.likely_work(self) -> List<Size> { @tasks.map(task => Size(task.remaining().likely)) }
+
+// Whether there's an amount of work for each task, and none for those that are finished.
+pub spec fn Plan.allows(self, work: [Size]) -> Bool {
+  work.size == @tasks.size and every id, task in @tasks { not task.is_finished() or work[id] == 0 }
+}
 
 spec fn comes_after(tasks: [Task], later: Int, earlier: TaskId) -> Bool {
   0 <= later < tasks.size and tasks[later].after.has(earlier)

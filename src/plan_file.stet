@@ -1,7 +1,7 @@
 // Turns the text of a plan file into a Plan, or fails with the first Mistake that it finds.
 import ./calendar { Calendar }
 import ./outline { Heading, Line, Mistake, Names, Section }
-import ./plan { Crew, CrewId, People, Plan, Refusal, Risk, Task }
+import ./plan { Crew, CrewId, People, Plan, Refusal, Risk, Stage, Task }
 import ./timeline { Day }
 import ./values
 
@@ -22,7 +22,7 @@ pub fn read(text: Str) -> PlanFile {
   task_names = Names.of(:task, task_sections)
   var calendars = read_calendars(of_kind(sections, :calendar))
   crews = read_crews(of_kind(sections, :crew), calendars)
-  tasks = task_sections.map(section => read_task(section, task_names, crews, edit calendars))
+  tasks = task_sections.map(section => read_task(section, task_names, crews, dates, edit calendars))
   risks = read_risks(of_kind(sections, :risk), task_names)
 
   first_day = dates.status else dates.start
@@ -125,7 +125,13 @@ fn read_crews(sections: [Section], calendars: Calendars) -> Crews {
   }
 }
 
-fn read_task(section: Section, task_names: Names, crews: Crews, edit calendars: Calendars) -> Task {
+fn read_task(
+  section: Section,
+  task_names: Names,
+  crews: Crews,
+  dates: Dates,
+  edit calendars: Calendars,
+) -> Task {
   needs = read_needs(section, crews.names)
   var followed = needs.map((crew, _) => crews.follows[crew])
   if calendars.followed_by(section) is some(own) { followed.push(own) }
@@ -137,7 +143,25 @@ fn read_task(section: Section, task_names: Names, crews: Crews, edit calendars: 
     after: section.items(:after).map(line => task_names.find(line)),
     needs,
     priority: section.optional(:priority).map(values.priority),
+    stage: read_stage(section, dates),
   }
+}
+
+fn read_stage(section: Section, dates: Dates) -> Stage {
+  name = section.heading.value
+  line = section.optional(:finished) else return :not_started
+  status =
+    dates.status else fail line.mistake("'{name}' is finished, but the plan has no 'status' date")
+  day = values.day(line)
+  if day < dates.start {
+    fail line.mistake("'{name}' can't have finished before the start")
+  }
+
+  if day >= status {
+    fail line.mistake("'{name}' has to have finished before the status date")
+  }
+
+  :finished(day)
 }
 
 fn read_needs(section: Section, crew_names: Names) -> Map<CrewId, People> {
@@ -179,6 +203,16 @@ fn explain(refusal: Refusal, tasks: [Section], crews: [Crew]) -> Mistake {
     :no_working_day(id) => {
       line = tasks[id].heading
       line.mistake("the calendars of '{line.value}' and its crews have no working day in common")
+    }
+    :predecessor_unfinished(id, earlier) => {
+      (line, before) = (tasks[id].heading, tasks[earlier].heading)
+      line.mistake(
+        "'{line.value}' has started, but is after '{before.value}', which isn't marked finished"
+      )
+    }
+    :predecessor_finished_later(id, earlier) => {
+      (line, before) = (tasks[id].heading, tasks[earlier].heading)
+      line.mistake("'{line.value}' is after '{before.value}', but finished on an earlier date")
     }
   }
 }

@@ -193,6 +193,47 @@ test "any other mistake is reported ahead of a calendar that nothing follows" {
   expect other != "none" and mistake_in("calendar Six days\nworks mon to sat\n{rest}") == other
 }
 
+// With this, a plan's own text begins on line 3.
+const status = "status 2027-02-08\n"
+
+test "a task can have finished on any day from the start to the eve of the status date" {
+  days = each(0..7)
+  file = read("{opening}{status}task a\ndays 1\nfinished {after_start(days)}")
+  expect file.project.tasks[0].stage == :finished(file.dates.start + days)
+}
+
+test "it can't have finished on any other, or in a plan with no status" {
+  before = "task a\ndays 1\nfinished "
+  expect mistake_in("{status}{before}2027-01-31") == "5: 'a' can't have finished before the start"
+  expect mistake_in("{status}{before}{each("2027-02-08", "9999-12-31")}")
+    == "5: 'a' has to have finished before the status date"
+  expect mistake_in("{status}{before}yes").starts_with("5: expected a date")
+  expect mistake_in("{before}2027-02-02") == "4: 'a' is finished, but the plan has no 'status' date"
+}
+
+test "a finished task's predecessors, even milestones, have to have finished no later" {
+  before =
+    "{status}task a\ndays 1\nfinished 2027-02-01\ntask c\ndays 1\nfinished 2027-02-03\nafter a, b\n"
+      + "task b\ndays {each(0, 1)}\n"
+  expect mistake_in(before) == "6: 'c' has started, but is after 'b', which isn't marked finished"
+  expect mistake_in(before + "finished 2027-02-04")
+    == "6: 'c' is after 'b', but finished on an earlier date"
+  expect mistake_in(before + "finished 2027-02-03") == "none"
+}
+
+test "a finished task may need more people than its crew now has" {
+  before = "{status}crew A\npeople 2\ntask t\ndays 1\nneeds 3 A\n"
+  expect mistake_in(before + "finished 2027-02-03") == "none"
+  expect mistake_in(before) == "5: 't' needs more people than the 2 in 'A'"
+}
+
+test "a loop is shown even among finished tasks, and ahead of progress that's out of turn" {
+  progress = each("finished 2027-02-03", "finished 2027-02-04", "")
+  expect mistake_in(
+    "{status}task a\ndays 1\nafter b\nfinished 2027-02-03\ntask b\ndays 1\nafter a\n{progress}"
+  ) == "3: circular dependency: 'a' is after 'b', which is after 'a'"
+}
+
 const two_tasks_and_risk = "task a\ndays 1\ntask b\ndays 1\nrisk r\ndelay 1 2 3\n"
 
 test "a risk has a chance, a delay and the tasks that it hits, once each" {

@@ -74,6 +74,17 @@ pub fn sketched(sketches: [Sketch], risks: [Risk] = []) -> Plan {
   Plan.new(monday, [Crew { name: "a", people: 3 }, Crew { name: "b", people: 3 }], tasks, risks)
 }
 
+// The same plan, as it might stand once some of it has been done.
+pub fn with_progress(project: Plan, seed: Int) -> Plan {
+  var rng = random.new(seed), tasks = copy project.tasks
+  for id, original in project.tasks {
+    if original.after.any(earlier => not tasks[earlier].is_finished()) { continue }
+    if rng.below(3) == 0 { tasks[id].stage = :finished(monday - 1) }
+  }
+
+  Plan.new(monday, project.crews, tasks, project.risks)
+}
+
 // Generated lists are mostly too short and plain for a three-way tie, so these are spread evenly.
 pub fn crowd(seed: Int) -> List<Sketch> {
   var rng = random.new(seed)

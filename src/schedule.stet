@@ -16,6 +16,7 @@ pub fn Schedule.finish(self) -> Tick { @slots.map(slot => slot.finish).max() els
 
 // `work` has the working time that each task takes in this trial.
 pub fn play(project: Plan, work: [Size]) -> Schedule {
+  proved require project.allows(work)
   claim if succeeds {
     is_sound(project, work, result.slots) and is_prompt(project, work, result.slots)
   }
@@ -29,8 +30,10 @@ pub fn play(project: Plan, work: [Size]) -> Schedule {
     waits: Waits.new(work.size),
   }
 
-  for id, task in project.tasks {
-    if task.after.is_empty() { walk.unblocked.push(id) }
+  for id in 0..work.size {
+    if walk.state.progress[id] is :waiting and walk.state.is_unblocked(id, edit walk.checked[id]) {
+      walk.unblocked.push(id)
+    }
   }
 
   loop {

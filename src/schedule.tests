@@ -1,4 +1,4 @@
-import ./samples { Sketch, crowd, plan_of, queues, sketched, task }
+import ./samples { Sketch, crowd, plan_of, queues, sketched, task, with_progress }
 
 fn starts(project: Plan) -> List<Int> {
   play(project, project.likely_work()).slots.map(slot => Int(slot.start))
@@ -48,6 +48,13 @@ fn model(project: Plan) -> List<(Int?, Int?)> {
   var left = tasks.map(one => Int(one.estimate.likely)), now = 200
   var began: List<Int?> = List.filled(tasks.size, none)
   var ended: List<Int?> = List.filled(tasks.size, none)
+  for id in ids {
+    if tasks[id].stage is :finished(_) {
+      began[id] = now
+      ended[id] = now
+    }
+  }
+
   while ended.has(none) {
     // A sketch's predecessors come before it, so one pass follows a chain of milestones.
     for id in ids {
@@ -94,4 +101,11 @@ test "so do the schedules of crowded plans" {
 
 test "so do those of plans with long queues" {
   for seed in 0..500 { expect_model_schedule(sketched(queues(seed))) }
+}
+
+test "so do those of plans that are partly done" {
+  for seed in 0..1000 {
+    expect_model_schedule(with_progress(sketched(crowd(seed)), seed))
+    expect_model_schedule(with_progress(sketched(queues(seed)), seed))
+  }
 }
