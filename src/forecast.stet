@@ -6,7 +6,7 @@ import ./finishes { Finishes }
 import ./luck { Luck }
 import ./plan { Plan, Risk, TaskId }
 import ./schedule { Schedule }
-import ./timeline { Day, finish_day }
+import ./timeline { Day }
 import ./board
 
 // A count of trials, or the number of one of them.
@@ -41,15 +41,18 @@ pub fn play_trial(project: Plan, seed: Int, number: Trials) -> Trial {
     }
   }
 
-  // No work is left over after the day that a trial is said to finish.
-  claim if succeeds {
+  // If every task is finished, so is the plan, on the latest of their dates.
+  claim if succeeds and project.is_finished() { project.is_latest_finish(result.last_day) }
+
+  // Otherwise, no work is left over after the day that a trial is said to finish.
+  claim if succeeds and not project.is_finished() {
     every slot in result.played.slots {
       slot.finish <= (result.last_day + 1) * timeline.ticks_per_day
     }
   }
 
   // And that day is no later than it has to be: it's the plan's first, or some task works on it.
-  claim if succeeds {
+  claim if succeeds and not project.is_finished() {
     result.last_day == project.first_day or any id, slot in result.played.slots {
       slot.start < slot.finish
         and (slot.finish - 1) / timeline.ticks_per_day == result.last_day
@@ -57,7 +60,7 @@ pub fn play_trial(project: Plan, seed: Int, number: Trials) -> Trial {
     }
   }
 
-  claim if succeeds { result.last_day >= project.first_day }
+  claim if succeeds and not project.is_finished() { result.last_day >= project.first_day }
   claim if succeeds {
     drivers.are_drivers(project, result.played.slots, result.driving)
   }
@@ -66,7 +69,7 @@ pub fn play_trial(project: Plan, seed: Int, number: Trials) -> Trial {
   played = schedule.play(project, drawn.work)
   proof board.milestones_follow_work(project, drawn.work, played.slots, played.finish())
   driving = drivers.find(project, played)
-  last_day = finish_day(played.finish(), project.first_day)
+  last_day = project.last_day(played.finish())
   Trial { drawn, played, driving, last_day }
 }
 
@@ -122,7 +125,7 @@ pub fn run(project: Plan, seed: Int, trials: Trials) -> Forecast {
   Forecast {
     seed,
     finishes: Finishes.of(total.last_days),
-    likely_day: finish_day(likely.finish(), project.first_day),
+    likely_day: project.last_day(likely.finish()),
     held_up: total.held_up,
     strikes: total.strikes,
   }

@@ -1,7 +1,7 @@
 // A project plan, and the checks that make sure that it can be played to its end.
 import graph
 import ./calendar { Calendar }
-import ./timeline { Day, Work }
+import ./timeline { Day, Tick, Work }
 
 // Positions in a plan's lists of tasks and of crews.
 pub type TaskId = Size
@@ -217,6 +217,34 @@ fn successors_of(tasks: [Task]) -> List<Set<TaskId>> {
 }
 
 pub fn Plan.likely_work(self) -> List<Size> { @tasks.map(task => Size(task.remaining().likely)) }
+
+// Returns the day on which the plan is done, if the last of its remaining work ends at `finish`.
+pub fn Plan.last_day(self, finish: Tick) -> Day {
+  @finished_on() else timeline.finish_day(finish, @first_day)
+}
+
+// Returns the latest date on which a task finished, if they all have.
+fn Plan.finished_on(self) -> Day? {
+  claim (result is not none) == @is_finished()
+  claim if result is some(day) { @is_latest_finish(day) }
+
+  var latest: Day? = none
+  for task in @tasks {
+    :finished(day) = task.stage else return none
+    latest = max(day, latest else day)
+  }
+
+  latest
+}
+
+pub spec fn Plan.is_finished(self) -> Bool {
+  @tasks.size > 0 and every task in @tasks { task.is_finished() }
+}
+
+pub spec fn Plan.is_latest_finish(self, day: Day) -> Bool {
+  (any task in @tasks { task.stage == :finished(day) })
+    and every task in @tasks { task.stage is :finished(other) and other <= day }
+}
 
 // Whether there's an amount of work for each task, and none for those that are finished.
 pub spec fn Plan.allows(self, work: [Size]) -> Bool {

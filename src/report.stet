@@ -3,7 +3,7 @@ import printf
 import unicode
 import ./finishes { Level }
 import ./forecast { Forecast, Trial }
-import ./plan { Hundredths, Plan }
+import ./plan { Hundredths, Plan, TaskId }
 import ./plan_file { PlanFile }
 import ./timeline { Day, Weekday, finish_day, ticks_per_day }
 
@@ -19,20 +19,33 @@ pub fn of_forecast(file: PlanFile, odds: Forecast, levels: [Level], deadlines: [
     driver_table(project, odds),
   ]
 
-  if not project.risks.is_empty() { paragraphs.push(risk_table(project, odds)) }
+  if not open_risks(project).is_empty() { paragraphs.push(risk_table(project, odds)) }
   paragraphs.join("\n")
 }
 
 pub fn of_trial(file: PlanFile, seed: Int, number: Int, trial: Trial) -> Text {
   var summary = heading(file, "trial {number}, seed {seed}")
   summary.add("Finishes {date(trial.last_day)}.\n")
-  for at, risk in file.project.risks {
+  for at in open_risks(file.project) {
     delay = trial.drawn.delays[at] else continue
-    name = printf.replace_control_chars(risk.name)
+    name = printf.replace_control_chars(file.project.risks[at].name)
     summary.add("{name} struck, and added {days(delay)} days to each of its tasks.\n")
   }
 
   "{summary}\n{schedule_table(file.project, trial)}"
+}
+
+fn unfinished_tasks(project: Plan) -> List<TaskId> {
+  List
+    .filled_by(project.tasks.size, id => TaskId(id))
+    .filter(id => not project.tasks[id].is_finished())
+}
+
+// Returns the positions of the risks that can still delay a task.
+fn open_risks(project: Plan) -> List<Int> {
+  List
+    .filled_by(project.risks.size, at => at)
+    .filter(at => project.risks[at].hits.any(id => not project.tasks[id].is_finished()))
 }
 
 fn heading(file: PlanFile, played: Str) -> Text {
@@ -63,11 +76,10 @@ fn chances(odds: Forecast, deadlines: [Day]) -> Text {
 fn chance_by(odds: Forecast, day: Day) -> Text { share(odds.finishes.count_by(day), odds.trials()) }
 
 fn driver_table(project: Plan, odds: Forecast) -> Text {
-  ids = List.filled_by(project.tasks.size, id => id)
   var rows: List<List<Text>> = [["Task", "Held up the end"]]
-  for id in ids.sorted_by(id => -odds.held_up[id]) {
+  for id in unfinished_tasks(project).sorted_by(id => -odds.held_up[id]) {
     count = odds.held_up[id]
-    is_milestone = project.tasks[id].estimate.high == 0
+    is_milestone = project.tasks[id].remaining().high == 0
     if is_milestone and count == 0 { continue }
     bar = "#".repeat(count * bar_width / odds.trials())
     rows.push([project.tasks[id].name, share(count, odds.trials()), bar])
@@ -77,9 +89,8 @@ fn driver_table(project: Plan, odds: Forecast) -> Text {
 }
 
 fn risk_table(project: Plan, odds: Forecast) -> Text {
-  positions = List.filled_by(project.risks.size, at => at)
   var rows: List<List<Text>> = [["Risk", "Struck", "Held up the end"]]
-  for at in positions.sorted_by(at => -odds.strikes[at].held_up) {
+  for at in open_risks(project).sorted_by(at => -odds.strikes[at].held_up) {
     strikes = odds.strikes[at]
     rows.push([
       project.risks[at].name,
@@ -97,9 +108,7 @@ fn schedule_table(project: Plan, trial: Trial) -> Text {
   var rows: List<List<Text>> = [
     ["Task", "Start", "Finish", "Days", "Held up the end", "Waited for"],
   ]
-  for id in List
-      .filled_by(slots.size, id => id)
-      .sorted_by(id => (slots[id].start, slots[id].finish)) {
+  for id in unfinished_tasks(project).sorted_by(id => (slots[id].start, slots[id].finish)) {
     // A milestone at the very end of a day both starts and finishes on that day.
     last_day = finish_day(slots[id].finish, project.first_day)
     first_day = min(slots[id].start / ticks_per_day, last_day)

@@ -143,3 +143,55 @@ test "a name can't send the terminal a command" {
   expect summary.contains("2 tasks, 1 trial, seed 1.") and not summary.has('\u{1b}')
   expect not of_trial(file, 1, 1, forecast.play_trial(file.project, 1, 1)).has('\u{1b}')
 }
+
+const partly_done = """
+  start 2027-02-01
+  status 2027-02-13
+  risk Rock
+    chance 100%
+    delay 10
+    hits Dig
+  risk Frost
+    chance 100%
+    delay 2
+    hits Dig, Pour
+  task Dig
+    days 3
+    finished 2027-02-06
+  task Pour
+    days 0
+    after Dig
+
+  """
+
+// Returns both the report and a trial's schedule.
+fn printed_for(text: Str) -> List<Text> {
+  file = plan_file.read(text)
+  [
+    of_forecast(file, forecast.run(file.project, 1, 10), [50], []),
+    of_trial(file, 1, 1, forecast.play_trial(file.project, 1, 1)),
+  ]
+}
+
+test "finished tasks are left out, and so are risks that hit no others" {
+  for printed in printed_for(partly_done) {
+    expect printed.contains("Pour") and printed.contains("Frost")
+    expect not printed.contains("Dig") and not printed.contains("Rock")
+  }
+}
+
+test "a plan with just a milestone to go finishes on the status date, even a day off" {
+  [summary, trial] = printed_for(partly_done.replace("100%", "0%")) else panic("two texts")
+  expect summary.contains("50%  Sat 2027-02-13\n") and summary.contains("finishes Sat 2027-02-13.")
+  expect trial.contains("Finishes Sat 2027-02-13.")
+}
+
+test "once every task is finished, the latest date is given, and no tasks or risks" {
+  text = partly_done + "finished 2027-02-07\ntask Order\ndays 1\nfinished 2027-02-02"
+  [summary, trial] = printed_for(text) else panic("two texts")
+  expect summary.contains("50%  Sun 2027-02-07\n") and summary.contains("finishes Sun 2027-02-07.")
+  expect summary.ends_with("by then: 100.0%\n\nTask  Held up the end\n")
+  expect trial.ends_with(
+    "Finishes Sun 2027-02-07.\n\nTask  Start  Finish  Days  Held up the end  Waited for\n"
+  )
+}
