@@ -132,12 +132,13 @@ pub spec fn Board.is_first_chance(self, id: TaskId) -> Bool {
       or is_one_done_at(@progress, @project.tasks[id].after, @now))
 }
 
-// Whether the slot has just this much working time, and no days off at either end.
+// Whether the slot has just this much working time, and no days off at either end. Only a task
+// that's under way may have its people before its first working day.
 pub spec fn fits_work(task: Task, slot: Slot, work: Int) -> Bool {
   if work == 0 { return slot.start == slot.finish }
   slot.start < slot.finish
     and task.calendar.work_between(slot.start, slot.finish) == work
-    and task.calendar.works_at(slot.start)
+    and (task.is_under_way() or task.calendar.works_at(slot.start))
     and task.calendar.works_at(slot.finish - 1)
 }
 
@@ -164,18 +165,25 @@ spec fn held(tasks: [Task], progress: [Progress], crew: CrewId) -> Int {
     .sum(id => people_held(tasks[id], progress[id], crew))
 }
 
-// Returns the board on the first morning. Finished tasks are done by then, having taken no time.
+// Returns the board on the first morning. Finished tasks are done by then, having taken no time,
+// and those under way have their people before any are handed out, even on a day off.
 pub fn Board.new(project: Plan, work: [Size]) -> Board {
   proved require project.allows(work)
 
   now = timeline.start_of(project.first_day)
-  progress = project.tasks.map(task => if task.is_finished() {
-    Progress.done(Slot { start: now, finish: now })
-  } else {
-    :waiting
-  })
+  var progress = List.filled(project.tasks.size, Progress.waiting)
+  var free = project.crews.map(crew => Int(crew.people))
+  for id, task in project.tasks {
+    if task.stage is :not_started { continue }
+    if work[id] == 0 {
+      progress[id] = :done(Slot { start: now, finish: now })
+    } else {
+      progress[id] = :running(Slot { start: now, finish: task.calendar.finish(now, work[id]) })
+      add_people(edit free, task, -1)
+    }
+  }
 
-  Board { project, work, progress, free: project.crews.map(crew => Int(crew.people)), now }
+  Board { project, work, progress, free, now }
 }
 
 // Moves `checked` past the task's predecessors that are done, and returns whether they all are.
@@ -333,6 +341,9 @@ pub spec fn is_sound(project: Plan, work: [Size], slots: [Slot]) -> Bool {
       every earlier in task.after {
         earlier < slots.size and slots[earlier].finish <= slots[id].start
       }
+    })
+    and (every id, task in project.tasks {
+      task.stage is :not_started or slots[id].start == timeline.start_of(project.first_day)
     })
     and (every id, task in project.tasks { fits_work(task, slots[id], work[id]) })
     and (every id, task in project.tasks {

@@ -33,10 +33,24 @@ pub fn play_trial(project: Plan, seed: Int, number: Trials) -> Trial {
     }
   }
 
+  // A task under way has its people from the first morning, and works on every one of its working
+  // days from then until it's done.
+  claim if succeeds {
+    every id, slot in result.played.slots {
+      if project.tasks[id].stage is :under_way(left) {
+        slot.start == timeline.start_of(project.first_day)
+          and project.tasks[id].calendar.work_between(slot.start, slot.finish)
+            == result.drawn.work[id]
+          and (left.high == 0 or result.drawn.work[id] > 0)
+      }
+    }
+  }
+
   // Of the rest, only a milestone can be done without its people and one of its working days.
   claim if succeeds {
     every id, slot in result.played.slots {
-      project.tasks[id].remaining().high == 0
+      project.tasks[id].stage is not :not_started
+        or project.tasks[id].estimate.high == 0
         or (slot.start < slot.finish and project.tasks[id].calendar.works_at(slot.start))
     }
   }

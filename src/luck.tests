@@ -62,6 +62,13 @@ test "a risk delays only its unfinished tasks" {
   expect luck.delays is [some(delay)] and luck.work == [100 + delay, 0, 200 + delay]
 }
 
+test "a task under way is drawn from what's left, as it would be from its days" (seed: Int) {
+  left = Estimate { low: 0, likely: 0, high: each(2, 500) }
+  risks = [risk(50, [0])]
+  expect draw(plan_of([Task { ..task(9), stage: :under_way(left) }], risks: risks), seed, 1)
+    == draw(plan_of([Task { ..task(9), estimate: left }], risks: risks), seed, 1)
+}
+
 test "recording progress leaves the draws of the other tasks, and of every risk, alone" {
   for seed in 0..1000 {
     project = sketched(crowd(seed), [risk(50, [0]), risk(50, [0, 1, 2])])

@@ -17,6 +17,7 @@ pub table Detail | is_list: Bool {
   needs          | true
   priority       | false
   finished       | false
+  left           | false
   chance         | false
   delay          | false
   hits           | true
@@ -26,7 +27,7 @@ table belongs_under(detail: Detail, kind: Heading) -> Bool {
   :works or :off             | :calendar                     => true
   :people or :follows        | :crew                         => true
   :days or :after or :needs or :priority or :follows | :task => true
-  :finished                  | :task                         => true
+  :finished or :left         | :task                         => true
   :chance or :delay or :hits | :risk                         => true
   _                          | _                             => false
 }

@@ -24,7 +24,7 @@ pub data Estimate { low: Work, likely: Work, high: Work } where low <= likely <=
 pub data Crew { name: Text, people: People }
 
 // How far a task had got by the plan's first day.
-pub type Stage = not_started | finished(Day)
+pub type Stage = not_started | under_way(left: Estimate) | finished(Day)
 
 pub data Task {
   name: Text,
@@ -38,10 +38,13 @@ pub data Task {
 
 pub fn Task.is_finished(self) -> Bool { @stage is :finished(_) }
 
+pub fn Task.is_under_way(self) -> Bool { @stage is :under_way(_) }
+
 // The work that's still to be played.
 pub fn Task.remaining(self) -> Estimate {
   match @stage {
     :not_started => @estimate
+    :under_way(left) => left
     :finished(_) => Estimate { low: 0, likely: 0, high: 0 }
   }
 }
@@ -66,6 +69,9 @@ pub type Plan {
     }
   }
 
+  // Nor do the tasks under way, taken together.
+  claim every id, crew in @crews { people_under_way(@tasks, id, @tasks.size) <= crew.people }
+
   // No task comes after one that isn't there, or has got ahead of one.
   claim every task in @tasks {
     every earlier in task.after { earlier < @tasks.size and is_in_turn(task, @tasks[earlier]) }
@@ -86,6 +92,7 @@ pub type Refusal =
   | no_working_day(TaskId)
   | predecessor_unfinished(task: TaskId, earlier: TaskId)
   | predecessor_finished_later(task: TaskId, earlier: TaskId)
+  | crew_overbooked(under_way: List<TaskId>, crew: CrewId)
 
 pub fn Plan.new(
   first_day: Day,
@@ -122,6 +129,7 @@ pub fn Plan.new(
     check_predecessors(tasks, id)
   }
 
+  check_under_way(crews, tasks)
   successors = successors_of(tasks)
   kind_of = kinds_of(tasks)
   Plan { first_day, crews, tasks, risks, successors, kind_of }
@@ -131,6 +139,7 @@ pub fn Plan.new(
 pub spec fn is_in_turn(task: Task, earlier: Task) -> Bool {
   match task.stage {
     :not_started => true
+    :under_way(_) => earlier.is_finished()
     :finished(day) => earlier.stage is :finished(before) and before <= day
   }
 }
@@ -145,6 +154,35 @@ fn check_predecessors(tasks: [Task], id: TaskId) {
       fail Refusal.predecessor_finished_later(id, earlier)
     }
   }
+}
+
+// How many of a crew are on those of the first `count` tasks that are under way.
+pub spec fn people_under_way(tasks: [Task], crew: CrewId, count: Int) -> Int {
+  range_list(0, min(count, tasks.size))
+    .sum(id => if tasks[id].is_under_way() { tasks[id].needs.get(crew) else 0 } else { 0 })
+}
+
+fn check_under_way(crews: [Crew], tasks: [Task]) {
+  claim succeeds
+    == every id, crew in crews { people_under_way(tasks, id, tasks.size) <= crew.people }
+
+  var free = crews.map(crew => Int(crew.people))
+  for task in tasks {
+    if not task.is_under_way() { continue }
+    for crew, people in task.needs {
+      if people > free[crew] {
+        fail Refusal.crew_overbooked(under_way_with(tasks, crew), crew)
+      }
+
+      free[crew] -= people
+    }
+  }
+}
+
+fn under_way_with(tasks: [Task], crew: CrewId) -> List<TaskId> {
+  List
+    .filled_by(tasks.size, id => TaskId(id))
+    .filter(id => tasks[id].is_under_way() and tasks[id].needs.has(crew))
 }
 
 pub spec fn are_alike(a: Task, b: Task) -> Bool {

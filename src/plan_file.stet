@@ -1,7 +1,7 @@
 // Turns the text of a plan file into a Plan, or fails with the first Mistake that it finds.
 import ./calendar { Calendar }
 import ./outline { Heading, Line, Mistake, Names, Section }
-import ./plan { Crew, CrewId, People, Plan, Refusal, Risk, Stage, Task }
+import ./plan { Crew, CrewId, Estimate, People, Plan, Refusal, Risk, Stage, Task }
 import ./timeline { Day }
 import ./values
 
@@ -149,7 +149,15 @@ fn read_task(
 
 fn read_stage(section: Section, dates: Dates) -> Stage {
   name = section.heading.value
-  line = section.optional(:finished) else return :not_started
+  match (section.optional(:finished), section.optional(:left)) {
+    (none, none) => :not_started
+    (some(line), none) => :finished(read_finished(name, line, dates))
+    (none, some(line)) => :under_way(read_left(name, line, dates))
+    (some(_), some(line)) => fail line.mistake("'{name}' can't be finished and have work left")
+  }
+}
+
+fn read_finished(name: Str, line: Line, dates: Dates) -> Day {
   status =
     dates.status else fail line.mistake("'{name}' is finished, but the plan has no 'status' date")
   day = values.day(line)
@@ -161,7 +169,20 @@ fn read_stage(section: Section, dates: Dates) -> Stage {
     fail line.mistake("'{name}' has to have finished before the status date")
   }
 
-  :finished(day)
+  day
+}
+
+fn read_left(name: Str, line: Line, dates: Dates) -> Estimate {
+  if dates.status is none {
+    fail line.mistake("'{name}' is under way, but the plan has no 'status' date")
+  }
+
+  left = values.estimate(line)
+  if left.high == 0 {
+    fail line.mistake("'{name}' has no work left, so mark it 'finished'")
+  }
+
+  left
 }
 
 fn read_needs(section: Section, crew_names: Names) -> Map<CrewId, People> {
@@ -213,6 +234,13 @@ fn explain(refusal: Refusal, tasks: [Section], crews: [Crew]) -> Mistake {
     :predecessor_finished_later(id, earlier) => {
       (line, before) = (tasks[id].heading, tasks[earlier].heading)
       line.mistake("'{line.value}' is after '{before.value}', but finished on an earlier date")
+    }
+    :crew_overbooked(ids, crew_id) => {
+      names = ids.map(id => "'{tasks[id].heading.value}'").join(", ")
+      crew = crews[crew_id]
+      tasks[ids[0]].heading.mistake(
+        "the tasks under way need more people than the {crew.people} in '{crew.name}': {names}"
+      )
     }
   }
 }

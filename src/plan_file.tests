@@ -227,8 +227,42 @@ test "a finished task may need more people than its crew now has" {
   expect mistake_in(before) == "5: 't' needs more people than the 2 in 'A'"
 }
 
+test "a task under way has its days, and some work left" {
+  task = read("{opening}{status}task a\ndays 5\nleft 0 0 1.5").project.tasks[0]
+  expect task.stage == :under_way(Estimate { low: 0, likely: 0, high: 150 })
+
+  expect mistake_in("{status}task a\nleft 1") == "3: task 'a' has no 'days' line"
+  expect mistake_in("{status}task a\ndays 5\nleft {each("0", "0 0 0.00")}")
+    == "5: 'a' has no work left, so mark it 'finished'"
+  expect mistake_in("{status}task a\ndays 5\nleft 1 2")
+    .starts_with("5: expected low, likely and high")
+  expect mistake_in("{status}task a\ndays 5\nleft 1\nfinished 2027-02-02")
+    == "5: 'a' can't be finished and have work left"
+  expect mistake_in("task a\ndays 5\nleft 1")
+    == "4: 'a' is under way, but the plan has no 'status' date"
+}
+
+test "its predecessors, even milestones, have to have finished" {
+  before = "{status}task b\ndays 1\nleft 1\nafter a\ntask a\ndays {each(0, 1)}\n"
+  expect mistake_in(before + each("", "left 1"))
+    == "3: 'b' has started, but is after 'a', which isn't marked finished"
+  expect mistake_in(before + "finished 2027-02-07") == "none"
+}
+
+test "the tasks under way can have a whole crew between them, but no more" {
+  people = each(2, Int.max_value())
+  before = "{status}crew A\npeople 1\ncrew B\npeople {people}\n"
+    + "task other\ndays 1\nleft 1\nneeds 1 A\ntask a\ndays 1\nleft 1\nneeds {people - 1} B\n"
+    + "task done\ndays 1\nfinished 2027-02-02\nneeds 2 B\ntask next\ndays 1\nneeds 2 B\n"
+    + "task b\ndays 1\nleft 1\nneeds "
+  expect mistake_in(before + "1 B") == "none"
+  expect mistake_in(before + "2 B")
+    == "11: the tasks under way need more people than the {people} in 'B': 'a', 'b'"
+  expect mistake_in(before + "2 B\nafter b") == "22: circular dependency: 'b' is after 'b'"
+}
+
 test "a loop is shown even among finished tasks, and ahead of progress that's out of turn" {
-  progress = each("finished 2027-02-03", "finished 2027-02-04", "")
+  progress = each("finished 2027-02-03", "finished 2027-02-04", "left 1", "")
   expect mistake_in(
     "{status}task a\ndays 1\nafter b\nfinished 2027-02-03\ntask b\ndays 1\nafter a\n{progress}"
   ) == "3: circular dependency: 'a' is after 'b', which is after 'a'"

@@ -114,7 +114,7 @@ fn schedule_table(project: Plan, trial: Trial) -> Text {
     first_day = min(slots[id].start / ticks_per_day, last_day)
     rows.push([
       project.tasks[id].name,
-      date(first_day),
+      if project.tasks[id].is_under_way() { "under way" } else { date(first_day) },
       date(last_day),
       days(trial.drawn.work[id]),
       if driving.has(id) { "yes" } else { "" },

@@ -195,3 +195,28 @@ test "once every task is finished, the latest date is given, and no tasks or ris
     "Finishes Sun 2027-02-07.\n\nTask  Start  Finish  Days  Held up the end  Waited for\n"
   )
 }
+
+test "a task under way is listed by what's left of it, and as starting on the status morning" {
+  [summary, trial] = printed_for("""
+    start 2027-02-01
+    status 2027-02-13
+    task Paint
+      days 1
+    task Snags
+      days 0
+      left 0.5
+    task Roof
+      days 2
+      left 6
+    """)
+    else panic("two texts")
+
+  expect summary.contains("\nSnags ")
+  expect trial.ends_with("""
+    Task   Start           Finish          Days  Held up the end  Waited for
+    Snags  under way       Mon 2027-02-15  0.50
+    Roof   under way       Mon 2027-02-22  6.00  yes
+    Paint  Mon 2027-02-15  Mon 2027-02-15  1.00
+
+    """)
+}

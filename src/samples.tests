@@ -77,9 +77,17 @@ pub fn sketched(sketches: [Sketch], risks: [Risk] = []) -> Plan {
 // The same plan, as it might stand once some of it has been done.
 pub fn with_progress(project: Plan, seed: Int) -> Plan {
   var rng = random.new(seed), tasks = copy project.tasks
+  var free = project.crews.map(crew => Int(crew.people))
   for id, original in project.tasks {
     if original.after.any(earlier => not tasks[earlier].is_finished()) { continue }
-    if rng.below(3) == 0 { tasks[id].stage = :finished(monday - 1) }
+    choice = rng.below(3)
+    if choice == 0 {
+      tasks[id].stage = :finished(monday - 1)
+    } else if choice == 1 and original.needs.all((crew, people) => people <= free[crew]) {
+      likely = rng.below(6) * 50
+      tasks[id].stage = :under_way(Estimate { low: likely / 2, likely, high: likely + 100 })
+      for crew, people in original.needs { free[crew] -= people }
+    }
   }
 
   Plan.new(monday, project.crews, tasks, project.risks)

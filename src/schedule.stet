@@ -23,19 +23,7 @@ pub fn play(project: Plan, work: [Size]) -> Schedule {
 
   claim if succeeds { result.waited_for.size == work.size }
 
-  var walk = Walk {
-    state: Board.new(project, work),
-    checked: List.filled(work.size, 0),
-    ready: Backlog.new(project),
-    waits: Waits.new(work.size),
-  }
-
-  for id in 0..work.size {
-    if walk.state.progress[id] is :waiting and walk.state.is_unblocked(id, edit walk.checked[id]) {
-      walk.unblocked.push(id)
-    }
-  }
-
+  var walk = Walk.new(project, work)
   loop {
     // This is why, once no queued task can start and none is running, all are done.
     invariant walk.has_every_ready_task()
@@ -58,9 +46,9 @@ type Walk {
   state: Board,
   waits: Waits,
   checked: List<Size>,  // For each task, how many of its predecessors needn't be looked at again.
-  unblocked: List<TaskId> = [],
+  unblocked: List<TaskId>,
   ready: Backlog,
-  running: Heap<Due> = Heap(),  // With the next to finish on top.
+  running: Heap<Due>,  // With the next to finish on top.
 }
   claim @waits.waited_for.size == @state.work.size and identical(@ready.project, @state.project)
   claim @checked.size == @state.work.size
@@ -82,6 +70,34 @@ type Walk {
       @running.items().count_of(Due { finish: slot.finish, id }) == 1
     }
   }
+
+fn Walk.new(project: Plan, work: [Size]) -> Walk {
+  proved require project.allows(work)
+  claim if succeeds {
+    identical(result.state.project, project)
+      and result.state.work == work
+      and result.has_every_ready_task()
+  }
+
+  state = Board.new(project, work)
+  var checked = List.filled(work.size, Size(0)), unblocked = List<TaskId>(), running = Heap<Due>()
+  for id, progress in state.progress {
+    match progress {
+      :waiting => if state.is_unblocked(id, edit checked[id]) { unblocked.push(id) }
+      :running(slot) => running.push(Due { finish: slot.finish, id }, is_sooner)
+      :done(_) => {}
+    }
+  }
+
+  Walk {
+    state,
+    waits: Waits.new(work.size),
+    checked,
+    unblocked,
+    ready: Backlog.new(project),
+    running,
+  }
+}
 
 data Due { finish: Tick, id: TaskId }
 

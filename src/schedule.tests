@@ -1,4 +1,6 @@
-import ./samples { Sketch, crowd, plan_of, queues, sketched, task, with_progress }
+import ./calendar { Calendar }
+import ./plan { Task }
+import ./samples { Sketch, crowd, exactly, plan_of, queues, sketched, task, with_progress }
 
 fn starts(project: Plan) -> List<Int> {
   play(project, project.likely_work()).slots.map(slot => Int(slot.start))
@@ -41,6 +43,12 @@ test "a milestone can follow the last date's work, but more work can't" {
   expect starts(Plan.new(last_day, [], [task(1), task(1, [0])], [])) fails OutOfDates {}
 }
 
+test "a task under way keeps its people from one of higher priority, even on its day off" {
+  from_tuesday = Frozen.of(Calendar { weekdays: [false, true, true, true, true, false, false] })
+  begun = Task { ..task(9, people: 1), calendar: from_tuesday, stage: :under_way(exactly(2)) }
+  expect starts(plan_of([task(1, people: 1, priority: 1), begun])) == [500, 200]
+}
+
 // Tries every task at every half day, and keeps no queue and no count of who is free.
 fn model(project: Plan) -> List<(Int?, Int?)> {
   tasks = project.tasks
@@ -52,6 +60,9 @@ fn model(project: Plan) -> List<(Int?, Int?)> {
     if tasks[id].stage is :finished(_) {
       began[id] = now
       ended[id] = now
+    } else if tasks[id].stage is :under_way(to_go) {
+      began[id] = now
+      left[id] = to_go.likely
     }
   }
 
