@@ -3,7 +3,7 @@ import printf
 import unicode
 import ./finishes { Level }
 import ./forecast { Forecast, Trial }
-import ./plan { Hundredths, Plan, TaskId }
+import ./plan { Hundredths, Plan, Task, TaskId }
 import ./plan_file { PlanFile }
 import ./timeline { Day, Weekday, finish_day, ticks_per_day }
 
@@ -51,7 +51,15 @@ fn open_risks(project: Plan) -> List<Int> {
 fn heading(file: PlanFile, played: Str) -> Text {
   title = file.title.map(name => "{printf.replace_control_chars(name)}\n") else ""
   tasks = file.project.tasks.size.with_noun("task", "tasks")
-  "{title}Starts {date(file.dates.start)}. {tasks}, {played}.\n"
+  status = file.dates.status.map(day => status_line(day, file.project.tasks)) else ""
+  "{title}Starts {date(file.dates.start)}. {tasks}, {played}.\n{status}"
+}
+
+fn status_line(day: Day, tasks: [Task]) -> Text {
+  finished = tasks.count(task => task.is_finished()).with_commas()
+  under_way = tasks.count(task => task.is_under_way()).with_commas()
+  not_started = tasks.count(task => task.stage is :not_started).with_commas()
+  "Status {date(day)}. {finished} finished, {under_way} under way, {not_started} not started.\n"
 }
 
 fn confidence_table(odds: Forecast, levels: [Level]) -> Text {
