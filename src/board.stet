@@ -169,20 +169,34 @@ spec fn held(tasks: [Task], progress: [Progress], crew: CrewId) -> Int {
 // and those under way have their people before any are handed out, even on a day off.
 pub fn Board.new(project: Plan, work: [Size]) -> Board {
   proved require project.allows(work)
+  claim if succeeds {
+    identical(result.project, project)
+      and result.work == work
+      and result.now == timeline.start_of(project.first_day)
+  }
 
   now = timeline.start_of(project.first_day)
   var progress = List.filled(project.tasks.size, Progress.waiting)
   var free = project.crews.map(crew => Int(crew.people))
   for id, task in project.tasks {
-    if task.stage is :not_started { continue }
-    if work[id] == 0 {
-      progress[id] = :done(Slot { start: now, finish: now })
-    } else {
-      progress[id] = :running(Slot { start: now, finish: task.calendar.finish(now, work[id]) })
-      add_people(edit free, task, -1)
+    invariant progress.size == work.size and free.size == project.crews.size
+    invariant every at, state in progress {
+      if at < id { is_first_state(project, work, at, state) } else { state is :waiting }
     }
+
+    invariant every crew in 0..free.size {
+      free[crew] + held(project.tasks, progress, crew) == project.crews[crew].people
+    }
+
+    if task.stage is :not_started { continue }
+    slot = Slot { start: now, finish: task.calendar.finish(now, work[id]) }
+    state: Progress = if work[id] == 0 { :done(slot) } else { :running(slot) }
+    proof changing_one_task(project.tasks, progress, id, state)
+    if state is :running(_) { add_people(edit free, task, -1) }
+    progress[id] = state
   }
 
+  proof first_states_fit_crews(project, work, progress)
   Board { project, work, progress, free, now }
 }
 
@@ -388,6 +402,36 @@ fn add_people(edit free: [Int], task: Task, sign: Int) {
     }
 
     free[needed] += sign * people
+  }
+}
+
+// Whether this is the task's state on the first morning.
+spec fn is_first_state(project: Plan, work: [Size], id: Int, state: Progress) -> Bool {
+  task = project.tasks.get(id) else return false
+  amount = work.get(id) else return false
+  morning = timeline.start_of(project.first_day)
+  match state {
+    :waiting => task.stage is :not_started
+    :running(slot) =>
+      task.is_under_way() and amount > 0 and slot.start == morning and fits_work(task, slot, amount)
+    :done(slot) =>
+      task.stage is not :not_started and amount == 0 and slot.start == slot.finish == morning
+  }
+}
+
+// Only the tasks under way have people at first, and the plan has enough for those.
+proof fn first_states_fit_crews(project: Plan, work: [Size], progress: [Progress]) {
+  require progress.size == project.tasks.size
+  require every id, state in progress { is_first_state(project, work, id, state) }
+  claim every id, crew in project.crews { held(project.tasks, progress, id) <= crew.people } by {
+    prove held(project.tasks, progress, id)
+      <= plan.people_under_way(project.tasks, id, progress.size)
+  }
+
+  claim every crew: CrewId {
+    every tick: Int {
+      in_use(project.tasks, progress, crew, tick) <= held(project.tasks, progress, crew)
+    }
   }
 }
 

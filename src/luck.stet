@@ -14,10 +14,13 @@ pub fn draw(project: Plan, seed: Int, trial: Int) -> Luck {
   claim result.work.size == project.tasks.size and result.own_work.size == project.tasks.size
   claim result.delays.size == project.risks.size
   claim every id, task in project.tasks {
-    task.remaining().low <= result.own_work[id] <= task.remaining().high
+    match task.stage {
+      :not_started => is_own_work(task.estimate, result.own_work[id])
+      :under_way(left) => is_own_work(left, result.own_work[id])
+      :finished(_) => result.own_work[id] == 0
+    }
   }
 
-  claim every id, task in project.tasks { task.remaining().high == 0 or result.own_work[id] > 0 }
   claim every at, risk in project.risks { is_possible(risk, result.delays[at]) }
 
   // A risk has one outcome, which is added to every unfinished task that it hits, and to no other.
@@ -38,6 +41,11 @@ pub fn draw(project: Plan, seed: Int, trial: Int) -> Luck {
 
   work = add_delays(project.tasks, own_work, project.risks, delays)
   Luck { own_work, delays, work }
+}
+
+// A task's own work is within its estimate, and is only none if the high is.
+pub spec fn is_own_work(estimate: Estimate, work: Work) -> Bool {
+  estimate.low <= work <= estimate.high and (estimate.high == 0 or work > 0)
 }
 
 // A risk at 0% never strikes, one at 100% always does, and a delay is within its estimate.

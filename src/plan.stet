@@ -119,6 +119,12 @@ pub fn Plan.new(
 
   if find_loop(tasks) is some(ids) { fail Refusal.circular(ids) }
   for id, task in tasks {
+    invariant every seen in tasks[..id] {
+      every crew, people in seen.needs {
+        crew < crews.size and (seen.is_finished() or people <= crews[crew].people)
+      }
+    }
+
     if not task.calendar.weekdays.has(true) { fail Refusal.no_working_day(id) }
     for crew, people in task.needs {
       if people > crews[crew].people and not task.is_finished() {
@@ -145,7 +151,11 @@ pub spec fn is_in_turn(task: Task, earlier: Task) -> Bool {
 }
 
 fn check_predecessors(tasks: [Task], id: TaskId) {
-  claim succeeds == every earlier in tasks[id].after { is_in_turn(tasks[id], tasks[earlier]) }
+  claim succeeds == every earlier in tasks[id].after {
+    if earlier < tasks.size { is_in_turn(tasks[id], tasks[earlier]) }
+  }
+
+  claim succeeds or fails :predecessor_unfinished(_, _) or fails :predecessor_finished_later(_, _)
 
   if tasks[id].stage is :not_started { return }
   for earlier in tasks[id].after {
@@ -158,18 +168,35 @@ fn check_predecessors(tasks: [Task], id: TaskId) {
 
 // How many of a crew are on those of the first `count` tasks that are under way.
 pub spec fn people_under_way(tasks: [Task], crew: CrewId, count: Int) -> Int {
-  range_list(0, min(count, tasks.size))
-    .sum(id => if tasks[id].is_under_way() { tasks[id].needs.get(crew) else 0 } else { 0 })
+  range_list(0, min(count, tasks.size)).sum(id => people_kept(tasks[id], crew))
+}
+
+pub spec fn people_kept(task: Task, crew: CrewId) -> Int {
+  if task.is_under_way() { task.needs.get(crew) else 0 } else { 0 }
 }
 
 fn check_under_way(crews: [Crew], tasks: [Task]) {
   claim succeeds
     == every id, crew in crews { people_under_way(tasks, id, tasks.size) <= crew.people }
+  claim succeeds or fails :crew_overbooked(_, _)
 
   var free = crews.map(crew => Int(crew.people))
-  for task in tasks {
+  for id, task in tasks {
+    invariant free.size == crews.size and every crew, spare in free {
+      spare >= 0 and spare + people_under_way(tasks, crew, id) == crews[crew].people
+    }
+
     if not task.is_under_way() { continue }
     for crew, people in task.needs {
+      invariant free.size == crews.size and every other, spare in free {
+        spare >= 0
+          and spare
+              + people_under_way(tasks, other, id)
+              + (if _rest.has(other) { 0 } else { people_kept(task, other) })
+            == crews[other].people
+      }
+
+      prove people_under_way(tasks, crew, id + 1) <= people_under_way(tasks, crew, tasks.size)
       if people > free[crew] {
         fail Refusal.crew_overbooked(under_way_with(tasks, crew), crew)
       }

@@ -82,6 +82,10 @@ fn Walk.new(project: Plan, work: [Size]) -> Walk {
   state = Board.new(project, work)
   var checked = List.filled(work.size, Size(0)), unblocked = List<TaskId>(), running = Heap<Due>()
   for id, progress in state.progress {
+    invariant every other in 0..id {
+      if state.is_ready(other) { unblocked.has(other) }
+    }
+
     match progress {
       :waiting => if state.is_unblocked(id, edit checked[id]) { unblocked.push(id) }
       :running(slot) => running.push(Due { finish: slot.finish, id }, is_sooner)
