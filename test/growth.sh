@@ -70,6 +70,21 @@ check 'jobs of four steps, for ten crews' "$any_crew"'
 check 'a risk for each task' "$in_a_row"'
   print "risk r" i "\nchance 50%\ndelay 1\nhits t" i'
 
+status='if (i == count - 1) print "status 2027-02-13"'
+
+check 'half finished, in a row' "$in_a_row"'
+  if (i < count / 2) print "finished 2027-02-05"
+  '"$status"
+check 'half under way, with the rest queued for their people' '
+  print "needs 1 All" (i % 2 ? "\nleft 1 2 4" : "")
+  if (i == count - 1) print "crew All\npeople " count / 2
+  '"$status"
+check 'half finished, with the rest after them and queued for one crew' '
+  print "needs 2 c0"
+  if (i > 0) print "after t" (i < count / 2 ? i - 1 : count / 2 - 1)
+  if (i < count / 2) print "finished 2027-02-05"
+  '"$status"
+
 make_plan=tied_plan
 first_day='task("p" i, 1, "", "1 A")'
 

@@ -28,3 +28,16 @@ awk 'BEGIN {
 timeout 50 "$PROGRAM" backlog.plan --trials 500 > out || { echo "the backlog took too long"; exit 1; }
 grep -qF '95%  Fri 2103-09-28' out
 test "$(grep -c '100.0%  #' out)" = 20000
+
+# Of 50,000 one-day tasks in a row, all but 10,000 are finished. Those take 2,000 weeks.
+awk 'BEGIN {
+  print "start 2027-02-01\nstatus 2027-02-08"
+  for (i = 0; i < 50000; i++) {
+    print "task t" i "\ndays 1" (i > 0 ? "\nafter t" (i - 1) : "")
+    if (i <= 40000) print i < 40000 ? "finished 2027-02-05" : "left 1"
+  }
+}' > update.plan
+"$PROGRAM" update.plan --trials 100 > out
+grep -qF '40,000 finished, 1 under way, 9,999 not started.' out
+grep -qF '95%  Fri 2065-06-05' out
+test "$(grep -c '^t[0-9]' out)" = 10000
