@@ -106,6 +106,8 @@ A plan needs a `start` and at least one task. The details in bold are required. 
 | | `needs` | How many people it takes from which crews, as in `2 Masons, 1 Drivers`. |
 | | `priority` | The lowest number gets people first. Tasks with none go last, and ties go by the file's order. |
 | | `follows` | A calendar. The task only works on days that this and all its crews' calendars do. |
+| | `finished` | The date on which it was done. See [A weekly update](#a-weekly-update). |
+| | `left` | The work to go, if it's under way, written as for `days`. |
 | `crew` | **`people`** | How many it has. |
 | | `follows` | Its calendar. |
 | `calendar` | `works` | Days of the week, or ranges of them. It's `mon to fri` if you leave it out. |
@@ -142,33 +144,130 @@ Two sorts of plan are slower, and `--trials` can make up for it:
   thousands of people, or of crews, that come free just then. With 4,000 milestones in a row before
   one task for 2,000 people, each trial can take a second.
 
+## A weekly update
+
+Once work has begun, leave `start` and `days` as they are. Add one `status` date, and say which tasks
+had finished by that morning and which were under way. Five weeks into the clinic, these lines are
+added, which gives examples/clinic-update.plan:
+
+    status 2027-03-08
+
+    task Permit
+      ...
+      finished 2027-02-17
+
+    task Strip out
+      ...
+      finished 2027-02-12
+
+    task Deliver scanner
+      ...
+      left 5 12 25
+
+    task Partitions
+      ...
+      finished 2027-03-04
+
+    task Fire alarm
+      ...
+      left 3 5 10
+
+The fire alarm keeps its electrician, so the wiring has to wait, though its priority is higher.
+
+    $ tmp/main examples/clinic-update.plan --by 2027-04-30
+    Clinic fit-out
+    Starts Mon 2027-02-01. 12 tasks, 10,000 trials, seed 1.
+    Status Mon 2027-03-08. 3 finished, 2 under way, 7 not started.
+
+    Confidence  Finish by
+           10%  Thu 2027-04-15
+           50%  Wed 2027-04-21
+           80%  Fri 2027-04-30
+           90%  Fri 2027-05-07
+           95%  Wed 2027-05-12
+
+    On likely estimates alone, the plan finishes Mon 2027-04-12.
+    Chance of finishing by then: 2.8%
+    Chance of finishing by Fri 2027-04-30: 81.5%
+
+    Task             Held up the end
+    Install scanner           100.0%  ####################
+    Inspection                100.0%  ####################
+    Plaster                    97.3%  ###################
+    Dry out                    97.3%  ###################
+    Wiring                     94.2%  ##################
+    Fire alarm                 94.2%  ##################
+    Plumbing                    3.1%
+    Deliver scanner             2.6%
+
+    Risk         Struck  Held up the end
+    Port strike   24.5%            24.5%
+    Asbestos      15.2%            15.2%
+
+Each week, move `status` on, revise each `left`, and replace it with `finished` once the task is done.
+
+- All remaining work is played from the status morning, as if the project began then. That includes
+  the date on likely estimates alone.
+- A finished task takes no time or people, and never holds up the end. It may need more people than
+  its crew now has.
+- A task under way is drawn from `left`, in place of `days`. It has its people from the status morning
+  until it's done, whatever the priorities, and even if that's its day off. It still works only on its
+  working days. In `--show-trial`, its Start is `under way`, and its Days are what was drawn, plus
+  delays.
+- A risk delays only its unfinished tasks. It keeps its full chance, so lower that yourself if the
+  danger has passed, or if its delay is already counted in `left`.
+- The report and `--show-trial` leave out finished tasks, and risks whose tasks are all finished. The
+  Status line counts every task, even a milestone.
+- No trial finishes before the status date, unless every task is finished. Then every finish date
+  given is the latest `finished` date.
+- For the same seed, recording one task's progress leaves the draws of every other task and every risk
+  as they were.
+
+A plan is refused if:
+
+- the status date is before the start;
+- a task has `finished` or `left` with no `status`, or has both;
+- the high of `left` is 0;
+- a `finished` date is before the start, or isn't before the status date (a day off is fine);
+- a task is finished or under way, and a predecessor, even a milestone, isn't marked finished;
+- a task finished on an earlier date than a predecessor (the same date is fine);
+- the tasks under way together need more people than a crew has.
+
 ## What's proved, and what's tested
 
 These are proved, for every plan once it has been read, and every trial that reaches its end. Each
-item also says where its proof stops.
+item also says where its proof stops. A plan's *first day* is its status date, or else its start date.
 
-- No task starts before the plan's start date, or before its predecessors finish.
+- No work is played before the first day, and no task starts before its predecessors finish.
 - At no time are more of a crew in use than it has.
+- No trial gives a finished task time, people, delay or blame.
+- A task under way has its people from the first morning until it's done, and works on every one of
+  its working days in between.
 - Every task gets its turn, and only ever waits for a predecessor, a working day or people. One that
   takes no time is passed as soon as its predecessors are done. That people go to the task with the
   best priority is only tested, against a slow model.
-- A task whose high is above 0 always takes some time, and starts on one of its working days.
+- An unfinished task whose high is above 0 always takes some time. Unless it's under way, it starts
+  on one of its working days.
 - Between a task's start and its finish there's exactly the working time that was drawn for it, with
-  no days off at either end. Which days are working days is only tested.
+  no days off at either end, except that a task under way may begin with some. Which days are working
+  days is only tested.
 - No task runs past the day on which its trial is said to finish, and some task works on that day,
-  unless it's the start date.
-- A risk adds the same delay to all its tasks or to none, and never to another task. One at 0% never
-  strikes, and one at 100% always does. Every duration and delay that's drawn lies between its low
-  and its high. That draws are independent and have the right distribution is only tested.
+  unless it's the first day. No trial finishes before the first day, unless every task is finished,
+  and then it finishes on the latest of their dates.
+- A risk adds the same delay to all its unfinished tasks or to none, and never to another task. One at
+  0% never strikes, and one at 100% always does. Every duration and delay that's drawn lies between
+  its low and its high, which for a task under way are those of `left`. That draws are independent and
+  have the right distribution is only tested.
 - The tasks that held up a trial's end are those that took some time and either finished last or
   were blamed, by the rule above, and no others.
 - A forecast counts each trial once: its last day, the tasks that held up its end, the risks that
   struck, and the risks that delayed one of those tasks.
 - A higher confidence level never gets an earlier date, and each level gets the first date that
   enough trials met. The chance of finishing by that date is at least the level.
-- No plan with a circular dependency is accepted, nor one with a task that needs more people than
-  its crew has. That other plans are accepted, and that the loop shown is a real one, is only
-  tested, on every way to link four tasks and on random ways to link up to 40.
+- No plan with a circular dependency is accepted, nor one with an unfinished task that needs more
+  people than its crew has, nor one that meets any of the last three reasons for refusal above. That
+  other plans are accepted, and that the loop shown is a real one, is only tested, on every way to
+  link four tasks and on random ways to link up to 40.
 
 The proofs take the claims of Stet's libraries as given, and that work on several cores has a plain
 loop's result. The compiler checks that making a report uses no clock, no outside randomness and no
@@ -176,11 +275,14 @@ other file. It's checked in every trial that no task starts twice.
 
 The rest is only tested:
 
-- Reading the plan and the options, by examples and by plans that are written out at random.
-- Printing the report, including its rounding, and that it adds up what `--show-trial` prints.
+- Reading the plan and the options, by examples and by plans that are written out at random. That
+  includes taking the status date as the first day, and the first four reasons for refusal above.
+- That recording a task's progress leaves the other draws as they were.
+- Printing the report, including its rounding, what it leaves out, and that it adds up what
+  `--show-trial` prints.
 - That no calendar but Standard is accepted unless a crew or a task follows it.
 - That the order of a task's `needs` doesn't change which tasks held up the end.
 - The "Waited for" column of `--show-trial`, against a model that sees just the schedule.
 - The date on likely estimates alone.
-- That the time taken grows in step with the plan, for thirteen shapes of plan.
+- That the time taken grows in step with the plan, for sixteen shapes of plan.
 - That a trial does reach its end, unless it runs past the year 9999.

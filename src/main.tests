@@ -256,14 +256,25 @@ test "people who were on a task's own predecessors count as free" with scenarios
 }
 
 const clinic: [u8] = embed "../examples/clinic.plan"
+const clinic_update: [u8] = embed "../examples/clinic-update.plan"
 const readme: [u8] = embed "../README.md"
+
+fn indented_report(plan: [u8]) -> Text {
+  printed = run_command("- --by 2027-04-30", input: plan).stdout
+  printed.lines().map(line => if line.is_empty() { Text("") } else { "    {line}" }).join("\n")
+}
 
 // A change to the order of the draws would change every report that users have kept.
 test "the sample plan still gives the report that README.md shows" with scenarios {
   with_tool(() => {
-    printed = run_command("- --by 2027-04-30", input: clinic).stdout
-    indented = printed.lines().map(line => if line.is_empty() { Text("") } else { "    {line}" })
-    expect readme.contains("clinic.plan --by 2027-04-30\n{indented.join("\n")}\n\nThe date")
+    expect readme.contains("clinic.plan --by 2027-04-30\n{indented_report(clinic)}\n\nThe date")
+  })
+}
+
+test "so does its weekly update" with scenarios {
+  with_tool(() => {
+    report = indented_report(clinic_update)
+    expect readme.contains("clinic-update.plan --by 2027-04-30\n{report}\n\nEach week")
   })
 }
 

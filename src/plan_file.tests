@@ -403,9 +403,10 @@ test "a plan that's written out at random is read as it was meant" (
 }
 
 const clinic: [u8] = embed "../examples/clinic.plan"
+const clinic_update: [u8] = embed "../examples/clinic-update.plan"
 
 test "a damaged plan is either refused or played to its end" (position: u16, new_byte: u8?) {
-  var damaged = copy clinic
+  var damaged = copy if each(false, true) { clinic_update } else { clinic }
   at = Int(position) % damaged.size
   if new_byte is some(byte) { damaged[at] = byte } else { damaged.truncate(at) }
   file = read(damaged.utf8_lossy()) catch _ { return }
