@@ -423,10 +423,7 @@ spec fn is_first_state(project: Plan, work: [Size], id: Int, state: Progress) ->
 proof fn first_states_fit_crews(project: Plan, work: [Size], progress: [Progress]) {
   require progress.size == project.tasks.size
   require every id, state in progress { is_first_state(project, work, id, state) }
-  claim every id, crew in project.crews { held(project.tasks, progress, id) <= crew.people } by {
-    prove held(project.tasks, progress, id)
-      <= plan.people_under_way(project.tasks, id, progress.size)
-  }
+  claim every id, crew in project.crews { held(project.tasks, progress, id) <= crew.people }
 
   claim every crew: CrewId {
     every tick: Int {

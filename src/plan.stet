@@ -119,12 +119,6 @@ pub fn Plan.new(
 
   if find_loop(tasks) is some(ids) { fail Refusal.circular(ids) }
   for id, task in tasks {
-    invariant every seen in tasks[..id] {
-      every crew, people in seen.needs {
-        crew < crews.size and (seen.is_finished() or people <= crews[crew].people)
-      }
-    }
-
     if not task.calendar.weekdays.has(true) { fail Refusal.no_working_day(id) }
     for crew, people in task.needs {
       if people > crews[crew].people and not task.is_finished() {

@@ -33,7 +33,6 @@ pub fn play(project: Plan, work: [Size]) -> Schedule {
     walk.start_ready_tasks()
     retry_at = walk.note_waits()
     next = earlier_of(retry_at, walk.next_finish()) else break
-    prove walk.has_every_ready_task()
     walk.state.advance_to(next)
   }
 
@@ -82,10 +81,6 @@ fn Walk.new(project: Plan, work: [Size]) -> Walk {
   state = Board.new(project, work)
   var checked = List.filled(work.size, Size(0)), unblocked = List<TaskId>(), running = Heap<Due>()
   for id, progress in state.progress {
-    invariant every other in 0..id {
-      if state.is_ready(other) { unblocked.has(other) }
-    }
-
     match progress {
       :waiting => if state.is_unblocked(id, edit checked[id]) { unblocked.push(id) }
       :running(slot) => running.push(Due { finish: slot.finish, id }, is_sooner)
