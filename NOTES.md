@@ -1,7 +1,14 @@
 # Notes
 
 ## Open questions
-None.
+1. **What should happen when a booking can't be kept?** The ticket has a booked task start on its
+   date in every trial. But a predecessor may be unfinished then, its people may be on other work, or
+   the date may be before the status date. Rules 1 and 2 come first, so the task starts as soon after
+   its date as it can. If a missed booking really means weeks until the next one, the late dates come
+   out too early. The report keeps its form, so it doesn't say how often a booking was missed.
+2. **Should people be kept free for a booking?** They aren't, since the ticket leaves them free for
+   other work, and rule 4 starts that work. So a task that isn't booked can take them just before the
+   date and keep them past it, or pass a late booked task that doesn't fit yet.
 
 ## Rules that must always hold
 A plan's *first day* is its status date, or its start date if it has no `status`.
@@ -9,7 +16,7 @@ A plan's *first day* is its status date, or its start date if it has no `status`
 1. No work is played before the first day, and no task starts before its predecessors finish.
 2. No task uses more people than are free, so no crew ever has more in use than it has.
 3. A task gets all the time that it needs, and only working days count toward it.
-4. A task only waits for a predecessor, a working day or people.
+4. A task only waits for a predecessor, a working day, people or its booked date.
 5. A trial finishes on the last day that any task works, or on the first day if none does. But if
    every task is finished, it finishes on the latest `finished` date.
 6. Circular dependencies are refused, with the loop shown, even among finished tasks.
@@ -27,6 +34,9 @@ A plan's *first day* is its status date, or its start date if it has no `status`
     interrupted.
 16. For the same seed, recording one task's progress leaves the draws of every other task and every
     risk as they were.
+17. No trial starts a booked task before its date, unless it's already under way or finished.
+18. For the same seed, a booking changes no draw.
+19. A plan with no `booked` gets the same report as before there were bookings, as quickly.
 
 ## Other rules that a user would notice
 - Work begins on the morning of the first day. Time is counted in hundredths of a day, so people who
@@ -49,5 +59,10 @@ A plan's *first day* is its status date, or its start date if it has no `status`
   estimates alone, one whose likely `left` is 0 is done on the status morning, and holds nobody.
 - A calendar that nothing follows is reported after any other mistake in the plan's text. If there
   are several, the first in the file is named. A crew that no task needs still follows its calendar.
+- A booked task starts on the morning of its date, unless rule 1 or 2 stops it. It holds nobody until
+  it starts, and gets people ahead of any task that isn't booked.
+- Among booked tasks, those whose morning it is go ahead of those that are late. Otherwise they go by
+  priority, and then by the file's order, whatever their dates.
+- A booking on a day off, or for a task whose likely `days` is 0, is reported after any loop.
 - A name can't contain a comma.
 - Percentages are rounded down, so 100.0% means every trial. One that's too small to show is `<0.1%`.
