@@ -34,6 +34,12 @@ pub data Task {
   needs: Map<CrewId, People> = Map(),
   priority: Int? = none,  // The lowest goes first, and none goes last.
   stage: Stage = :not_started,
+  booked: Day? = none,
+}
+
+// The date that the task is booked for, unless it has started, when that no longer counts.
+pub fn Task.booking(self) -> Day? {
+  if @stage is :not_started { @booked } else { none }
 }
 
 pub fn Task.is_finished(self) -> Bool { @stage is :finished(_) }

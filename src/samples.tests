@@ -25,6 +25,10 @@ pub fn task(days: Int, after: [TaskId] = [], people: Int = 0, priority: Int? = n
   made
 }
 
+pub fn booked(original: Task, days_after_monday: Int) -> Task {
+  Task { ..original, booked: monday + days_after_monday }
+}
+
 // A plan that has one crew.
 pub fn plan_of(tasks: [Task], people: People = 1, risks: [Risk] = []) -> Plan {
   Plan.new(monday, [Crew { name: "crew", people }], tasks, risks)

@@ -4,6 +4,7 @@ import ./board {
   Board, Slot, are_done_by, idle_means_finished, is_nothing_overdue, is_prompt, is_sound,
 }
 import ./calendar { OutOfDates }
+import ./diary { Booking, Diary }
 import ./plan { CrewId, Kind, Plan, TaskId }
 import ./timeline { Day, Tick, ticks_per_day }
 
@@ -30,8 +31,9 @@ pub fn play(project: Plan, work: [Size]) -> Schedule {
 
     walk.finish_due_tasks()
     walk.queue_unblocked_tasks()
+    walk.keep_bookings()
     walk.start_ready_tasks()
-    retry_at = walk.note_waits()
+    retry_at = earlier_of(walk.note_waits(), walk.booked.next_morning())
     next = earlier_of(retry_at, walk.next_finish()) else break
     walk.state.advance_to(next)
   }
@@ -40,12 +42,14 @@ pub fn play(project: Plan, work: [Size]) -> Schedule {
   Schedule { slots: walk.state.slots(), waited_for: walk.waits.waited_for }
 }
 
-// A task moves from `unblocked` to `ready`, and from there to `running`.
+// A task moves from `unblocked` to `ready`, and from there to `running`. One that's booked waits
+// for its date in `booked` first.
 type Walk {
   state: Board,
   waits: Waits,
   checked: List<Size>,  // For each task, how many of its predecessors needn't be looked at again.
   unblocked: List<TaskId>,
+  booked: Diary,
   ready: Backlog,
   running: Heap<Due>,  // With the next to finish on top.
 }
@@ -93,6 +97,7 @@ fn Walk.new(project: Plan, work: [Size]) -> Walk {
     waits: Waits.new(work.size),
     checked,
     unblocked,
+    booked: Diary.new(),
     ready: Backlog.new(project),
     running,
   }
@@ -173,11 +178,23 @@ fn Walk.queue_unblocked_tasks(edit self) {
     if @state.work[id] == 0 {
       @state.pass_milestone(id)
       @unblock_successors(id)
+    } else if @state.project.tasks[id].booking() is some(day)
+        and @state.now <= timeline.start_of(day) {
+      @booked.add(Booking { morning: timeline.start_of(day), id })
     } else {
-      @ready.add(id)
-      @waits.ready_at[id] = @state.now
+      @queue(id)
     }
   }
+}
+
+fn Walk.queue(edit self, id: TaskId) {
+  @ready.add(id)
+  @waits.ready_at[id] = @state.now
+}
+
+// Queues the tasks that are booked for this morning.
+fn Walk.keep_bookings(edit self) {
+  for id in @booked.take_due(@state.now) { @queue(id) }
 }
 
 // Starts every ready task that can start now, in order of priority.

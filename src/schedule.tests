@@ -1,6 +1,8 @@
 import ./calendar { Calendar }
 import ./plan { Task }
-import ./samples { Sketch, crowd, exactly, plan_of, queues, sketched, task, with_progress }
+import ./samples {
+  Sketch, booked, crowd, monday, exactly, plan_of, queues, sketched, task, with_progress,
+}
 
 fn starts(project: Plan) -> List<Int> {
   play(project, project.likely_work()).slots.map(slot => Int(slot.start))
@@ -47,6 +49,31 @@ test "a task under way keeps its people from one of higher priority, even on its
   from_tuesday = Frozen.of(Calendar { weekdays: [false, true, true, true, true, false, false] })
   begun = Task { ..task(9, people: 1), calendar: from_tuesday, stage: :under_way(exactly(2)) }
   expect starts(plan_of([task(1, people: 1, priority: 1), begun])) == [500, 200]
+}
+
+test "a booked task waits for the morning of its date, however far off that is" {
+  days = each(2, 14, 7 * 400_000)
+  expect starts(plan_of([task(2), booked(task(1, [0]), days)])) == [200, 200 + days * 100]
+}
+
+test "until then its people are free for other work" {
+  expect starts(plan_of([booked(task(1, people: 1, priority: 1), 3), task(2, people: 1)]))
+    == [500, 200]
+}
+
+test "a booking doesn't start a task before its predecessors finish, or its people are free" {
+  expect starts(plan_of([task(5), booked(task(1, [0]), 2)])) == [200, 900]
+  expect starts(plan_of([task(3, people: 1), booked(task(1, people: 1), 2)])) == [200, 500]
+}
+
+test "nor before the first day" {
+  expect starts(Plan.new(monday + 3, [], [booked(task(1), 1)], [])) == [500]
+}
+
+test "a booking has no effect on a task that's under way or finished" {
+  begun = Task { ..booked(task(9), 8), stage: each(:under_way(exactly(2)), :finished(monday - 1)) }
+  expect starts(plan_of([begun, task(1, [0])]))
+    == [200, if begun.is_finished() { 200 } else { 400 }]
 }
 
 // Tries every task at every half day, and keeps no queue and no count of who is free.
