@@ -61,8 +61,10 @@ pub fn Backlog.tidy(edit self) {
   @kinds.retain(kind => not @queues[kind].is_empty())
 }
 
-// The lowest priority number goes first, and no number goes last. A tie goes by the plan's order.
+// Booked tasks go ahead of the rest. Then the lowest priority number goes first, and no number goes
+// last. A tie goes by the plan's order.
 pub fn goes_first(tasks: [Task], a: TaskId, b: TaskId) -> Bool {
+  if tasks[a].is_booked() != tasks[b].is_booked() { return tasks[a].is_booked() }
   match (tasks[a].priority, tasks[b].priority) {
     (some(first), some(second)) => (first, a) < (second, b)
     (some(_), none) => true

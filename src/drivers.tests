@@ -2,7 +2,10 @@ import random
 import ./calendar { Calendar }
 import ./luck
 import ./plan { Crew, Task }
-import ./samples { Sketch, crowd, monday, plan_of, queues, sketched, task, ties, with_progress }
+import ./samples {
+  Sketch, booked, crowd, monday, plan_of, queues, sketched, task, ties, with_bookings,
+  with_progress,
+}
 
 fn drivers_of(project: Plan) -> List<TaskId> {
   find(project, schedule.play(project, project.likely_work()))
@@ -46,6 +49,20 @@ test "a predecessor's people count once, however many ways a task follows it" {
   before = [task(1, people: 1), task(1, people: 2), task(0, [0]), task(0, [0, 2])]
   expect drivers_of(plan_of(before + [task(1, [0, 0, 2, 3], people: 1)], 3)) == [0, 4]
   expect drivers_of(plan_of(before + [task(1, [0, 0, 2, 3], people: 2)], 3)) == [0, 1, 4]
+}
+
+test "work before a booking only holds up the end if it has no time to spare" {
+  days = each(4, 5, 6)
+  expected: List<TaskId> = if days == 4 { [1] } else { [0, 1] }
+  expect drivers_of(plan_of([task(days), booked(task(1, [0]), 7)])) == expected
+  expect drivers_of(plan_of([task(days, people: 1), booked(task(1, people: 1), 7)])) == expected
+}
+
+test "a booked task has only waited for a crew if it was short of it on its date" {
+  days = each(5, 6)
+  project = plan_of([task(days, people: 1), booked(task(1, people: 1), 7), task(1, people: 1)])
+  expect schedule.play(project, project.likely_work()).waited_for[1]
+    == if days == 6 { some(0) } else { none }
 }
 
 fn needing(days: Int, crews: [CrewId]) -> Task {
@@ -97,6 +114,7 @@ fn model_waited_for(project: Plan, slots: [Slot], id: TaskId) -> CrewId? {
   moment = model_moment(project, slots, id)
   if slots[id].start == slots[id].finish or moment < 200 { return none }
   if waiter.after.any(other => slots[other].finish > moment) { return none }
+  if waiter.booked is some(day) and moment < day * 100 { return none }
   waiter.needs.keys().first_where(
     crew => model_is_short(project, id, crew, model_holders(project, slots, crew, moment))
   ) else panic("task {id} waited for no reason")
@@ -183,6 +201,17 @@ test "the model blames the same tasks in plans that are partly done" {
   for seed in 0..1000 {
     for sketches in [crowd(seed), ties(seed)] {
       project = with_progress(sketched(sketches), seed)
+      expect_model_blame(project, project.likely_work())
+      expect_model_blame(project, luck.draw(project, seed, 1).work)
+    }
+  }
+}
+
+test "the model blames the same tasks in plans with bookings" {
+  for seed in 0..1000 {
+    for sketches in [crowd(seed), queues(seed), ties(seed)] {
+      whole = with_bookings(sketched(sketches), seed)
+      project = if seed % 3 == 0 { with_progress(whole, seed) } else { whole }
       expect_model_blame(project, project.likely_work())
       expect_model_blame(project, luck.draw(project, seed, 1).work)
     }

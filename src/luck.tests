@@ -1,5 +1,5 @@
 import ./plan { Percent, Task }
-import ./samples { crowd, monday, plan_of, sketched, task, with_progress }
+import ./samples { crowd, monday, plan_of, sketched, task, with_bookings, with_progress }
 
 test "draws follow the triangular distribution" {
   var rng = random.new(1)
@@ -78,6 +78,13 @@ test "recording progress leaves the draws of the other tasks, and of every risk,
     for id, one in updated.tasks {
       if one.stage is :not_started { expect after.work[id] == before.work[id] }
     }
+  }
+}
+
+test "a booking changes no draw" {
+  for seed in 0..1000 {
+    project = sketched(crowd(seed), [risk(50, [0]), risk(50, [0, 1, 2])])
+    expect draw(with_bookings(project, seed), seed, 1) == draw(project, seed, 1)
   }
 }
 

@@ -42,6 +42,8 @@ pub fn Task.booking(self) -> Day? {
   if @stage is :not_started { @booked } else { none }
 }
 
+pub fn Task.is_booked(self) -> Bool { @booking() is not none }
+
 pub fn Task.is_finished(self) -> Bool { @stage is :finished(_) }
 
 pub fn Task.is_under_way(self) -> Bool { @stage is :under_way(_) }

@@ -97,6 +97,20 @@ pub fn with_progress(project: Plan, seed: Int) -> Plan {
   Plan.new(monday, project.crews, tasks, project.risks)
 }
 
+// The same plan, with about half of its tasks booked. Some of the dates are before its first day,
+// and many are shared or can't be kept.
+pub fn with_bookings(project: Plan, seed: Int) -> Plan {
+  var rng = random.stream(seed, 1), tasks = copy project.tasks
+  for edit one in tasks {
+    day = rng.below(20)
+    if rng.below(3) > 0 and one.estimate.likely > 0 and one.calendar.works_on(day) {
+      one.booked = day
+    }
+  }
+
+  Plan.new(monday, project.crews, tasks, project.risks)
+}
+
 // Generated lists are mostly too short and plain for a three-way tie, so these are spread evenly.
 pub fn crowd(seed: Int) -> List<Sketch> {
   var rng = random.new(seed)

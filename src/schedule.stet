@@ -192,9 +192,19 @@ fn Walk.queue(edit self, id: TaskId) {
   @waits.ready_at[id] = @state.now
 }
 
-// Queues the tasks that are booked for this morning.
+// The tasks that are booked for this morning go first, even ahead of those that have missed their
+// dates. One that lacks people has to queue for them.
 fn Walk.keep_bookings(edit self) {
-  for id in @booked.take_due(@state.now) { @queue(id) }
+  var due = @booked.take_due(@state.now)
+  due.sort_with((a, b) => goes_first(@state.project.tasks, a, b))
+  for id in due {
+    if @state.can_start(id) { @start(id) } else { @queue(id) }
+  }
+}
+
+fn Walk.start(edit self, id: TaskId) {
+  finish = @state.start(id)
+  @running.push(Due { finish, id }, is_sooner)
 }
 
 // Starts every ready task that can start now, in order of priority.
@@ -249,8 +259,7 @@ fn Walk.start_first(edit self, kind: Kind) {
   }
 
   id = @ready.take_first(kind)
-  finish = @state.start(id)
-  @running.push(Due { finish, id }, is_sooner)
+  @start(id)
   @waits.end(id, kind)
 }
 

@@ -1,7 +1,8 @@
 import ./calendar { Calendar }
 import ./plan { Task }
 import ./samples {
-  Sketch, booked, crowd, monday, exactly, plan_of, queues, sketched, task, with_progress,
+  Sketch, booked, crowd, monday, exactly, plan_of, queues, sketched, task, with_bookings,
+  with_progress,
 }
 
 fn starts(project: Plan) -> List<Int> {
@@ -76,6 +77,33 @@ test "a booking has no effect on a task that's under way or finished" {
     == [200, if begun.is_finished() { 200 } else { 400 }]
 }
 
+test "a booked task gets people ahead of one that isn't, on its date or once it's late" {
+  first = task(2, people: 1, priority: 1)
+  urgent = task(1, people: 1, priority: 2)
+  expect starts(plan_of([first, urgent, booked(task(1, people: 1), each(1, 2))])) == [200, 500, 400]
+}
+
+test "tasks that are booked for one morning go by priority, and then by the plan's order" {
+  priorities: List<Int?> = [none, 2, 1, 2]
+  tasks = priorities.map(priority => booked(task(1, people: 1, priority: priority), 1))
+  expect starts(plan_of(tasks)) == [600, 400, 300, 500]
+}
+
+test "a task that has missed its date doesn't go ahead of one that can still keep its own" {
+  late = booked(task(1, [0], people: 1, priority: 1), 1)
+  expect starts(plan_of([task(2), late, booked(task(1, people: 1), 2)])) == [200, 500, 400]
+}
+
+// Those booked for this morning, then the other booked tasks, and then the rest.
+fn model_turn(one: Task, now: Int) -> (Int, Int) {
+  group = match one.booked {
+    some(day) => if day * 100 == now { 0 } else { 1 }
+    none => 2
+  }
+
+  (group, one.priority else 99)
+}
+
 // Tries every task at every half day, and keeps no queue and no count of who is free.
 fn model(project: Plan) -> List<(Int?, Int?)> {
   tasks = project.tasks
@@ -104,7 +132,7 @@ fn model(project: Plan) -> List<(Int?, Int?)> {
       }
     }
 
-    for id in ids.sorted_by(id => tasks[id].priority else 99) {
+    for id in ids.sorted_by(id => model_turn(tasks[id], now)) {
       if ended[id] is not none or tasks[id].after.any(other => ended[other] is none) { continue }
       week = tasks[id].calendar
       if not week.weekdays[(now / 100 - 2) % 7] or week.days_off.has(now / 100) { continue }
@@ -112,7 +140,7 @@ fn model(project: Plan) -> List<(Int?, Int?)> {
       fits = tasks[id].needs.all(
         (crew, people) => people + busy.sum(other => Int(tasks[other].needs.get(crew) else 0)) <= 3
       )
-      if began[id] is none and fits { began[id] = now }
+      if began[id] is none and fits and now / 100 >= (tasks[id].booked else 0) { began[id] = now }
       if began[id] is not none { left[id] -= 50 }
     }
 
@@ -145,5 +173,14 @@ test "so do those of plans that are partly done" {
   for seed in 0..1000 {
     expect_model_schedule(with_progress(sketched(crowd(seed)), seed))
     expect_model_schedule(with_progress(sketched(queues(seed)), seed))
+  }
+}
+
+test "so do those of plans with bookings" {
+  for seed in 0..1000 {
+    for sketches in [crowd(seed), queues(seed)] {
+      project = with_bookings(sketched(sketches), seed)
+      expect_model_schedule(if seed % 2 == 0 { project } else { with_progress(project, seed) })
+    }
   }
 }
