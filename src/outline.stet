@@ -16,6 +16,7 @@ pub table Detail | is_list: Bool {
   after          | true
   needs          | true
   priority       | false
+  booked         | false
   finished       | false
   left           | false
   chance         | false
@@ -24,12 +25,12 @@ pub table Detail | is_list: Bool {
 }
 
 table belongs_under(detail: Detail, kind: Heading) -> Bool {
-  :works or :off             | :calendar                     => true
-  :people or :follows        | :crew                         => true
+  :works or :off                | :calendar                  => true
+  :people or :follows           | :crew                      => true
   :days or :after or :needs or :priority or :follows | :task => true
-  :finished or :left         | :task                         => true
-  :chance or :delay or :hits | :risk                         => true
-  _                          | _                             => false
+  :booked or :finished or :left | :task                      => true
+  :chance or :delay or :hits    | :risk                      => true
+  _                             | _                          => false
 }
 
 // `value` is all that follows the line's first word.

@@ -40,7 +40,7 @@ test "a detail is only accepted under the headings that use it" {
     "status:",
     "calendar: works off",
     "crew: people follows",
-    "task: follows days after needs priority finished left",
+    "task: follows days after needs priority booked finished left",
     "risk: chance delay hits",
   ]
 }

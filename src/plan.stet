@@ -98,6 +98,8 @@ pub type Refusal =
   | circular(List<TaskId>)  // Each task comes after the next, and the last comes after the first.
   | crew_too_small(task: TaskId, crew: CrewId)
   | no_working_day(TaskId)
+  | booked_day_off(TaskId)
+  | booked_milestone(TaskId)
   | predecessor_unfinished(task: TaskId, earlier: TaskId)
   | predecessor_finished_later(task: TaskId, earlier: TaskId)
   | crew_overbooked(under_way: List<TaskId>, crew: CrewId)
@@ -134,6 +136,7 @@ pub fn Plan.new(
       }
     }
 
+    check_booking(task, id)
     check_predecessors(tasks, id)
   }
 
@@ -141,6 +144,12 @@ pub fn Plan.new(
   successors = successors_of(tasks)
   kind_of = kinds_of(tasks)
   Plan { first_day, crews, tasks, risks, successors, kind_of }
+}
+
+fn check_booking(task: Task, id: TaskId) {
+  day = task.booking() else return
+  if not task.calendar.works_on(day) { fail Refusal.booked_day_off(id) }
+  if task.estimate.likely == 0 { fail Refusal.booked_milestone(id) }
 }
 
 // Whether the task's progress is possible, given that of one of its predecessors.

@@ -136,7 +136,7 @@ fn read_task(
   var followed = needs.map((crew, _) => crews.follows[crew])
   if calendars.followed_by(section) is some(own) { followed.push(own) }
 
-  Task {
+  task = Task {
     name: section.heading.value,
     estimate: values.estimate(section.required(:days)),
     calendar: calendars.common_days(followed),
@@ -144,7 +144,14 @@ fn read_task(
     needs,
     priority: section.optional(:priority).map(values.priority),
     stage: read_stage(section, dates),
+    booked: section.optional(:booked).map(values.day),
   }
+
+  if task.booking() is some(day) and day < dates.start {
+    fail section.required(:booked).mistake("'{task.name}' is booked for a date before the start")
+  }
+
+  task
 }
 
 fn read_stage(section: Section, dates: Dates) -> Stage {
@@ -224,6 +231,14 @@ fn explain(refusal: Refusal, tasks: [Section], crews: [Crew]) -> Mistake {
     :no_working_day(id) => {
       line = tasks[id].heading
       line.mistake("the calendars of '{line.value}' and its crews have no working day in common")
+    }
+    :booked_day_off(id) => {
+      (line, name) = (tasks[id].required(:booked), tasks[id].heading.value)
+      line.mistake("'{name}' is booked for a date that isn't one of its working days")
+    }
+    :booked_milestone(id) => {
+      (line, name) = (tasks[id].required(:booked), tasks[id].heading.value)
+      line.mistake("'{name}' can't be booked, since its likely 'days' is 0")
     }
     :predecessor_unfinished(id, earlier) => {
       (line, before) = (tasks[id].heading, tasks[earlier].heading)

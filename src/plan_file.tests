@@ -268,6 +268,39 @@ test "a loop is shown even among finished tasks, and ahead of progress that's ou
   ) == "3: circular dependency: 'a' is after 'b', which is after 'a'"
 }
 
+test "a task can be booked once, for any of its working days from the start on" {
+  days = each(0, 4, 7, 700)
+  file = read("{opening}{each("", status)}task a\ndays 0 0.01 1\nbooked {after_start(days)}")
+  expect file.project.tasks[0].booking() == file.dates.start + days
+
+  before = "task a\ndays 1\nbooked "
+  expect mistake_in("{before}2027-01-29") == "4: 'a' is booked for a date before the start"
+  expect mistake_in("{before}2027-02-02\nbooked 2027-02-03")
+    == "5: 'booked' was already given on line 4"
+  expect mistake_in("{before}2027-02-02, 2027-02-03").starts_with("4: expected a date")
+}
+
+test "it can't be booked for a day that its own calendar or a crew's has off" {
+  before = "calendar Own\nworks mon to sat\noff 2027-02-02\ncalendar Theirs\nworks tue to sun\n"
+    + "crew A\npeople 1\nfollows Theirs\ntask a\ndays 1\nneeds 1 A\nfollows Own\nbooked "
+  expect mistake_in(before + "2027-02-06") == "none"
+  expect mistake_in(before + each("2027-02-01", "2027-02-02", "2027-02-07"))
+    == "14: 'a' is booked for a date that isn't one of its working days"
+}
+
+test "nor if its likely days are 0" {
+  before = "task a\ndays {each("0", "0 0 2")}\nbooked 2027-02-02"
+  expect mistake_in(before) == "4: 'a' can't be booked, since its likely 'days' is 0"
+  expect mistake_in(before + "\nafter a") == "2: circular dependency: 'a' is after 'a'"
+}
+
+test "once a task has started, its booking only has to be a date" {
+  before = "{status}task a\ndays {each(0, 1)}\n{each("left 1", "finished 2027-02-02")}\nbooked "
+  date = each("2027-01-29", "2027-02-06", "2027-03-01")
+  expect read(opening + before + date).project.tasks[0].booking() is none
+  expect mistake_in(before + "soon").starts_with("6: expected a date")
+}
+
 const two_tasks_and_risk = "task a\ndays 1\ntask b\ndays 1\nrisk r\ndelay 1 2 3\n"
 
 test "a risk has a chance, a delay and the tasks that it hits, once each" {
