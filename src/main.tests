@@ -646,3 +646,273 @@ test "progress that can't be right is refused, with a line and the names" with s
     )
   })
 }
+
+test "a booked inspection sets the date, and work with time to spare isn't blamed" with scenarios {
+  plan = """
+    start 2027-02-01
+    task Build
+      days 3
+    task Inspection
+      days 1
+      after Build
+      booked 2027-02-15
+    task Snags
+      days 2
+      after Inspection
+    """
+
+  expected = """
+    Starts Mon 2027-02-01. 3 tasks, 10,000 trials, seed 1.
+
+    Confidence  Finish by
+           80%  Wed 2027-02-17
+
+    On likely estimates alone, the plan finishes Wed 2027-02-17.
+    Chance of finishing by then: 100.0%
+    Chance of finishing by Tue 2027-02-16: 0.0%
+    Chance of finishing by Wed 2027-02-17: 100.0%
+
+    Task        Held up the end
+    Inspection           100.0%  ####################
+    Snags                100.0%  ####################
+    Build                  0.0%
+
+    """
+
+  with_tool(() => {
+    expect run_command("- -c 80 --by 2027-02-16 --by 2027-02-17", input: plan)
+      == CommandResult { stdout: expected }
+  })
+}
+
+test "a booked task's people work until its date, and then it goes first" with scenarios {
+  plan = """
+    start 2027-02-01
+    crew Fitters
+      people 1
+    task Hang doors
+      days 2
+      needs 1 Fitters
+      booked 2027-02-08
+    task Frames
+      days 5
+      needs 1 Fitters
+    task Skirting
+      days 1.50
+      after Frames
+      needs 1 Fitters
+      priority 1
+    """
+
+  expected = """
+    Starts Mon 2027-02-01. 3 tasks, trial 1, seed 1.
+    Finishes Thu 2027-02-11.
+
+    Task        Start           Finish          Days  Held up the end  Waited for
+    Frames      Mon 2027-02-01  Fri 2027-02-05  5.00  yes
+    Hang doors  Mon 2027-02-08  Tue 2027-02-09  2.00  yes
+    Skirting    Wed 2027-02-10  Thu 2027-02-11  1.50  yes              Fitters
+
+    """
+
+  with_tool(() => {
+    expect run_command("- --show-trial 1", input: plan) == CommandResult { stdout: expected }
+  })
+}
+
+test "a risk adds to a booked task, and one before it can be absorbed" with scenarios {
+  plan = """
+    start 2027-02-01
+    task Base
+      days 2 3 6
+    task Lift
+      days 2
+      after Base
+      booked 2027-02-15
+    task Roof
+      days 3
+      after Lift
+    risk Frost
+      chance 100%
+      delay 1
+      hits Base
+    risk Wind
+      chance 100%
+      delay 2
+      hits Lift
+    """
+
+  expected = """
+    Starts Mon 2027-02-01. 3 tasks, 10,000 trials, seed 1.
+
+    Confidence  Finish by
+           80%  Tue 2027-02-23
+
+    On likely estimates alone, the plan finishes Fri 2027-02-19.
+    Chance of finishing by then: 0.0%
+
+    Task  Held up the end
+    Lift           100.0%  ####################
+    Roof           100.0%  ####################
+    Base             0.0%
+
+    Risk   Struck  Held up the end
+    Wind   100.0%           100.0%
+    Frost  100.0%             0.0%
+
+    """
+
+  with_tool(() => {
+    expect run_command("- -c 80", input: plan) == CommandResult { stdout: expected }
+  })
+}
+
+test "a booking has no effect once its task is finished or under way" with scenarios {
+  plan = """
+    start 2027-02-01
+    status 2027-02-08
+    calendar Six days
+      works mon, tue, wed, thu, fri, sat
+    task Survey
+      days 1
+      booked 2027-02-02
+      finished 2027-02-02
+    task Dig
+      days 5
+      after Survey
+      booked 2027-02-10
+      left 2
+    task Pour
+      days 1.50
+      after Dig
+      follows Six days
+      booked 2027-02-20
+    task Poured
+      days 0
+      after Pour
+    """
+
+  expected = """
+    Starts Mon 2027-02-01. 4 tasks, trial 1, seed 1.
+    Status Mon 2027-02-08. 1 finished, 1 under way, 2 not started.
+    Finishes Mon 2027-02-22.
+
+    Task    Start           Finish          Days  Held up the end  Waited for
+    Dig     under way       Tue 2027-02-09  2.00
+    Pour    Sat 2027-02-20  Mon 2027-02-22  1.50  yes
+    Poured  Mon 2027-02-22  Mon 2027-02-22  0.00
+
+    """
+
+  with_tool(() => {
+    expect run_command("- --show-trial 1", input: plan) == CommandResult { stdout: expected }
+  })
+}
+
+test "waiting for a date puts nothing under 'Waited for'" with scenarios {
+  plan = """
+    start 2027-02-01
+    task Survey
+      days 0.50
+      booked 2027-02-01
+    task Drains
+      days 2
+      after Survey
+      booked 2027-02-04
+    task Gate
+      days 1
+      booked 2027-02-03
+    task Fence
+      days 2
+    """
+
+  expected = """
+    Starts Mon 2027-02-01. 4 tasks, trial 1, seed 1.
+    Finishes Fri 2027-02-05.
+
+    Task    Start           Finish          Days  Held up the end  Waited for
+    Survey  Mon 2027-02-01  Mon 2027-02-01  0.50
+    Fence   Mon 2027-02-01  Tue 2027-02-02  2.00
+    Gate    Wed 2027-02-03  Wed 2027-02-03  1.00
+    Drains  Thu 2027-02-04  Fri 2027-02-05  2.00  yes
+
+    """
+
+  with_tool(() => {
+    expect run_command("- --show-trial 1", input: plan) == CommandResult { stdout: expected }
+  })
+}
+
+test "a booking that can't be right is refused, with a line and the name" with scenarios {
+  (plan, reason) = each(
+    (
+      "start 2027-02-01\ncalendar Standard\nworks mon, tue, wed, thu, fri\noff 2027-02-15\n"
+        + "task Build\ndays 3\ntask Inspection\ndays 1\nafter Build\nbooked 2027-02-15\n",
+      "10: 'Inspection' is booked for a date that isn't one of its working days",
+    ),
+    (
+      "start 2027-02-08\n" + "task Survey\ndays 1\nbooked 2027-02-05\n",
+      "4: 'Survey' is booked for a date before the start",
+    ),
+    (
+      "start 2027-02-01\n"
+        + "task Build\ndays 3\ntask Handover\ndays 0\nafter Build\nbooked 2027-02-15\n",
+      "7: 'Handover' can't be booked, since its likely 'days' is 0",
+    ),
+  )
+  with_tool(() => {
+    expect run_command("-", input: plan)
+      == CommandResult { exit_code: 1, stderr: "odds: standard input:{reason}\n" }
+  })
+}
+
+test "a booking that can't be kept is played as soon after its date as it can be" with scenarios {
+  plan = """
+    start 2027-02-01
+    status 2027-02-08
+    crew Riggers
+      people 1
+    task Missed
+      days 1
+      booked 2027-02-03
+    task Base
+      days 2.50
+      needs 1 Riggers
+    task Hoist
+      days 1
+      needs 1 Riggers
+      booked 2027-02-09
+    task Inspect
+      days 1
+      after Hoist
+      booked 2027-02-10
+    """
+
+  expected = """
+    Starts Mon 2027-02-01. 4 tasks, trial 1, seed 1.
+    Status Mon 2027-02-08. 0 finished, 0 under way, 4 not started.
+    Finishes Fri 2027-02-12.
+
+    Task     Start           Finish          Days  Held up the end  Waited for
+    Missed   Mon 2027-02-08  Mon 2027-02-08  1.00
+    Base     Mon 2027-02-08  Wed 2027-02-10  2.50  yes
+    Hoist    Wed 2027-02-10  Thu 2027-02-11  1.00  yes              Riggers
+    Inspect  Thu 2027-02-11  Fri 2027-02-12  1.00  yes
+
+    """
+
+  with_tool(() => {
+    expect run_command("- --show-trial 1", input: plan) == CommandResult { stdout: expected }
+  })
+}
+
+test "a booking for the last date can be kept, but its work can't run past it" with scenarios {
+  plan = "start 2027-02-01\ntask Last\nbooked 9999-12-31\ndays "
+  with_tool(() => {
+    expect run_command("- -c 100", input: plan + "1").stdout.contains("100%  Fri 9999-12-31\n")
+    expect run_command("-", input: plan + "1.01") == CommandResult {
+      exit_code: 1,
+      stderr: "odds: standard input: the work can run past the year 9999\n",
+    }
+  })
+}
