@@ -1,6 +1,6 @@
 // The tasks that are ready but haven't started, with a queue for each kind of task. If the first in
 // a queue can't start then none of it can, so only the first has to be looked at.
-import ./plan { Kind, Plan, Task, TaskId }
+import ./plan { Kind, Plan, TaskId }
 
 pub type Backlog {
   pub readonly project: read Plan,
@@ -31,7 +31,7 @@ pub fn Backlog.add(edit self, id: TaskId) {
 
   kind = @project.kind_of[id]
   if @queues[kind].is_empty() { @kinds.push(kind) }
-  @queues[kind].push(id, (a, b) => goes_first(@project.tasks, a, b))
+  @queues[kind].push(id, (a, b) => @project.goes_first(a, b))
 }
 
 pub fn Backlog.first(self, kind: Kind) -> TaskId? {
@@ -49,7 +49,7 @@ pub fn Backlog.take_first(edit self, kind: Kind) -> TaskId {
   claim (old self).has(result) and @project.kind_of[result] == kind
   claim every other: TaskId { other == result or @has(other) == (old self).has(other) }
 
-  @queues[kind].pop((a, b) => goes_first(@project.tasks, a, b)) else panic("the queue has a task")
+  @queues[kind].pop((a, b) => @project.goes_first(a, b)) else panic("the queue has a task")
 }
 
 // Drops the kinds whose queues have emptied.
@@ -59,16 +59,4 @@ pub fn Backlog.tidy(edit self) {
   claim every kind in @kinds { @queues[kind].size > 0 }
 
   @kinds.retain(kind => not @queues[kind].is_empty())
-}
-
-// Booked tasks go ahead of the rest. Then the lowest priority number goes first, and no number goes
-// last. A tie goes by the plan's order.
-pub fn goes_first(tasks: [Task], a: TaskId, b: TaskId) -> Bool {
-  if tasks[a].is_booked() != tasks[b].is_booked() { return tasks[a].is_booked() }
-  match (tasks[a].priority, tasks[b].priority) {
-    (some(first), some(second)) => (first, a) < (second, b)
-    (some(_), none) => true
-    (none, some(_)) => false
-    (none, none) => a < b
-  }
 }

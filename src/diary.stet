@@ -2,12 +2,13 @@
 import ./plan { TaskId }
 import ./timeline { Tick }
 
-pub data Booking { morning: Tick, id: TaskId }
+// `turn` is the task's place in the line for people.
+pub data Booking { morning: Tick, turn: Size, id: TaskId }
 
 pub type Diary { bookings: Heap<Booking> }  // With the soonest on top.
   claim is_heap(@bookings.items(), is_sooner)
 
-fn is_sooner(a: Booking, b: Booking) -> Bool { a.morning < b.morning }
+fn is_sooner(a: Booking, b: Booking) -> Bool { (a.morning, a.turn) < (b.morning, b.turn) }
 
 pub fn Diary.new() -> Diary { Diary { bookings: Heap() } }
 
@@ -15,13 +16,8 @@ pub fn Diary.add(edit self, booking: Booking) { @bookings.push(booking, is_soone
 
 pub fn Diary.next_morning(self) -> Tick? { @bookings.peek()?.morning }
 
-// Removes and returns the tasks whose dates have come.
-pub fn Diary.take_due(edit self, now: Tick) -> List<TaskId> {
-  var due = List<TaskId>()
-  while @next_morning() is some(morning) and morning <= now {
-    booking = @bookings.pop(is_sooner) else panic("a booking is due")
-    due.push(booking.id)
-  }
-
-  due
+// Removes and returns the first task whose date has come, if any has.
+pub fn Diary.take_due(edit self, now: Tick) -> TaskId? {
+  if (try @next_morning()) > now { return none }
+  @bookings.pop(is_sooner)?.id
 }

@@ -42,8 +42,6 @@ pub fn Task.booking(self) -> Day? {
   if @stage is :not_started { @booked } else { none }
 }
 
-pub fn Task.is_booked(self) -> Bool { @booking() is not none }
-
 pub fn Task.is_finished(self) -> Bool { @stage is :finished(_) }
 
 pub fn Task.is_under_way(self) -> Bool { @stage is :under_way(_) }
@@ -66,6 +64,7 @@ pub type Plan {
   pub readonly risks: List<Risk>,
   pub readonly successors: List<Set<TaskId>>,  // For each task, those that come right after it.
   pub readonly kind_of: List<Kind>,            // For each task.
+  pub readonly turn_of: List<Size>,            // For each task, its place in the line for people.
 }
   // No plan has a circular dependency.
   claim every ids: List<TaskId> { not is_loop(@tasks, ids) }
@@ -143,7 +142,8 @@ pub fn Plan.new(
   check_under_way(crews, tasks)
   successors = successors_of(tasks)
   kind_of = kinds_of(tasks)
-  Plan { first_day, crews, tasks, risks, successors, kind_of }
+  turn_of = turns_of(tasks)
+  Plan { first_day, crews, tasks, risks, successors, kind_of, turn_of }
 }
 
 fn check_booking(task: Task, id: TaskId) {
@@ -258,6 +258,23 @@ fn kinds_of(tasks: [Task]) -> List<Kind> {
 
   kinds
 }
+
+// Booked tasks go ahead of the rest. Then the lowest priority number goes first, and no number goes
+// last. A tie goes by the plan's order.
+fn turns_of(tasks: [Task]) -> List<Size> {
+  in_turn = List.filled_by(tasks.size, id => TaskId(id)).sorted_by(id => {
+    task = tasks[id]
+    (task.booking() is none, task.priority is none, task.priority else 0)
+  })
+
+  var turns = List.filled(tasks.size, Size(0))
+  for turn, id in in_turn { turns[id] = turn }
+
+  turns
+}
+
+// Whether `a` gets people ahead of `b`.
+pub fn Plan.goes_first(self, a: TaskId, b: TaskId) -> Bool { @turn_of[a] < @turn_of[b] }
 
 fn successors_of(tasks: [Task]) -> List<Set<TaskId>> {
   claim result.size == tasks.size

@@ -1,5 +1,5 @@
 // Plays one trial: walks the calendar, and hands free people to ready tasks by priority.
-import ./backlog { Backlog, goes_first }
+import ./backlog { Backlog }
 import ./board {
   Board, Slot, are_done_by, idle_means_finished, is_nothing_overdue, is_prompt, is_sound,
 }
@@ -24,7 +24,7 @@ pub fn play(project: Plan, work: [Size]) -> Schedule {
 
   claim if succeeds { result.waited_for.size == work.size }
 
-  var walk = Walk.new(project, work)
+  var walk = Walk.new(project, work), next_up = Heap<TaskId>()
   loop {
     // This is why, once no queued task can start and none is running, all are done.
     invariant walk.has_every_ready_task()
@@ -32,9 +32,10 @@ pub fn play(project: Plan, work: [Size]) -> Schedule {
     walk.finish_due_tasks()
     walk.queue_unblocked_tasks()
     walk.keep_bookings()
-    walk.start_ready_tasks()
-    retry_at = earlier_of(walk.note_waits(), walk.booked.next_morning())
-    next = earlier_of(retry_at, walk.next_finish()) else break
+    walk.start_ready_tasks(edit next_up)
+    retry_at = walk.note_waits()
+    next =
+      earlier_of(retry_at, earlier_of(walk.next_finish(), walk.booked.next_morning())) else break
     walk.state.advance_to(next)
   }
 
@@ -180,7 +181,7 @@ fn Walk.queue_unblocked_tasks(edit self) {
       @unblock_successors(id)
     } else if @state.project.tasks[id].booking() is some(day)
         and @state.now <= timeline.start_of(day) {
-      @booked.add(Booking { morning: timeline.start_of(day), id })
+      @booked.add(Booking { morning: timeline.start_of(day), turn: @state.project.turn_of[id], id })
     } else {
       @queue(id)
     }
@@ -195,9 +196,7 @@ fn Walk.queue(edit self, id: TaskId) {
 // The tasks that are booked for this morning go first, even ahead of those that have missed their
 // dates. One that lacks people has to queue for them.
 fn Walk.keep_bookings(edit self) {
-  var due = @booked.take_due(@state.now)
-  due.sort_with((a, b) => goes_first(@state.project.tasks, a, b))
-  for id in due {
+  while @booked.take_due(@state.now) is some(id) {
     if @state.can_start(id) { @start(id) } else { @queue(id) }
   }
 }
@@ -207,21 +206,21 @@ fn Walk.start(edit self, id: TaskId) {
   @running.push(Due { finish, id }, is_sooner)
 }
 
-// Starts every ready task that can start now, in order of priority.
-fn Walk.start_ready_tasks(edit self) {
+// Starts every ready task that can start now, in order of priority. `next_up` is room for the first
+// task of each queue that may yet start. It's left empty, and only kept to save allocating it
+// again.
+fn Walk.start_ready_tasks(edit self, edit next_up: Heap<TaskId>) {
   proved require @has_every_ready_task() and @unblocked.is_empty()
   claim @unblocked.is_empty()
   claim if succeeds { @has_every_ready_task() and @has_started_all() }
 
-  // The first task of each queue that may yet start.
-  var next_up = Heap<TaskId>()
   for at, kind in @ready.kinds {
     invariant every seen in @ready.kinds[..at] { @has_offered(seen, next_up.items()) }
 
     @offer(kind, edit next_up)
   }
 
-  while next_up.pop((a, b) => goes_first(@state.project.tasks, a, b)) is some(first) {
+  while next_up.pop((a, b) => @state.project.goes_first(a, b)) is some(first) {
     invariant @has_every_ready_task() and @unblocked.is_empty()
     invariant every kind in 0..@state.work.size { @has_offered(kind, next_up.items()) }
 
@@ -242,7 +241,7 @@ fn Walk.offer(self, kind: Kind, edit next_up: Heap<TaskId>) {
   claim every id in (old next_up).items() { next_up.items().has(id) }
 
   if @state.can_start(kind) and @ready.first(kind) is some(id) {
-    next_up.push(id, (a, b) => goes_first(@state.project.tasks, a, b))
+    next_up.push(id, (a, b) => @state.project.goes_first(a, b))
   }
 }
 
