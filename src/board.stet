@@ -15,7 +15,7 @@ pub type Board {
   pub readonly free: List<Int>,           // For each crew.
   pub readonly now: Tick,
 }
-  claim @work.size == @project.tasks.size and @progress.size == @project.tasks.size
+  claim @project.allows(@work) and @progress.size == @project.tasks.size
   claim @free.size == @project.crews.size
   claim @now >= timeline.start_of(@project.first_day)
   claim every state in @progress {
@@ -41,6 +41,11 @@ pub type Board {
   // No task starts before its predecessors finish.
   claim every id, task in @project.tasks {
     if @progress[id].slot() is some(slot) { are_done_by(@progress, task.after, slot.start) }
+  }
+
+  // Nor before the date that it's booked for.
+  claim every id, task in @project.tasks {
+    if @progress[id].slot() is some(slot) { not task.is_early(slot.start) }
   }
 
   // A task that has no work is passed as soon as its predecessors are done.
@@ -104,6 +109,7 @@ pub spec fn is_nothing_overdue(progress: [Progress], tick: Int) -> Bool {
 spec fn was_held_back(project: Plan, progress: [Progress], id: TaskId, tick: Int) -> Bool {
   task = project.tasks.get(id) else return false
   not task.calendar.works_at(tick)
+    or task.is_early(tick)
     or not are_done_by(progress, task.after, tick)
     or any crew, people in task.needs {
       crew < project.crews.size
@@ -118,10 +124,12 @@ pub spec fn Board.is_ready(self, id: TaskId) -> Bool {
     and are_done_by(@progress, @project.tasks[id].after, @now)
 }
 
-// Whether the task lacks people, or else has no working time before `until`.
+// Whether the task lacks people, is booked for `until` or later, or has no working time before
+// then.
 pub spec fn Board.must_wait(self, id: TaskId, until: Int) -> Bool {
   id < @progress.size
     and (not @has_people_for(id)
+      or @project.tasks[id].is_early(until - 1)
       or every tick in @now..until { not @project.tasks[id].calendar.works_at(tick) })
 }
 
@@ -263,6 +271,7 @@ pub fn Board.start(edit self, id: TaskId) -> Tick {
   require id < @progress.size and @progress[id] is :waiting
   proved require are_done_by(@progress, @project.tasks[id].after, @now) and @has_people_for(id)
   proved require @work[id] > 0 and @project.tasks[id].calendar.works_at(@now)
+  proved require not @project.tasks[id].is_early(@now)
   claim if succeeds {
     @has_moved(old self, id, :running(Slot { start: @now, finish: result }))
   }
@@ -359,6 +368,7 @@ pub spec fn is_sound(project: Plan, work: [Size], slots: [Slot]) -> Bool {
     and (every id, task in project.tasks {
       task.stage is :not_started or slots[id].start == timeline.start_of(project.first_day)
     })
+    and (every id, task in project.tasks { not task.is_early(slots[id].start) })
     and (every id, task in project.tasks { fits_work(task, slots[id], work[id]) })
     and (every id, task in project.tasks {
       if work[id] == 0 and slots[id].start > timeline.start_of(project.first_day) {
@@ -370,12 +380,13 @@ pub spec fn is_sound(project: Plan, work: [Size], slots: [Slot]) -> Bool {
     }
 }
 
-// Whether a task only ever waits for a working day, for a predecessor or for people.
+// Whether a task only ever waits for a working day, its booked date, a predecessor or people.
 pub spec fn is_prompt(project: Plan, work: [Size], slots: [Slot]) -> Bool {
   slots.size == project.tasks.size and work.size == slots.size and every id, task in project.tasks {
     every tick in timeline.start_of(project.first_day)..slots[id].start {
       work[id] == 0
         or not task.calendar.works_at(tick)
+        or task.is_early(tick)
         or (any earlier in task.after { earlier < slots.size and slots[earlier].finish > tick })
         or any crew, people in task.needs {
           crew < project.crews.size

@@ -4,10 +4,10 @@ import parallel
 import ./drivers
 import ./finishes { Finishes }
 import ./luck { Luck }
-import ./plan { Plan, Risk, TaskId }
+import ./plan { Plan, Risk, Task, TaskId }
 import ./schedule { Schedule }
 import ./timeline { Day }
-import ./board
+import ./board { Slot }
 
 // A count of trials, or the number of one of them.
 pub type Trials = Int where it >= 1
@@ -55,6 +55,19 @@ pub fn play_trial(project: Plan, seed: Int, number: Trials) -> Trial {
     }
   }
 
+  // A booked task that hasn't started never starts before its date. It starts that very morning,
+  // unless that's before the first day, a predecessor isn't done or too few people are left for it.
+  claim if succeeds {
+    every id, task in project.tasks {
+      if task.stage is :not_started and task.booked is some(day) {
+        result.played.slots[id].start >= day * timeline.ticks_per_day
+          and (result.played.slots[id].start == day * timeline.ticks_per_day
+            or day < project.first_day
+            or was_blocked(project, result.played.slots, task, day * timeline.ticks_per_day))
+      }
+    }
+  }
+
   // If every task is finished, so is the plan, on the latest of their dates.
   claim if succeeds and project.is_finished() { project.is_latest_finish(result.last_day) }
 
@@ -85,6 +98,16 @@ pub fn play_trial(project: Plan, seed: Int, number: Trials) -> Trial {
   driving = drivers.find(project, played)
   last_day = project.last_day(played.finish())
   Trial { drawn, played, driving, last_day }
+}
+
+// Whether a predecessor was unfinished at that moment, or other tasks left it too few of a crew.
+spec fn was_blocked(project: Plan, slots: [Slot], task: Task, tick: Int) -> Bool {
+  (any earlier in task.after { earlier < slots.size and slots[earlier].finish > tick })
+    or any crew, people in task.needs {
+      crew < project.crews.size
+        and board.people_busy(project.tasks, slots, crew, tick) + people
+          > project.crews[crew].people
+    }
 }
 
 // In how many trials a risk struck, and in how many of those it hit a task that held up the end.

@@ -42,6 +42,11 @@ pub fn Task.booking(self) -> Day? {
   if @stage is :not_started { @booked } else { none }
 }
 
+// Whether the task hasn't started, and is booked for a later date than this moment's.
+pub spec fn Task.is_early(self, tick: Int) -> Bool {
+  @stage is :not_started and @booked is some(day) and tick < timeline.start_of(day)
+}
+
 pub fn Task.is_finished(self) -> Bool { @stage is :finished(_) }
 
 pub fn Task.is_under_way(self) -> Bool { @stage is :under_way(_) }
@@ -78,6 +83,8 @@ pub type Plan {
 
   // Nor do the tasks under way, taken together.
   claim every id, crew in @crews { people_under_way(@tasks, id, @tasks.size) <= crew.people }
+
+  claim every task in @tasks { can_be_booked(task) }
 
   // No task comes after one that isn't there, or has got ahead of one.
   claim every task in @tasks {
@@ -146,7 +153,19 @@ pub fn Plan.new(
   Plan { first_day, crews, tasks, risks, successors, kind_of, turn_of }
 }
 
+// Whether the task's booking, if it counts, is for one of its working days and some likely work.
+pub spec fn can_be_booked(task: Task) -> Bool {
+  if task.stage is :not_started and task.booked is some(day) {
+    task.calendar.works_on(day) and task.estimate.likely > 0
+  } else {
+    true
+  }
+}
+
 fn check_booking(task: Task, id: TaskId) {
+  claim succeeds == can_be_booked(task)
+  claim succeeds or fails :booked_day_off(_) or fails :booked_milestone(_)
+
   day = task.booking() else return
   if not task.calendar.works_on(day) { fail Refusal.booked_day_off(id) }
   if task.estimate.likely == 0 { fail Refusal.booked_milestone(id) }
@@ -339,9 +358,12 @@ pub spec fn Plan.is_latest_finish(self, day: Day) -> Bool {
     and every task in @tasks { task.stage is :finished(other) and other <= day }
 }
 
-// Whether there's an amount of work for each task, and none for those that are finished.
+// Whether there's an amount of work for each task: none for those that are finished, and some for
+// those that are booked.
 pub spec fn Plan.allows(self, work: [Size]) -> Bool {
-  work.size == @tasks.size and every id, task in @tasks { not task.is_finished() or work[id] == 0 }
+  work.size == @tasks.size and every id, task in @tasks {
+    (not task.is_finished() or work[id] == 0) and (task.booking() is none or work[id] > 0)
+  }
 }
 
 spec fn comes_after(tasks: [Task], later: Int, earlier: TaskId) -> Bool {

@@ -4,7 +4,7 @@ import ./board {
   Board, Slot, are_done_by, idle_means_finished, is_nothing_overdue, is_prompt, is_sound,
 }
 import ./calendar { OutOfDates }
-import ./diary { Booking, Diary }
+import ./diary { Diary }
 import ./plan { CrewId, Kind, Plan, TaskId }
 import ./timeline { Day, Tick, ticks_per_day }
 
@@ -59,7 +59,12 @@ type Walk {
   claim every id, count in @checked { @state.are_first_done(id, count) }
   claim every id in @unblocked { can_follow(@state, id) and @state.is_first_chance(id) }
   claim every id in 0..@state.work.size {
-    if @ready.has(id) { can_follow(@state, id) and @state.work[id] > 0 }
+    if @ready.has(id) { is_due(@state, id) }
+  }
+
+  claim identical(@booked.project, @state.project)
+  claim every id: TaskId {
+    if @booked.has(id) { can_follow(@state, id) and @state.work[id] > 0 }
   }
 
   // The heap has each running task once, with its finish, and has no others.
@@ -86,6 +91,16 @@ fn Walk.new(project: Plan, work: [Size]) -> Walk {
   state = Board.new(project, work)
   var checked = List.filled(work.size, Size(0)), unblocked = List<TaskId>(), running = Heap<Due>()
   for id, progress in state.progress {
+    invariant every due in running.items() {
+      due.id < id and state.progress[due.id] is :running(slot) and slot.finish == due.finish
+    }
+
+    invariant every other in 0..id {
+      if state.progress[other] is :running(slot) {
+        running.items().count_of(Due { finish: slot.finish, id: other }) == 1
+      }
+    }
+
     match progress {
       :waiting => if state.is_unblocked(id, edit checked[id]) { unblocked.push(id) }
       :running(slot) => running.push(Due { finish: slot.finish, id }, is_sooner)
@@ -98,7 +113,7 @@ fn Walk.new(project: Plan, work: [Size]) -> Walk {
     waits: Waits.new(work.size),
     checked,
     unblocked,
-    booked: Diary.new(),
+    booked: Diary.new(project),
     ready: Backlog.new(project),
     running,
   }
@@ -112,7 +127,14 @@ spec fn can_follow(state: Board, id: TaskId) -> Bool {
   id < state.progress.size and are_done_by(state.progress, state.project.tasks[id].after, state.now)
 }
 
-spec fn Walk.has_queued(self, id: TaskId) -> Bool { @unblocked.has(id) or @ready.has(id) }
+// Whether the task has work to do, and needs only its people and a working day.
+spec fn is_due(state: Board, id: TaskId) -> Bool {
+  can_follow(state, id) and state.work[id] > 0 and not state.project.tasks[id].is_early(state.now)
+}
+
+spec fn Walk.has_queued(self, id: TaskId) -> Bool {
+  @unblocked.has(id) or @booked.has(id) or @ready.has(id)
+}
 
 // Whether no task has been forgotten.
 spec fn Walk.has_every_ready_task(self) -> Bool {
@@ -158,7 +180,9 @@ fn Walk.unblock_successors(edit self, finished: TaskId) {
 
   successors = @state.project.successors[finished]
   for id in successors {
-    invariant identical(@state, old @state) and identical(@ready, old @ready)
+    invariant identical(@state, old @state)
+      and identical(@ready, old @ready)
+      and identical(@booked, old @booked)
     invariant every other in 0..@state.progress.size {
       if @state.is_ready(other) { @has_queued(other) or _rest.has(other) }
     }
@@ -181,7 +205,7 @@ fn Walk.queue_unblocked_tasks(edit self) {
       @unblock_successors(id)
     } else if @state.project.tasks[id].booking() is some(day)
         and @state.now <= timeline.start_of(day) {
-      @booked.add(Booking { morning: timeline.start_of(day), turn: @state.project.turn_of[id], id })
+      @booked.add(id, day)
     } else {
       @queue(id)
     }
@@ -189,6 +213,8 @@ fn Walk.queue_unblocked_tasks(edit self) {
 }
 
 fn Walk.queue(edit self, id: TaskId) {
+  proved require is_due(@state, id)
+
   @ready.add(id)
   @waits.ready_at[id] = @state.now
 }
@@ -196,12 +222,19 @@ fn Walk.queue(edit self, id: TaskId) {
 // The tasks that are booked for this morning go first, even ahead of those that have missed their
 // dates. One that lacks people has to queue for them.
 fn Walk.keep_bookings(edit self) {
+  proved require @has_every_ready_task() and @unblocked.is_empty()
+  claim if succeeds { @has_every_ready_task() and @unblocked.is_empty() }
+
   while @booked.take_due(@state.now) is some(id) {
+    invariant @has_every_ready_task() and @unblocked.is_empty()
+
     if @state.can_start(id) { @start(id) } else { @queue(id) }
   }
 }
 
 fn Walk.start(edit self, id: TaskId) {
+  proved require is_due(@state, id) and @state.is_open_to(id)
+
   finish = @state.start(id)
   @running.push(Due { finish, id }, is_sooner)
 }
