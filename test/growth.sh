@@ -85,6 +85,16 @@ check 'half finished, with the rest after them and queued for one crew' '
   if (i < count / 2) print "finished 2027-02-05"
   '"$status"
 
+# This books each task for a later date than the last.
+own_date='printf "booked %d-%02d-%02d\n", 2028 + i / 336, 1 + i / 28 % 12, 1 + i % 28
+  print "follows Every day"
+  if (i == count - 1) print "calendar Every day\nworks mon to sun"'
+
+check 'each booked for its own date' "$own_date"
+check 'all booked for one morning, and queued for one crew' 'print "needs 2 c0\nbooked 2027-03-01"'
+check 'in a row, and all but the first late for their bookings' "$in_a_row"'
+  print "booked 2027-03-01"'
+
 make_plan=tied_plan
 first_day='task("p" i, 1, "", "1 A")'
 

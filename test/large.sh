@@ -41,3 +41,16 @@ awk 'BEGIN {
 grep -qF '40,000 finished, 1 under way, 9,999 not started.' out
 grep -qF '95%  Fri 2065-06-05' out
 test "$(grep -c '^t[0-9]' out)" = 10000
+
+# 50,000 half-day tasks for one person are booked for a date each, from the last to the first. The
+# dates are the first 25 of each month, so they take 2,000 months, and only the last holds up the end.
+awk 'BEGIN {
+  print "start 2027-01-01\ncalendar Standard\nworks mon to sun\ncrew Solo\npeople 1"
+  for (i = 49999; i >= 0; i--) {
+    print "task t" i "\ndays 0.5\nneeds 1 Solo"
+    printf "booked %d-%02d-%02d\n", 2027 + i / 300, 1 + i / 25 % 12, 1 + i % 25
+  }
+}' > booked.plan
+"$PROGRAM" booked.plan --trials 100 > out
+grep -qF '95%  Sun 2193-08-25' out
+test "$(grep '100.0%  #' out | cut -d ' ' -f 1)" = t49999
