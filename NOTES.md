@@ -34,7 +34,8 @@ A plan's *first day* is its status date, or its start date if it has no `status`
     interrupted.
 16. For the same seed, recording one task's progress leaves the draws of every other task and every
     risk as they were.
-17. No trial starts a booked task before its date, unless it's already under way or finished.
+17. No trial starts a booked task before its date, unless it's already under way or finished. One
+    that isn't starts that morning, unless rule 1 or 2 stops it.
 18. For the same seed, a booking changes no draw.
 19. A plan with no `booked` gets the same report as before there were bookings, as quickly.
 
@@ -59,10 +60,6 @@ A plan's *first day* is its status date, or its start date if it has no `status`
   estimates alone, one whose likely `left` is 0 is done on the status morning, and holds nobody.
 - A calendar that nothing follows is reported after any other mistake in the plan's text. If there
   are several, the first in the file is named. A crew that no task needs still follows its calendar.
-- A booked task starts on the morning of its date, unless rule 1 or 2 stops it. It holds nobody until
-  it starts, and gets people ahead of any task that isn't booked.
-- Among booked tasks, those whose morning it is go ahead of those that are late. Otherwise they go by
-  priority, and then by the file's order, whatever their dates.
 - A booking on a day off, or for a task whose likely `days` is 0, is reported after any loop.
 - A name can't contain a comma.
 - Percentages are rounded down, so 100.0% means every trial. One that's too small to show is `<0.1%`.

@@ -104,8 +104,9 @@ A plan needs a `start` and at least one task. The details in bold are required. 
 | `task` | **`days`** | Low, likely and high working days, or one number if it's certain. 0 makes a milestone. |
 | | `after` | The tasks that have to finish first. |
 | | `needs` | How many people it takes from which crews, as in `2 Masons, 1 Drivers`. |
-| | `priority` | The lowest number gets people first. Tasks with none go last, and ties go by the file's order. |
+| | `priority` | After booked tasks, the lowest number gets people first. Tasks with none go last, and ties go by the file's order. |
 | | `follows` | A calendar. The task only works on days that this and all its crews' calendars do. |
+| | `booked` | The date on which it's to start. See [Booking a date](#booking-a-date). |
 | | `finished` | The date on which it was done. See [A weekly update](#a-weekly-update). |
 | | `left` | The work to go, if it's under way, written as for `days`. |
 | `crew` | **`people`** | How many it has. |
@@ -143,6 +144,74 @@ Two sorts of plan are slower, and `--trials` can make up for it:
 - Those where thousands of milestones are passed at the same moment, and what follows them needs
   thousands of people, or of crews, that come free just then. With 4,000 milestones in a row before
   one task for 2,000 people, each trial can take a second.
+
+## Booking a date
+
+If an inspection or a crane is booked ahead, give its task one `booked` date. Here the clinic's
+scanner installation is booked, in a copy of the plan called booked.plan:
+
+    task Install scanner
+      booked 2027-04-19
+      ...
+
+The even chance moves from 13 April to the 26th, and the earlier work seldom holds up the end.
+
+    $ tmp/main booked.plan --by 2027-04-30
+    Clinic fit-out
+    Starts Mon 2027-02-01. 12 tasks, 10,000 trials, seed 1.
+
+    Confidence  Finish by
+           10%  Thu 2027-04-22
+           50%  Mon 2027-04-26
+           80%  Tue 2027-04-27
+           90%  Wed 2027-04-28
+           95%  Tue 2027-05-04
+
+    On likely estimates alone, the plan finishes Thu 2027-04-22.
+    Chance of finishing by then: 10.7%
+    Chance of finishing by Fri 2027-04-30: 94.6%
+
+    Task             Held up the end
+    Install scanner           100.0%  ####################
+    Inspection                100.0%  ####################
+    Deliver scanner             7.6%  #
+    Partitions                  5.6%  #
+    Wiring                      5.5%  #
+    Fire alarm                  5.5%  #
+    Permit                      4.0%
+    Strip out                   1.6%
+    Plaster                     0.1%
+    Dry out                     0.1%
+    Plumbing                    0.1%
+
+    Risk         Struck  Held up the end
+    Port strike   24.5%            12.2%
+    Asbestos      15.2%             2.2%
+
+A booked task starts on the morning of its date, in the trials and on likely estimates alone. It never
+starts earlier.
+
+**A booking can be missed.** If a predecessor isn't done that morning, or too few of its people are
+free, the task starts as soon afterward as it can. So does one whose date is before the status date.
+No wait for a new booking is added, and the report doesn't say how often this happened, though
+`--show-trial` gives each task's real start.
+
+- Until it starts, it holds nobody. Nor are people kept free for it, so a task that takes them before
+  the date keeps them until it's done.
+- It gets people ahead of any task that isn't booked, whatever their priorities, even once it's late.
+  But while it doesn't fit, a smaller task may pass it, as it would any other.
+- Among booked tasks, those whose morning it is go ahead of those that are late. Otherwise they go by
+  priority, and then by the file's order, whatever their dates.
+- Its duration is drawn as usual, and risks add to it. For the same seed, a booking changes no draw.
+- The rule of blame is the same, so work that's done with some of the booked task's working time to
+  spare doesn't hold up the end through it. Waiting for the date puts nothing under "Waited for".
+- Once the task is finished or under way, its `booked` line has no effect, and only has to be a date.
+
+A plan is refused if a booked task hasn't started, and:
+
+- its date is before the plan's `start`;
+- its date isn't one of its working days;
+- its likely `days` is 0, as a milestone's is.
 
 ## A weekly update
 
@@ -243,9 +312,12 @@ item also says where its proof stops. A plan's *first day* is its status date, o
 - No trial gives a finished task time, people, delay or blame.
 - A task under way has its people from the first morning until it's done, and works on every one of
   its working days in between.
-- Every task gets its turn, and only ever waits for a predecessor, a working day or people. One that
-  takes no time is passed as soon as its predecessors are done. That people go to the task with the
-  best priority is only tested, against a slow model.
+- No trial starts a booked task before its date, unless it's already under way or finished. One that
+  isn't starts that morning, unless the date is before the first day, a predecessor isn't done, or other
+  tasks have the people that it needs.
+- Every task gets its turn, and only ever waits for a predecessor, a working day, people or its booked
+  date. One that takes no time is passed as soon as its predecessors are done. That people go to
+  booked tasks first, and then by priority, is only tested, against a slow model.
 - An unfinished task whose high is above 0 always takes some time. Unless it's under way, it starts
   on one of its working days.
 - Between a task's start and its finish there's exactly the working time that was drawn for it, with
@@ -265,9 +337,10 @@ item also says where its proof stops. A plan's *first day* is its status date, o
 - A higher confidence level never gets an earlier date, and each level gets the first date that
   enough trials met. The chance of finishing by that date is at least the level.
 - No plan with a circular dependency is accepted, nor one with an unfinished task that needs more
-  people than its crew has, nor one that meets any of the last three reasons for refusal above. That
-  other plans are accepted, and that the loop shown is a real one, is only tested, on every way to
-  link four tasks and on random ways to link up to 40.
+  people than its crew has, nor one that meets any of the last three reasons for refusing a weekly
+  update or the last two for refusing a booking. That other plans are accepted, and that the loop
+  shown is a real one, is only tested, on every way to link four tasks and on random ways to link up
+  to 40.
 
 The proofs take the claims of Stet's libraries as given, and that work on several cores has a plain
 loop's result. The compiler checks that making a report uses no clock, no outside randomness and no
@@ -276,13 +349,15 @@ other file. It's checked in every trial that no task starts twice.
 The rest is only tested:
 
 - Reading the plan and the options, by examples and by plans that are written out at random. That
-  includes taking the status date as the first day, and the first four reasons for refusal above.
-- That recording a task's progress leaves the other draws as they were.
+  includes taking the status date as the first day, the first four reasons for refusing a weekly
+  update, and refusing a booking that's before the start.
+- That recording a task's progress leaves the other draws as they were, and that a booking changes
+  none.
 - Printing the report, including its rounding, what it leaves out, and that it adds up what
   `--show-trial` prints.
 - That no calendar but Standard is accepted unless a crew or a task follows it.
 - That the order of a task's `needs` doesn't change which tasks held up the end.
 - The "Waited for" column of `--show-trial`, against a model that sees just the schedule.
 - The date on likely estimates alone.
-- That the time taken grows in step with the plan, for sixteen shapes of plan.
+- That the time taken grows in step with the plan, for nineteen shapes of plan.
 - That a trial does reach its end, unless it runs past the year 9999.

@@ -278,6 +278,14 @@ test "so does its weekly update" with scenarios {
   })
 }
 
+test "so does the plan with its scanner booked" with scenarios {
+  heading = "task Install scanner\n"
+  plan = clinic.utf8_lossy().replace(heading, "{heading}booked 2027-04-19\n")
+  with_tool(() => {
+    expect readme.contains("booked.plan --by 2027-04-30\n{indented_report(plan)}\n\nA booked")
+  })
+}
+
 test "a status date gives the report of a plan that starts then, under its own start"
     with scenarios {
   options = each("-n 100 --by 2027-05-31", "--show-trial 2")
