@@ -92,17 +92,13 @@ fn has_lent(
       invariant every other in before.tasks { found.tasks.has(other) }
       invariant every other in lenders.tasks { _rest.has(other) or found.tasks.has(other) }
 
-      if found.people >= wanted {
-        proof no_more_than_lent(tasks, slots, handover, found, id)
-        return true
-      }
+      if found.people >= wanted { return true }
 
       proof predecessors.follows_by_one_step(tasks, slots, id, lender)
       found.add(tasks, slots, handover, lender)
     }
   }
 
-  proof no_more_than_lent(tasks, slots, handover, found, id)
   proof all_or_enough(tasks, slots, handover, behind, found, id, wanted)
   found.people >= wanted
 }

@@ -175,17 +175,6 @@ proof fn more_lenders_have_more(
   }
 }
 
-proof fn no_more_than_lent(
-  tasks: [Task],
-  slots: [Slot],
-  handover: Handover,
-  found: Lenders,
-  id: TaskId,
-) {
-  require found.are_behind(tasks, slots, handover, id)
-  claim found.people <= lent(tasks, slots, id, handover.crew, handover.moment)
-}
-
 // Either some milestone alone has enough behind it, or every lender has been found.
 proof fn all_or_enough(
   tasks: [Task],
