@@ -304,43 +304,42 @@ A plan is refused if:
 
 ## What's proved, and what's tested
 
-These are proved, for every plan once it has been read, and every trial that reaches its end. Each
-item also says where its proof stops. A plan's *first day* is its status date, or else its start date.
+These rules are proved for every plan once it has been read, and every trial that reaches its end.
+Reading the plan, working out which dates are a task's working days, and printing the answers are only
+tested. A plan's *first day* is its status date, or else its start date.
 
 - No work is played before the first day, and no task starts before its predecessors finish.
-- At no time are more of a crew in use than it has.
+- No crew ever has more people in use than it has.
 - No trial gives a finished task time, people, delay or blame.
 - A task under way has its people from the first morning until it's done, and works on every one of
   its working days in between.
-- No trial starts a booked task before its date, unless it's already under way or finished. One that
-  isn't starts that morning, unless the date is before the first day, a predecessor isn't done, or other
-  tasks have the people that it needs.
-- Every task gets its turn, and only ever waits for a predecessor, a working day, people or its booked
-  date. One that takes no time is passed as soon as its predecessors are done. That people go to
-  booked tasks first, and then by priority, is only tested, against a slow model.
-- An unfinished task whose high is above 0 always takes some time. Unless it's under way, it starts
-  on one of its working days.
-- Between a task's start and its finish there's exactly the working time that was drawn for it, with
-  no days off at either end, except that a task under way may begin with some. Which days are working
-  days is only tested.
-- No task runs past the day on which its trial is said to finish, and some task works on that day,
-  unless it's the first day. No trial finishes before the first day, unless every task is finished,
-  and then it finishes on the latest of their dates.
+- A booked task that hasn't started never starts before its date. It starts that morning, unless the
+  date is before the first day, a predecessor isn't done, or other tasks have its people. That it gets
+  people ahead of the other tasks that could start that morning is only tested.
+- A task only ever waits for a predecessor, a working day, people or its booked date. One that takes no
+  time is passed as soon as its predecessors are done. Which task gets people first is only tested,
+  against a slow model.
+- An unfinished task whose high is above 0 always takes some time.
+- A task gets exactly the working time that was drawn for it, plus its delays. If that's any time at
+  all, it finishes on one of its working days, and starts on one unless it's under way.
+- A trial finishes on the last day that any task works, or on the first day if none does. But if every
+  task is finished, it finishes on the latest `finished` date.
 - A risk adds the same delay to all its unfinished tasks or to none, and never to another task. One at
-  0% never strikes, and one at 100% always does. Every duration and delay that's drawn lies between
-  its low and its high, which for a task under way are those of `left`. That draws are independent and
-  have the right distribution is only tested.
+  0% never strikes, and one at 100% always does. How often the others strike is only tested.
+- Every duration and delay that's drawn lies between its low and its high, which for a task under way
+  are those of `left`. That draws are independent, and follow the triangle, is only tested.
 - The tasks that held up a trial's end are those that took some time and either finished last or
-  were blamed, by the rule above, and no others.
-- A forecast counts each trial once: its last day, the tasks that held up its end, the risks that
+  were blamed, by the rule at the top of this page, and no others.
+- A report counts each trial once: its last day, the tasks that held up its end, the risks that
   struck, and the risks that delayed one of those tasks.
 - A higher confidence level never gets an earlier date, and each level gets the first date that
-  enough trials met. The chance of finishing by that date is at least the level.
-- No plan with a circular dependency is accepted, nor one with an unfinished task that needs more
-  people than its crew has, nor one that meets any of the last three reasons for refusing a weekly
-  update or the last two for refusing a booking. That other plans are accepted, and that the loop
-  shown is a real one, is only tested, on every way to link four tasks and on random ways to link up
-  to 40.
+  enough trials met. Before it's rounded, the chance of finishing by that date is at least the level.
+- A plan is never accepted if:
+  - it has a circular dependency;
+  - an unfinished task needs more people than its crew has;
+  - the tasks under way together need more people than a crew has;
+  - a task is finished or under way while a predecessor isn't finished, or it finished before one did;
+  - a task that hasn't started is booked for one of its days off, or is booked with a likely of 0.
 
 The proofs take the claims of Stet's libraries as given, and that work on several cores has a plain
 loop's result. The compiler checks that making a report uses no clock, no outside randomness and no
@@ -349,8 +348,10 @@ other file. It's checked in every trial that no task starts twice.
 The rest is only tested:
 
 - Reading the plan and the options, by examples and by plans that are written out at random. That
-  includes taking the status date as the first day, the first four reasons for refusing a weekly
-  update, and refusing a booking that's before the start.
+  includes taking the status date as the first day, and the other reasons for refusing a plan, such as
+  a booking that's before the start.
+- That a good plan isn't refused. That a loop which is shown is a real one is tested on every way to
+  link four tasks, and on random ways to link up to 40.
 - That recording a task's progress leaves the other draws as they were, and that a booking changes
   none.
 - Printing the report, including its rounding, what it leaves out, and that it adds up what
