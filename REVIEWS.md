@@ -56,3 +56,61 @@ bug. Each plan has `start 2027-02-01`, a Monday.
    tasks in rows of five that need one to three of them at random. On four cores, 1,000 tasks took
    11 s, and 5,000 took 225 s and 520 MB. README.md warns of this where thousands of tasks wait at
    once, but here no more than 1,000 do.
+
+## 2027-01-07, a second look at the same code
+
+**No bug was found.** Three more things could hurt a user, and are listed below. The six above are
+still open.
+
+### What was tried
+- 6,000 crowded plans of 20 to 90 tasks, with many ties and up to 70% of the tasks booked, against
+  another new model. Every start, finish, blame and "Waited for" agreed.
+- Each of those plans rewritten, with its headings and details reordered, list items repeated, huge
+  priorities, tabs, CRLF, and `booked` lines on work that had started. Each was also moved by up to
+  7,600 years. No answer changed.
+- The ticket's rule that a plan with no `booked` is as it was. 2,000 such plans gave the same output as
+  a build of c15cd4b, from before bookings. On six plans of 1,000 and 20,000 tasks, the times were
+  about the same.
+- 30,000 damaged plans, with lines lost, repeated or given extreme values. None panicked or hung.
+- Odd numbers and options, neighbouring seeds, wide and control characters, UTF-16, a folder, a pipe,
+  closed input and output, 20,000,000 trials, and people who are off until 2099 or 9999.
+
+### For the owner to decide
+These were all seen, and the worst is first. Each plan has `start 2027-02-01`, a Monday.
+
+7. **A booked task that needs two people can wait two months behind work that isn't booked.** In 1
+   above, the other work began before the date. Here it goes on being handed people after the date,
+   since the fitters come free one at a time. Take this plan, with 40 Room tasks that are all alike:
+
+       crew Fitters
+         people 2
+       task Lift
+         days 1
+         needs 2 Fitters
+         priority 1
+         booked 2027-02-08
+       task Roof
+         days 40
+         after Lift
+       task Room 1
+         days 1 2 4
+         needs 1 Fitters
+
+   Lift starts on its date in 1 of the first 1,000 trials, and its median start is 04-07. The report
+   gives 50% for 06-03, with no warning. The date on likely estimates alone is 04-06, which hides the
+   wait. No Room takes over four days, so keeping each freed fitter would start Lift by 02-12.
+   README.md allows a smaller task to pass, but the ticket says that a booked task "gets people ahead
+   of any task that isn't booked". Should people be kept for a booked task once its date has come?
+
+8. **Across two calendars, a task shows 0.0% though any slip in it moves the end.** Build takes 5
+   weekdays. After it comes Lift, which takes 1 day, works `mon to sun` and is booked for 02-08. Build
+   gets 0.0%, but at `days 5.01` the booking is missed, and the end moves from 02-08 to 02-09. The
+   weekend counts as time to spare, though Build can't use it. No booking is needed: beside a 7-day
+   Cure that works `mon to sun`, Build gets 0.0%, and at 5.01 the end moves from 02-07 to 02-08. This
+   follows the rule of blame, but README.md warns of misses only where tasks compete for people, and
+   these need nobody. Should the rule count it, or README.md name it?
+
+9. **A comment can swallow the next line.** If it ends with a lone CR or with U+2028, as pasted text
+   may, the next line is part of it, though some editors show two. With A and B at 5 days each, and
+   `# needs A first<CR>after A` under B, the link is lost with no warning, and the plan finishes on
+   02-05 in place of 02-12. A file with only CRs is refused. Should a stray one be refused too?
