@@ -924,3 +924,13 @@ test "a booking for the last date can be kept, but its work can't run past it" w
     }
   })
 }
+
+test "a booking that has lapsed is refused, with a line, the name and what to do" with scenarios {
+  with_tool(() => {
+    expect_refused(
+      "task Build\ndays 3\nfinished 2027-02-03\n"
+        + "task Inspection\ndays 1\nafter Build\nbooked 2027-02-05\n",
+      "9: 'Inspection' is booked for a date before the status date, so rebook it or remove the line",
+    )
+  })
+}
