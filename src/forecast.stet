@@ -56,13 +56,12 @@ pub fn play_trial(project: Plan, seed: Int, number: Trials) -> Trial {
   }
 
   // A booked task that hasn't started never starts before its date. It starts that very morning,
-  // unless that's before the first day, a predecessor isn't done or too few people are left for it.
+  // unless a predecessor isn't done or too few people are left for it.
   claim if succeeds {
     every id, task in project.tasks {
       if task.stage is :not_started and task.booked is some(day) {
         result.played.slots[id].start >= day * timeline.ticks_per_day
           and (result.played.slots[id].start == day * timeline.ticks_per_day
-            or day < project.first_day
             or was_blocked(project, result.played.slots, task, day * timeline.ticks_per_day))
       }
     }

@@ -86,6 +86,11 @@ pub type Plan {
 
   claim every task in @tasks { can_be_booked(task) }
 
+  // No task is waiting for a date that has already passed.
+  claim every task in @tasks {
+    if task.stage is :not_started and task.booked is some(day) { day >= @first_day }
+  }
+
   // No task comes after one that isn't there, or has got ahead of one.
   claim every task in @tasks {
     every earlier in task.after { earlier < @tasks.size and is_in_turn(task, @tasks[earlier]) }
