@@ -2,8 +2,8 @@
 
 ## Open questions
 1. **What should happen when a booking can't be kept?** The ticket has a booked task start on its
-   date in every trial. But a predecessor may be unfinished then, its people may be on other work, or
-   the date may be before the status date. Rules 1 and 2 come first, so the task starts as soon after
+   date in every trial. But a predecessor may be unfinished then, or its people may be on other
+   work. Rules 1 and 2 come first, so the task starts as soon after
    its date as it can. If a missed booking really means weeks until the next one, the late dates come
    out too early. The report keeps its form, so it doesn't say how often a booking was missed.
 2. **Should people be kept free for a booking?** They aren't, since the ticket leaves them free for
@@ -35,7 +35,8 @@ A plan's *first day* is its status date, or its start date if it has no `status`
 16. For the same seed, recording one task's progress leaves the draws of every other task and every
     risk as they were.
 17. No trial starts a booked task before its date, unless it's already under way or finished. One
-    that isn't starts that morning, unless rule 1 or 2 stops it.
+    that isn't starts that morning, unless rule 1 or 2 stops it. A plan is refused if that date is
+    before the first day.
 18. For the same seed, a booking changes no draw.
 19. A plan with no `booked` gets the same report as before there were bookings, as quickly.
 
@@ -60,6 +61,7 @@ A plan's *first day* is its status date, or its start date if it has no `status`
   estimates alone, one whose likely `left` is 0 is done on the status morning, and holds nobody.
 - A calendar that nothing follows is reported after any other mistake in the plan's text. If there
   are several, the first in the file is named. A crew that no task needs still follows its calendar.
-- A booking on a day off, or for a task whose likely `days` is 0, is reported after any loop.
+- A booking that has lapsed, is on a day off, or is for a task whose likely `days` is 0, is reported
+  after any loop, and in that order. With a `status`, one before the start counts as lapsed.
 - A name can't contain a comma.
 - Percentages are rounded down, so 100.0% means every trial. One that's too small to show is `<0.1%`.

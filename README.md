@@ -192,7 +192,7 @@ A booked task starts on the morning of its date, in the trials and on likely est
 starts earlier.
 
 **A booking can be missed.** If a predecessor isn't done that morning, or too few of its people are
-free, the task starts as soon afterward as it can. So does one whose date is before the status date.
+free, the task starts as soon afterward as it can.
 No wait for a new booking is added, and the report doesn't say how often this happened, though
 `--show-trial` gives each task's real start.
 
@@ -210,6 +210,7 @@ No wait for a new booking is added, and the report doesn't say how often this ha
 A plan is refused if a booked task hasn't started, and:
 
 - its date is before the plan's `start`;
+- its date is before the status date, in which case rebook it or remove the line;
 - its date isn't one of its working days;
 - its likely `days` is 0, as a milestone's is.
 
@@ -313,9 +314,9 @@ tested. A plan's *first day* is its status date, or else its start date.
 - No trial gives a finished task time, people, delay or blame.
 - A task under way has its people from the first morning until it's done, and works on every one of
   its working days in between.
-- A booked task that hasn't started never starts before its date. It starts that morning, unless the
-  date is before the first day, a predecessor isn't done, or other tasks have its people. That it gets
-  people ahead of the other tasks that could start that morning is only tested.
+- A booked task that hasn't started never starts before its date. It starts that morning, unless a
+  predecessor isn't done, or other tasks have its people. That it gets people ahead of the other tasks
+  that could start that morning is only tested.
 - A task only ever waits for a predecessor, a working day, people or its booked date. One that takes no
   time is passed as soon as its predecessors are done. Which task gets people first is only tested,
   against a slow model.
@@ -339,7 +340,8 @@ tested. A plan's *first day* is its status date, or else its start date.
   - an unfinished task needs more people than its crew has;
   - the tasks under way together need more people than a crew has;
   - a task is finished or under way while a predecessor isn't finished, or it finished before one did;
-  - a task that hasn't started is booked for one of its days off, or is booked with a likely of 0.
+  - a task that hasn't started is booked for a date before the first day, for one of its days off, or
+    with a likely of 0.
 
 The proofs take the claims of Stet's libraries as given, and that work on several cores has a plain
 loop's result. The compiler checks that making a report uses no clock, no outside randomness and no
@@ -349,7 +351,7 @@ The rest is only tested:
 
 - Reading the plan and the options, by examples and by plans that are written out at random. That
   includes taking the status date as the first day, and the other reasons for refusing a plan, such as
-  a booking that's before the start.
+  a `finished` date that's before the start.
 - That a good plan isn't refused. That a loop which is shown is a real one is tested on every way to
   link four tasks, and on random ways to link up to 40.
 - That recording a task's progress leaves the other draws as they were, and that a booking changes

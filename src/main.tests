@@ -880,9 +880,9 @@ test "a booking that can't be kept is played as soon after its date as it can be
     status 2027-02-08
     crew Riggers
       people 1
-    task Missed
+    task Survey
       days 1
-      booked 2027-02-03
+      booked 2027-02-08
     task Base
       days 2.50
       needs 1 Riggers
@@ -902,7 +902,7 @@ test "a booking that can't be kept is played as soon after its date as it can be
     Finishes Fri 2027-02-12.
 
     Task     Start           Finish          Days  Held up the end  Waited for
-    Missed   Mon 2027-02-08  Mon 2027-02-08  1.00
+    Survey   Mon 2027-02-08  Mon 2027-02-08  1.00
     Base     Mon 2027-02-08  Wed 2027-02-10  2.50  yes
     Hoist    Wed 2027-02-10  Thu 2027-02-11  1.00  yes              Riggers
     Inspect  Thu 2027-02-11  Fri 2027-02-12  1.00  yes

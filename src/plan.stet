@@ -109,6 +109,7 @@ pub type Refusal =
   | circular(List<TaskId>)  // Each task comes after the next, and the last comes after the first.
   | crew_too_small(task: TaskId, crew: CrewId)
   | no_working_day(TaskId)
+  | booking_lapsed(TaskId)
   | booked_day_off(TaskId)
   | booked_milestone(TaskId)
   | predecessor_unfinished(task: TaskId, earlier: TaskId)
@@ -147,7 +148,7 @@ pub fn Plan.new(
       }
     }
 
-    check_booking(task, id)
+    check_booking(task, id, first_day)
     check_predecessors(tasks, id)
   }
 
@@ -167,11 +168,15 @@ pub spec fn can_be_booked(task: Task) -> Bool {
   }
 }
 
-fn check_booking(task: Task, id: TaskId) {
-  claim succeeds == can_be_booked(task)
-  claim succeeds or fails :booked_day_off(_) or fails :booked_milestone(_)
+fn check_booking(task: Task, id: TaskId, first_day: Day) {
+  claim succeeds == (can_be_booked(task) and (task.booking() else first_day) >= first_day)
+  claim succeeds
+    or fails :booking_lapsed(_)
+    or fails :booked_day_off(_)
+    or fails :booked_milestone(_)
 
   day = task.booking() else return
+  if day < first_day { fail Refusal.booking_lapsed(id) }
   if not task.calendar.works_on(day) { fail Refusal.booked_day_off(id) }
   if task.estimate.likely == 0 { fail Refusal.booked_milestone(id) }
 }

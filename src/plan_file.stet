@@ -147,7 +147,8 @@ fn read_task(
     booked: section.optional(:booked).map(values.day),
   }
 
-  if task.booking() is some(day) and day < dates.start {
+  // With a status date, such a booking has lapsed, and Plan.new refuses it.
+  if dates.status is none and task.booking() is some(day) and day < dates.start {
     fail section.required(:booked).mistake("'{task.name}' is booked for a date before the start")
   }
 
@@ -231,6 +232,12 @@ fn explain(refusal: Refusal, tasks: [Section], crews: [Crew]) -> Mistake {
     :no_working_day(id) => {
       line = tasks[id].heading
       line.mistake("the calendars of '{line.value}' and its crews have no working day in common")
+    }
+    :booking_lapsed(id) => {
+      (line, name) = (tasks[id].required(:booked), tasks[id].heading.value)
+      line.mistake(
+        "'{name}' is booked for a date before the status date, so rebook it or remove the line"
+      )
     }
     :booked_day_off(id) => {
       (line, name) = (tasks[id].required(:booked), tasks[id].heading.value)

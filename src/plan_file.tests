@@ -270,7 +270,7 @@ test "a loop is shown even among finished tasks, and ahead of progress that's ou
 
 test "a task can be booked once, for any of its working days from the start on" {
   days = each(0, 4, 7, 700)
-  file = read("{opening}{each("", status)}task a\ndays 0 0.01 1\nbooked {after_start(days)}")
+  file = read("{opening}task a\ndays 0 0.01 1\nbooked {after_start(days)}")
   expect file.project.tasks[0].booking() == file.dates.start + days
 
   before = "task a\ndays 1\nbooked "
@@ -278,6 +278,16 @@ test "a task can be booked once, for any of its working days from the start on" 
   expect mistake_in("{before}2027-02-02\nbooked 2027-02-03")
     == "5: 'booked' was already given on line 4"
   expect mistake_in("{before}2027-02-02, 2027-02-03").starts_with("4: expected a date")
+}
+
+test "with a status date, it can be booked from that date on, and any earlier booking has lapsed" {
+  days = each(-3, 0, 4, 6, 7, 8, 700)
+  expect mistake_in("{status}task a\ndays 1\nbooked {after_start(days)}")
+    == if days < 7 {
+      "5: 'a' is booked for a date before the status date, so rebook it or remove the line"
+    } else {
+      "none"
+    }
 }
 
 test "it can't be booked for a day that its own calendar or a crew's has off" {

@@ -97,12 +97,12 @@ pub fn with_progress(project: Plan, seed: Int) -> Plan {
   Plan.new(monday, project.crews, tasks, project.risks)
 }
 
-// The same plan, with about half of its tasks booked. Some of the dates are before its first day,
-// and many are shared or can't be kept.
+// The same plan, with about half of its tasks booked. Many of the dates are shared, or can't be
+// kept.
 pub fn with_bookings(project: Plan, seed: Int) -> Plan {
   var rng = random.stream(seed, 1), tasks = copy project.tasks
   for edit one in tasks {
-    day = rng.below(20)
+    day = monday + rng.below(18)
     if rng.below(3) > 0 and one.estimate.likely > 0 and one.calendar.works_on(day) {
       one.booked = day
     }

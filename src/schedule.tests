@@ -67,8 +67,9 @@ test "a booking doesn't start a task before its predecessors finish, or its peop
   expect starts(plan_of([task(3, people: 1), booked(task(1, people: 1), 2)])) == [200, 500]
 }
 
-test "nor before the first day" {
-  expect starts(Plan.new(monday + 3, [], [booked(task(1), 1)], [])) == [500]
+test "a booking can be for the first day, but no earlier" {
+  expect starts(Plan.new(monday + 3, [], [booked(task(1), 3)], [])) == [500]
+  expect Plan.new(monday + 3, [], [booked(task(1), 2)], []) fails :booking_lapsed(0)
 }
 
 test "a booking has no effect on a task that's under way or finished" {
