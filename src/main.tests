@@ -934,3 +934,15 @@ test "a booking that has lapsed is refused, with a line, the name and what to do
     )
   })
 }
+
+test "a line that pasted text has hidden is refused, and not lost" with scenarios {
+  (last_task, line) =
+    each(("task B\ndays 5\n# needs A first\rafter A\n", 6), ("task B\u{2028}after A\ndays 5\n", 4))
+  with_tool(() => {
+    expect run_command("-", input: "start 2027-02-01\ntask A\ndays 5\n{last_task}")
+      == CommandResult {
+        exit_code: 1,
+        stderr: "odds: standard input:{line}: this line has a stray line break in it, so retype it\n",
+      }
+  })
+}
