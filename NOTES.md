@@ -38,7 +38,9 @@ A plan's *first day* is its status date, or its start date if it has no `status`
     that isn't starts that morning, unless rule 1 or 2 stops it. A plan is refused if that date is
     before the first day.
 18. For the same seed, a booking changes no draw.
-19. A plan with no `booked` gets the same report as before there were bookings, as quickly.
+19. A plan with no `booked` and no stray line break gets the same report as before there were
+    bookings, as quickly.
+20. No line is lost behind a stray line break: the plan is refused.
 
 ## Other rules that a user would notice
 - Work begins on the morning of the first day. Time is counted in hundredths of a day, so people who

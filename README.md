@@ -99,6 +99,10 @@ Indents are optional, names can be in any case, and a line that begins with `#` 
 
 A plan needs a `start` and at least one task. The details in bold are required. Lists have commas.
 
+Lines end with LF or CR LF. Pasted text can have other line breaks, which would hide what follows them.
+So a plan is refused if a line, even a comment, has text on both sides of a carriage return, vertical
+tab, form feed, U+0085, U+2028 or U+2029.
+
 | Under | Detail | Meaning |
 |-|-|-|
 | `task` | **`days`** | Low, likely and high working days, or one number if it's certain. 0 makes a milestone. |
@@ -352,6 +356,7 @@ The rest is only tested:
 - Reading the plan and the options, by examples and by plans that are written out at random. That
   includes taking the status date as the first day, and the other reasons for refusing a plan, such as
   a `finished` date that's before the start.
+- That no line is lost behind a stray line break.
 - That a good plan isn't refused. That a loop which is shown is a real one is tested on every way to
   link four tasks, and on random ways to link up to 40.
 - That recording a task's progress leaves the other draws as they were, and that a booking changes

@@ -62,7 +62,15 @@ pub fn Section.required_items(self, detail: Detail) -> List<Line> {
 pub fn read(text: Str) -> List<Section> {
   var sections = List<Section>()
   for index, written in text.trim_prefix("\u{feff}").lines() {
-    spaced = unicode.trim(written).words().list().join(" ")
+    trimmed = unicode.trim(written)
+    if trimmed.chars.any(is_line_break) {
+      fail Mistake {
+        line: index + 1,
+        message: "this line has a stray line break in it, so retype it",
+      }
+    }
+
+    spaced = trimmed.words().list().join(" ")
     if spaced.is_empty() or spaced.starts_with("#") { continue }
 
     (first_word, rest) = spaced.cut(' ')
@@ -87,6 +95,11 @@ pub fn read(text: Str) -> List<Section> {
   }
 
   sections
+}
+
+// Only a line feed ends a line, but an editor may show these as if they did too.
+fn is_line_break(char: Char) -> Bool {
+  char is '\r' | '\u{b}' | '\u{c}' | '\u{85}' | '\u{2028}' | '\u{2029}'
 }
 
 fn Section.add(edit self, detail: Detail, line: Line) {
