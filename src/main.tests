@@ -946,3 +946,22 @@ test "a line that pasted text has hidden is refused, and not lost" with scenario
       }
   })
 }
+
+// Build fits in its five days 55% of the time.
+test "the report says how often a booking was kept" with scenarios {
+  plan = """
+    start 2027-02-01
+    task Build
+      days 3 4 8
+    task Inspection
+      days 1
+      after Build
+      booked 2027-02-08
+    """
+
+  with_tool(() => {
+    expect run_command("-", input: plan).stdout.contains(
+      "%\n\nBooked task  Date            On time\nInspection   Mon 2027-02-08    54.7%\n\nTask "
+    )
+  })
+}
