@@ -1,8 +1,8 @@
 import time { Date }
 import ./finishes { Finishes }
 import ./forecast { Strikes }
-import ./plan_file
-import ./samples { monday }
+import ./plan_file { Dates }
+import ./samples { crowd, monday, sketched, with_bookings, with_progress }
 
 const kitchen = """
   start 2027-02-01
@@ -219,4 +219,29 @@ test "a task under way is listed by what's left of it, and as starting on the st
     Paint  Mon 2027-02-15  Mon 2027-02-15  1.00
 
     """)
+}
+
+test "every booking still to be kept is listed, with the share of trials that began it on time" {
+  for seed in 0..300 {
+    whole = with_bookings(sketched(crowd(seed)), seed)
+    project = if seed % 2 == 0 { whole } else { with_progress(whole, seed) }
+    trials = List.filled_by(20, index => forecast.play_trial(project, seed, index + 1))
+    var expected: List<Text> = ["Booked task Date On time"]
+    for day in monday..monday + 20 {
+      for id, task in project.tasks {
+        if task.booked != day or task.stage is not :not_started { continue }
+        kept = trials.count(trial => trial.played.slots[id].start == day * 100)
+        expected.push("{task.name} {date(day)} {kept * 5}.0%")
+      }
+    }
+
+    file = PlanFile { title: none, dates: Dates { start: monday, status: none }, project }
+    printed = of_forecast(file, forecast.run(project, seed, 20), [50], [])
+    paragraphs = printed.split_text("\n\n").list()
+    if expected.size > 1 {
+      expect paragraphs[3].lines().map(row => row.words().list().join(" ")) == expected
+    }
+
+    expect paragraphs[if expected.size > 1 { 4 } else { 3 }].starts_with("Task ")
+  }
 }
