@@ -1,12 +1,7 @@
 # Notes
 
 ## Open questions
-1. **What should happen when a booking can't be kept?** The ticket has a booked task start on its
-   date in every trial. But a predecessor may be unfinished then, or its people may be on other
-   work. Rules 1 and 2 come first, so the task starts as soon after
-   its date as it can. If a missed booking really means weeks until the next one, the late dates come
-   out too early. The report keeps its form, so it doesn't say how often a booking was missed.
-2. **Should people be kept free for a booking?** They aren't, since the ticket leaves them free for
+1. **Should people be kept free for a booking?** They aren't, since the ticket leaves them free for
    other work, and rule 4 starts that work. So a task that isn't booked can take them just before the
    date and keep them past it, or pass a late booked task that doesn't fit yet.
 
@@ -41,6 +36,8 @@ A plan's *first day* is its status date, or its start date if it has no `status`
 19. A plan with no `booked` and no stray line break gets the same report as before there were
     bookings, as quickly.
 20. No line is lost behind a stray line break: the plan is refused.
+21. "On time" counts exactly the trials in which the task started on its booked morning.
+22. A missed booking adds no wait for a new one.
 
 ## Other rules that a user would notice
 - Work begins on the morning of the first day. Time is counted in hundredths of a day, so people who

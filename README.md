@@ -175,6 +175,9 @@ The even chance moves from 13 April to the 26th, and the earlier work seldom hol
     Chance of finishing by then: 10.7%
     Chance of finishing by Fri 2027-04-30: 94.6%
 
+    Booked task      Date            On time
+    Install scanner  Mon 2027-04-19    86.8%
+
     Task             Held up the end
     Install scanner           100.0%  ####################
     Inspection                100.0%  ####################
@@ -196,9 +199,10 @@ A booked task starts on the morning of its date, in the trials and on likely est
 starts earlier.
 
 **A booking can be missed.** If a predecessor isn't done that morning, or too few of its people are
-free, the task starts as soon afterward as it can.
-No wait for a new booking is added, and the report doesn't say how often this happened, though
-`--show-trial` gives each task's real start.
+free, the task starts as soon afterward as it can. "On time" is the share of trials in which it started
+at the very beginning of its date. That table has each booked task that's neither finished nor under
+way, by date and then the file's order. A missed booking adds no wait for a new one, so if rebooking
+would take weeks, the late dates come out too early.
 
 - Until it starts, it holds nobody. Nor are people kept free for it, so a task that takes them before
   the date keeps them until it's done.
@@ -336,7 +340,8 @@ tested. A plan's *first day* is its status date, or else its start date.
 - The tasks that held up a trial's end are those that took some time and either finished last or
   were blamed, by the rule at the top of this page, and no others.
 - A report counts each trial once: its last day, the tasks that held up its end, the risks that
-  struck, and the risks that delayed one of those tasks.
+  struck, the risks that delayed one of those tasks, and the tasks that started on their booked
+  mornings.
 - A higher confidence level never gets an earlier date, and each level gets the first date that
   enough trials met. Before it's rounded, the chance of finishing by that date is at least the level.
 - A plan is never accepted if:

@@ -117,6 +117,7 @@ pub data Forecast {
   finishes: Finishes,
   likely_day: Day,         // The finish if every task takes its likely time, and no risk strikes.
   held_up: List<Int>,      // For each task, in how many trials it held up the end.
+  on_time: List<Int>,      // For each task, in how many trials it started on its booked morning.
   strikes: List<Strikes>,  // For each risk.
 }
 
@@ -131,6 +132,7 @@ pub fn run(project: Plan, seed: Int, trials: Trials) -> Forecast {
     (every index in 0..trials { trial_at(project, seed, index) is not none })
       and is_permutation(result.finishes.days, last_days(project, seed, 0, trials))
       and are_counts_right(project, seed, 0, trials, result.held_up, result.strikes)
+      and are_bookings_counted(project, seed, 0, trials, result.on_time)
   }
 
   batches = parallel.filled_by(
@@ -163,6 +165,7 @@ pub fn run(project: Plan, seed: Int, trials: Trials) -> Forecast {
     finishes: Finishes.of(total.last_days),
     likely_day: project.last_day(likely.finish()),
     held_up: total.held_up,
+    on_time: total.on_time,
     strikes: total.strikes,
   }
 }
@@ -206,6 +209,21 @@ spec fn are_counts_right(
     }
 }
 
+spec fn are_bookings_counted(project: Plan, seed: Int, from: Int, to: Int, on_time: [Int]) -> Bool {
+  on_time.size == project.tasks.size and every id, task in project.tasks {
+    on_time[id]
+      == range_list(from, to).count(index => was_on_time(trial_at(project, seed, index), id, task))
+  }
+}
+
+// Whether the task had yet to start, and did so at the very beginning of its booked date.
+spec fn was_on_time(played: Trial?, id: TaskId, task: Task) -> Bool {
+  played is some(trial)
+    and task.stage is :not_started
+    and task.booked is some(day)
+    and trial.played.slots.get(id)?.start == day * timeline.ticks_per_day
+}
+
 spec fn was_driver(played: Trial?, id: TaskId) -> Bool {
   played is some(trial) and trial.driving.has(id)
 }
@@ -223,17 +241,24 @@ spec fn was_held_up_by(played: Trial?, at: Int, risk: Risk) -> Bool {
 }
 
 // What a run of trials adds up to.
-type Tally { last_days: List<Day> = [], held_up: List<Int>, strikes: List<Strikes> }
+type Tally {
+  last_days: List<Day> = [],
+  held_up: List<Int>,
+  on_time: List<Int>,
+  strikes: List<Strikes>,
+}
 
 spec fn Tally.covers(self, project: Plan, seed: Int, from: Int, to: Int) -> Bool {
   @last_days == last_days(project, seed, from, to)
     and (every index in from..to { trial_at(project, seed, index) is not none })
     and are_counts_right(project, seed, from, to, @held_up, @strikes)
+    and are_bookings_counted(project, seed, from, to, @on_time)
 }
 
 fn Tally.empty(project: Plan) -> Tally {
   Tally {
     held_up: List.filled(project.tasks.size, 0),
+    on_time: List.filled(project.tasks.size, 0),
     strikes: List.filled(project.risks.size, Strikes {}),
   }
 }
@@ -255,10 +280,14 @@ fn Tally.of(project: Plan, seed: Int, from: Int, to: Int) -> Tally {
 }
 
 fn Tally.count(edit self, project: Plan, trial: Trial) {
-  require @strikes.size == project.risks.size
+  require @strikes.size == project.risks.size and @on_time.size == project.tasks.size
   claim @last_days == old @last_days + [trial.last_day]
   claim @held_up.size == old @held_up.size and @strikes.size == old @strikes.size
   claim every id, count in @held_up { count == (old @held_up)[id] + trial.driving.count_of(id) }
+  claim @on_time.size == old @on_time.size and every id, task in project.tasks {
+    @on_time[id] == (old @on_time)[id] + if was_on_time(trial, id, task) { 1 } else { 0 }
+  }
+
   claim every at, risk in project.risks {
     @strikes[at].struck == (old @strikes)[at].struck + (if was_struck(trial, at) { 1 } else { 0 })
       and @strikes[at].held_up
@@ -267,6 +296,15 @@ fn Tally.count(edit self, project: Plan, trial: Trial) {
 
   @last_days.push(trial.last_day)
   for id in trial.driving { @held_up[id] += 1 }
+  for id, day in project.bookings {
+    invariant @on_time.size == project.tasks.size and every other, task in project.tasks {
+      @on_time[other]
+        == (old @on_time)[other]
+          + if was_on_time(trial, other, task) and not _rest.has(other) { 1 } else { 0 }
+    }
+
+    if trial.played.slots[id].start == timeline.start_of(day) { @on_time[id] += 1 }
+  }
 
   driving = BitSet.of(trial.driving)
   for at, risk in project.risks {
@@ -278,9 +316,12 @@ fn Tally.count(edit self, project: Plan, trial: Trial) {
 
 fn Tally.merge(edit self, later: Tally) {
   require later.held_up.size == @held_up.size and later.strikes.size == @strikes.size
+  require later.on_time.size == @on_time.size
   claim @last_days == old @last_days + later.last_days
   claim @held_up.size == old @held_up.size and @strikes.size == old @strikes.size
   claim every id, count in @held_up { count == (old @held_up)[id] + later.held_up[id] }
+  claim @on_time.size == old @on_time.size
+  claim every id, count in @on_time { count == (old @on_time)[id] + later.on_time[id] }
   claim every at, sum in @strikes {
     sum.struck == (old @strikes)[at].struck + later.strikes[at].struck
       and sum.held_up == (old @strikes)[at].held_up + later.strikes[at].held_up
@@ -288,6 +329,7 @@ fn Tally.merge(edit self, later: Tally) {
 
   @last_days.extend(later.last_days)
   for id, count in later.held_up { @held_up[id] += count }
+  for id, count in later.on_time { @on_time[id] += count }
   for at, more in later.strikes {
     @strikes[at].struck += more.struck
     @strikes[at].held_up += more.held_up

@@ -680,6 +680,9 @@ test "a booked inspection sets the date, and work with time to spare isn't blame
     Chance of finishing by Tue 2027-02-16: 0.0%
     Chance of finishing by Wed 2027-02-17: 100.0%
 
+    Booked task  Date            On time
+    Inspection   Mon 2027-02-15   100.0%
+
     Task        Held up the end
     Inspection           100.0%  ####################
     Snags                100.0%  ####################
@@ -758,6 +761,9 @@ test "a risk adds to a booked task, and one before it can be absorbed" with scen
 
     On likely estimates alone, the plan finishes Fri 2027-02-19.
     Chance of finishing by then: 0.0%
+
+    Booked task  Date            On time
+    Lift         Mon 2027-02-15   100.0%
 
     Task  Held up the end
     Lift           100.0%  ####################
@@ -963,5 +969,114 @@ test "the report says how often a booking was kept" with scenarios {
     expect run_command("-", input: plan).stdout.contains(
       "%\n\nBooked task  Date            On time\nInspection   Mon 2027-02-08    54.7%\n\nTask "
     )
+  })
+}
+
+test "bookings are listed by date and then the file's order, and noon is too late" with scenarios {
+  plan = """
+    start 2027-02-01
+    crew Fitters
+      people 1
+    task Inspection
+      days 1
+      after Build
+      booked 2027-02-10
+    task Lift
+      days 1
+      needs 1 Fitters
+      priority 1
+      booked 2027-02-02
+    task Paint
+      days 20
+      needs 1 Fitters
+    task Roof
+      days 20
+      after Lift
+    task Build
+      days 7.50
+    task Survey
+      days 1
+      booked 2027-02-10
+    risk Frost
+      chance 100%
+      delay 1
+      hits Survey
+    """
+
+  expected = """
+    Starts Mon 2027-02-01. 6 tasks, 10,000 trials, seed 1.
+
+    Confidence  Finish by
+           80%  Mon 2027-03-29
+
+    On likely estimates alone, the plan finishes Mon 2027-03-29.
+    Chance of finishing by then: 100.0%
+    Chance of finishing by Fri 2027-03-26: 0.0%
+
+    Booked task  Date            On time
+    Lift         Tue 2027-02-02     0.0%
+    Inspection   Wed 2027-02-10     0.0%
+    Survey       Wed 2027-02-10   100.0%
+
+    Task        Held up the end
+    Lift                 100.0%  ####################
+    Paint                100.0%  ####################
+    Roof                 100.0%  ####################
+    Inspection             0.0%
+    Build                  0.0%
+    Survey                 0.0%
+
+    Risk   Struck  Held up the end
+    Frost  100.0%             0.0%
+
+    """
+
+  with_tool(() => {
+    expect run_command("- -c 80 --by 2027-03-26", input: plan) == CommandResult { stdout: expected }
+  })
+}
+
+test "only a booking that's still to be kept is listed, in a file from Windows too" with scenarios {
+  plan = """
+    # From Windows
+    start 2027-02-01
+    status 2027-02-08
+    task Survey
+      days 1
+      booked 2027-02-02
+      finished 2027-02-02
+    task Dig
+      days 5
+      after Survey
+      booked 2027-02-03
+      left 2
+    task Crane
+      days 1
+      after Survey
+      booked 2027-02-08
+    """
+
+  expected = """
+    Starts Mon 2027-02-01. 3 tasks, 10,000 trials, seed 1.
+    Status Mon 2027-02-08. 1 finished, 1 under way, 1 not started.
+
+    Confidence  Finish by
+           80%  Tue 2027-02-09
+
+    On likely estimates alone, the plan finishes Tue 2027-02-09.
+    Chance of finishing by then: 100.0%
+
+    Booked task  Date            On time
+    Crane        Mon 2027-02-08   100.0%
+
+    Task   Held up the end
+    Dig             100.0%  ####################
+    Crane             0.0%
+
+    """
+
+  with_tool(() => {
+    expect run_command("- -c 80", input: plan.replace("\n", "\r\n"))
+      == CommandResult { stdout: expected }
   })
 }

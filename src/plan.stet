@@ -70,6 +70,7 @@ pub type Plan {
   pub readonly successors: List<Set<TaskId>>,  // For each task, those that come right after it.
   pub readonly kind_of: List<Kind>,            // For each task.
   pub readonly turn_of: List<Size>,            // For each task, its place in the line for people.
+  pub readonly bookings: Map<TaskId, Day>,     // For each booked task that hasn't started.
 }
   // No plan has a circular dependency.
   claim every ids: List<TaskId> { not is_loop(@tasks, ids) }
@@ -100,6 +101,8 @@ pub type Plan {
   claim every earlier, laters in @successors {
     every later: TaskId { laters.has(later) == comes_after(@tasks, later, earlier) }
   }
+
+  claim every id: TaskId { @bookings.get(id) == booking_at(@tasks, id) }
 
   claim @kind_of.size == @tasks.size
   claim every id, kind in @kind_of { kind < @tasks.size and are_alike(@tasks[id], @tasks[kind]) }
@@ -156,7 +159,23 @@ pub fn Plan.new(
   successors = successors_of(tasks)
   kind_of = kinds_of(tasks)
   turn_of = turns_of(tasks)
-  Plan { first_day, crews, tasks, risks, successors, kind_of, turn_of }
+  bookings = bookings_of(tasks)
+  Plan { first_day, crews, tasks, risks, successors, kind_of, turn_of, bookings }
+}
+
+spec fn booking_at(tasks: [Task], id: TaskId) -> Day? {
+  if id < tasks.size { tasks[id].booking() } else { none }
+}
+
+fn bookings_of(tasks: [Task]) -> Map<TaskId, Day> {
+  claim every id: TaskId { result.get(id) == booking_at(tasks, id) }
+
+  var bookings = Map<TaskId, Day>()
+  for id, task in tasks {
+    if task.booking() is some(day) { bookings[id] = day }
+  }
+
+  bookings
 }
 
 // Whether the task's booking, if it counts, is for one of its working days and some likely work.

@@ -16,9 +16,10 @@ pub fn of_forecast(file: PlanFile, odds: Forecast, levels: [Level], deadlines: [
     heading(file, "{trials}, seed {odds.seed}"),
     confidence_table(odds, levels),
     chances(odds, deadlines),
-    driver_table(project, odds),
   ]
 
+  if not project.bookings.is_empty() { paragraphs.push(booking_table(project, odds)) }
+  paragraphs.push(driver_table(project, odds))
   if not open_risks(project).is_empty() { paragraphs.push(risk_table(project, odds)) }
   paragraphs.join("\n")
 }
@@ -82,6 +83,15 @@ fn chances(odds: Forecast, deadlines: [Day]) -> Text {
 }
 
 fn chance_by(odds: Forecast, day: Day) -> Text { share(odds.finishes.count_by(day), odds.trials()) }
+
+fn booking_table(project: Plan, odds: Forecast) -> Text {
+  var rows: List<List<Text>> = [["Booked task", "Date", "On time"]]
+  for (day, id) in project.bookings.map((id, day) => (day, id)).sorted() {
+    rows.push([project.tasks[id].name, date(day), share(odds.on_time[id], odds.trials())])
+  }
+
+  unicode.format_table(rows, [:left, :left, :right])
+}
 
 fn driver_table(project: Plan, odds: Forecast) -> Text {
   var rows: List<List<Text>> = [["Task", "Held up the end"]]

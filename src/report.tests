@@ -35,6 +35,7 @@ test "each number is printed in its own row and column" {
     finishes: Finishes.of(List.filled_by(12, later => Day(first + later))),
     likely_day: first + 1,
     held_up: [0, 4, 0, 5, 11],
+    on_time: [0, 0, 0, 0, 0],
     strikes: [Strikes { struck: 9, held_up: 1 }, Strikes { struck: 7, held_up: 3 }],
   }
 
@@ -74,6 +75,7 @@ test "going down the printed table, levels rise, and each has the first date tha
     finishes: Finishes.of(days),
     likely_day: monday,
     held_up: [],
+    on_time: [],
     strikes: [],
   }
 
@@ -136,7 +138,7 @@ test "a schedule is in order of starts, with each task's own first day and crew"
 test "a name can't send the terminal a command" {
   file = plan_file.read(
     "project P\u{1b}\nstart 2027-02-01\ncrew C\u{1b}\npeople 1\n"
-      + "task A\u{1b}\ndays 1\nneeds 1 C\u{1b}\ntask B\ndays 1\nneeds 1 C\u{1b}\n"
+      + "task A\u{1b}\ndays 1\nbooked 2027-02-01\nneeds 1 C\u{1b}\ntask B\ndays 1\nneeds 1 C\u{1b}\n"
       + "risk R\u{1b}\nchance 100%\ndelay 1\nhits B"
   )
   summary = of_forecast(file, forecast.run(file.project, 1, 1), [50], [])
