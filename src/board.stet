@@ -396,6 +396,35 @@ pub spec fn is_prompt(project: Plan, work: [Size], slots: [Slot]) -> Bool {
   }
 }
 
+// Whether each task that isn't booked left enough of its crews for all the tasks that were due.
+pub spec fn keeps_reservations(project: Plan, slots: [Slot]) -> Bool {
+  slots.size == project.tasks.size and every id, task in project.tasks {
+    if task.stage is :not_started and task.booked is none and slots[id].start < slots[id].finish {
+      every crew, _ in task.needs {
+        crew < project.crews.size
+          and people_busy(project.tasks, slots, crew, slots[id].start)
+              + people_due(project.tasks, slots, crew, slots[id].start)
+            <= project.crews[crew].people
+      }
+    }
+  }
+}
+
+// A booked task is due from the morning of its date, or from when its predecessors finish if that's
+// later, until it starts.
+pub spec fn was_due(tasks: [Task], slots: [Slot], id: Int, tick: Int) -> Bool {
+  0 <= id < min(tasks.size, slots.size)
+    and tasks[id].stage is :not_started
+    and tasks[id].booked is some(day)
+    and timeline.start_of(day) <= tick < slots[id].start
+    and every earlier in tasks[id].after { earlier < slots.size and slots[earlier].finish <= tick }
+}
+
+pub spec fn people_due(tasks: [Task], slots: [Slot], crew: CrewId, tick: Int) -> Int {
+  range_list(0, tasks.size)
+    .sum(id => if was_due(tasks, slots, id, tick) { tasks[id].needs.get(crew) else 0 } else { 0 })
+}
+
 pub spec fn people_busy(tasks: [Task], slots: [Slot], crew: CrewId, tick: Int) -> Int {
   range_list(0, tasks.size).sum(id => people_at(tasks[id], slots.get(id), crew, tick))
 }

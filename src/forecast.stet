@@ -67,6 +67,9 @@ pub fn play_trial(project: Plan, seed: Int, number: Trials) -> Trial {
     }
   }
 
+  // No task that isn't booked starts with people whom a due task needs.
+  claim if succeeds { board.keeps_reservations(project, result.played.slots) }
+
   // If every task is finished, so is the plan, on the latest of their dates.
   claim if succeeds and project.is_finished() { project.is_latest_finish(result.last_day) }
 

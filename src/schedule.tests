@@ -185,3 +185,26 @@ test "so do those of plans with bookings" {
     }
   }
 }
+
+test "a plan's one booked task starts as soon as the work that began before it was due allows" {
+  for seed in 0..1000 {
+    whole = with_bookings(sketched(queues(seed)), seed)
+    id = whole.tasks.find_last_where(one => one.booked is not none) else continue
+    var tasks = whole.tasks.map(one => Task { ..one, booked: none })
+    tasks[id] = whole.tasks[id]
+    project = Plan.new(monday, whole.crews, tasks, [])
+    slots = play(project, project.likely_work()).slots
+
+    waiter = tasks[id]
+    morning = (waiter.booked else panic("it's booked")) * 100
+    due = max(morning, waiter.after.map(other => slots[other].finish).max() else 0)
+    begun = List.filled_by(slots.size, other => other).filter(other => slots[other].start < due)
+    for tick in due..slots[id].start by 50 {
+      busy = begun.filter(other => slots[other].finish > tick)
+      expect not waiter.calendar.works_on(tick / 100)
+        or waiter.needs.any(
+          (crew, people) => people + busy.sum(other => Int(tasks[other].needs.get(crew) else 0)) > 3
+        )
+    }
+  }
+}
