@@ -1,9 +1,7 @@
 # Notes
 
 ## Open questions
-1. **Should people be kept free for a booking?** They aren't, since the ticket leaves them free for
-   other work, and rule 4 starts that work. So a task that isn't booked can take them just before the
-   date and keep them past it, or pass a late booked task that doesn't fit yet.
+None.
 
 ## Rules that must always hold
 A plan's *first day* is its status date, or its start date if it has no `status`.
@@ -11,7 +9,8 @@ A plan's *first day* is its status date, or its start date if it has no `status`
 1. No work is played before the first day, and no task starts before its predecessors finish.
 2. No task uses more people than are free, so no crew ever has more in use than it has.
 3. A task gets all the time that it needs, and only working days count toward it.
-4. A task only waits for a predecessor, a working day, people or its booked date.
+4. A task only waits for a predecessor, a working day, people or its booked date. Waiting for reserved
+   people is waiting for people.
 5. A trial finishes on the last day that any task works, or on the first day if none does. But if
    every task is finished, it finishes on the latest `finished` date.
 6. Circular dependencies are refused, with the loop shown, even among finished tasks.
@@ -38,6 +37,9 @@ A plan's *first day* is its status date, or its start date if it has no `status`
 20. No line is lost behind a stray line break: the plan is refused.
 21. "On time" counts exactly the trials in which the task started on its booked morning.
 22. A missed booking adds no wait for a new one.
+23. No task that isn't booked starts with people whom a due task needs. A booked task is *due* from the
+    morning of its date, or from when its predecessors finish if that's later, until it starts.
+24. Nobody is reserved before a task is due, so work that began earlier can still make it late.
 
 ## Other rules that a user would notice
 - Work begins on the morning of the first day. Time is counted in hundredths of a day, so people who

@@ -125,8 +125,8 @@ Low and high are hard limits. A duration or a delay is drawn from the triangle t
 high and peaks at likely. If your high means "one time in ten it's worse", the late dates will come
 out too early.
 
-People aren't held back for a task of higher priority that doesn't fit yet. A smaller task may pass
-it, and a stream of them can keep it waiting for weeks, even at priority 1.
+People aren't held back for a task of higher priority that doesn't fit yet, unless it's booked. A
+smaller task may pass it, and a stream of them can keep it waiting for weeks, even at priority 1.
 
 In a trial, a task whose high is above 0 takes at least 0.01 days of its own, so it waits for its
 people and a working day like any other. A risk's delay can still be 0. On likely estimates alone, a
@@ -204,12 +204,18 @@ at the very beginning of its date. That table has each booked task that's neithe
 way, by date and then the file's order. A missed booking adds no wait for a new one, so if rebooking
 would take weeks, the late dates come out too early.
 
-- Until it starts, it holds nobody. Nor are people kept free for it, so a task that takes them before
-  the date keeps them until it's done.
-- It gets people ahead of any task that isn't booked, whatever their priorities, even once it's late.
-  But while it doesn't fit, a smaller task may pass it, as it would any other.
-- Among booked tasks, those whose morning it is go ahead of those that are late. Otherwise they go by
-  priority, and then by the file's order, whatever their dates.
+A booked task is *due* from the morning of its date, or from when its predecessors finish if that's
+later, until it starts, even over its days off.
+
+- While it's due, the people that it needs are reserved. A task that isn't booked starts only if each
+  of its crews has enough free for it and all the due tasks together, whatever its priority. So
+  reserved people may stand idle, while the due task waits for the rest, or for a working day.
+- Nobody is reserved before it's due, and nothing is interrupted. So work that began earlier keeps its
+  people until it's done, and can still make the booked task late. To prevent that, put that work
+  `after` the booked task.
+- Booked tasks ignore reservations, so a smaller one may pass one that doesn't fit yet. Those whose
+  morning it is go ahead of those that are late. Otherwise they go by priority, and then by the file's
+  order, whatever their dates.
 - Its duration is drawn as usual, and risks add to it. For the same seed, a booking changes no draw.
 - The rule of blame is the same, so work that's done with some of the booked task's working time to
   spare doesn't hold up the end through it. Waiting for the date puts nothing under "Waited for".

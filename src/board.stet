@@ -13,6 +13,8 @@ pub type Board {
   pub readonly work: [Size],              // For each task.
   pub readonly progress: List<Progress>,  // For each task.
   pub readonly free: List<Int>,           // For each crew.
+  pub readonly due_since: List<Tick?>,    // For each booked task, when it fell due, if it has.
+  pub readonly reserved: List<i128>,      // For each crew. It can be more than the crew has.
   pub readonly now: Tick,
 }
   claim @project.allows(@work) and @progress.size == @project.tasks.size
@@ -205,7 +207,8 @@ pub fn Board.new(project: Plan, work: [Size]) -> Board {
   }
 
   proof first_states_fit_crews(project, work, progress)
-  Board { project, work, progress, free, now }
+  due_since: List<Tick?> = List.filled(progress.size, none)
+  Board { project, work, progress, free, due_since, reserved: List.filled(free.size, i128(0)), now }
 }
 
 // Moves `checked` past the task's predecessors that are done, and returns whether they all are.
@@ -227,12 +230,15 @@ pub spec fn Board.are_first_done(self, id: Int, count: Int) -> Bool {
     and every at in 0..count { @progress.get(task.after[at]) is some(:done(_)) }
 }
 
-// Returns the first of the task's crews that has too few people free, if any has.
+// Returns the first of the task's crews that has too few people free, if any has. Only a booked
+// task may take those who are reserved.
 pub fn Board.short_crew(self, id: TaskId) -> CrewId? {
   claim (result is none) == @has_people_for(id)
 
-  for crew, people in @project.tasks[id].needs {
+  task = @project.tasks[id]
+  for crew, people in task.needs {
     if people > @free[crew] { return crew }
+    if @reserved[crew] > @free[crew] - people and not task.is_booked() { return crew }
   }
 
   none
@@ -253,7 +259,8 @@ pub spec fn Board.is_open_to(self, id: TaskId) -> Bool {
 
 pub spec fn Board.has_people_for(self, id: TaskId) -> Bool {
   id < @project.tasks.size and every crew, people in @project.tasks[id].needs {
-    crew < @free.size and people <= @free[crew]
+    crew < @free.size
+      and people + (if @project.tasks[id].is_booked() { 0 } else { @reserved[crew] }) <= @free[crew]
   }
 }
 
@@ -264,6 +271,14 @@ pub spec fn Board.has_moved(self, before: Board, id: TaskId, next: Progress) -> 
     and identical(@project, before.project)
     and @work == before.work
     and @now == before.now
+}
+
+// Reserves the people that a booked task needs, from now until it starts.
+pub fn Board.reserve(edit self, id: TaskId) {
+  require id < @due_since.size and @due_since[id] is none
+
+  add_reserved(edit @reserved, @project.tasks[id], 1)
+  @due_since[id] = @now
 }
 
 // Hands a task its people, and returns when it will finish.
@@ -284,6 +299,7 @@ pub fn Board.start(edit self, id: TaskId) -> Tick {
   proof changing_one_task(@project.tasks, @progress, id, :running(slot))
   proof only_running_tasks_remain(@project.tasks, @progress, @now)
   add_people(edit @free, task, -1)
+  if task.is_booked() { add_reserved(edit @reserved, task, -1) }
   @progress[id] = :running(slot)
   slot.finish
 }
@@ -443,6 +459,12 @@ fn add_people(edit free: [Int], task: Task, sign: Int) {
 
     free[needed] += sign * people
   }
+}
+
+fn add_reserved(edit reserved: [i128], task: Task, sign: Int) {
+  require sign == 1 or sign == -1
+
+  for needed, people in task.needs { reserved[needed] += sign * people }
 }
 
 // Whether this is the task's state on the first morning.

@@ -103,6 +103,17 @@ fn model_holders(project: Plan, slots: [Slot], crew: CrewId, moment: Int) -> Lis
     )
 }
 
+// The booked tasks that were due at that moment, unless this one is booked and so ignores them.
+fn model_due(project: Plan, slots: [Slot], id: TaskId, crew: CrewId, moment: Int) -> List<TaskId> {
+  if project.tasks[id].booked is not none { return [] }
+  List.filled_by(slots.size, other => TaskId(other)).filter(other => {
+    project.tasks[other].booked is some(day)
+      and day * 100 <= moment < slots[other].start
+      and project.tasks[other].after.all(earlier => slots[earlier].finish <= moment)
+      and project.tasks[other].needs.has(crew)
+  })
+}
+
 fn model_is_short(project: Plan, id: TaskId, crew: CrewId, holders: [TaskId]) -> Bool {
   busy = holders.sum(other => Int(project.tasks[other].needs[crew]))
   busy + project.tasks[id].needs[crew] > project.crews[crew].people
@@ -116,7 +127,12 @@ fn model_waited_for(project: Plan, slots: [Slot], id: TaskId) -> CrewId? {
   if waiter.after.any(other => slots[other].finish > moment) { return none }
   if waiter.booked is some(day) and moment < day * 100 { return none }
   waiter.needs.keys().first_where(
-    crew => model_is_short(project, id, crew, model_holders(project, slots, crew, moment))
+    crew => model_is_short(
+      project,
+      id,
+      crew,
+      model_holders(project, slots, crew, moment) + model_due(project, slots, id, crew, moment),
+    )
   ) else panic("task {id} waited for no reason")
 }
 

@@ -7,8 +7,8 @@ import ./timeline { Day, Tick, Work }
 pub type TaskId = Size
 pub type CrewId = Size
 
-// Tasks are of one kind if they need the same people on the same days. The first of them stands for
-// the kind.
+// Tasks are of one kind if they need the same people on the same days, and are all booked or all
+// not. The first of them stands for the kind.
 pub type Kind = TaskId
 
 pub type People = Int where it >= 1
@@ -41,6 +41,8 @@ pub data Task {
 pub fn Task.booking(self) -> Day? {
   if @stage is :not_started { @booked } else { none }
 }
+
+pub fn Task.is_booked(self) -> Bool { @booking() is not none }
 
 // Whether the task hasn't started, and is booked for a later date than this moment's.
 pub spec fn Task.is_early(self, tick: Int) -> Bool {
@@ -272,11 +274,13 @@ fn under_way_with(tasks: [Task], crew: CrewId) -> List<TaskId> {
 }
 
 pub spec fn are_alike(a: Task, b: Task) -> Bool {
-  a.needs == b.needs and every day: Day { a.calendar.works_on(day) == b.calendar.works_on(day) }
+  a.needs == b.needs
+    and a.is_booked() == b.is_booked()
+    and every day: Day { a.calendar.works_on(day) == b.calendar.works_on(day) }
 }
 
 // The order of a task's needs counts too, since it decides which crew it's said to wait for.
-data Demand { needs: List<MapEntry<CrewId, People>>, weekdays: [Bool; 7] }
+data Demand { needs: List<MapEntry<CrewId, People>>, weekdays: [Bool; 7], is_booked: Bool }
 
 fn kinds_of(tasks: [Task]) -> List<Kind> {
   claim result.size == tasks.size
@@ -293,11 +297,17 @@ fn kinds_of(tasks: [Task]) -> List<Kind> {
           and tasks[kind].calendar.days_off.key() == days_off
           and tasks[kind].calendar.weekdays == key.weekdays
           and tasks[kind].needs.entry_list() == key.needs
+          and tasks[kind].is_booked() == key.is_booked
       }
     }
 
     edit by_demand = by_days_off.get_or_insert(task.calendar.days_off.key(), Map())
-    demand = Demand { needs: task.needs.entry_list(), weekdays: task.calendar.weekdays }
+    demand = Demand {
+      needs: task.needs.entry_list(),
+      weekdays: task.calendar.weekdays,
+      is_booked: task.is_booked(),
+    }
+
     kind = Kind(by_demand.get_or_insert(demand, id))
     proof calendar.same_days_work_alike(task.calendar, tasks[kind].calendar)
     prove are_alike(task, tasks[kind])
@@ -312,7 +322,7 @@ fn kinds_of(tasks: [Task]) -> List<Kind> {
 fn turns_of(tasks: [Task]) -> List<Size> {
   in_turn = List.filled_by(tasks.size, id => TaskId(id)).sorted_by(id => {
     task = tasks[id]
-    (task.booking() is none, task.priority is none, task.priority else 0)
+    (not task.is_booked(), task.priority is none, task.priority else 0)
   })
 
   var turns = List.filled(tasks.size, Size(0))

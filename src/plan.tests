@@ -1,6 +1,6 @@
 import bitset { BitSet }
 import random
-import ./samples { plan_of, task }
+import ./samples { booked, plan_of, task }
 
 test "a loop is shown without the tasks that only lead to it" {
   tasks = [task(1, [1]), task(1, [2]), task(1, [3]), task(1, [1])]
@@ -18,7 +18,7 @@ test "a task needs some day to work on" {
   expect plan_of([idle]) fails :no_working_day(0)
 }
 
-test "tasks are of one kind if they need the same people on the same days" {
+test "tasks are of one kind if they need the same people on the same days, and are booked alike" {
   holiday = Frozen.of(Calendar { ..calendar.monday_to_friday(), days_off: BitSet.of([3]) })
   tasks = [
     task(1, people: 1),
@@ -27,9 +27,11 @@ test "tasks are of one kind if they need the same people on the same days" {
     Task { ..task(1, people: 1), calendar: holiday },
     Task { ..task(1, people: 1), calendar: Frozen.of(Calendar { weekdays: [true; 7] }) },
     Task { ..task(2, people: 1), calendar: holiday },
+    booked(task(1, people: 1), 1),
+    booked(task(1, people: 1), 2),
   ]
 
-  expect plan_of(tasks, 2).kind_of == [0, 1, 0, 3, 4, 3]
+  expect plan_of(tasks, 2).kind_of == [0, 1, 0, 3, 4, 3, 6, 6]
 }
 
 fn can_all_finish(tasks: [Task]) -> Bool {

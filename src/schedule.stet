@@ -203,9 +203,13 @@ fn Walk.queue_unblocked_tasks(edit self) {
     if @state.work[id] == 0 {
       @state.pass_milestone(id)
       @unblock_successors(id)
-    } else if @state.project.tasks[id].booking() is some(day)
-        and @state.now <= timeline.start_of(day) {
-      @booked.add(id, day)
+    } else if @state.project.tasks[id].booking() is some(day) {
+      if @state.now <= timeline.start_of(day) {
+        @booked.add(id, day)
+      } else {
+        @state.reserve(id)
+        @queue(id)
+      }
     } else {
       @queue(id)
     }
@@ -228,6 +232,7 @@ fn Walk.keep_bookings(edit self) {
   while @booked.take_due(@state.now) is some(id) {
     invariant @has_every_ready_task() and @unblocked.is_empty()
 
+    @state.reserve(id)
     if @state.can_start(id) { @start(id) } else { @queue(id) }
   }
 }

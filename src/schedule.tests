@@ -1,5 +1,5 @@
 import ./calendar { Calendar }
-import ./plan { Task }
+import ./plan { Crew, Task }
 import ./samples {
   Sketch, booked, crowd, monday, exactly, plan_of, queues, sketched, task, with_bookings,
   with_progress,
@@ -95,6 +95,27 @@ test "a task that has missed its date doesn't go ahead of one that can still kee
   expect starts(plan_of([task(2), late, booked(task(1, people: 1), 2)])) == [200, 500, 400]
 }
 
+test "a due task's people are reserved over its days off, but only in the crews that it needs" {
+  every_day = Frozen.of(Calendar { weekdays: [true; 7] })
+  weekend = Task { ..task(1, [0]), calendar: every_day }
+  tasks = [
+    task(5),
+    booked(task(1, [0], people: 1), 1),
+    Task { ..weekend, needs: Map.of_pairs([(0, 1)]) },
+    Task { ..weekend, needs: Map.of_pairs([(1, 1)]) },
+  ]
+
+  crews = [Crew { name: "a", people: 1 }, Crew { name: "b", people: 1 }]
+  expect starts(Plan.new(monday, crews, tasks, [])) == [200, 900, 1000, 700]
+}
+
+test "several due tasks can each reserve the whole of the largest crew" {
+  most = Int.max_value()
+  lift = booked(task(1, people: most), 1)
+  expect starts(plan_of([task(2, people: 1), lift, lift, lift, task(1, [0], people: 1)], most))
+    == [200, 400, 500, 600, 900]
+}
+
 // Those booked for this morning, then the other booked tasks, and then the rest.
 fn model_turn(one: Task, now: Int) -> (Int, Int) {
   group = match one.booked {
@@ -138,8 +159,16 @@ fn model(project: Plan) -> List<(Int?, Int?)> {
       week = tasks[id].calendar
       if not week.weekdays[(now / 100 - 2) % 7] or week.days_off.has(now / 100) { continue }
       busy = ids.filter(other => began[other] is not none and ended[other] is none)
+      due = ids.filter(other => {
+        tasks[other].booked is some(day)
+          and day * 100 <= now
+          and began[other] is none
+          and tasks[other].after.all(earlier => ended[earlier] is not none)
+      })
+
+      ahead = if tasks[id].booked is none { busy + due } else { busy }
       fits = tasks[id].needs.all(
-        (crew, people) => people + busy.sum(other => Int(tasks[other].needs.get(crew) else 0)) <= 3
+        (crew, people) => people + ahead.sum(other => Int(tasks[other].needs.get(crew) else 0)) <= 3
       )
       if began[id] is none and fits and now / 100 >= (tasks[id].booked else 0) { began[id] = now }
       if began[id] is not none { left[id] -= 50 }
