@@ -217,8 +217,11 @@ later, until it starts, even over its days off.
   morning it is go ahead of those that are late. Otherwise they go by priority, and then by the file's
   order, whatever their dates.
 - Its duration is drawn as usual, and risks add to it. For the same seed, a booking changes no draw.
-- The rule of blame is the same, so work that's done with some of the booked task's working time to
-  spare doesn't hold up the end through it. Waiting for the date puts nothing under "Waited for".
+- When a task that isn't booked blames others, and in its "Waited for", a due task counts as already
+  having its people. A booked task ignores reservations there too.
+- Otherwise the rule of blame is the same, so work that's done with some of the booked task's working
+  time to spare doesn't hold up the end through it. Waiting for the date puts nothing under "Waited
+  for".
 - Once the task is finished or under way, its `booked` line has no effect, and only has to be a date.
 
 A plan is refused if a booked task hasn't started, and:

@@ -371,6 +371,11 @@ pub fn Board.slots(self) -> List<Slot> {
   slots
 }
 
+// Returns the same slots, but with each booked task's from when it fell due.
+pub fn Board.holds(self, slots: [Slot]) -> List<Slot> {
+  List.filled_by(slots.size, id => Slot { ..slots[id], start: @due_since[id] else slots[id].start })
+}
+
 // The board's rules, as they apply to a finished trial.
 pub spec fn is_sound(project: Plan, work: [Size], slots: [Slot]) -> Bool {
   slots.size == project.tasks.size

@@ -13,8 +13,8 @@ import ./timeline
 // Where there's a tie, all the tied tasks count. A task that took no time passes the blame along,
 // but isn't counted itself.
 pub fn find(project: Plan, played: Schedule) -> List<TaskId> {
-  proved require is_traceable(project, played.slots)
-  claim are_drivers(project, played.slots, result)
+  proved require is_traceable(project, played)
+  claim are_drivers(project, played, result)
 
   slots = played.slots
   on_chain = trace_back(project, played)
@@ -30,32 +30,30 @@ pub fn find(project: Plan, played: Schedule) -> List<TaskId> {
 
 // Marks the tasks that finished last, those that they were waiting for, and so on.
 fn trace_back(project: Plan, played: Schedule) -> List<Bool> {
-  proved require is_traceable(project, played.slots)
-  claim is_chain(project, played.slots, result)
+  proved require is_traceable(project, played)
+  claim is_chain(project, played, result)
 
   slots = played.slots
   end = played.finish()
   ids = List.filled_by(slots.size, id => TaskId(id))
-  usages = usage.of_crews(project, slots)
   var trace = Trace {
     project,
-    slots,
-    usages,
+    played,
     chain: Chain {
       is_on: slots.map(slot => slot.finish == end),
       pending: ids.filter(id => slots[id].finish == end),
     },
     searched_from: List.filled(slots.size, timeline.end_of_time),
-    cleared: usages.map(used => List.filled(used.busy.size, Size(0))),
-    lent: Loans.new(project, slots),
+    for_unbooked: Holders.new(project, played.holds),
+    for_booked: if project.bookings.is_empty() { none } else { Holders.new(project, slots) },
   }
 
   while trace.chain.pending.pop() is some(id) {
-    invariant identical(trace.project, project) and trace.slots == slots
+    invariant identical(trace.project, project) and identical(trace.played, played)
     invariant every other in trace.chain.pending { trace.chain.has(other) }
     invariant every other, is_on in trace.chain.is_on {
       if is_on {
-        is_blamed(project, slots, trace.chain.is_on, other)
+        is_blamed(project, played, trace.chain.is_on, other)
       } else {
         not is_last(slots, other)
       }
@@ -64,7 +62,7 @@ fn trace_back(project: Plan, played: Schedule) -> List<Bool> {
     invariant every later, is_on in trace.chain.is_on {
       if is_on and not trace.chain.pending.has(later) {
         every other: TaskId {
-          not was_waiting_for(project, slots, later, other) or trace.chain.has(other)
+          not was_waiting_for(project, played, later, other) or trace.chain.has(other)
         }
       }
     }
@@ -99,31 +97,29 @@ spec fn Chain.grew_from(self, before: Chain) -> Bool {
 // Many tasks can blame the same many others, so this notes what needn't be gone through again.
 type Trace {
   project: read Plan,
-  slots: [Slot],
-  usages: [Usage],  // For each crew.
+  played: read Schedule,
   chain: Chain,
   // For each task, a moment such that its predecessors that finished later are all on the chain.
   searched_from: List<Int>,
-  // For each crew, at each of its changes, how many from there on have nobody left to blame.
-  cleared: List<List<Size>>,
-  lent: Loans,
+  for_unbooked: Holders,  // To these tasks, one that's due already has its people.
+  for_booked: Holders?,   // These ignore reservations. It's left out if there are none.
 }
-  claim is_traceable(@project, @slots) and @chain.is_on.size == @slots.size
-  claim identical(@lent.project, @project) and @lent.slots == @slots
-  claim @usages.size == @project.crews.size and @cleared.size == @usages.size
-  claim every crew, used in @usages { used.describes(@project.tasks, @slots, crew) }
-  claim is_searched(@project.tasks, @slots, @searched_from, @chain, 0, [])
-  claim every crew, used in @usages { is_cleared(@slots, used, @cleared[crew], @chain) }
+  claim is_traceable(@project, @played) and @chain.is_on.size == @played.slots.size
+  claim is_searched(@project.tasks, @played.slots, @searched_from, @chain, 0, [])
+  claim @for_unbooked.describes(@project, @played.holds, @chain)
+  claim if @for_booked is some(holders) { holders.describes(@project, @played.slots, @chain) }
 
 // Adds the tasks that this one was waiting for.
 fn Trace.blame_awaited(edit self, id: TaskId) {
-  proved require id < @slots.size
-  claim identical(@project, old @project) and @slots == old @slots and @chain.grew_from(old @chain)
+  proved require id < @played.slots.size
+  claim identical(@project, old @project)
+    and identical(@played, old @played)
+    and @chain.grew_from(old @chain)
   claim every other: TaskId {
-    @chain.has(other) == ((old @chain).has(other) or was_waiting_for(@project, @slots, id, other))
+    @chain.has(other) == ((old @chain).has(other) or was_waiting_for(@project, @played, id, other))
   }
 
-  slot = @slots[id]
+  slot = @played.slots[id]
   if slot.start == slot.finish { return @blame_predecessors(id, slot.start - 1) }
 
   task = @project.tasks[id]
@@ -132,12 +128,13 @@ fn Trace.blame_awaited(edit self, id: TaskId) {
   spec before = @chain
   for crew, _ in task.needs {
     invariant identical(@project, old @project)
-      and @slots == old @slots
+      and identical(@played, old @played)
       and @chain.grew_from(before)
     invariant every other: TaskId {
       @chain.has(other)
         == (before.has(other) or any done, _ in task.needs {
-          not _rest.has(done) and kept_people(@project, @slots, id, done, moment, other)
+          not _rest.has(done)
+            and kept_people(@project, seen_by(task, @played), id, done, moment, other)
         })
     }
 
@@ -145,16 +142,40 @@ fn Trace.blame_awaited(edit self, id: TaskId) {
   }
 }
 
-// Adds the task's predecessors that hadn't finished by `moment`.
-fn Trace.blame_predecessors(edit self, id: TaskId, moment: Int) {
-  proved require id < @slots.size
-  claim identical(@project, old @project) and @slots == old @slots and @chain.grew_from(old @chain)
+fn Trace.blame_holders(edit self, id: TaskId, crew: CrewId, moment: Int) {
+  proved require id < @played.slots.size
+    and moment < @played.slots[id].start < @played.slots[id].finish
+    and @project.tasks[id].needs.has(crew)
+  claim identical(@project, old @project)
+    and identical(@played, old @played)
+    and @chain.grew_from(old @chain)
   claim every other: TaskId {
     @chain.has(other)
-      == ((old @chain).has(other) or was_unfinished(@project.tasks, @slots, id, moment, other))
+      == ((old @chain).has(other)
+        or kept_people(@project, seen_by(@project.tasks[id], @played), id, crew, moment, other))
   }
 
-  search(@project.tasks, @slots, id, moment, edit @searched_from, edit @chain)
+  if @project.tasks[id].is_booked() {
+    edit holders = @for_booked else panic("the plan has a booking")
+    holders.blame(@project, @played.slots, id, crew, moment, edit @chain)
+  } else {
+    @for_unbooked.blame(@project, @played.holds, id, crew, moment, edit @chain)
+  }
+}
+
+// Adds the task's predecessors that hadn't finished by `moment`.
+fn Trace.blame_predecessors(edit self, id: TaskId, moment: Int) {
+  proved require id < @played.slots.size
+  claim identical(@project, old @project)
+    and identical(@played, old @played)
+    and @chain.grew_from(old @chain)
+  claim every other: TaskId {
+    @chain.has(other)
+      == ((old @chain).has(other)
+        or was_unfinished(@project.tasks, @played.slots, id, moment, other))
+  }
+
+  search(@project.tasks, @played.slots, id, moment, edit @searched_from, edit @chain)
 }
 
 fn search(
@@ -229,35 +250,70 @@ fn search(
   }
 }
 
+// Who had each crew's people, going by a trial's slots or by its holds.
+type Holders {
+  usages: List<Usage>,  // For each crew.
+  // For each crew, at each of its changes, how many from there on have nobody left to blame.
+  cleared: List<List<Size>>,
+  lent: Loans,
+}
+
+fn Holders.new(project: Plan, slots: [Slot]) -> Holders {
+  proved require is_in_order(project.tasks, slots)
+  claim every chain: Chain { result.describes(project, slots, chain) }
+
+  usages = usage.of_crews(project, slots)
+  cleared = usages.map(used => List.filled(used.busy.size, Size(0)))
+  Holders { usages, cleared, lent: Loans.new(project, slots) }
+}
+
+spec fn Holders.describes(self, project: Plan, slots: [Slot], chain: Chain) -> Bool {
+  identical(@lent.project, project)
+    and @lent.slots == slots
+    and @usages.size == project.crews.size
+    and @cleared.size == @usages.size
+    and (every crew, used in @usages { used.describes(project.tasks, slots, crew) })
+    and every crew, used in @usages { is_cleared(slots, used, @cleared[crew], chain) }
+}
+
 // Adds the tasks that had people of the crew at `moment` and let them go by the time that this one
 // started, if too few were free for it.
-fn Trace.blame_holders(edit self, id: TaskId, crew: CrewId, moment: Int) {
-  proved require id < @slots.size
-    and moment < @slots[id].start < @slots[id].finish
-    and @project.tasks[id].needs.has(crew)
-  claim identical(@project, old @project) and @slots == old @slots and @chain.grew_from(old @chain)
+fn Holders.blame(
+  edit self,
+  project: Plan,
+  slots: [Slot],
+  id: TaskId,
+  crew: CrewId,
+  moment: Int,
+  edit chain: Chain,
+) {
+  proved require @describes(project, slots, chain) and chain.is_on.size == slots.size
+  proved require id < slots.size
+    and moment < slots[id].start < slots[id].finish
+    and project.tasks[id].needs.has(crew)
+  claim @describes(project, slots, chain) and chain.grew_from(old chain)
   claim every other: TaskId {
-    @chain.has(other)
-      == ((old @chain).has(other) or kept_people(@project, @slots, id, crew, moment, other))
+    chain.has(other)
+      == ((old chain).has(other) or kept_people(project, slots, id, crew, moment, other))
   }
 
   used = @usages[crew]
   first = used.count_by(moment)
-  prove used.busy[first] == people_busy(@project.tasks, @slots, crew, moment)
-  lacking = @project.tasks[id].needs[crew] - (@project.crews[crew].people - used.busy[first])
-  prove loans.lent(@project.tasks, @slots, id, crew, moment) >= 0
+  prove used.busy[first] == people_busy(project.tasks, slots, crew, moment)
+  free = project.crews[crew].people - used.busy[first]
+  lacking = project.tasks[id].needs[crew] - free
+  prove loans.lent(project.tasks, slots, id, crew, moment) >= 0
   if lacking <= 0 { return }
 
-  handover = Handover { crew, moment, until: @slots[id].start }
+  handover = Handover { crew, moment, until: slots[id].start, free }
 
   // Predecessors' people cost the most to count, so that's only done if it could add to the chain.
-  if next_holder(@project.tasks, @slots, used, handover, first, @chain, edit @cleared[crew])
-      is none {
+  if next_holder(project.tasks, slots, used, handover, first, chain, edit @cleared[crew]) is none {
     return
   }
 
   if @lent.cover(id, handover, used, lacking) { return }
-  add_holders(@project.tasks, @slots, used, handover, first, edit @chain, edit @cleared[crew])
+  add_holders(project.tasks, slots, used, handover, first, edit chain, edit @cleared[crew])
 }
 
 fn add_holders(
@@ -323,9 +379,10 @@ fn next_holder(
 }
 
 // Whether these are just the tasks that held up the end.
-pub spec fn are_drivers(project: Plan, slots: [Slot], ids: [TaskId]) -> Bool {
+pub spec fn are_drivers(project: Plan, played: Schedule, ids: [TaskId]) -> Bool {
   any on_chain: List<Bool> {
-    is_chain(project, slots, on_chain) and lists_chain(slots, on_chain, slots.size, ids)
+    is_chain(project, played, on_chain)
+      and lists_chain(played.slots, on_chain, played.slots.size, ids)
   }
 }
 
@@ -340,14 +397,14 @@ spec fn lists_chain(slots: [Slot], on_chain: [Bool], count: Int, ids: [TaskId]) 
 spec fn took_time(slot: Slot) -> Bool { slot.start < slot.finish }
 
 // A task is on the chain just if it finished last, or one that's on the chain was waiting for it.
-spec fn is_chain(project: Plan, slots: [Slot], on_chain: [Bool]) -> Bool {
-  on_chain.size == slots.size
-    and every id, is_on in on_chain { is_on == is_blamed(project, slots, on_chain, id) }
+spec fn is_chain(project: Plan, played: Schedule, on_chain: [Bool]) -> Bool {
+  on_chain.size == played.slots.size
+    and every id, is_on in on_chain { is_on == is_blamed(project, played, on_chain, id) }
 }
 
-spec fn is_blamed(project: Plan, slots: [Slot], on_chain: [Bool], id: TaskId) -> Bool {
-  is_last(slots, id)
-    or any later, is_on in on_chain { is_on and was_waiting_for(project, slots, later, id) }
+spec fn is_blamed(project: Plan, played: Schedule, on_chain: [Bool], id: TaskId) -> Bool {
+  is_last(played.slots, id)
+    or any later, is_on in on_chain { is_on and was_waiting_for(project, played, later, id) }
 }
 
 spec fn is_last(slots: [Slot], id: TaskId) -> Bool {
@@ -357,9 +414,10 @@ spec fn is_last(slots: [Slot], id: TaskId) -> Bool {
 // A task that took time goes by its last working tick before it started. If it had none, that's the
 // tick before the project's first, when no predecessor had finished and nobody was at work. A
 // milestone has no days off and needs nobody.
-spec fn was_waiting_for(project: Plan, slots: [Slot], later: TaskId, earlier: TaskId) -> Bool {
+spec fn was_waiting_for(project: Plan, played: Schedule, later: TaskId, earlier: TaskId) -> Bool {
   opaque
 
+  slots = played.slots
   if later >= min(project.tasks.size, slots.size) { return false }
   (task, slot) = (project.tasks[later], slots[later])
   if not took_time(slot) {
@@ -367,8 +425,14 @@ spec fn was_waiting_for(project: Plan, slots: [Slot], later: TaskId, earlier: Ta
   }
 
   moment = task.calendar.last_tick(timeline.start_of(project.first_day), slot.start)
-  was_unfinished(project.tasks, slots, later, moment, earlier)
-    or any crew, _ in task.needs { kept_people(project, slots, later, crew, moment, earlier) }
+  was_unfinished(project.tasks, slots, later, moment, earlier) or any crew, _ in task.needs {
+    kept_people(project, seen_by(task, played), later, crew, moment, earlier)
+  }
+}
+
+// To a task that isn't booked, one that's due counts as already having its people.
+spec fn seen_by(task: Task, played: Schedule) -> [Slot] {
+  if task.is_booked() { played.slots } else { played.holds }
 }
 
 spec fn was_unfinished(
@@ -404,12 +468,11 @@ spec fn kept_people(
 }
 
 // What the search relies on. It's true of every schedule that was played.
-pub spec fn is_traceable(project: Plan, slots: [Slot]) -> Bool {
-  is_in_order(project.tasks, slots)
-    and (every slot in slots { slot.start >= timeline.start_of(project.first_day) })
-    and every id, crew in project.crews {
-      every tick: Int { people_busy(project.tasks, slots, id, tick) <= crew.people }
-    }
+pub spec fn is_traceable(project: Plan, played: Schedule) -> Bool {
+  is_in_order(project.tasks, played.slots)
+    and is_in_order(project.tasks, played.holds)
+    and (every slot in played.slots { slot.start >= timeline.start_of(project.first_day) })
+    and every id, task in project.tasks { task.is_booked() or played.holds[id] == played.slots[id] }
 }
 
 spec fn let_go(tasks: [Task], slots: [Slot], handover: Handover, id: TaskId) -> Bool {

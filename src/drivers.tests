@@ -65,6 +65,26 @@ test "a booked task has only waited for a crew if it was short of it on its date
     == if days == 6 { some(0) } else { none }
 }
 
+// The lift waits for the other crew until Friday, and the last task starts on Wednesday either way.
+test "a due task counts as having its people, except to a task that's booked too" {
+  crews = [Crew { name: "a", people: 2 }, Crew { name: "b", people: 1 }]
+  before = [needing(2, [0]), needing(4, [1]), booked(needing(1, [0, 1]), 1), task(2)]
+  last = task(9, [3], people: 1)
+  expect drivers_of(Plan.new(monday, crews, before + [last], [])) == [0, 3, 4]
+  expect drivers_of(Plan.new(monday, crews, before + [booked(last, 1)], [])) == [3, 4]
+}
+
+// Both lifts are due on Friday, and are done by Monday.
+test "people who were reserved for a task's own predecessors count as free, however many" {
+  most = each(2, Int.max_value())
+  lift = every_day(booked(task(1, people: most), 4))
+  tasks = [task(5, people: 1), lift, lift, task(0, [1, 2]), task(1, [3], people: 1)]
+  project = plan_of(tasks, most)
+  played = schedule.play(project, project.likely_work())
+  expect played.holds[1..3] == [Slot { start: 600, finish: 800 }, Slot { start: 600, finish: 900 }]
+  expect played.slots[4].start == 900 and drivers_of(project) == [0, 1, 2, 4]
+}
+
 fn needing(days: Int, crews: [CrewId]) -> Task {
   Task { ..task(days), needs: Map.of(crews, crew => (crew, 1)) }
 }
@@ -95,23 +115,26 @@ fn model_moment(project: Plan, slots: [Slot], id: TaskId) -> Int {
   moment
 }
 
-fn model_holders(project: Plan, slots: [Slot], crew: CrewId, moment: Int) -> List<TaskId> {
-  List
-    .filled_by(slots.size, id => TaskId(id))
-    .filter(
-      id => slots[id].start <= moment < slots[id].finish and project.tasks[id].needs.has(crew)
-    )
+// The tasks that had people of the crew at that moment. Unless this one is booked, those that were
+// due count too.
+fn model_holders(
+  project: Plan,
+  slots: [Slot],
+  id: TaskId,
+  crew: CrewId,
+  moment: Int,
+) -> List<TaskId> {
+  List.filled_by(slots.size, other => TaskId(other)).filter(other => {
+    project.tasks[other].needs.has(crew)
+      and (slots[other].start <= moment < slots[other].finish
+        or (project.tasks[id].booked is none and model_is_due(project, slots, other, moment)))
+  })
 }
 
-// The booked tasks that were due at that moment, unless this one is booked and so ignores them.
-fn model_due(project: Plan, slots: [Slot], id: TaskId, crew: CrewId, moment: Int) -> List<TaskId> {
-  if project.tasks[id].booked is not none { return [] }
-  List.filled_by(slots.size, other => TaskId(other)).filter(other => {
-    project.tasks[other].booked is some(day)
-      and day * 100 <= moment < slots[other].start
-      and project.tasks[other].after.all(earlier => slots[earlier].finish <= moment)
-      and project.tasks[other].needs.has(crew)
-  })
+fn model_is_due(project: Plan, slots: [Slot], id: TaskId, moment: Int) -> Bool {
+  project.tasks[id].booked is some(day)
+    and day * 100 <= moment < slots[id].start
+    and project.tasks[id].after.all(earlier => slots[earlier].finish <= moment)
 }
 
 fn model_is_short(project: Plan, id: TaskId, crew: CrewId, holders: [TaskId]) -> Bool {
@@ -127,12 +150,7 @@ fn model_waited_for(project: Plan, slots: [Slot], id: TaskId) -> CrewId? {
   if waiter.after.any(other => slots[other].finish > moment) { return none }
   if waiter.booked is some(day) and moment < day * 100 { return none }
   waiter.needs.keys().first_where(
-    crew => model_is_short(
-      project,
-      id,
-      crew,
-      model_holders(project, slots, crew, moment) + model_due(project, slots, id, crew, moment),
-    )
+    crew => model_is_short(project, id, crew, model_holders(project, slots, id, crew, moment))
   ) else panic("task {id} waited for no reason")
 }
 
@@ -157,7 +175,7 @@ fn model_blame(project: Plan, slots: [Slot], id: TaskId) -> List<TaskId> {
 
   var blamed = own.keys().filter(other => slots[other].finish > moment)
   for crew, _ in waiter.needs {
-    holders = model_holders(project, slots, crew, moment)
+    holders = model_holders(project, slots, id, crew, moment)
     if model_is_short(project, id, crew, holders.filter(other => not own.has(other))) {
       blamed.append(holders.filter(other => slots[other].finish <= start))
     }

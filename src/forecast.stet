@@ -90,9 +90,7 @@ pub fn play_trial(project: Plan, seed: Int, number: Trials) -> Trial {
   }
 
   claim if succeeds and not project.is_finished() { result.last_day >= project.first_day }
-  claim if succeeds {
-    drivers.are_drivers(project, result.played.slots, result.driving)
-  }
+  claim if succeeds { drivers.are_drivers(project, result.played, result.driving) }
 
   drawn = luck.draw(project, seed, number)
   played = schedule.play(project, drawn.work)

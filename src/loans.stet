@@ -7,11 +7,12 @@ import ./predecessors { Steps, follows, follows_within, is_in_order, took_no_tim
 import ./timeline { Tick }
 import ./usage { Usage }
 
-// The tasks that start at `until` may take people of the crew whom others had at `moment`.
-pub data Handover { crew: CrewId, moment: Int, until: Tick }
+// The tasks that start at `until` may take people of the crew whom others had at `moment`, when
+// `free` were free. That's negative if more were reserved than there were.
+pub data Handover { crew: CrewId, moment: Int, until: Tick, free: i128 }
 
 // Some tasks that had people of the crew at that moment, and how many they had in all.
-data Lenders { tasks: Set<TaskId> = Set(), people: Int = 0 }
+data Lenders { tasks: Set<TaskId> = Set(), people: i128 = 0 }
 
 // For each milestone, the lenders that it follows, or else enough of them for any task.
 type Behind = Map<TaskId, Lenders>
@@ -36,11 +37,12 @@ pub fn Loans.new(project: Plan, slots: [Slot]) -> Loans {
 }
 
 // Whether the task's predecessors had at least `wanted` of the crew.
-pub fn Loans.cover(edit self, id: TaskId, handover: Handover, used: Usage, wanted: Int) -> Bool {
+pub fn Loans.cover(edit self, id: TaskId, handover: Handover, used: Usage, wanted: i128) -> Bool {
   proved require used.describes(@project.tasks, @slots, handover.crew)
     and handover.moment < handover.until
   proved require id < @slots.size and handover.until == @slots[id].start < @slots[id].finish
-  proved require @project.tasks[id].needs.get(handover.crew) is some(people) and wanted <= people
+  proved require @project.tasks[id].needs.get(handover.crew) is some(people)
+    and wanted <= people - handover.free
   claim identical(@project, old @project) and @slots == old @slots
   claim result == (lent(@project.tasks, @slots, id, handover.crew, handover.moment) >= wanted)
 
@@ -63,7 +65,7 @@ fn has_lent(
   id: TaskId,
   handover: Handover,
   behind: Behind,
-  wanted: Int,
+  wanted: i128,
 ) -> Bool {
   proved require is_in_order(tasks, slots)
     and id < tasks.size
@@ -121,9 +123,9 @@ fn find_behind(
   proved require used.describes(tasks, slots, handover.crew) and handover.moment < handover.until
   claim is_complete(tasks, slots, handover, result)
 
-  // No task wants more people than it takes.
+  // No task wants more people than it takes, less those who were free.
   changes = used.between(handover.moment, handover.until)
-  enough = changes.map(change => change.people).max() else 0
+  enough = (changes.map(change => change.people).max() else 0) - handover.free
   var behind = Map<TaskId, Lenders>()
   for at, change in changes {
     invariant is_sound(tasks, slots, handover, behind)
@@ -151,7 +153,7 @@ fn pass_on(
   slots: [Slot],
   next: [List<TaskId>],
   handover: Handover,
-  enough: Int,
+  enough: i128,
   lender: TaskId,
   edit behind: Behind,
 ) {
@@ -201,7 +203,7 @@ fn add_behind(
   tasks: [Task],
   slots: [Slot],
   handover: Handover,
-  enough: Int,
+  enough: i128,
   lender: TaskId,
   id: TaskId,
   edit behind: Behind,

@@ -10,6 +10,7 @@ import ./timeline { Day, Tick, ticks_per_day }
 
 pub data Schedule {
   slots: List<Slot>,          // For each task.
+  holds: List<Slot>,          // For each task, when it had its people or they were reserved for it.
   waited_for: List<CrewId?>,  // For each task, the last crew that it had to wait for, if any.
 }
 
@@ -40,7 +41,9 @@ pub fn play(project: Plan, work: [Size]) -> Schedule {
   }
 
   proof idle_means_finished(walk.state)
-  Schedule { slots: walk.state.slots(), waited_for: walk.waits.waited_for }
+  slots = walk.state.slots()
+  holds = walk.state.holds(slots)
+  Schedule { slots, holds, waited_for: walk.waits.waited_for }
 }
 
 // A task moves from `unblocked` to `ready`, and from there to `running`. One that's booked waits

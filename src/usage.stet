@@ -1,4 +1,5 @@
-// Who had a crew's people at any moment of a trial that has been played.
+// Who had a crew's people at any moment of a trial that has been played. Where those who were
+// reserved are counted, there can be many more than the crew has.
 import ./board { Slot, people_at, people_busy }
 import ./plan { CrewId, Plan, Task, TaskId }
 import ./timeline { Tick }
@@ -8,7 +9,7 @@ pub data Change { tick: Tick, task: TaskId, people: Int }
 
 pub type Usage {
   pub readonly changes: List<Change>,  // In order of time.
-  pub readonly busy: List<Int>,        // How many were at work before each change, and at the end.
+  pub readonly busy: List<i128>,       // How many were at work before each change, and at the end.
 }
   claim every later in 0..@changes.size {
     every earlier in 0..later { @changes[earlier].tick <= @changes[later].tick }
@@ -72,9 +73,8 @@ fn add_changes(edit changes: [List<Change>], id: TaskId, task: Task, slot: Slot)
 fn Usage.of(take changes: List<Change>) -> Usage {
   claim is_permutation(result.changes, old changes)
 
-  // People are let go before they're taken, so that no count is larger than the crew.
-  changes.sort_by_int(change => change.tick * 2 + if change.people > 0 { 1 } else { 0 })
-  var busy = List.filled(changes.size + 1, 0)
+  changes.sort_by_int(change => change.tick)
+  var busy = List.filled(changes.size + 1, i128(0))
   for at, change in changes { busy[at + 1] = busy[at] + change.people }
 
   Usage { changes, busy }

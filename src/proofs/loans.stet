@@ -74,12 +74,12 @@ spec fn has_all(
   }
 }
 
-// Whether no task that started at the end of the handover needs more of the crew than this.
+// Whether no task that started at the end of the handover was short of more people than this.
 spec fn is_enough(tasks: [Task], slots: [Slot], handover: Handover, people: Int) -> Bool {
   tasks.size == slots.size and every id, slot in slots {
     if handover.until == slot.start < slot.finish
         and tasks[id].needs.get(handover.crew) is some(needed) {
-      needed <= people
+      needed - handover.free <= people
     }
   }
 }
