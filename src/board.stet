@@ -1,5 +1,6 @@
 // The state of one trial: what has started, what's done and who is free. The rules that every
 // schedule must keep are claims of this type, so they hold whichever tasks the scheduler picks.
+import hint
 import ./plan { CrewId, Plan, Task, TaskId, is_loop }
 import ./timeline { Day, Tick, ticks_per_day }
 
@@ -10,11 +11,11 @@ pub type Progress = waiting | running(Slot) | done(Slot)
 
 pub type Board {
   pub readonly project: read Plan,
-  pub readonly work: [Size],              // For each task.
-  pub readonly progress: List<Progress>,  // For each task.
-  pub readonly free: List<Int>,           // For each crew.
-  pub readonly due_since: List<Tick?>,    // For each booked task, when it fell due, if it has.
-  pub readonly reserved: List<i128>,      // For each crew. It can be more than the crew has.
+  pub readonly work: [Size],                  // For each task.
+  pub readonly progress: List<Progress>,      // For each task.
+  pub readonly free: List<Int>,               // For each crew.
+  pub readonly due_since: Map<TaskId, Tick>,  // For each booked task that has fallen due.
+  pub readonly reserved: List<i128>,          // For each crew. It can be more than the crew has.
   pub readonly now: Tick,
 }
   claim @project.allows(@work) and @progress.size == @project.tasks.size
@@ -207,8 +208,8 @@ pub fn Board.new(project: Plan, work: [Size]) -> Board {
   }
 
   proof first_states_fit_crews(project, work, progress)
-  due_since: List<Tick?> = List.filled(progress.size, none)
-  Board { project, work, progress, free, due_since, reserved: List.filled(free.size, i128(0)), now }
+  reserved = List.filled(free.size, i128(0))
+  Board { project, work, progress, free, due_since: Map(), reserved, now }
 }
 
 // Moves `checked` past the task's predecessors that are done, and returns whether they all are.
@@ -232,20 +233,28 @@ pub spec fn Board.are_first_done(self, id: Int, count: Int) -> Bool {
 
 // Returns the first of the task's crews that has too few people free, if any has. Only a booked
 // task may take those who are reserved.
-pub fn Board.short_crew(self, id: TaskId) -> CrewId? {
+pub inline fn Board.short_crew(self, id: TaskId) -> CrewId? {
   claim (result is none) == @has_people_for(id)
 
   task = @project.tasks[id]
-  for crew, people in task.needs {
-    if people > @free[crew] { return crew }
-    if @reserved[crew] > @free[crew] - people and not task.is_booked() { return crew }
+
+  // This is the walk's inner loop, so a plan with no bookings never looks at `reserved`.
+  if @due_since.is_empty() or task.is_booked() {
+    for crew, people in task.needs {
+      if people > @free[crew] { return crew }
+    }
+  } else {
+    hint.cold_path()
+    for crew, people in task.needs {
+      if people + @reserved[crew] > @free[crew] { return crew }
+    }
   }
 
   none
 }
 
 // Whether it's one of the task's working days, and its people are free.
-pub fn Board.can_start(self, id: TaskId) -> Bool {
+pub inline fn Board.can_start(self, id: TaskId) -> Bool {
   claim result == @is_open_to(id)
 
   @short_crew(id) is none
@@ -275,7 +284,7 @@ pub spec fn Board.has_moved(self, before: Board, id: TaskId, next: Progress) -> 
 
 // Reserves the people that a booked task needs, from now until it starts.
 pub fn Board.reserve(edit self, id: TaskId) {
-  require id < @due_since.size and @due_since[id] is none
+  require not @due_since.has(id)
 
   add_reserved(edit @reserved, @project.tasks[id], 1)
   @due_since[id] = @now
@@ -348,6 +357,7 @@ pub fn Board.slots(self) -> List<Slot> {
   claim is_sound(@project, @work, result) and is_prompt(@project, @work, result)
 
   var slots = List<Slot>()
+  slots.reserve(@progress.size)
   for at, state in @progress {
     invariant slots.size == at and every id in 0..at { @progress[id] == :done(slots[id]) }
 
@@ -373,7 +383,10 @@ pub fn Board.slots(self) -> List<Slot> {
 
 // Returns the same slots, but with each booked task's from when it fell due.
 pub fn Board.holds(self, slots: [Slot]) -> List<Slot> {
-  List.filled_by(slots.size, id => Slot { ..slots[id], start: @due_since[id] else slots[id].start })
+  var holds = copy slots
+  for id, since in @due_since { holds[id].start = since }
+
+  holds
 }
 
 // The board's rules, as they apply to a finished trial.

@@ -110,7 +110,7 @@ type Trace {
   claim if @for_booked is some(holders) { holders.describes(@project, @played.slots, @chain) }
 
 // Adds the tasks that this one was waiting for.
-fn Trace.blame_awaited(edit self, id: TaskId) {
+inline fn Trace.blame_awaited(edit self, id: TaskId) {
   proved require id < @played.slots.size
   claim identical(@project, old @project)
     and identical(@played, old @played)
@@ -142,7 +142,7 @@ fn Trace.blame_awaited(edit self, id: TaskId) {
   }
 }
 
-fn Trace.blame_holders(edit self, id: TaskId, crew: CrewId, moment: Int) {
+inline fn Trace.blame_holders(edit self, id: TaskId, crew: CrewId, moment: Int) {
   proved require id < @played.slots.size
     and moment < @played.slots[id].start < @played.slots[id].finish
     and @project.tasks[id].needs.has(crew)
@@ -278,7 +278,7 @@ spec fn Holders.describes(self, project: Plan, slots: [Slot], chain: Chain) -> B
 
 // Adds the tasks that had people of the crew at `moment` and let them go by the time that this one
 // started, if too few were free for it.
-fn Holders.blame(
+inline fn Holders.blame(
   edit self,
   project: Plan,
   slots: [Slot],

@@ -14,7 +14,7 @@ pub data Schedule {
   waited_for: List<CrewId?>,  // For each task, the last crew that it had to wait for, if any.
 }
 
-pub fn Schedule.finish(self) -> Tick { @slots.map(slot => slot.finish).max() else 0 }
+pub fn Schedule.finish(self) -> Tick { @slots.max_by(slot => slot.finish)?.finish else 0 }
 
 // `work` has the working time that each task takes in this trial.
 pub fn play(project: Plan, work: [Size]) -> Schedule {
@@ -240,7 +240,7 @@ fn Walk.keep_bookings(edit self) {
   }
 }
 
-fn Walk.start(edit self, id: TaskId) {
+inline fn Walk.start(edit self, id: TaskId) {
   proved require is_due(@state, id) and @state.is_open_to(id)
 
   finish = @state.start(id)
