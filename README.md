@@ -332,11 +332,14 @@ tested. A plan's *first day* is its status date, or else its start date.
 - A task under way has its people from the first morning until it's done, and works on every one of
   its working days in between.
 - A booked task that hasn't started never starts before its date. It starts that morning, unless a
-  predecessor isn't done, or other tasks have its people. That it gets people ahead of the other tasks
-  that could start that morning is only tested.
-- A task only ever waits for a predecessor, a working day, people or its booked date. One that takes no
-  time is passed as soon as its predecessors are done. Which task gets people first is only tested,
-  against a slow model.
+  predecessor isn't done, or other tasks have its people. That it gets people ahead of booked tasks
+  that are late is only tested.
+- No task that isn't booked starts with people whom a due task needs. One that's already under way
+  keeps those that it has.
+- A task only ever waits for a predecessor, a working day, people or its booked date. Only one that
+  isn't booked waits for reserved people, and only while the tasks that need them are due. One that
+  takes no time is passed as soon as its predecessors are done. Which task gets people first is
+  otherwise only tested, against a slow model.
 - An unfinished task whose high is above 0 always takes some time.
 - A task gets exactly the working time that was drawn for it, plus its delays. If that's any time at
   all, it finishes on one of its working days, and starts on one unless it's under way.
@@ -347,7 +350,7 @@ tested. A plan's *first day* is its status date, or else its start date.
 - Every duration and delay that's drawn lies between its low and its high, which for a task under way
   are those of `left`. That draws are independent, and follow the triangle, is only tested.
 - The tasks that held up a trial's end are those that took some time and either finished last or
-  were blamed, by the rule at the top of this page, and no others.
+  were blamed, by the rule at the top of this page and the one on due tasks, and no others.
 - A report counts each trial once: its last day, the tasks that held up its end, the risks that
   struck, the risks that delayed one of those tasks, and the tasks that started on their booked
   mornings.
@@ -363,7 +366,7 @@ tested. A plan's *first day* is its status date, or else its start date.
 
 The proofs take the claims of Stet's libraries as given, and that work on several cores has a plain
 loop's result. The compiler checks that making a report uses no clock, no outside randomness and no
-other file. It's checked in every trial that no task starts twice.
+other file. It's checked in every trial that no task starts or falls due twice.
 
 The rest is only tested:
 

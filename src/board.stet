@@ -1,5 +1,7 @@
 // The state of one trial: what has started, what's done and who is free. The rules that every
 // schedule must keep are claims of this type, so they hold whichever tasks the scheduler picks.
+part proofs/board
+
 import hint
 import ./plan { CrewId, Plan, Task, TaskId, is_loop }
 import ./timeline { Day, Tick, ticks_per_day }
@@ -9,17 +11,20 @@ pub data Slot { start: Tick, finish: Tick }
 
 pub type Progress = waiting | running(Slot) | done(Slot)
 
+// When each booked task fell due, if it has. It stays here once it has started.
+pub type DueSince = Map<TaskId, Tick>
+
 pub type Board {
   pub readonly project: read Plan,
-  pub readonly work: [Size],                  // For each task.
-  pub readonly progress: List<Progress>,      // For each task.
-  pub readonly free: List<Int>,               // For each crew.
-  pub readonly due_since: Map<TaskId, Tick>,  // For each booked task that has fallen due.
-  pub readonly reserved: List<i128>,          // For each crew. It can be more than the crew has.
+  pub readonly work: [Size],              // For each task.
+  pub readonly progress: List<Progress>,  // For each task.
+  pub readonly free: List<Int>,           // For each crew.
+  pub readonly due_since: DueSince,
+  pub readonly reserved: List<i128>,  // For each crew. It can be more than the crew has.
   pub readonly now: Tick,
 }
   claim @project.allows(@work) and @progress.size == @project.tasks.size
-  claim @free.size == @project.crews.size
+  claim @free.size == @project.crews.size and @reserved.size == @free.size
   claim @now >= timeline.start_of(@project.first_day)
   claim every state in @progress {
     if state is :done(slot) { slot.finish <= @now }
@@ -77,10 +82,37 @@ pub type Board {
     }
   }
 
+  // A booked task falls due as soon as its date has come and its predecessors are done.
+  claim every id, since in @due_since {
+    id < @progress.size
+      and @project.tasks[id].is_booked()
+      and not @project.tasks[id].is_early(since)
+      and are_done_by(@progress, @project.tasks[id].after, since)
+      and since <= (@progress[id].slot()?.start else @now)
+  }
+
+  claim every id, task in @project.tasks {
+    if task.is_booked() {
+      (@due_since.has(id) or @progress[id] is :waiting)
+        and every tick in 0..(@due_since.get(id) else @now) {
+          task.is_early(tick) or not are_done_by(@progress, task.after, tick)
+        }
+    }
+  }
+
+  // People are reserved for just the tasks that are due.
+  claim every crew in 0..@free.size {
+    @reserved[crew] >= 0
+      and @reserved[crew] == set_aside(@project.tasks, @progress, @due_since, crew, @now)
+  }
+
+  // No task that isn't booked has started with people whom a due task needed.
+  claim every id in 0..@progress.size { has_left_enough(@project, @progress, @due_since, id) }
+
   // No task has ever been kept waiting when it could have started.
   claim every id in 0..@progress.size {
     every tick in timeline.start_of(@project.first_day)..(@progress[id].slot()?.start else @now) {
-      @work[id] == 0 or was_held_back(@project, @progress, id, tick)
+      @work[id] == 0 or was_held_back(@project, @progress, @due_since, id, tick)
     }
   }
 
@@ -109,14 +141,49 @@ pub spec fn is_nothing_overdue(progress: [Progress], tick: Int) -> Bool {
   }
 }
 
-spec fn was_held_back(project: Plan, progress: [Progress], id: TaskId, tick: Int) -> Bool {
+spec fn has_left_enough(
+  project: Plan,
+  progress: [Progress],
+  due_since: DueSince,
+  id: TaskId,
+) -> Bool {
+  task = project.tasks.get(id) else return false
+  if task.stage is :not_started
+      and task.booked is none
+      and progress.get(id)?.slot() is some(slot)
+      and slot.start < slot.finish {
+    every crew, _ in task.needs {
+      crew < project.crews.size
+        and in_use(project.tasks, progress, crew, slot.start)
+            + set_aside(project.tasks, progress, due_since, crew, slot.start)
+          <= project.crews[crew].people
+    }
+  } else {
+    true
+  }
+}
+
+spec fn was_held_back(
+  project: Plan,
+  progress: [Progress],
+  due_since: DueSince,
+  id: TaskId,
+  tick: Int,
+) -> Bool {
   task = project.tasks.get(id) else return false
   not task.calendar.works_at(tick)
     or task.is_early(tick)
     or not are_done_by(progress, task.after, tick)
     or any crew, people in task.needs {
       crew < project.crews.size
-        and in_use(project.tasks, progress, crew, tick) + people > project.crews[crew].people
+        and in_use(project.tasks, progress, crew, tick)
+            + (if task.is_booked() {
+              0
+            } else {
+              set_aside(project.tasks, progress, due_since, crew, tick)
+            })
+            + people
+          > project.crews[crew].people
     }
 }
 
@@ -134,6 +201,15 @@ pub spec fn Board.must_wait(self, id: TaskId, until: Int) -> Bool {
     and (not @has_people_for(id)
       or @project.tasks[id].is_early(until - 1)
       or every tick in @now..until { not @project.tasks[id].calendar.works_at(tick) })
+}
+
+// Whether no task that isn't booked has been handed people yet at this moment.
+pub spec fn Board.is_before_handout(self) -> Bool {
+  every id, task in @project.tasks {
+    if task.stage is :not_started and task.booked is none and @progress[id] is :running(slot) {
+      slot.start < @now
+    }
+  }
 }
 
 // Whether the plan has only just begun, or one of the task's predecessors has only just finished.
@@ -176,6 +252,26 @@ spec fn held(tasks: [Task], progress: [Progress], crew: CrewId) -> Int {
     .sum(id => people_held(tasks[id], progress[id], crew))
 }
 
+// How many of a crew are reserved for a task at some time.
+spec fn people_set_aside(task: Task, slot: Slot?, since: Tick?, crew: CrewId, tick: Int) -> Int {
+  if since is some(from) and from <= tick and not (slot is some(known) and known.start <= tick) {
+    task.needs.get(crew) else 0
+  } else {
+    0
+  }
+}
+
+spec fn set_aside(
+  tasks: [Task],
+  progress: [Progress],
+  due_since: DueSince,
+  crew: CrewId,
+  tick: Int,
+) -> Int {
+  range_list(0, min(tasks.size, progress.size))
+    .sum(id => people_set_aside(tasks[id], progress[id].slot(), due_since.get(id), crew, tick))
+}
+
 // Returns the board on the first morning. Finished tasks are done by then, having taken no time,
 // and those under way have their people before any are handed out, even on a day off.
 pub fn Board.new(project: Plan, work: [Size]) -> Board {
@@ -184,6 +280,7 @@ pub fn Board.new(project: Plan, work: [Size]) -> Board {
     identical(result.project, project)
       and result.work == work
       and result.now == timeline.start_of(project.first_day)
+      and result.is_before_handout()
   }
 
   now = timeline.start_of(project.first_day)
@@ -236,6 +333,7 @@ pub spec fn Board.are_first_done(self, id: Int, count: Int) -> Bool {
 pub inline fn Board.short_crew(self, id: TaskId) -> CrewId? {
   claim (result is none) == @has_people_for(id)
 
+  proof reserved_is_for_due_tasks(self)
   task = @project.tasks[id]
 
   // This is the walk's inner loop, so a plan with no bookings never looks at `reserved`.
@@ -279,15 +377,25 @@ pub spec fn Board.has_moved(self, before: Board, id: TaskId, next: Progress) -> 
     and @progress == before.progress.with_item_at(id, next)
     and identical(@project, before.project)
     and @work == before.work
+    and identical(@due_since, before.due_since)
     and @now == before.now
 }
 
 // Reserves the people that a booked task needs, from now until it starts.
 pub fn Board.reserve(edit self, id: TaskId) {
   require not @due_since.has(id)
+  proved require id < @progress.size and @project.tasks[id].is_booked()
+  proved require are_done_by(@progress, @project.tasks[id].after, @now)
+  proved require not @project.tasks[id].is_early(@now) and @is_before_handout()
+  claim identical(self, Board { ..old self, due_since: @due_since, reserved: @reserved })
+  claim every other: TaskId {
+    @due_since.has(other) == ((old @due_since).has(other) or other == id)
+  }
 
+  spec before = @due_since
   add_reserved(edit @reserved, @project.tasks[id], 1)
   @due_since[id] = @now
+  proof falling_due(@project.tasks, @progress, before, @due_since, id, @now)
 }
 
 // Hands a task its people, and returns when it will finish.
@@ -296,16 +404,21 @@ pub fn Board.start(edit self, id: TaskId) -> Tick {
   proved require are_done_by(@progress, @project.tasks[id].after, @now) and @has_people_for(id)
   proved require @work[id] > 0 and @project.tasks[id].calendar.works_at(@now)
   proved require not @project.tasks[id].is_early(@now)
+  proved require @due_since.has(id) or not @project.tasks[id].is_booked()
   claim if succeeds {
     @has_moved(old self, id, :running(Slot { start: @now, finish: result }))
   }
 
   claim if fails { identical(self, old self) }
-  claim every crew, people in @free { people <= (old @free)[crew] }
+  claim every crew, people in @free {
+    people <= (old @free)[crew]
+      and people - @reserved[crew] <= (old @free)[crew] - (old @reserved)[crew]
+  }
 
   task = @project.tasks[id]
   slot = Slot { start: @now, finish: task.calendar.finish(@now, @work[id]) }
   proof changing_one_task(@project.tasks, @progress, id, :running(slot))
+  proof changing_one_reservation(@project.tasks, @progress, @due_since, id, :running(slot))
   proof only_running_tasks_remain(@project.tasks, @progress, @now)
   add_people(edit @free, task, -1)
   if task.is_booked() { add_reserved(edit @reserved, task, -1) }
@@ -320,6 +433,7 @@ pub fn Board.finish(edit self, id: TaskId) {
 
   :running(slot) = @progress[id] else panic("only a running task can finish")
   proof changing_one_task(@project.tasks, @progress, id, :done(slot))
+  proof changing_one_reservation(@project.tasks, @progress, @due_since, id, :done(slot))
   add_people(edit @free, @project.tasks[id], 1)
   @progress[id] = :done(slot)
 }
@@ -333,21 +447,28 @@ pub fn Board.pass_milestone(edit self, id: TaskId) {
 
   slot = Slot { start: @now, finish: @now }
   proof changing_one_task(@project.tasks, @progress, id, :done(slot))
+  proof changing_one_reservation(@project.tasks, @progress, @due_since, id, :done(slot))
+  prove not @due_since.has(id)
   @progress[id] = :done(slot)
 }
 
 pub fn Board.advance_to(edit self, tick: Tick) {
-  require tick >= @now
+  require tick > @now
   proved require is_nothing_overdue(@progress, tick)
   proved require every id in 0..@progress.size {
     if @is_ready(id) { @must_wait(id, tick) }
   }
 
+  proved require every id, task in @project.tasks {
+    if @is_ready(id) and task.is_booked() { @due_since.has(id) or task.is_early(tick - 1) }
+  }
+
   // Only a finish can make a task ready, and time alone can't.
   claim every id: TaskId { @is_ready(id) == (old self).is_ready(id) }
-  claim identical(self, Board { ..old self, now: tick })
+  claim identical(self, Board { ..old self, now: tick }) and @is_before_handout()
 
   proof running_tasks_stay(@project.tasks, @progress, @now, tick)
+  proof reservations_stay(self)
   @now = tick
 }
 
@@ -355,6 +476,8 @@ pub fn Board.advance_to(edit self, tick: Tick) {
 pub fn Board.slots(self) -> List<Slot> {
   proved require every state in @progress { state is :done(_) }
   claim is_sound(@project, @work, result) and is_prompt(@project, @work, result)
+  claim keeps_reservations(@project, result)
+  claim result.size == @progress.size and every id, slot in result { @progress[id] == :done(slot) }
 
   var slots = List<Slot>()
   slots.reserve(@progress.size)
@@ -378,13 +501,54 @@ pub fn Board.slots(self) -> List<Slot> {
     )
   }
 
+  proof due_since_is_exact(self, slots)
+  prove every crew in 0..@free.size {
+    every tick: Int {
+      people_due(@project.tasks, slots, crew, tick)
+        == set_aside(@project.tasks, @progress, @due_since, crew, tick)
+    }
+  } by {
+    sum_same(
+      range_list(0, slots.size),
+      id => if was_due(@project.tasks, slots, id, tick) {
+        @project.tasks[id].needs.get(crew) else 0
+      } else {
+        0
+      },
+      id => people_set_aside(
+        @project.tasks[id],
+        @progress[id].slot(),
+        @due_since.get(id),
+        crew,
+        tick,
+      ),
+    )
+  }
+
   slots
 }
 
 // Returns the same slots, but with each booked task's from when it fell due.
 pub fn Board.holds(self, slots: [Slot]) -> List<Slot> {
+  proved require slots.size == @progress.size
+    and every id, slot in slots { @progress[id] == :done(slot) }
+  claim are_holds(@project.tasks, slots, result)
+
+  proof due_since_is_exact(self, slots)
   var holds = copy slots
-  for id, since in @due_since { holds[id].start = since }
+  for id, since in @due_since {
+    invariant holds.size == slots.size and every other, hold in holds {
+      hold.finish == slots[other].finish
+        and hold.start
+          == if _rest.has(other) {
+            slots[other].start
+          } else {
+            @due_since.get(other) else slots[other].start
+          }
+    }
+
+    holds[id].start = since
+  }
 
   holds
 }
@@ -414,7 +578,8 @@ pub spec fn is_sound(project: Plan, work: [Size], slots: [Slot]) -> Bool {
     }
 }
 
-// Whether a task only ever waits for a working day, its booked date, a predecessor or people.
+// Whether a task only ever waits for a working day, its booked date, a predecessor or people. To
+// one that isn't booked, those whom the due tasks need aren't free.
 pub spec fn is_prompt(project: Plan, work: [Size], slots: [Slot]) -> Bool {
   slots.size == project.tasks.size and work.size == slots.size and every id, task in project.tasks {
     every tick in timeline.start_of(project.first_day)..slots[id].start {
@@ -424,7 +589,10 @@ pub spec fn is_prompt(project: Plan, work: [Size], slots: [Slot]) -> Bool {
         or (any earlier in task.after { earlier < slots.size and slots[earlier].finish > tick })
         or any crew, people in task.needs {
           crew < project.crews.size
-            and people_busy(project.tasks, slots, crew, tick) + people > project.crews[crew].people
+            and people_busy(project.tasks, slots, crew, tick)
+                + (if task.is_booked() { 0 } else { people_due(project.tasks, slots, crew, tick) })
+                + people
+              > project.crews[crew].people
         }
     }
   }
@@ -454,6 +622,16 @@ pub spec fn was_due(tasks: [Task], slots: [Slot], id: Int, tick: Int) -> Bool {
     and every earlier in tasks[id].after { earlier < slots.size and slots[earlier].finish <= tick }
 }
 
+// Whether each hold is the task's slot, together with just the time before it that the task was
+// due.
+pub spec fn are_holds(tasks: [Task], slots: [Slot], holds: [Slot]) -> Bool {
+  holds.size == slots.size and every id, hold in holds {
+    hold.start <= slots[id].start and hold.finish == slots[id].finish and every tick: Int {
+      (hold.start <= tick < slots[id].start) == was_due(tasks, slots, id, tick)
+    }
+  }
+}
+
 pub spec fn people_due(tasks: [Task], slots: [Slot], crew: CrewId, tick: Int) -> Int {
   range_list(0, tasks.size)
     .sum(id => if was_due(tasks, slots, id, tick) { tasks[id].needs.get(crew) else 0 } else { 0 })
@@ -481,8 +659,19 @@ fn add_people(edit free: [Int], task: Task, sign: Int) {
 
 fn add_reserved(edit reserved: [i128], task: Task, sign: Int) {
   require sign == 1 or sign == -1
+  claim every crew in 0..reserved.size {
+    reserved[crew] == (old reserved)[crew] + sign * (task.needs.get(crew) else 0)
+  }
 
-  for needed, people in task.needs { reserved[needed] += sign * people }
+  for needed, people in task.needs {
+    invariant every crew in 0..reserved.size {
+      reserved[crew]
+        == (old reserved)[crew]
+          + if _rest.has(crew) { 0 } else { sign * (task.needs.get(crew) else 0) }
+    }
+
+    reserved[needed] += sign * people
+  }
 }
 
 // Whether this is the task's state on the first morning.
@@ -565,6 +754,9 @@ pub proof fn idle_means_finished(state: Board) {
   claim every progress in state.progress { progress is :done(_) }
 
   prove every crew in 0..state.free.size { held(state.project.tasks, state.progress, crew) == 0 }
+  prove every id, _ in state.due_since { state.has_people_for(id) }
+
+  reserved_is_for_due_tasks(state)
   prove every id, progress in state.progress {
     progress is not :waiting or state.has_people_for(id)
   }

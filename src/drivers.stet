@@ -107,7 +107,11 @@ type Trace {
   claim is_traceable(@project, @played) and @chain.is_on.size == @played.slots.size
   claim is_searched(@project.tasks, @played.slots, @searched_from, @chain, 0, [])
   claim @for_unbooked.describes(@project, @played.holds, @chain)
-  claim if @for_booked is some(holders) { holders.describes(@project, @played.slots, @chain) }
+  claim if @for_booked is some(holders) {
+    holders.describes(@project, @played.slots, @chain)
+  } else {
+    @project.bookings.is_empty()
+  }
 
 // Adds the tasks that this one was waiting for.
 inline fn Trace.blame_awaited(edit self, id: TaskId) {

@@ -70,6 +70,11 @@ pub fn play_trial(project: Plan, seed: Int, number: Trials) -> Trial {
   // No task that isn't booked starts with people whom a due task needs.
   claim if succeeds { board.keeps_reservations(project, result.played.slots) }
 
+  // Blame goes by the holds, in which a task has its people from when it fell due.
+  claim if succeeds {
+    board.are_holds(project.tasks, result.played.slots, result.played.holds)
+  }
+
   // If every task is finished, so is the plan, on the latest of their dates.
   claim if succeeds and project.is_finished() { project.is_latest_finish(result.last_day) }
 
@@ -95,6 +100,7 @@ pub fn play_trial(project: Plan, seed: Int, number: Trials) -> Trial {
   drawn = luck.draw(project, seed, number)
   played = schedule.play(project, drawn.work)
   proof board.milestones_follow_work(project, drawn.work, played.slots, played.finish())
+  proof board.holds_begin_when_due(project.tasks, played.slots, played.holds)
   driving = drivers.find(project, played)
   last_day = project.last_day(played.finish())
   Trial { drawn, played, driving, last_day }

@@ -23,12 +23,20 @@ pub fn play(project: Plan, work: [Size]) -> Schedule {
     is_sound(project, work, result.slots) and is_prompt(project, work, result.slots)
   }
 
+  claim if succeeds {
+    board.keeps_reservations(project, result.slots)
+      and board.are_holds(project.tasks, result.slots, result.holds)
+  }
+
   claim if succeeds { result.waited_for.size == work.size }
 
   var walk = Walk.new(project, work), next_up = Heap<TaskId>()
   loop {
     // This is why, once no queued task can start and none is running, all are done.
     invariant walk.has_every_ready_task()
+
+    // And this is why tasks fall due before any others can take their people.
+    invariant walk.state.is_before_handout()
 
     walk.finish_due_tasks()
     walk.queue_unblocked_tasks()
@@ -62,7 +70,7 @@ type Walk {
   claim every id, count in @checked { @state.are_first_done(id, count) }
   claim every id in @unblocked { can_follow(@state, id) and @state.is_first_chance(id) }
   claim every id in 0..@state.work.size {
-    if @ready.has(id) { is_due(@state, id) }
+    if @ready.has(id) { may_start(@state, id) }
   }
 
   claim identical(@booked.project, @state.project)
@@ -89,6 +97,7 @@ fn Walk.new(project: Plan, work: [Size]) -> Walk {
     identical(result.state.project, project)
       and result.state.work == work
       and result.has_every_ready_task()
+      and result.state.is_before_handout()
   }
 
   state = Board.new(project, work)
@@ -130,9 +139,13 @@ spec fn can_follow(state: Board, id: TaskId) -> Bool {
   id < state.progress.size and are_done_by(state.progress, state.project.tasks[id].after, state.now)
 }
 
-// Whether the task has work to do, and needs only its people and a working day.
-spec fn is_due(state: Board, id: TaskId) -> Bool {
-  can_follow(state, id) and state.work[id] > 0 and not state.project.tasks[id].is_early(state.now)
+// Whether the task has work to do, and needs only its people and a working day. If it's booked,
+// they've been reserved.
+spec fn may_start(state: Board, id: TaskId) -> Bool {
+  can_follow(state, id)
+    and state.work[id] > 0
+    and not state.project.tasks[id].is_early(state.now)
+    and (state.due_since.has(id) or not state.project.tasks[id].is_booked())
 }
 
 spec fn Walk.has_queued(self, id: TaskId) -> Bool {
@@ -157,11 +170,11 @@ fn Walk.next_finish(self) -> Tick? {
 }
 
 fn Walk.finish_due_tasks(edit self) {
-  proved require @has_every_ready_task()
-  claim @has_every_ready_task()
+  proved require @has_every_ready_task() and @state.is_before_handout()
+  claim @has_every_ready_task() and @state.is_before_handout()
 
   while @next_finish() == @state.now {
-    invariant @has_every_ready_task()
+    invariant @has_every_ready_task() and @state.is_before_handout()
 
     due = @running.pop(is_sooner) else panic("a task is due")
     @state.finish(due.id)
@@ -197,11 +210,11 @@ fn Walk.unblock_successors(edit self, finished: TaskId) {
 // Milestones are passed before any people are handed out, so that a task doesn't lose its turn by
 // coming after one.
 fn Walk.queue_unblocked_tasks(edit self) {
-  proved require @has_every_ready_task()
-  claim @has_every_ready_task() and @unblocked.is_empty()
+  proved require @has_every_ready_task() and @state.is_before_handout()
+  claim @has_every_ready_task() and @unblocked.is_empty() and @state.is_before_handout()
 
   while @unblocked.pop() is some(id) {
-    invariant @has_every_ready_task()
+    invariant @has_every_ready_task() and @state.is_before_handout()
 
     if @state.work[id] == 0 {
       @state.pass_milestone(id)
@@ -220,7 +233,7 @@ fn Walk.queue_unblocked_tasks(edit self) {
 }
 
 fn Walk.queue(edit self, id: TaskId) {
-  proved require is_due(@state, id)
+  proved require may_start(@state, id)
 
   @ready.add(id)
   @waits.ready_at[id] = @state.now
@@ -229,11 +242,11 @@ fn Walk.queue(edit self, id: TaskId) {
 // The tasks that are booked for this morning go first, even ahead of those that have missed their
 // dates. One that lacks people has to queue for them.
 fn Walk.keep_bookings(edit self) {
-  proved require @has_every_ready_task() and @unblocked.is_empty()
+  proved require @has_every_ready_task() and @unblocked.is_empty() and @state.is_before_handout()
   claim if succeeds { @has_every_ready_task() and @unblocked.is_empty() }
 
   while @booked.take_due(@state.now) is some(id) {
-    invariant @has_every_ready_task() and @unblocked.is_empty()
+    invariant @has_every_ready_task() and @unblocked.is_empty() and @state.is_before_handout()
 
     @state.reserve(id)
     if @state.can_start(id) { @start(id) } else { @queue(id) }
@@ -241,7 +254,7 @@ fn Walk.keep_bookings(edit self) {
 }
 
 inline fn Walk.start(edit self, id: TaskId) {
-  proved require is_due(@state, id) and @state.is_open_to(id)
+  proved require may_start(@state, id) and @state.is_open_to(id)
 
   finish = @state.start(id)
   @running.push(Due { finish, id }, is_sooner)

@@ -1,0 +1,113 @@
+// Why the board's count of reserved people is that of the tasks that are due, at every moment.
+part of board
+
+// Changing one task's progress changes the total by that task's share.
+proof fn changing_one_reservation(
+  tasks: [Task],
+  progress: [Progress],
+  due_since: DueSince,
+  id: TaskId,
+  next: Progress,
+) {
+  require id < tasks.size and tasks.size == progress.size
+
+  spec changed = progress.with_item_at(id, next)
+  claim every crew: CrewId {
+    every tick: Int {
+      set_aside(tasks, changed, due_since, crew, tick)
+          - people_set_aside(tasks[id], next.slot(), due_since.get(id), crew, tick)
+        == set_aside(tasks, progress, due_since, crew, tick)
+          - people_set_aside(tasks[id], progress[id].slot(), due_since.get(id), crew, tick)
+    }
+  } by {
+    sum_differs_at(
+      range_list(0, tasks.size),
+      id,
+      at => people_set_aside(tasks[at], changed[at].slot(), due_since.get(at), crew, tick),
+      at => people_set_aside(tasks[at], progress[at].slot(), due_since.get(at), crew, tick),
+    )
+  }
+}
+
+// A task that falls due adds its people from then on, and changes nothing before.
+proof fn falling_due(
+  tasks: [Task],
+  progress: [Progress],
+  before: DueSince,
+  after: DueSince,
+  id: TaskId,
+  now: Tick,
+) {
+  require id < tasks.size and tasks.size == progress.size and progress[id] is :waiting
+  require not before.has(id) and after.get(id) == now
+  require every other: TaskId { other == id or after.get(other) == before.get(other) }
+  claim every crew: CrewId {
+    every tick: Int {
+      set_aside(tasks, progress, after, crew, tick)
+        == set_aside(tasks, progress, before, crew, tick)
+          + if tick >= now { tasks[id].needs.get(crew) else 0 } else { 0 }
+    }
+  } by {
+    sum_differs_at(
+      range_list(0, tasks.size),
+      id,
+      at => people_set_aside(tasks[at], progress[at].slot(), after.get(at), crew, tick),
+      at => people_set_aside(tasks[at], progress[at].slot(), before.get(at), crew, tick),
+    )
+  }
+}
+
+// Time alone changes no reservation.
+proof fn reservations_stay(state: Board) {
+  claim every crew in 0..state.free.size {
+    every tick: Int {
+      if tick >= state.now {
+        set_aside(state.project.tasks, state.progress, state.due_since, crew, tick)
+          == state.reserved[crew]
+      }
+    }
+  } by {
+    sum_same(
+      range_list(0, state.progress.size),
+      id => people_set_aside(
+        state.project.tasks[id],
+        state.progress[id].slot(),
+        state.due_since.get(id),
+        crew,
+        tick,
+      ),
+      id => people_set_aside(
+        state.project.tasks[id],
+        state.progress[id].slot(),
+        state.due_since.get(id),
+        crew,
+        state.now,
+      ),
+    )
+  }
+}
+
+// Nobody is reserved unless some task that has fallen due is still waiting.
+proof fn reserved_is_for_due_tasks(state: Board) {
+  claim if (every id, _ in state.due_since { state.progress[id] is not :waiting }) {
+    every people in state.reserved { people == 0 }
+  }
+}
+
+// A hold is just the task's slot, or else the task was due when it began.
+pub proof fn holds_begin_when_due(tasks: [Task], slots: [Slot], holds: [Slot]) {
+  require slots.size == tasks.size and are_holds(tasks, slots, holds)
+  claim every id, hold in holds { hold == slots[id] or was_due(tasks, slots, id, hold.start) }
+}
+
+// Once all are done, the times that the board noted agree with what it means to be due.
+proof fn due_since_is_exact(state: Board, slots: [Slot]) {
+  require slots.size == state.progress.size
+  require every id, slot in slots { state.progress[id] == :done(slot) }
+  claim every id, slot in slots {
+    every tick: Int {
+      was_due(state.project.tasks, slots, id, tick)
+        == (state.due_since.get(id) is some(since) and since <= tick < slot.start)
+    }
+  }
+}
