@@ -147,7 +147,8 @@ Two sorts of plan are slower, and `--trials` can make up for it:
   need their own mix of ten crews take about two minutes.
 - Those where thousands of milestones are passed at the same moment, and what follows them needs
   thousands of people, or of crews, that come free just then. With 4,000 milestones in a row before
-  one task for 2,000 people, each trial can take a second.
+  one task for 2,000 people, each trial can take a second. It's the same where thousands of people are
+  reserved just then, and thousands of tasks each follow several such milestones.
 
 ## Booking a date
 
@@ -384,5 +385,5 @@ The rest is only tested:
 - That the order of a task's `needs` doesn't change which tasks held up the end.
 - The "Waited for" column of `--show-trial`, against a model that sees just the schedule.
 - The date on likely estimates alone.
-- That the time taken grows in step with the plan, for nineteen shapes of plan.
+- That the time taken grows in step with the plan, for twenty-one shapes of plan.
 - That a trial does reach its end, unless it runs past the year 9999.

@@ -88,6 +88,18 @@ fn has_lent(
     proof predecessors.follows_by_one_step(tasks, slots, id, direct)
     found.add(tasks, slots, handover, direct)
     lenders = behind.get(direct) else continue
+
+    // Where many people are reserved, many tasks can each want thousands, so this saves listing
+    // them.
+    if lenders.people >= wanted {
+      prove every lender in lenders.tasks { follows(tasks, slots, id, lender) } by {
+        predecessors.follows_by_one_step(tasks, slots, id, lender)
+      }
+
+      prove lenders.people <= lent(tasks, slots, id, handover.crew, handover.moment)
+      return true
+    }
+
     spec before = found
     for lender in lenders.tasks {
       invariant found.are_behind(tasks, slots, handover, id)

@@ -94,6 +94,8 @@ check 'each booked for its own date' "$own_date"
 check 'all booked for one morning, and queued for one crew' 'print "needs 2 c0\nbooked 2027-03-01"'
 check 'in a row, and all but the first late for their bookings' "$in_a_row"'
   print "booked 2027-03-01"'
+check 'half due, with the rest queued for their people' '
+  print (i % 2 ? "needs 3 c0\nbooked 2027-03-01" : "needs 1 c0")'
 
 make_plan=tied_plan
 first_day='task("p" i, 1, "", "1 A")'
@@ -112,5 +114,9 @@ check 'many small crews on both sides of a milestone' '
   task("p" i, 1, "", "1 c" i)
   task("side" i, 1, "", "1 c" i)
   task("x" i, 1, "Gate", "1 c" i)'
+check 'half a large crew reserved, just before a milestone' '
+  task("p" i, 2, "", "1 A")
+  if (i % 2) task("x" i, 2, "Gate", "1 A")
+  else { task("x" i, 1, "", "1 A"); print "booked 2027-02-02" }'
 
 exit "$exit_code"

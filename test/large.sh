@@ -54,3 +54,16 @@ awk 'BEGIN {
 "$PROGRAM" booked.plan --trials 100 > out
 grep -qF '95%  Sun 2193-08-25' out
 test "$(grep '100.0%  #' out | cut -d ' ' -f 1)" = t49999
+
+# Of 50,000 one-day tasks for two people, half need one of them, and half need both and are booked for
+# the second day. Those take 5,000 weeks from then. The others are done two at a time, in 2,500.
+awk 'BEGIN {
+  print "start 2027-02-01\ncrew Pair\npeople 2"
+  for (i = 0; i < 50000; i++) {
+    print "task t" i "\ndays 1\n" (i % 2 ? "needs 2 Pair\nbooked 2027-02-02" : "needs 1 Pair")
+  }
+}' > reserved.plan
+"$PROGRAM" reserved.plan --trials 100 > out
+grep -qF '95%  Fri 2170-10-26' out
+test "$(grep -c 'Tue 2027-02-02     0.0%$' out)" = 24999
+grep -qE '^t1 +Tue 2027-02-02   100.0%$' out
