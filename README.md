@@ -55,6 +55,13 @@ blame on to just the predecessors that finished at the very moment that it was p
 This will sometimes blame a task that could safely slip. It can also miss one that couldn't, where
 tasks that start together compete for people who were free just before.
 
+**Where calendars differ, a task can show 0.0% though any slip in it moves the end.** Time to spare is
+counted on the calendar of the task that waits, even if the earlier task can't use it. Say that Build
+takes five weekdays from a Monday, and that Lift comes after it, works `mon to sun` and is booked for
+the next Monday. The weekend counts as time to spare, so Build shows 0.0%, but any slip takes it into
+that Monday and delays Lift. No booking is needed for this: a task that finishes on Friday also shows
+0.0% beside one that ends the plan on Sunday.
+
 | Option | What it does |
 |-|-|
 | `-n`, `--trials N` | Plays N trials, in place of 10,000. |

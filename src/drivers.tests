@@ -319,3 +319,14 @@ test "with no crews or days off, a task drives the end just if more work on it w
     expect found.has(id) == (sketch.half_days > 0 and schedule.play(project, work).finish() > end)
   }
 }
+
+// README.md gives this as a limit of the rule.
+test "where calendars differ, a task whose slip would move the end can go unblamed" {
+  project = plan_of([task(5), each(every_day(booked(task(1, [0]), 7)), every_day(task(7)))])
+  expect drivers_of(project) == [1]
+
+  var work = project.likely_work()
+  end = schedule.play(project, work).finish()
+  work[0] += 1
+  expect schedule.play(project, work).finish() > end
+}
