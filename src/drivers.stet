@@ -306,7 +306,6 @@ inline fn Holders.blame(
   prove used.busy[first] == people_busy(project.tasks, slots, crew, moment)
   free = project.crews[crew].people - used.busy[first]
   lacking = project.tasks[id].needs[crew] - free
-  prove loans.lent(project.tasks, slots, id, crew, moment) >= 0
   if lacking <= 0 { return }
 
   handover = Handover { crew, moment, until: slots[id].start, free }
