@@ -106,9 +106,9 @@ Indents are optional, names can be in any case, and a line that begins with `#` 
 
 A plan needs a `start` and at least one task. The details in bold are required. Lists have commas.
 
-Lines end with LF or CR LF. Pasted text can have other line breaks, which would hide what follows them.
-So a plan is refused if a line, even a comment, has text on both sides of a carriage return, vertical
-tab, form feed, U+0085, U+2028 or U+2029.
+Lines end with LF or CR LF. Pasted text can have other line breaks, which would hide what follows
+them. So a plan is refused if a line, even a comment, has text on both sides of a carriage return,
+vertical tab, form feed, U+0085, U+2028 or U+2029.
 
 | Under | Detail | Meaning |
 |-|-|-|
@@ -224,7 +224,8 @@ later, until it starts, even over its days off.
 - Booked tasks ignore reservations, so a smaller one may pass one that doesn't fit yet. Those whose
   morning it is go ahead of those that are late. Otherwise they go by priority, and then by the file's
   order, whatever their dates.
-- Its duration is drawn as usual, and risks add to it. For the same seed, a booking changes no draw.
+- A booked task's duration is drawn as usual, and risks add to it. For the same seed, a booking
+  changes no draw.
 - When a task that isn't booked blames others, and in its "Waited for", a due task counts as already
   having its people. A booked task ignores reservations there too.
 - Otherwise the rule of blame is the same, so work that's done with some of the booked task's working

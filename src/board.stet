@@ -2,7 +2,6 @@
 // schedule must keep are claims of this type, so they hold whichever tasks the scheduler picks.
 part proofs/board
 
-import hint
 import ./plan { CrewId, Plan, Task, TaskId, is_loop }
 import ./timeline { Day, Tick, ticks_per_day }
 
@@ -342,7 +341,6 @@ pub inline fn Board.short_crew(self, id: TaskId) -> CrewId? {
       if people > @free[crew] { return crew }
     }
   } else {
-    hint.cold_path()
     for crew, people in task.needs {
       if people + @reserved[crew] > @free[crew] { return crew }
     }
