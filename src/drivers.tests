@@ -1,18 +1,13 @@
 import random
-import ./calendar { Calendar }
 import ./luck
 import ./plan { Crew, Task }
 import ./samples {
-  Sketch, booked, crowd, monday, plan_of, queues, sketched, task, ties, with_bookings,
+  Sketch, booked, crowd, every_day, monday, plan_of, queues, sketched, task, ties, with_bookings,
   with_progress,
 }
 
 fn drivers_of(project: Plan) -> List<TaskId> {
   find(project, schedule.play(project, project.likely_work()))
-}
-
-fn every_day(original: Task) -> Task {
-  Task { ..original, calendar: Frozen.of(Calendar { weekdays: [true; 7] }) }
 }
 
 test "the longer branch holds up the end, even across a weekend" {

@@ -1,5 +1,6 @@
 // These tests run the real main on a simulated machine.
 import server/scenarios { CommandResult, run_command, write_file }
+import ./samples { clinic, clinic_update }
 
 const shed = """
   project Shed
@@ -255,8 +256,6 @@ test "people who were on a task's own predecessors count as free" with scenarios
   with_tool(() => { expect blame_in(plan) == "P 100.0%, X 100.0%, Side 0.0%" })
 }
 
-const clinic: [u8] = embed "../examples/clinic.plan"
-const clinic_update: [u8] = embed "../examples/clinic-update.plan"
 const readme: [u8] = embed "../README.md"
 
 fn indented_report(plan: [u8]) -> Text {

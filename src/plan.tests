@@ -1,6 +1,6 @@
 import bitset { BitSet }
 import random
-import ./samples { booked, plan_of, task }
+import ./samples { booked, every_day, plan_of, task }
 
 test "a loop is shown without the tasks that only lead to it" {
   tasks = [task(1, [1]), task(1, [2]), task(1, [3]), task(1, [1])]
@@ -25,7 +25,7 @@ test "tasks are of one kind if they need the same people on the same days, and a
     task(1, people: 2),
     task(5, [1], people: 1, priority: 1),
     Task { ..task(1, people: 1), calendar: holiday },
-    Task { ..task(1, people: 1), calendar: Frozen.of(Calendar { weekdays: [true; 7] }) },
+    every_day(task(1, people: 1)),
     Task { ..task(2, people: 1), calendar: holiday },
     booked(task(1, people: 1), 1),
     booked(task(1, people: 1), 2),

@@ -2,6 +2,7 @@ import random { Rng }
 import time { Date }
 import ./forecast
 import ./plan { Estimate, Hundredths }
+import ./samples { clinic, clinic_update }
 import ./timeline
 
 const opening = "start 2027-02-01\n"
@@ -444,9 +445,6 @@ test "a plan that's written out at random is read as it was meant" (
     }
   }
 }
-
-const clinic: [u8] = embed "../examples/clinic.plan"
-const clinic_update: [u8] = embed "../examples/clinic-update.plan"
 
 test "a damaged plan is either refused or played to its end" (position: u16, new_byte: u8?) {
   var damaged = copy if each(false, true) { clinic_update } else { clinic }

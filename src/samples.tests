@@ -1,8 +1,11 @@
 // Plans for the tests to share.
 import bitset { BitSet }
 import random
-import ./calendar
+import ./calendar { Calendar }
 import ./plan { Crew, Estimate, People, Plan, Risk, Task, TaskId }
+
+pub const clinic: [u8] = embed "../examples/clinic.plan"
+pub const clinic_update: [u8] = embed "../examples/clinic-update.plan"
 
 // A Monday, so that the first week's work runs from tick 200 to tick 700.
 pub const monday = 2
@@ -24,6 +27,11 @@ pub fn task(days: Int, after: [TaskId] = [], people: Int = 0, priority: Int? = n
   if people > 0 { made.needs[0] = people }
   made
 }
+
+fn seven_days() -> Calendar { Calendar { weekdays: [true; 7] } }
+
+// The same task, but working at weekends too.
+pub fn every_day(original: Task) -> Task { Task { ..original, calendar: Frozen.of(seven_days()) } }
 
 pub fn booked(original: Task, days_after_monday: Int) -> Task {
   Task { ..original, booked: monday + days_after_monday }
@@ -49,9 +57,9 @@ pub data Sketch {
 pub fn sketched(sketches: [Sketch], risks: [Risk] = []) -> Plan {
   weeks = [
     calendar.monday_to_friday(),
-    calendar.Calendar { weekdays: [true; 7] },
-    calendar.Calendar { weekdays: [true; 7], days_off: BitSet.of([2, 5, 6, 11]) },
-    calendar.Calendar { weekdays: [false, true, false, false, false, true, true] },
+    seven_days(),
+    Calendar { ..seven_days(), days_off: BitSet.of([2, 5, 6, 11]) },
+    Calendar { weekdays: [false, true, false, false, false, true, true] },
   ]
 
   var tasks = List<Task>()

@@ -1,7 +1,7 @@
 import ./calendar { Calendar }
 import ./plan { Crew, Task }
 import ./samples {
-  Sketch, booked, crowd, monday, exactly, plan_of, queues, sketched, task, with_bookings,
+  Sketch, booked, crowd, every_day, exactly, monday, plan_of, queues, sketched, task, with_bookings,
   with_progress,
 }
 
@@ -96,8 +96,7 @@ test "a task that has missed its date doesn't go ahead of one that can still kee
 }
 
 test "a due task's people are reserved over its days off, but only in the crews that it needs" {
-  every_day = Frozen.of(Calendar { weekdays: [true; 7] })
-  weekend = Task { ..task(1, [0]), calendar: every_day }
+  weekend = every_day(task(1, [0]))
   tasks = [
     task(5),
     booked(task(1, [0], people: 1), 1),
