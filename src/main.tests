@@ -1,6 +1,6 @@
 // These tests run the real main on a simulated machine.
 import server/scenarios { CommandResult, run_command, write_file }
-import ./samples { clinic, clinic_update }
+import ./samples { clinic }
 
 const shed = """
   project Shed
@@ -17,7 +17,7 @@ const shed = """
     after Roof
   """
 
-fn with_tool(scene: fn()) {
+pub fn with_tool(scene: fn()) {
   scenarios.run(main, autostart: false, files: [("shed.plan", shed)], scene)
 }
 
@@ -169,122 +169,6 @@ test "one trial's schedule shows who waited for whom" with scenarios {
   })
 }
 
-// Returns each task of the report's last table, with how often it held up the end.
-fn blame_in(plan: Str) -> Text {
-  lines = run_command("- -n 10", input: "start 2027-02-01\n{plan}").stdout.lines()
-  heading = lines.find_where(line => line.starts_with("Task ")) else panic("a table of tasks")
-  lines[heading + 1..].map(line => line.words().list()[..2].join(" ")).join(", ")
-}
-
-test "a task that frees people just as a predecessor finishes is blamed too" with scenarios {
-  plan = """
-    crew A
-      people 1
-    task H
-      days 3
-      needs 1 A
-    task P
-      days 3
-    task X
-      days 2
-      after P
-      needs 1 A
-    """
-
-  with_tool(() => { expect blame_in(plan) == "H 100.0%, P 100.0%, X 100.0%" })
-}
-
-test "two crews that come free together are both blamed" with scenarios {
-  plan = """
-    crew A
-      people 1
-    crew B
-      people 1
-    task H
-      days 3
-      needs 1 A
-    task G
-      days 3
-      needs 1 B
-    task X
-      days 2
-      needs {each("1 A, 1 B", "1 B, 1 A")}
-    """
-
-  with_tool(() => { expect blame_in(plan) == "H 100.0%, G 100.0%, X 100.0%" })
-}
-
-test "Friday and Sunday tie for a weekday task, even through a milestone" with scenarios {
-  plan = """
-    calendar Every day
-      works mon to sun
-    task F
-      days 5
-    task S
-      days 7
-      follows Every day
-    task M
-      days 0
-      after F, S
-    task X
-      days 2
-      after M
-    """
-
-  with_tool(() => { expect blame_in(plan) == "F 100.0%, S 100.0%, X 100.0%" })
-}
-
-test "people who were on a task's own predecessors count as free" with scenarios {
-  plan = """
-    crew A
-      people 2
-    task Side
-      days 3
-      needs 1 A
-    task P
-      days 3
-      needs 1 A
-    task M
-      days 0
-      after P
-    task X
-      days 10
-      after M
-      needs 1 A
-    """
-
-  with_tool(() => { expect blame_in(plan) == "P 100.0%, X 100.0%, Side 0.0%" })
-}
-
-const readme: [u8] = embed "../README.md"
-
-fn indented_report(plan: [u8]) -> Text {
-  printed = run_command("- --by 2027-04-30", input: plan).stdout
-  printed.lines().map(line => if line.is_empty() { Text("") } else { "    {line}" }).join("\n")
-}
-
-// A change to the order of the draws would change every report that users have kept.
-test "the sample plan still gives the report that README.md shows" with scenarios {
-  with_tool(() => {
-    expect readme.contains("clinic.plan --by 2027-04-30\n{indented_report(clinic)}\n\nThe date")
-  })
-}
-
-test "so does its weekly update" with scenarios {
-  with_tool(() => {
-    report = indented_report(clinic_update)
-    expect readme.contains("clinic-update.plan --by 2027-04-30\n{report}\n\nEach week")
-  })
-}
-
-test "so does the plan with its scanner booked" with scenarios {
-  heading = "task Install scanner\n"
-  plan = clinic.utf8_lossy().replace(heading, "{heading}booked 2027-04-19\n")
-  with_tool(() => {
-    expect readme.contains("booked.plan --by 2027-04-30\n{indented_report(plan)}\n\nA booked")
-  })
-}
-
 test "a status date gives the report of a plan that starts then, under its own start"
     with scenarios {
   options = each("-n 100 --by 2027-05-31", "--show-trial 2")
@@ -299,7 +183,7 @@ test "a status date gives the report of a plan that starts then, under its own s
   })
 }
 
-fn row_of(name: Str, printed: Str) -> Text {
+pub fn row_of(name: Str, printed: Str) -> Text {
   printed.lines().first_where(line => line.starts_with("{name} ")) else panic("no row for {name}")
 }
 
