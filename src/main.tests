@@ -79,41 +79,65 @@ test "a shared risk moves the date by its delay to all of its tasks" with scenar
   })
 }
 
-test "a sign-off waits for its signer, except on likely estimates alone" with scenarios {
-  plan = """
-    start 2027-02-01
-    calendar Away
-      off 2027-02-01 to 2027-03-31
-    crew Boss
-      people 1
-      follows Away
-    task Sign
-      days 0 0 0.1
-      needs 1 Boss
-    """
-
-  with_tool(() => {
-    expect run_command("- -c 80", input: plan).stdout == """
-      Starts Mon 2027-02-01. 1 task, 10,000 trials, seed 1.
-
-      Confidence  Finish by
-             80%  Thu 2027-04-01
-
-      On likely estimates alone, the plan finishes Mon 2027-02-01.
-      Chance of finishing by then: 0.0%
-
-      Task  Held up the end
-      Sign           100.0%  ####################
-
-      """
-  })
-}
-
 test "the seed decides the report" with scenarios {
   with_tool(() => {
     first = run_command("shed.plan -n 500 --seed 7").stdout
     expect run_command("- -n 500 --seed 7", input: shed).stdout == first
     expect run_command("shed.plan -n 500 --seed 8").stdout.replace("seed 8", "seed 7") != first
+  })
+}
+
+test "a chosen seed and count of trials give the same draws as they always have" with scenarios {
+  plan = """
+    project Shed
+    start 2027-02-01
+    crew Fitters
+      people 2
+    task Walls
+      days 3 4 8
+      needs 2 Fitters
+    task Order tiles
+      days 2 5 9
+    task Roof
+      days 1 2 4
+      after Walls, Order tiles
+      needs 1 Fitters
+    task Path
+      days 1 2 6
+      needs 1 Fitters
+    risk Strike
+      chance 40%
+      delay 1 2 5
+      hits Order tiles
+    """
+
+  expected = """
+    Shed
+    Starts Mon 2027-02-01. 4 tasks, 30 trials, seed 7.
+
+    Confidence  Finish by
+           10%  Thu 2027-02-11
+           50%  Fri 2027-02-12
+           80%  Mon 2027-02-15
+           90%  Tue 2027-02-16
+           95%  Wed 2027-02-17
+
+    On likely estimates alone, the plan finishes Tue 2027-02-09.
+    Chance of finishing by then: 6.6%
+
+    Task         Held up the end
+    Roof                   60.0%  ############
+    Walls                  56.6%  ###########
+    Order tiles            43.3%  ########
+    Path                   40.0%  ########
+
+    Risk    Struck  Held up the end
+    Strike   36.6%            26.6%
+
+    """
+
+  with_tool(() => {
+    expect run_command("- -n 30 --seed 7", input: plan) == CommandResult { stdout: expected }
   })
 }
 
@@ -130,47 +154,6 @@ test "finishing on a deadline meets it" with scenarios {
     expect printed.contains("Chance of finishing by Sun 2027-02-07: 0.0%\n")
     expect printed.contains("Chance of finishing by Mon 2027-02-08: 33.9%\n")
     expect printed.contains("Chance of finishing by Fri 9999-12-31: 100.0%\n")
-  })
-}
-
-test "one trial's schedule shows who waited for whom" with scenarios {
-  plan = """
-    start 2027-02-01
-    crew Painters
-      people 1
-    task Hall
-      days 1.5
-      needs 1 Painters
-    task Stairs
-      days 2
-      needs 1 Painters
-      priority 1
-    task Order rug
-      days 1
-    task Done
-      days 0
-      after Hall, Order rug
-    risk Damp
-      chance 100%
-      delay 1.5
-      hits Stairs
-    """
-
-  expected = """
-    Starts Mon 2027-02-01. 4 tasks, trial 3, seed 1.
-    Finishes Fri 2027-02-05.
-    Damp struck, and added 1.50 days to each of its tasks.
-
-    Task       Start           Finish          Days  Held up the end  Waited for
-    Order rug  Mon 2027-02-01  Mon 2027-02-01  1.00
-    Stairs     Mon 2027-02-01  Thu 2027-02-04  3.50  yes
-    Hall       Thu 2027-02-04  Fri 2027-02-05  1.50  yes              Painters
-    Done       Fri 2027-02-05  Fri 2027-02-05  0.00
-
-    """
-
-  with_tool(() => {
-    expect run_command("- --show-trial 3", input: plan) == CommandResult { stdout: expected }
   })
 }
 

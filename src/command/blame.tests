@@ -1,5 +1,5 @@
 // Which tasks the command says held up the end.
-import server/scenarios { run_command }
+import server/scenarios { CommandResult, run_command }
 import ../main { with_tool }
 
 // Returns each task of the report's last table, with how often it held up the end.
@@ -87,4 +87,42 @@ test "people who were on a task's own predecessors count as free" with scenarios
     """
 
   with_tool(() => { expect blame_in(plan) == "P 100.0%, X 100.0%, Side 0.0%" })
+}
+
+// README.md gives this as a limit of the rule.
+test "a weekend counts as time to spare, even for a task that can't work it" with scenarios {
+  plan = """
+    start 2027-02-01
+    calendar Every day
+      works mon, tue, wed, thu, fri, sat, sun
+    task Build
+      days 5
+    task Lift
+      days 1
+      after Build
+      follows Every day
+      booked 2027-02-08
+    """
+
+  expected = """
+    Starts Mon 2027-02-01. 2 tasks, 10,000 trials, seed 1.
+
+    Confidence  Finish by
+           80%  Mon 2027-02-08
+
+    On likely estimates alone, the plan finishes Mon 2027-02-08.
+    Chance of finishing by then: 100.0%
+
+    Booked task  Date            On time
+    Lift         Mon 2027-02-08   100.0%
+
+    Task   Held up the end
+    Lift            100.0%  ####################
+    Build             0.0%
+
+    """
+
+  with_tool(() => {
+    expect run_command("- -c 80", input: plan) == CommandResult { stdout: expected }
+  })
 }

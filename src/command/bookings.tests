@@ -202,6 +202,42 @@ test "a booking that can't be kept is played as soon after its date as it can be
   })
 }
 
+test "a task that's booked for this morning goes ahead of a late one of higher priority"
+    with scenarios {
+  plan = """
+    start 2027-02-01
+    crew Fitters
+      people 1
+    task Base
+      days 2
+    task Hoist
+      days 1
+      after Base
+      needs 1 Fitters
+      priority 1
+      booked 2027-02-02
+    task Meter
+      days 1
+      needs 1 Fitters
+      booked 2027-02-03
+    """
+
+  expected = """
+    Starts Mon 2027-02-01. 3 tasks, trial 1, seed 1.
+    Finishes Thu 2027-02-04.
+
+    Task   Start           Finish          Days  Held up the end  Waited for
+    Base   Mon 2027-02-01  Tue 2027-02-02  2.00
+    Meter  Wed 2027-02-03  Wed 2027-02-03  1.00  yes
+    Hoist  Thu 2027-02-04  Thu 2027-02-04  1.00  yes              Fitters
+
+    """
+
+  with_tool(() => {
+    expect run_command("- --show-trial 1", input: plan) == CommandResult { stdout: expected }
+  })
+}
+
 test "a booking has no effect once its task is finished or under way" with scenarios {
   plan = """
     start 2027-02-01

@@ -133,3 +133,21 @@ test "a booking that has lapsed is refused, with a line, the name and what to do
     )
   })
 }
+
+test "a booking before the start is reported ahead of a loop, unless there's a status date"
+    with scenarios {
+  tasks = "task Walls\ndays 5\nafter Roof\ntask Roof\ndays 2\nafter Walls\n"
+    + "task Survey\ndays 1\nbooked 2027-01-29\n"
+  with_tool(() => {
+    expect_refused(
+      "start 2027-02-01\n{tasks}",
+      10,
+      "'Survey' is booked for a date before the start",
+    )
+    expect_refused(
+      "start 2027-02-01\nstatus 2027-02-08\n{tasks}",
+      3,
+      "circular dependency: 'Walls' is after 'Roof', which is after 'Walls'",
+    )
+  })
+}

@@ -91,6 +91,44 @@ test "people are reserved for a due task while it waits for another crew" with s
   })
 }
 
+test "people stay reserved for a due task over its days off" with scenarios {
+  plan = """
+    start 2027-02-01
+    calendar Every day
+      works mon, tue, wed, thu, fri, sat, sun
+    crew Fitters
+      people 1
+      follows Every day
+    task Base
+      days 5
+    task Lift
+      days 1
+      after Base
+      needs 1 Fitters
+      follows Standard
+      booked 2027-02-03
+    task Paint
+      days 1
+      after Base
+      needs 1 Fitters
+    """
+
+  expected = """
+    Starts Mon 2027-02-01. 3 tasks, trial 1, seed 1.
+    Finishes Tue 2027-02-09.
+
+    Task   Start           Finish          Days  Held up the end  Waited for
+    Base   Mon 2027-02-01  Fri 2027-02-05  5.00  yes
+    Lift   Mon 2027-02-08  Mon 2027-02-08  1.00  yes
+    Paint  Tue 2027-02-09  Tue 2027-02-09  1.00  yes              Fitters
+
+    """
+
+  with_tool(() => {
+    expect run_command("- --show-trial 1", input: plan) == CommandResult { stdout: expected }
+  })
+}
+
 test "nobody is reserved before a task is due, and booked tasks ignore reservations"
     with scenarios {
   plan = """
