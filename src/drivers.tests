@@ -2,8 +2,8 @@ import random
 import ./luck
 import ./plan { Crew, Task }
 import ./samples {
-  Sketch, booked, crowd, every_day, monday, plan_of, queues, sketched, task, ties, with_bookings,
-  with_progress,
+  Extra, Shape, Sketch, booked, crowd, every_day, for_each_plan, monday, plan_of, sketched, task,
+  ties,
 }
 
 fn drivers_of(project: Plan) -> List<TaskId> {
@@ -203,48 +203,11 @@ test "with crews and calendars, just the tasks that a model blames held up the e
   expect_model_blame(project, luck.draw(project, seed, 1).work)
 }
 
-test "the model blames the same tasks in crowded plans" {
-  for seed in 0..2000 {
-    project = sketched(crowd(seed))
+test "in every family of plans, just the tasks that a model blames held up the end" {
+  for_each_plan(each(Shape.all), each(Extra.all), (project, seed) => {
     expect_model_blame(project, project.likely_work())
     expect_model_blame(project, luck.draw(project, seed, 1).work)
-  }
-}
-
-test "the model blames the same tasks in long queues" {
-  for seed in 0..500 {
-    project = sketched(queues(seed))
-    expect_model_blame(project, project.likely_work())
-    expect_model_blame(project, luck.draw(project, seed, 1).work)
-  }
-}
-
-test "the model blames the same tasks in plans that are full of ties" {
-  for seed in 0..5000 {
-    project = sketched(ties(seed))
-    expect_model_blame(project, project.likely_work())
-  }
-}
-
-test "the model blames the same tasks in plans that are partly done" {
-  for seed in 0..1000 {
-    for sketches in [crowd(seed), ties(seed)] {
-      project = with_progress(sketched(sketches), seed)
-      expect_model_blame(project, project.likely_work())
-      expect_model_blame(project, luck.draw(project, seed, 1).work)
-    }
-  }
-}
-
-test "the model blames the same tasks in plans with bookings" {
-  for seed in 0..1000 {
-    for sketches in [crowd(seed), queues(seed), ties(seed)] {
-      whole = with_bookings(sketched(sketches), seed)
-      project = if seed % 3 == 0 { with_progress(whole, seed) } else { whole }
-      expect_model_blame(project, project.likely_work())
-      expect_model_blame(project, luck.draw(project, seed, 1).work)
-    }
-  }
+  })
 }
 
 test "the order of a task's needs never changes which tasks held up the end" {

@@ -155,3 +155,34 @@ pub fn ties(seed: Int) -> List<Sketch> {
     week: if seed % 2 == 0 { sketch.week } else { 0 },
   })
 }
+
+// The shapes of generated plan that the slow models are run on, and how many of each.
+pub table Shape | count: Int {
+  crowded       | 2000
+  queued        | 1000
+  tied          | 5000
+}
+
+// What can be added to a plan of any shape.
+pub type Extra = nothing | progress | bookings | bookings_and_progress
+
+// Passes `check` each plan of one family, with the seed that made it.
+pub fn for_each_plan<E>(shape: Shape, extra: Extra, check: fn(Plan, Int) fails E) {
+  count = if extra is :nothing { shape.count } else { 1000 }
+  for seed in 0..count {
+    plain = sketched(match shape {
+      :crowded => crowd(seed)
+      :queued => queues(seed)
+      :tied => ties(seed)
+    })
+
+    project = match extra {
+      :nothing => plain
+      :progress => with_progress(plain, seed)
+      :bookings => with_bookings(plain, seed)
+      :bookings_and_progress => with_progress(with_bookings(plain, seed), seed)
+    }
+
+    check(project, seed)
+  }
+}

@@ -1,8 +1,8 @@
 import ./calendar { Calendar }
 import ./plan { Crew, Task }
 import ./samples {
-  Sketch, booked, crowd, every_day, exactly, monday, plan_of, queues, sketched, task, with_bookings,
-  with_progress,
+  Extra, Shape, Sketch, booked, every_day, exactly, for_each_plan, monday, plan_of, queues,
+  sketched, task, with_bookings,
 }
 
 fn starts(project: Plan) -> List<Int> {
@@ -190,28 +190,8 @@ test "a schedule matches a walk through every half day" (sketches: List<Sketch>)
   expect_model_schedule(sketched(sketches))
 }
 
-test "so do the schedules of crowded plans" {
-  for seed in 0..2000 { expect_model_schedule(sketched(crowd(seed))) }
-}
-
-test "so do those of plans with long queues" {
-  for seed in 0..500 { expect_model_schedule(sketched(queues(seed))) }
-}
-
-test "so do those of plans that are partly done" {
-  for seed in 0..1000 {
-    expect_model_schedule(with_progress(sketched(crowd(seed)), seed))
-    expect_model_schedule(with_progress(sketched(queues(seed)), seed))
-  }
-}
-
-test "so do those of plans with bookings" {
-  for seed in 0..1000 {
-    for sketches in [crowd(seed), queues(seed)] {
-      project = with_bookings(sketched(sketches), seed)
-      expect_model_schedule(if seed % 2 == 0 { project } else { with_progress(project, seed) })
-    }
-  }
+test "in every family of plans, a schedule matches a walk through every half day" {
+  for_each_plan(each(Shape.all), each(Extra.all), (project, _) => expect_model_schedule(project))
 }
 
 test "a plan's one booked task starts as soon as the work that began before it was due allows" {
