@@ -67,7 +67,7 @@ test "of all ways to link four tasks, just the circular ones are refused, each w
 }
 
 // With about one link for each task, many of these have a loop and many don't.
-test "the same goes for up to 40 tasks that are linked at random" {
+test "of random ways to link up to 40 tasks, just the circular ones are refused, with a real loop" {
   var rng = random.new(1), circular_count = 0
   for _ in 0..2000 {
     count = 5 + rng.below(36)

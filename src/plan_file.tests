@@ -203,7 +203,7 @@ test "a task can have finished on any day from the start to the eve of the statu
   expect file.project.tasks[0].stage == :finished(file.dates.start + days)
 }
 
-test "it can't have finished on any other, or in a plan with no status" {
+test "a task can't have finished before the start, from the status date on, or with no status" {
   before = "task a\ndays 1\nfinished "
   expect mistake_in("{status}{before}2027-01-31") == "5: 'a' can't have finished before the start"
   expect mistake_in("{status}{before}{each("2027-02-08", "9999-12-31")}")
@@ -243,7 +243,7 @@ test "a task under way has its days, and some work left" {
     == "4: 'a' is under way, but the plan has no 'status' date"
 }
 
-test "its predecessors, even milestones, have to have finished" {
+test "the predecessors of a task under way, even milestones, have to have finished" {
   before = "{status}task b\ndays 1\nleft 1\nafter a\ntask a\ndays {each(0, 1)}\n"
   expect mistake_in(before + each("", "left 1"))
     == "3: 'b' has started, but is after 'a', which isn't marked finished"
@@ -281,7 +281,7 @@ test "a task can be booked once, for any of its working days from the start on" 
   expect mistake_in("{before}2027-02-02, 2027-02-03").starts_with("4: expected a date")
 }
 
-test "with a status date, it can be booked from that date on, and any earlier booking has lapsed" {
+test "a task can be booked from the status date on, and any earlier booking has lapsed" {
   days = each(-3, 0, 4, 6, 7, 8, 700)
   expect mistake_in("{status}task a\ndays 1\nbooked {after_start(days)}")
     == if days < 7 {
@@ -291,7 +291,7 @@ test "with a status date, it can be booked from that date on, and any earlier bo
     }
 }
 
-test "it can't be booked for a day that its own calendar or a crew's has off" {
+test "a task can't be booked for a day that its own calendar or a crew's has off" {
   before = "calendar Own\nworks mon to sat\noff 2027-02-02\ncalendar Theirs\nworks tue to sun\n"
     + "crew A\npeople 1\nfollows Theirs\ntask a\ndays 1\nneeds 1 A\nfollows Own\nbooked "
   expect mistake_in(before + "2027-02-06") == "none"
@@ -299,7 +299,7 @@ test "it can't be booked for a day that its own calendar or a crew's has off" {
     == "14: 'a' is booked for a date that isn't one of its working days"
 }
 
-test "nor if its likely days are 0" {
+test "a task can't be booked if its likely days are 0" {
   before = "task a\ndays {each("0", "0 0 2")}\nbooked 2027-02-02"
   expect mistake_in(before) == "4: 'a' can't be booked, since its likely 'days' is 0"
   expect mistake_in(before + "\nafter a") == "2: circular dependency: 'a' is after 'a'"

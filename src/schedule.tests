@@ -57,7 +57,7 @@ test "a booked task waits for the morning of its date, however far off that is" 
   expect starts(plan_of([task(2), booked(task(1, [0]), days)])) == [200, 200 + days * 100]
 }
 
-test "until then its people are free for other work" {
+test "until a booked task's date, its people are free for other work" {
   expect starts(plan_of([booked(task(1, people: 1, priority: 1), 3), task(2, people: 1)]))
     == [500, 200]
 }
