@@ -4,7 +4,7 @@ import ./plan { Kind, Plan, TaskId }
 
 pub type Backlog {
   pub readonly project: read Plan,
-  queues: List<Heap<TaskId>>,      // At each kind's position, in order of priority.
+  queues: List<Heap<TaskId>>,      // At each kind's position, with the next in turn on top.
   pub readonly kinds: List<Kind>,  // Those whose queues have tasks, or had at the last `tidy`.
 }
   claim @queues.size == @project.tasks.size

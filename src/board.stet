@@ -1,5 +1,9 @@
 // The state of one trial: what has started, what's done and who is free. The rules that every
 // schedule must keep are claims of this type, so they hold whichever tasks the scheduler picks.
+//
+// People are *busy* on a task from its start to its finish. They're *reserved* for a booked task
+// while it's *due*, which is once its date has come and its predecessors are done, until it starts.
+// A task's *hold* covers both.
 part proofs/board
 
 import ./plan { CrewId, Plan, Task, TaskId, is_loop }
@@ -29,7 +33,7 @@ pub type Board {
     if state is :done(slot) { slot.finish <= @now }
   }
 
-  claim is_nothing_overdue(@progress, @now)
+  claim all_run_until(@progress, @now)
   claim every state in @progress {
     if state.slot() is some(slot) { slot.start <= @now }
   }
@@ -71,13 +75,13 @@ pub type Board {
   // Everyone is either free or on a running task.
   claim every crew in 0..@free.size {
     @free[crew] >= 0
-      and @free[crew] + held(@project.tasks, @progress, crew) == @project.crews[crew].people
+      and @free[crew] + busy_now(@project.tasks, @progress, crew) == @project.crews[crew].people
   }
 
-  // At no time, past or future, are more of a crew in use than it has.
+  // At no time, past or future, are more of a crew busy than it has.
   claim every crew in 0..@free.size {
     every tick: Int {
-      in_use(@project.tasks, @progress, crew, tick) <= @project.crews[crew].people
+      busy_at(@project.tasks, @progress, crew, tick) <= @project.crews[crew].people
     }
   }
 
@@ -102,7 +106,7 @@ pub type Board {
   // People are reserved for just the tasks that are due.
   claim every crew in 0..@free.size {
     @reserved[crew] >= 0
-      and @reserved[crew] == set_aside(@project.tasks, @progress, @due_since, crew, @now)
+      and @reserved[crew] == reserved_at(@project.tasks, @progress, @due_since, crew, @now)
   }
 
   // No task that isn't booked has started with people whom a due task needed.
@@ -111,7 +115,7 @@ pub type Board {
   // No task has ever been kept waiting when it could have started.
   claim every id in 0..@progress.size {
     every tick in timeline.start_of(@project.first_day)..(@progress[id].slot()?.start else @now) {
-      @work[id] == 0 or was_held_back(@project, @progress, @due_since, id, tick)
+      @work[id] == 0 or had_to_wait(@project, @progress, @due_since, id, tick)
     }
   }
 
@@ -134,7 +138,8 @@ pub spec fn is_one_done_at(progress: [Progress], ids: [TaskId], tick: Int) -> Bo
   }
 }
 
-pub spec fn is_nothing_overdue(progress: [Progress], tick: Int) -> Bool {
+// Whether no running task finishes before this moment.
+pub spec fn all_run_until(progress: [Progress], tick: Int) -> Bool {
   every state in progress {
     if state is :running(slot) { tick <= slot.finish }
   }
@@ -153,8 +158,8 @@ spec fn has_left_enough(
       and slot.start < slot.finish {
     every crew, _ in task.needs {
       crew < project.crews.size
-        and in_use(project.tasks, progress, crew, slot.start)
-            + set_aside(project.tasks, progress, due_since, crew, slot.start)
+        and busy_at(project.tasks, progress, crew, slot.start)
+            + reserved_at(project.tasks, progress, due_since, crew, slot.start)
           <= project.crews[crew].people
     }
   } else {
@@ -162,7 +167,7 @@ spec fn has_left_enough(
   }
 }
 
-spec fn was_held_back(
+spec fn had_to_wait(
   project: Plan,
   progress: [Progress],
   due_since: DueSince,
@@ -175,11 +180,11 @@ spec fn was_held_back(
     or not are_done_by(progress, task.after, tick)
     or any crew, people in task.needs {
       crew < project.crews.size
-        and in_use(project.tasks, progress, crew, tick)
+        and busy_at(project.tasks, progress, crew, tick)
             + (if task.is_booked() {
               0
             } else {
-              set_aside(project.tasks, progress, due_since, crew, tick)
+              reserved_at(project.tasks, progress, due_since, crew, tick)
             })
             + people
           > project.crews[crew].people
@@ -237,22 +242,22 @@ pub spec fn people_at(task: Task, slot: Slot?, crew: CrewId, tick: Int) -> Int {
   }
 }
 
-spec fn people_held(task: Task, state: Progress, crew: CrewId) -> Int {
+spec fn people_if_running(task: Task, state: Progress, crew: CrewId) -> Int {
   if state is :running(_) { task.needs.get(crew) else 0 } else { 0 }
 }
 
-spec fn in_use(tasks: [Task], progress: [Progress], crew: CrewId, tick: Int) -> Int {
+spec fn busy_at(tasks: [Task], progress: [Progress], crew: CrewId, tick: Int) -> Int {
   range_list(0, min(tasks.size, progress.size))
     .sum(id => people_at(tasks[id], progress[id].slot(), crew, tick))
 }
 
-spec fn held(tasks: [Task], progress: [Progress], crew: CrewId) -> Int {
+spec fn busy_now(tasks: [Task], progress: [Progress], crew: CrewId) -> Int {
   range_list(0, min(tasks.size, progress.size))
-    .sum(id => people_held(tasks[id], progress[id], crew))
+    .sum(id => people_if_running(tasks[id], progress[id], crew))
 }
 
 // How many of a crew are reserved for a task at some time.
-spec fn people_set_aside(task: Task, slot: Slot?, since: Tick?, crew: CrewId, tick: Int) -> Int {
+spec fn people_reserved_for(task: Task, slot: Slot?, since: Tick?, crew: CrewId, tick: Int) -> Int {
   if since is some(from) and from <= tick and not (slot is some(known) and known.start <= tick) {
     task.needs.get(crew) else 0
   } else {
@@ -260,7 +265,7 @@ spec fn people_set_aside(task: Task, slot: Slot?, since: Tick?, crew: CrewId, ti
   }
 }
 
-spec fn set_aside(
+spec fn reserved_at(
   tasks: [Task],
   progress: [Progress],
   due_since: DueSince,
@@ -268,7 +273,7 @@ spec fn set_aside(
   tick: Int,
 ) -> Int {
   range_list(0, min(tasks.size, progress.size))
-    .sum(id => people_set_aside(tasks[id], progress[id].slot(), due_since.get(id), crew, tick))
+    .sum(id => people_reserved_for(tasks[id], progress[id].slot(), due_since.get(id), crew, tick))
 }
 
 // Returns the board on the first morning. Finished tasks are done by then, having taken no time,
@@ -292,7 +297,7 @@ pub fn Board.new(project: Plan, work: [Size]) -> Board {
     }
 
     invariant every crew in 0..free.size {
-      free[crew] + held(project.tasks, progress, crew) == project.crews[crew].people
+      free[crew] + busy_now(project.tasks, progress, crew) == project.crews[crew].people
     }
 
     if task.stage is :not_started { continue }
@@ -426,7 +431,9 @@ pub fn Board.start(edit self, id: TaskId) -> Tick {
 
 // Takes back a task's people.
 pub fn Board.finish(edit self, id: TaskId) {
-  proved require id < @progress.size and @progress[id] is :running(due) and due.finish <= @now
+  proved require id < @progress.size
+    and @progress[id] is :running(current)
+    and current.finish <= @now
   claim (old @progress)[id] is :running(ended) and @has_moved(old self, id, :done(ended))
 
   :running(slot) = @progress[id] else panic("only a running task can finish")
@@ -452,7 +459,7 @@ pub fn Board.pass_milestone(edit self, id: TaskId) {
 
 pub fn Board.advance_to(edit self, tick: Tick) {
   require tick > @now
-  proved require is_nothing_overdue(@progress, tick)
+  proved require all_run_until(@progress, tick)
   proved require every id in 0..@progress.size {
     if @is_ready(id) { @must_wait(id, tick) }
   }
@@ -489,7 +496,7 @@ pub fn Board.slots(self) -> List<Slot> {
   prove every crew in 0..@free.size {
     every tick: Int {
       people_busy(@project.tasks, slots, crew, tick)
-        == in_use(@project.tasks, @progress, crew, tick)
+        == busy_at(@project.tasks, @progress, crew, tick)
     }
   } by {
     sum_same(
@@ -502,8 +509,8 @@ pub fn Board.slots(self) -> List<Slot> {
   proof due_since_is_exact(self, slots)
   prove every crew in 0..@free.size {
     every tick: Int {
-      people_due(@project.tasks, slots, crew, tick)
-        == set_aside(@project.tasks, @progress, @due_since, crew, tick)
+      people_reserved(@project.tasks, slots, crew, tick)
+        == reserved_at(@project.tasks, @progress, @due_since, crew, tick)
     }
   } by {
     sum_same(
@@ -513,7 +520,7 @@ pub fn Board.slots(self) -> List<Slot> {
       } else {
         0
       },
-      id => people_set_aside(
+      id => people_reserved_for(
         @project.tasks[id],
         @progress[id].slot(),
         @due_since.get(id),
@@ -588,7 +595,11 @@ pub spec fn is_prompt(project: Plan, work: [Size], slots: [Slot]) -> Bool {
         or any crew, people in task.needs {
           crew < project.crews.size
             and people_busy(project.tasks, slots, crew, tick)
-                + (if task.is_booked() { 0 } else { people_due(project.tasks, slots, crew, tick) })
+                + (if task.is_booked() {
+                  0
+                } else {
+                  people_reserved(project.tasks, slots, crew, tick)
+                })
                 + people
               > project.crews[crew].people
         }
@@ -603,7 +614,7 @@ pub spec fn keeps_reservations(project: Plan, slots: [Slot]) -> Bool {
       every crew, _ in task.needs {
         crew < project.crews.size
           and people_busy(project.tasks, slots, crew, slots[id].start)
-              + people_due(project.tasks, slots, crew, slots[id].start)
+              + people_reserved(project.tasks, slots, crew, slots[id].start)
             <= project.crews[crew].people
       }
     }
@@ -630,7 +641,7 @@ pub spec fn are_holds(tasks: [Task], slots: [Slot], holds: [Slot]) -> Bool {
   }
 }
 
-pub spec fn people_due(tasks: [Task], slots: [Slot], crew: CrewId, tick: Int) -> Int {
+pub spec fn people_reserved(tasks: [Task], slots: [Slot], crew: CrewId, tick: Int) -> Int {
   range_list(0, tasks.size)
     .sum(id => if was_due(tasks, slots, id, tick) { tasks[id].needs.get(crew) else 0 } else { 0 })
 }
@@ -690,11 +701,11 @@ spec fn is_first_state(project: Plan, work: [Size], id: Int, state: Progress) ->
 proof fn first_states_fit_crews(project: Plan, work: [Size], progress: [Progress]) {
   require progress.size == project.tasks.size
   require every id, state in progress { is_first_state(project, work, id, state) }
-  claim every id, crew in project.crews { held(project.tasks, progress, id) <= crew.people }
+  claim every id, crew in project.crews { busy_now(project.tasks, progress, id) <= crew.people }
 
   claim every crew: CrewId {
     every tick: Int {
-      in_use(project.tasks, progress, crew, tick) <= held(project.tasks, progress, crew)
+      busy_at(project.tasks, progress, crew, tick) <= busy_now(project.tasks, progress, crew)
     }
   }
 }
@@ -705,27 +716,27 @@ proof fn changing_one_task(tasks: [Task], progress: [Progress], id: TaskId, next
 
   spec changed = progress.with_item_at(id, next)
   claim every crew: CrewId {
-    held(tasks, changed, crew) - people_held(tasks[id], next, crew)
-      == held(tasks, progress, crew) - people_held(tasks[id], progress[id], crew)
+    busy_now(tasks, changed, crew) - people_if_running(tasks[id], next, crew)
+      == busy_now(tasks, progress, crew) - people_if_running(tasks[id], progress[id], crew)
   } by {
     sum_differs_at(
       range_list(0, tasks.size),
       id,
-      at => people_held(tasks[at], changed[at], crew),
-      at => people_held(tasks[at], progress[at], crew),
+      at => people_if_running(tasks[at], changed[at], crew),
+      at => people_if_running(tasks[at], progress[at], crew),
     )
   }
 
   claim every crew: CrewId {
     every tick: Int {
-      in_use(tasks, changed, crew, tick) - people_at(tasks[id], next.slot(), crew, tick)
-        == in_use(tasks, progress, crew, tick)
+      busy_at(tasks, changed, crew, tick) - people_at(tasks[id], next.slot(), crew, tick)
+        == busy_at(tasks, progress, crew, tick)
           - people_at(tasks[id], progress[id].slot(), crew, tick)
     }
   }
 }
 
-// From now on, nobody is in use apart from those whom the running tasks hold.
+// From now on, nobody is busy apart from those on the running tasks.
 proof fn only_running_tasks_remain(tasks: [Task], progress: [Progress], now: Int) {
   require tasks.size == progress.size
   require every state in progress {
@@ -735,7 +746,7 @@ proof fn only_running_tasks_remain(tasks: [Task], progress: [Progress], now: Int
   claim every crew: CrewId {
     every tick: Int {
       if tick >= now {
-        in_use(tasks, progress, crew, tick) <= held(tasks, progress, crew)
+        busy_at(tasks, progress, crew, tick) <= busy_now(tasks, progress, crew)
       }
     }
   }
@@ -751,7 +762,10 @@ pub proof fn idle_means_finished(state: Board) {
 
   claim every progress in state.progress { progress is :done(_) }
 
-  prove every crew in 0..state.free.size { held(state.project.tasks, state.progress, crew) == 0 }
+  prove every crew in 0..state.free.size {
+    busy_now(state.project.tasks, state.progress, crew) == 0
+  }
+
   prove every id, _ in state.due_since { state.has_people_for(id) }
 
   reserved_is_for_due_tasks(state)
@@ -766,7 +780,7 @@ pub proof fn idle_means_finished(state: Board) {
   prove not is_loop(state.project.tasks, ids)
 }
 
-// What holds up one task holds up all of its kind.
+// What makes one task wait makes all of its kind wait.
 pub proof fn kinds_wait_together(state: Board) {
   claim every id, kind in state.project.kind_of {
     state.has_people_for(id) == state.has_people_for(kind)
@@ -777,16 +791,16 @@ pub proof fn kinds_wait_together(state: Board) {
   }
 }
 
-// Until the next finish, everyone whom the running tasks hold is in use.
+// Until the next finish, everyone on a running task stays busy.
 proof fn running_tasks_stay(tasks: [Task], progress: [Progress], now: Int, until: Int) {
-  require tasks.size == progress.size and is_nothing_overdue(progress, until)
+  require tasks.size == progress.size and all_run_until(progress, until)
   require every state in progress {
     if state is :running(slot) { slot.start <= now }
   }
 
   claim every crew: CrewId {
     every tick in now..until {
-      in_use(tasks, progress, crew, tick) >= held(tasks, progress, crew)
+      busy_at(tasks, progress, crew, tick) >= busy_now(tasks, progress, crew)
     }
   }
 }

@@ -138,7 +138,7 @@ inline fn Trace.blame_awaited(edit self, id: TaskId) {
       @chain.has(other)
         == (before.has(other) or any done, _ in task.needs {
           not _rest.has(done)
-            and kept_people(@project, seen_by(task, @played), id, done, moment, other)
+            and left_it_short(@project, seen_by(task, @played), id, done, moment, other)
         })
     }
 
@@ -156,7 +156,7 @@ inline fn Trace.blame_holders(edit self, id: TaskId, crew: CrewId, moment: Int) 
   claim every other: TaskId {
     @chain.has(other)
       == ((old @chain).has(other)
-        or kept_people(@project, seen_by(@project.tasks[id], @played), id, crew, moment, other))
+        or left_it_short(@project, seen_by(@project.tasks[id], @played), id, crew, moment, other))
   }
 
   if @project.tasks[id].is_booked() {
@@ -298,7 +298,7 @@ inline fn Holders.blame(
   claim @describes(project, slots, chain) and chain.grew_from(old chain)
   claim every other: TaskId {
     chain.has(other)
-      == ((old chain).has(other) or kept_people(project, slots, id, crew, moment, other))
+      == ((old chain).has(other) or left_it_short(project, slots, id, crew, moment, other))
   }
 
   used = @usages[crew]
@@ -429,7 +429,7 @@ spec fn was_waiting_for(project: Plan, played: Schedule, later: TaskId, earlier:
 
   moment = task.calendar.last_tick(timeline.start_of(project.first_day), slot.start)
   was_unfinished(project.tasks, slots, later, moment, earlier) or any crew, _ in task.needs {
-    kept_people(project, seen_by(task, played), later, crew, moment, earlier)
+    left_it_short(project, seen_by(task, played), later, crew, moment, earlier)
   }
 }
 
@@ -450,7 +450,7 @@ spec fn was_unfinished(
 
 // Whether `earlier` had people of a crew that had too few free for `later`, and let them go by the
 // time that it started. Those on its own predecessors count as free.
-spec fn kept_people(
+spec fn left_it_short(
   project: Plan,
   slots: [Slot],
   later: TaskId,

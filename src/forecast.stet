@@ -22,7 +22,7 @@ pub fn play_trial(project: Plan, seed: Int, number: Trials) -> Trial {
 
   claim if succeeds { result.drawn == luck.draw(project, seed, number) }
 
-  // Finished work stays finished: it gets no time, no delay and no blame, and so holds nobody.
+  // Finished work stays finished: it gets no time, no delay and no blame, and so has nobody.
   claim if succeeds {
     every id, slot in result.played.slots {
       if project.tasks[id].is_finished() {

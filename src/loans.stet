@@ -69,7 +69,7 @@ fn has_lent(
 ) -> Bool {
   proved require is_in_order(tasks, slots)
     and id < tasks.size
-    and is_sound(tasks, slots, handover, behind)
+    and are_true_lenders(tasks, slots, handover, behind)
   proved require every direct in tasks[id].after {
     if took_no_time(slots, direct) and handover.moment < slots[direct].start {
       people_behind(behind, direct) >= wanted or has_all(tasks, slots, handover, behind, direct)
@@ -140,7 +140,7 @@ fn find_behind(
   enough = (changes.map(change => change.people).max() else 0) - handover.free
   var behind = Map<TaskId, Lenders>()
   for at, change in changes {
-    invariant is_sound(tasks, slots, handover, behind)
+    invariant are_true_lenders(tasks, slots, handover, behind)
     invariant every lender: TaskId { is_passed_on(tasks, slots, handover, behind, enough, lender) }
     invariant every seen in changes[..at] {
       people_of(tasks, slots, handover, seen.task) == 0
@@ -171,15 +171,16 @@ fn pass_on(
 ) {
   proved require is_in_order(tasks, slots) and are_next(tasks, slots, next)
   proved require people_of(tasks, slots, handover, lender) > 0
-    and is_sound(tasks, slots, handover, behind)
+    and are_true_lenders(tasks, slots, handover, behind)
   proved require is_passed_on(tasks, slots, handover, behind, enough, lender)
-  claim is_sound(tasks, slots, handover, behind) and only_gains(old behind, behind, lender)
+  claim are_true_lenders(tasks, slots, handover, behind) and only_gains(old behind, behind, lender)
   claim is_passed_on(tasks, slots, handover, behind, enough, lender)
   claim is_handed_in(tasks, slots, handover, behind, enough, lender)
 
   var pending: List<TaskId> = [lender]
   while pending.pop() is some(earlier) {
-    invariant is_sound(tasks, slots, handover, behind) and only_gains(old behind, behind, lender)
+    invariant are_true_lenders(tasks, slots, handover, behind)
+      and only_gains(old behind, behind, lender)
     invariant every id in pending { id == lender or is_behind(behind, id, lender) }
     invariant every id: TaskId {
       if (id == lender or is_behind(behind, id, lender)) and not pending.has(id) {
@@ -190,7 +191,8 @@ fn pass_on(
     spec before = behind
     spec waiting = pending
     for at, id in next[earlier] {
-      invariant is_sound(tasks, slots, handover, behind) and only_gains(before, behind, lender)
+      invariant are_true_lenders(tasks, slots, handover, behind)
+        and only_gains(before, behind, lender)
       invariant every other: TaskId {
         pending.has(other)
           == (waiting.has(other)
@@ -220,10 +222,10 @@ fn add_behind(
   id: TaskId,
   edit behind: Behind,
 ) -> Bool {
-  proved require slots.size == tasks.size and is_sound(tasks, slots, handover, behind)
+  proved require slots.size == tasks.size and are_true_lenders(tasks, slots, handover, behind)
   proved require people_of(tasks, slots, handover, lender) > 0
   proved require took_no_time(slots, id) and follows(tasks, slots, id, lender)
-  claim is_sound(tasks, slots, handover, behind) and only_gains(old behind, behind, lender)
+  claim are_true_lenders(tasks, slots, handover, behind) and only_gains(old behind, behind, lender)
   claim is_behind(behind, id, lender) or people_behind(behind, id) >= enough
   claim every other: TaskId {
     (is_behind(behind, other, lender) and not is_behind(old behind, other, lender))

@@ -119,7 +119,7 @@ pub type Refusal =
   | booked_milestone(TaskId)
   | predecessor_unfinished(task: TaskId, earlier: TaskId)
   | predecessor_finished_later(task: TaskId, earlier: TaskId)
-  | crew_overbooked(under_way: List<TaskId>, crew: CrewId)
+  | too_many_under_way(under_way: List<TaskId>, crew: CrewId)
 
 pub fn Plan.new(
   first_day: Day,
@@ -229,17 +229,17 @@ fn check_predecessors(tasks: [Task], id: TaskId) {
 
 // How many of a crew are on those of the first `count` tasks that are under way.
 pub spec fn people_under_way(tasks: [Task], crew: CrewId, count: Int) -> Int {
-  range_list(0, min(count, tasks.size)).sum(id => people_kept(tasks[id], crew))
+  range_list(0, min(count, tasks.size)).sum(id => people_if_under_way(tasks[id], crew))
 }
 
-pub spec fn people_kept(task: Task, crew: CrewId) -> Int {
+pub spec fn people_if_under_way(task: Task, crew: CrewId) -> Int {
   if task.is_under_way() { task.needs.get(crew) else 0 } else { 0 }
 }
 
 fn check_under_way(crews: [Crew], tasks: [Task]) {
   claim succeeds
     == every id, crew in crews { people_under_way(tasks, id, tasks.size) <= crew.people }
-  claim succeeds or fails :crew_overbooked(_, _)
+  claim succeeds or fails :too_many_under_way(_, _)
 
   var free = crews.map(crew => Int(crew.people))
   for id, task in tasks {
@@ -253,13 +253,13 @@ fn check_under_way(crews: [Crew], tasks: [Task]) {
         spare >= 0
           and spare
               + people_under_way(tasks, other, id)
-              + (if _rest.has(other) { 0 } else { people_kept(task, other) })
+              + (if _rest.has(other) { 0 } else { people_if_under_way(task, other) })
             == crews[other].people
       }
 
       prove people_under_way(tasks, crew, id + 1) <= people_under_way(tasks, crew, tasks.size)
       if people > free[crew] {
-        fail Refusal.crew_overbooked(under_way_with(tasks, crew), crew)
+        fail Refusal.too_many_under_way(under_way_with(tasks, crew), crew)
       }
 
       free[crew] -= people

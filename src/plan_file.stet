@@ -257,7 +257,7 @@ fn explain(refusal: Refusal, tasks: [Section], crews: [Crew]) -> Mistake {
       (line, before) = (tasks[id].heading, tasks[earlier].heading)
       line.mistake("'{line.value}' is after '{before.value}', but finished on an earlier date")
     }
-    :crew_overbooked(ids, crew_id) => {
+    :too_many_under_way(ids, crew_id) => {
       names = ids.map(id => "'{tasks[id].heading.value}'").join(", ")
       crew = crews[crew_id]
       tasks[ids[0]].heading.mistake(

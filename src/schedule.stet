@@ -1,8 +1,7 @@
-// Plays one trial: walks the calendar, and hands free people to ready tasks by priority.
+// Plays one trial: walks the calendar, and hands free people to ready tasks. Booked tasks go first,
+// and then the rest, each by priority.
 import ./backlog { Backlog }
-import ./board {
-  Board, Slot, are_done_by, idle_means_finished, is_nothing_overdue, is_prompt, is_sound,
-}
+import ./board { Board, Slot, are_done_by, idle_means_finished, all_run_until, is_prompt, is_sound }
 import ./calendar { OutOfDates }
 import ./diary { Diary }
 import ./plan { CrewId, Kind, Plan, TaskId }
@@ -38,13 +37,13 @@ pub fn play(project: Plan, work: [Size]) -> Schedule {
     // And this is why tasks fall due before any others can take their people.
     invariant walk.state.is_before_handout()
 
-    walk.finish_due_tasks()
+    walk.finish_ending_tasks()
     walk.queue_unblocked_tasks()
     walk.keep_bookings()
     walk.start_ready_tasks(edit next_up)
     retry_at = walk.note_waits()
     next =
-      earlier_of(retry_at, earlier_of(walk.next_finish(), walk.booked.next_morning())) else break
+      earlier_of(retry_at, earlier_of(walk.next_finish(), walk.diary.next_morning())) else break
     walk.state.advance_to(next)
   }
 
@@ -55,15 +54,15 @@ pub fn play(project: Plan, work: [Size]) -> Schedule {
 }
 
 // A task moves from `unblocked` to `ready`, and from there to `running`. One that's booked waits
-// for its date in `booked` first.
+// for its date in `diary` first.
 type Walk {
   state: Board,
   waits: Waits,
   checked: List<Size>,  // For each task, how many of its predecessors needn't be looked at again.
   unblocked: List<TaskId>,
-  booked: Diary,
+  diary: Diary,
   ready: Backlog,
-  running: Heap<Due>,  // With the next to finish on top.
+  running: Heap<Ending>,  // With the next to finish on top.
 }
   claim @waits.waited_for.size == @state.work.size and identical(@ready.project, @state.project)
   claim @checked.size == @state.work.size
@@ -73,21 +72,21 @@ type Walk {
     if @ready.has(id) { may_start(@state, id) }
   }
 
-  claim identical(@booked.project, @state.project)
+  claim identical(@diary.project, @state.project)
   claim every id: TaskId {
-    if @booked.has(id) { can_follow(@state, id) and @state.work[id] > 0 }
+    if @diary.has(id) { can_follow(@state, id) and @state.work[id] > 0 }
   }
 
   // The heap has each running task once, with its finish, and has no others.
   claim is_heap(@running.items(), is_sooner)
-  claim every due in @running.items() {
-    due.id < @state.progress.size
-      and @state.progress[due.id] is :running(slot)
-      and slot.finish == due.finish
+  claim every ending in @running.items() {
+    ending.id < @state.progress.size
+      and @state.progress[ending.id] is :running(slot)
+      and slot.finish == ending.finish
   }
   claim every id, progress in @state.progress {
     if progress is :running(slot) {
-      @running.items().count_of(Due { finish: slot.finish, id }) == 1
+      @running.items().count_of(Ending { finish: slot.finish, id }) == 1
     }
   }
 
@@ -101,21 +100,25 @@ fn Walk.new(project: Plan, work: [Size]) -> Walk {
   }
 
   state = Board.new(project, work)
-  var checked = List.filled(work.size, Size(0)), unblocked = List<TaskId>(), running = Heap<Due>()
+  var checked = List.filled(work.size, Size(0))
+  var unblocked = List<TaskId>()
+  var running = Heap<Ending>()
   for id, progress in state.progress {
-    invariant every due in running.items() {
-      due.id < id and state.progress[due.id] is :running(slot) and slot.finish == due.finish
+    invariant every ending in running.items() {
+      ending.id < id
+        and state.progress[ending.id] is :running(slot)
+        and slot.finish == ending.finish
     }
 
     invariant every other in 0..id {
       if state.progress[other] is :running(slot) {
-        running.items().count_of(Due { finish: slot.finish, id: other }) == 1
+        running.items().count_of(Ending { finish: slot.finish, id: other }) == 1
       }
     }
 
     match progress {
       :waiting => if state.is_unblocked(id, edit checked[id]) { unblocked.push(id) }
-      :running(slot) => running.push(Due { finish: slot.finish, id }, is_sooner)
+      :running(slot) => running.push(Ending { finish: slot.finish, id }, is_sooner)
       :done(_) => {}
     }
   }
@@ -125,15 +128,16 @@ fn Walk.new(project: Plan, work: [Size]) -> Walk {
     waits: Waits.new(work.size),
     checked,
     unblocked,
-    booked: Diary.new(project),
+    diary: Diary.new(project),
     ready: Backlog.new(project),
     running,
   }
 }
 
-data Due { finish: Tick, id: TaskId }
+// When a running task will finish.
+data Ending { finish: Tick, id: TaskId }
 
-fn is_sooner(a: Due, b: Due) -> Bool { a.finish < b.finish }
+fn is_sooner(a: Ending, b: Ending) -> Bool { a.finish < b.finish }
 
 spec fn can_follow(state: Board, id: TaskId) -> Bool {
   id < state.progress.size and are_done_by(state.progress, state.project.tasks[id].after, state.now)
@@ -149,7 +153,7 @@ spec fn may_start(state: Board, id: TaskId) -> Bool {
 }
 
 spec fn Walk.has_queued(self, id: TaskId) -> Bool {
-  @unblocked.has(id) or @booked.has(id) or @ready.has(id)
+  @unblocked.has(id) or @diary.has(id) or @ready.has(id)
 }
 
 // Whether no task has been forgotten.
@@ -164,21 +168,21 @@ fn Walk.next_finish(self) -> Tick? {
     every progress in @state.progress { progress is not :running(_) }
   }
 
-  claim is_nothing_overdue(@state.progress, result else timeline.end_of_time)
+  claim all_run_until(@state.progress, result else timeline.end_of_time)
 
   @running.peek()?.finish
 }
 
-fn Walk.finish_due_tasks(edit self) {
+fn Walk.finish_ending_tasks(edit self) {
   proved require @has_every_ready_task() and @state.is_before_handout()
   claim @has_every_ready_task() and @state.is_before_handout()
 
   while @next_finish() == @state.now {
     invariant @has_every_ready_task() and @state.is_before_handout()
 
-    due = @running.pop(is_sooner) else panic("a task is due")
-    @state.finish(due.id)
-    @unblock_successors(due.id)
+    ending = @running.pop(is_sooner) else panic("a task is running")
+    @state.finish(ending.id)
+    @unblock_successors(ending.id)
   }
 }
 
@@ -198,7 +202,7 @@ fn Walk.unblock_successors(edit self, finished: TaskId) {
   for id in successors {
     invariant identical(@state, old @state)
       and identical(@ready, old @ready)
-      and identical(@booked, old @booked)
+      and identical(@diary, old @diary)
     invariant every other in 0..@state.progress.size {
       if @state.is_ready(other) { @has_queued(other) or _rest.has(other) }
     }
@@ -221,7 +225,7 @@ fn Walk.queue_unblocked_tasks(edit self) {
       @unblock_successors(id)
     } else if @state.project.tasks[id].booking() is some(day) {
       if @state.now <= timeline.start_of(day) {
-        @booked.add(id, day)
+        @diary.add(id, day)
       } else {
         @state.reserve(id)
         @queue(id)
@@ -245,7 +249,7 @@ fn Walk.keep_bookings(edit self) {
   proved require @has_every_ready_task() and @unblocked.is_empty() and @state.is_before_handout()
   claim if succeeds { @has_every_ready_task() and @unblocked.is_empty() }
 
-  while @booked.take_due(@state.now) is some(id) {
+  while @diary.take_due(@state.now) is some(id) {
     invariant @has_every_ready_task() and @unblocked.is_empty() and @state.is_before_handout()
 
     @state.reserve(id)
@@ -257,10 +261,10 @@ inline fn Walk.start(edit self, id: TaskId) {
   proved require may_start(@state, id) and @state.is_open_to(id)
 
   finish = @state.start(id)
-  @running.push(Due { finish, id }, is_sooner)
+  @running.push(Ending { finish, id }, is_sooner)
 }
 
-// Starts every ready task that can start now, in order of priority. `next_up` is room for the first
+// Starts every ready task that can start now, each in its turn. `next_up` is room for the first
 // task of each queue that may yet start. It's left empty, and only kept to save allocating it
 // again.
 fn Walk.start_ready_tasks(edit self, edit next_up: Heap<TaskId>) {

@@ -14,17 +14,17 @@ proof fn changing_one_reservation(
   spec changed = progress.with_item_at(id, next)
   claim every crew: CrewId {
     every tick: Int {
-      set_aside(tasks, changed, due_since, crew, tick)
-          - people_set_aside(tasks[id], next.slot(), due_since.get(id), crew, tick)
-        == set_aside(tasks, progress, due_since, crew, tick)
-          - people_set_aside(tasks[id], progress[id].slot(), due_since.get(id), crew, tick)
+      reserved_at(tasks, changed, due_since, crew, tick)
+          - people_reserved_for(tasks[id], next.slot(), due_since.get(id), crew, tick)
+        == reserved_at(tasks, progress, due_since, crew, tick)
+          - people_reserved_for(tasks[id], progress[id].slot(), due_since.get(id), crew, tick)
     }
   } by {
     sum_differs_at(
       range_list(0, tasks.size),
       id,
-      at => people_set_aside(tasks[at], changed[at].slot(), due_since.get(at), crew, tick),
-      at => people_set_aside(tasks[at], progress[at].slot(), due_since.get(at), crew, tick),
+      at => people_reserved_for(tasks[at], changed[at].slot(), due_since.get(at), crew, tick),
+      at => people_reserved_for(tasks[at], progress[at].slot(), due_since.get(at), crew, tick),
     )
   }
 }
@@ -43,16 +43,16 @@ proof fn falling_due(
   require every other: TaskId { other == id or after.get(other) == before.get(other) }
   claim every crew: CrewId {
     every tick: Int {
-      set_aside(tasks, progress, after, crew, tick)
-        == set_aside(tasks, progress, before, crew, tick)
+      reserved_at(tasks, progress, after, crew, tick)
+        == reserved_at(tasks, progress, before, crew, tick)
           + if tick >= now { tasks[id].needs.get(crew) else 0 } else { 0 }
     }
   } by {
     sum_differs_at(
       range_list(0, tasks.size),
       id,
-      at => people_set_aside(tasks[at], progress[at].slot(), after.get(at), crew, tick),
-      at => people_set_aside(tasks[at], progress[at].slot(), before.get(at), crew, tick),
+      at => people_reserved_for(tasks[at], progress[at].slot(), after.get(at), crew, tick),
+      at => people_reserved_for(tasks[at], progress[at].slot(), before.get(at), crew, tick),
     )
   }
 }
@@ -62,21 +62,21 @@ proof fn reservations_stay(state: Board) {
   claim every crew in 0..state.free.size {
     every tick: Int {
       if tick >= state.now {
-        set_aside(state.project.tasks, state.progress, state.due_since, crew, tick)
+        reserved_at(state.project.tasks, state.progress, state.due_since, crew, tick)
           == state.reserved[crew]
       }
     }
   } by {
     sum_same(
       range_list(0, state.progress.size),
-      id => people_set_aside(
+      id => people_reserved_for(
         state.project.tasks[id],
         state.progress[id].slot(),
         state.due_since.get(id),
         crew,
         tick,
       ),
-      id => people_set_aside(
+      id => people_reserved_for(
         state.project.tasks[id],
         state.progress[id].slot(),
         state.due_since.get(id),

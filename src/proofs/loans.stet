@@ -54,7 +54,7 @@ spec fn is_behind(behind: Behind, id: TaskId, lender: TaskId) -> Bool {
 
 spec fn people_behind(behind: Behind, id: TaskId) -> Int { behind.get(id)?.people else 0 }
 
-spec fn is_sound(tasks: [Task], slots: [Slot], handover: Handover, behind: Behind) -> Bool {
+spec fn are_true_lenders(tasks: [Task], slots: [Slot], handover: Handover, behind: Behind) -> Bool {
   every id, lenders in behind {
     took_no_time(slots, id) and lenders.are_behind(tasks, slots, handover, id)
   }
@@ -85,7 +85,7 @@ spec fn is_enough(tasks: [Task], slots: [Slot], handover: Handover, people: Int)
 }
 
 spec fn is_complete(tasks: [Task], slots: [Slot], handover: Handover, behind: Behind) -> Bool {
-  is_sound(tasks, slots, handover, behind) and every id, slot in slots {
+  are_true_lenders(tasks, slots, handover, behind) and every id, slot in slots {
     if slot.start == slot.finish <= handover.until {
       is_enough(tasks, slots, handover, people_behind(behind, id))
         or has_all(tasks, slots, handover, behind, id)
@@ -185,7 +185,9 @@ proof fn all_or_enough(
   id: TaskId,
   wanted: Int,
 ) {
-  require is_in_order(tasks, slots) and id < tasks.size and is_sound(tasks, slots, handover, behind)
+  require is_in_order(tasks, slots)
+    and id < tasks.size
+    and are_true_lenders(tasks, slots, handover, behind)
   require found.are_behind(tasks, slots, handover, id)
   require every direct in tasks[id].after {
     found.has_all_via(tasks, slots, handover, behind, direct)
@@ -230,7 +232,7 @@ proof fn passing_on_is_complete(
   behind: Behind,
   enough: Int,
 ) {
-  require is_in_order(tasks, slots) and is_sound(tasks, slots, handover, behind)
+  require is_in_order(tasks, slots) and are_true_lenders(tasks, slots, handover, behind)
   require is_enough(tasks, slots, handover, enough)
   require every lender: TaskId { is_passed_on(tasks, slots, handover, behind, enough, lender) }
   require every lender in 0..tasks.size {
@@ -266,7 +268,7 @@ proof fn reaches_within(
   id: TaskId,
   steps: Int,
 ) {
-  require is_in_order(tasks, slots) and is_sound(tasks, slots, handover, behind)
+  require is_in_order(tasks, slots) and are_true_lenders(tasks, slots, handover, behind)
   require every other: TaskId { is_passed_on(tasks, slots, handover, behind, enough, other) }
   require lender < tasks.size
     and (slots[lender].finish > handover.until
