@@ -1,16 +1,14 @@
 // The state of one trial: what has started, what's done and who is free. The rules that every
 // schedule must keep are claims of this type, so they hold whichever tasks the scheduler picks.
-//
-// People are *busy* on a task from its start to its finish. They're *reserved* for a booked task
-// while it's *due*, which is once its date has come and its predecessors are done, until it starts.
-// A task's *hold* covers both.
+// rules.stet says what they come to once every task is done.
 part proofs/board
 
 import ./plan { CrewId, Plan, Task, TaskId, is_loop }
-import ./timeline { Day, Tick, ticks_per_day }
-
-// A task has its people from `start` up to `finish`, including any days off in between.
-pub data Slot { start: Tick, finish: Tick }
+import ./rules {
+  are_holds, fits_work, is_prompt, is_sound, keeps_reservations, people_at, people_busy,
+  people_reserved, was_due,
+}
+import ./timeline { Day, Slot, Tick, ticks_per_day }
 
 pub type Progress = waiting | running(Slot) | done(Slot)
 
@@ -221,25 +219,6 @@ pub spec fn Board.is_first_chance(self, id: TaskId) -> Bool {
   id < @project.tasks.size
     and (@now == timeline.start_of(@project.first_day)
       or is_one_done_at(@progress, @project.tasks[id].after, @now))
-}
-
-// Whether the slot has just this much working time, and no days off at either end. Only a task
-// that's under way may have its people before its first working day.
-pub spec fn fits_work(task: Task, slot: Slot, work: Int) -> Bool {
-  if work == 0 { return slot.start == slot.finish }
-  slot.start < slot.finish
-    and task.calendar.work_between(slot.start, slot.finish) == work
-    and (task.is_under_way() or task.calendar.works_at(slot.start))
-    and task.calendar.works_at(slot.finish - 1)
-}
-
-// How many of a crew a task has at some time.
-pub spec fn people_at(task: Task, slot: Slot?, crew: CrewId, tick: Int) -> Int {
-  if slot is some(known) and known.start <= tick < known.finish {
-    task.needs.get(crew) else 0
-  } else {
-    0
-  }
 }
 
 spec fn people_if_running(task: Task, state: Progress, crew: CrewId) -> Int {
@@ -558,98 +537,6 @@ pub fn Board.holds(self, slots: [Slot]) -> List<Slot> {
   holds
 }
 
-// The board's rules, as they apply to a finished trial.
-pub spec fn is_sound(project: Plan, work: [Size], slots: [Slot]) -> Bool {
-  slots.size == project.tasks.size
-    and work.size == project.tasks.size
-    and (every slot in slots { slot.start >= timeline.start_of(project.first_day) })
-    and (every id, task in project.tasks {
-      every earlier in task.after {
-        earlier < slots.size and slots[earlier].finish <= slots[id].start
-      }
-    })
-    and (every id, task in project.tasks {
-      task.stage is :not_started or slots[id].start == timeline.start_of(project.first_day)
-    })
-    and (every id, task in project.tasks { not task.is_early(slots[id].start) })
-    and (every id, task in project.tasks { fits_work(task, slots[id], work[id]) })
-    and (every id, task in project.tasks {
-      if work[id] == 0 and slots[id].start > timeline.start_of(project.first_day) {
-        any earlier in task.after { slots.get(earlier)?.finish == slots[id].start }
-      }
-    })
-    and every id, crew in project.crews {
-      every tick: Int { people_busy(project.tasks, slots, id, tick) <= crew.people }
-    }
-}
-
-// Whether a task only ever waits for a working day, its booked date, a predecessor or people. To
-// one that isn't booked, those whom the due tasks need aren't free.
-pub spec fn is_prompt(project: Plan, work: [Size], slots: [Slot]) -> Bool {
-  slots.size == project.tasks.size and work.size == slots.size and every id, task in project.tasks {
-    every tick in timeline.start_of(project.first_day)..slots[id].start {
-      work[id] == 0
-        or not task.calendar.works_at(tick)
-        or task.is_early(tick)
-        or (any earlier in task.after { earlier < slots.size and slots[earlier].finish > tick })
-        or any crew, people in task.needs {
-          crew < project.crews.size
-            and people_busy(project.tasks, slots, crew, tick)
-                + (if task.is_booked() {
-                  0
-                } else {
-                  people_reserved(project.tasks, slots, crew, tick)
-                })
-                + people
-              > project.crews[crew].people
-        }
-    }
-  }
-}
-
-// Whether each task that isn't booked left enough of its crews for all the tasks that were due.
-pub spec fn keeps_reservations(project: Plan, slots: [Slot]) -> Bool {
-  slots.size == project.tasks.size and every id, task in project.tasks {
-    if task.stage is :not_started and task.booked is none and slots[id].start < slots[id].finish {
-      every crew, _ in task.needs {
-        crew < project.crews.size
-          and people_busy(project.tasks, slots, crew, slots[id].start)
-              + people_reserved(project.tasks, slots, crew, slots[id].start)
-            <= project.crews[crew].people
-      }
-    }
-  }
-}
-
-// A booked task is due from the morning of its date, or from when its predecessors finish if that's
-// later, until it starts.
-pub spec fn was_due(tasks: [Task], slots: [Slot], id: Int, tick: Int) -> Bool {
-  0 <= id < min(tasks.size, slots.size)
-    and tasks[id].stage is :not_started
-    and tasks[id].booked is some(day)
-    and timeline.start_of(day) <= tick < slots[id].start
-    and every earlier in tasks[id].after { earlier < slots.size and slots[earlier].finish <= tick }
-}
-
-// Whether each hold is the task's slot, together with just the time before it that the task was
-// due.
-pub spec fn are_holds(tasks: [Task], slots: [Slot], holds: [Slot]) -> Bool {
-  holds.size == slots.size and every id, hold in holds {
-    hold.start <= slots[id].start and hold.finish == slots[id].finish and every tick: Int {
-      (hold.start <= tick < slots[id].start) == was_due(tasks, slots, id, tick)
-    }
-  }
-}
-
-pub spec fn people_reserved(tasks: [Task], slots: [Slot], crew: CrewId, tick: Int) -> Int {
-  range_list(0, tasks.size)
-    .sum(id => if was_due(tasks, slots, id, tick) { tasks[id].needs.get(crew) else 0 } else { 0 })
-}
-
-pub spec fn people_busy(tasks: [Task], slots: [Slot], crew: CrewId, tick: Int) -> Int {
-  range_list(0, tasks.size).sum(id => people_at(tasks[id], slots.get(id), crew, tick))
-}
-
 fn add_people(edit free: [Int], task: Task, sign: Int) {
   require sign == 1 or sign == -1
   claim every crew in 0..free.size {
@@ -803,17 +690,4 @@ proof fn running_tasks_stay(tasks: [Task], progress: [Progress], now: Int, until
       busy_at(tasks, progress, crew, tick) >= busy_now(tasks, progress, crew)
     }
   }
-}
-
-// If only milestones finished at some time after the start, each would be after another of them.
-pub proof fn milestones_follow_work(project: Plan, work: [Size], slots: [Slot], tick: Int) {
-  require is_sound(project, work, slots)
-  claim if tick > timeline.start_of(project.first_day)
-      and (any slot in slots { slot.finish == tick }) {
-    any slot in slots { slot.start < slot.finish and slot.finish == tick }
-  }
-
-  spec ids = List.filled_by(slots.size, id => TaskId(id)).filter(id => slots[id].finish == tick)
-  prove every id in 0..slots.size { ids.has(id) == (slots[id].finish == tick) }
-  prove not is_loop(project.tasks, ids)
 }

@@ -2,13 +2,13 @@
 // of each task what it was waiting for.
 part proofs/drivers
 
-import ./board { Slot, people_at, people_busy }
 import ./loans { Handover, Loans }
 import ./plan { CrewId, Plan, Task, TaskId }
 import ./predecessors { Steps, follows, follows_within, is_in_order, took_no_time }
+import ./rules { people_at, people_busy }
 import ./schedule { Schedule }
+import ./timeline { Slot }
 import ./usage { Usage }
-import ./timeline
 
 // Where there's a tie, all the tied tasks count. A task that took no time passes the blame along,
 // but isn't counted itself.

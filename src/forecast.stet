@@ -5,9 +5,9 @@ import ./drivers
 import ./finishes { Finishes }
 import ./luck { Luck }
 import ./plan { Plan, Risk, Task, TaskId }
+import ./rules
 import ./schedule { Schedule }
-import ./timeline { Day }
-import ./board { Slot }
+import ./timeline { Day, Slot }
 
 // A count of trials, or the number of one of them.
 pub type Trials = Int where it >= 1
@@ -16,8 +16,8 @@ pub data Trial { drawn: Luck, played: Schedule, driving: List<TaskId>, last_day:
 
 pub fn play_trial(project: Plan, seed: Int, number: Trials) -> Trial {
   claim if succeeds {
-    board.is_sound(project, result.drawn.work, result.played.slots)
-      and board.is_prompt(project, result.drawn.work, result.played.slots)
+    rules.is_sound(project, result.drawn.work, result.played.slots)
+      and rules.is_prompt(project, result.drawn.work, result.played.slots)
   }
 
   claim if succeeds { result.drawn == luck.draw(project, seed, number) }
@@ -68,11 +68,11 @@ pub fn play_trial(project: Plan, seed: Int, number: Trials) -> Trial {
   }
 
   // No task that isn't booked starts with people whom a due task needs.
-  claim if succeeds { board.keeps_reservations(project, result.played.slots) }
+  claim if succeeds { rules.keeps_reservations(project, result.played.slots) }
 
   // Blame goes by the holds, in which a task has its people from when it fell due.
   claim if succeeds {
-    board.are_holds(project.tasks, result.played.slots, result.played.holds)
+    rules.are_holds(project.tasks, result.played.slots, result.played.holds)
   }
 
   // If every task is finished, so is the plan, on the latest of their dates.
@@ -99,8 +99,8 @@ pub fn play_trial(project: Plan, seed: Int, number: Trials) -> Trial {
 
   drawn = luck.draw(project, seed, number)
   played = schedule.play(project, drawn.work)
-  proof board.milestones_follow_work(project, drawn.work, played.slots, played.finish())
-  proof board.holds_begin_when_due(project.tasks, played.slots, played.holds)
+  proof rules.milestones_follow_work(project, drawn.work, played.slots, played.finish())
+  proof rules.holds_begin_when_due(project.tasks, played.slots, played.holds)
   driving = drivers.find(project, played)
   last_day = project.last_day(played.finish())
   Trial { drawn, played, driving, last_day }
@@ -111,7 +111,7 @@ spec fn was_blocked(project: Plan, slots: [Slot], task: Task, tick: Int) -> Bool
   (any earlier in task.after { earlier < slots.size and slots[earlier].finish > tick })
     or any crew, people in task.needs {
       crew < project.crews.size
-        and board.people_busy(project.tasks, slots, crew, tick) + people
+        and rules.people_busy(project.tasks, slots, crew, tick) + people
           > project.crews[crew].people
     }
 }

@@ -1,10 +1,10 @@
 // Counts the people of a crew who were on a task's own predecessors at some moment.
 part proofs/loans
 
-import ./board { Slot, people_at }
 import ./plan { CrewId, Plan, Task, TaskId }
 import ./predecessors { Steps, follows, follows_within, is_in_order, took_no_time }
-import ./timeline { Tick }
+import ./rules { people_at }
+import ./timeline { Slot, Tick }
 import ./usage { Usage }
 
 // The tasks that start at `until` may take people of the crew whom others had at `moment`, when

@@ -1,7 +1,7 @@
 // What blame counts as a task's predecessors: those that it comes after, and those that it follows
 // through tasks that took no time. This is only for claims.
-import ./board { Slot }
 import ./plan { Task, TaskId }
+import ./timeline { Slot }
 
 pub spec fn follows(tasks: [Task], slots: [Slot], later: TaskId, earlier: TaskId) -> Bool {
   opaque

@@ -1,11 +1,12 @@
 // Plays one trial: walks the calendar, and hands free people to ready tasks. Booked tasks go first,
 // and then the rest, each by priority.
 import ./backlog { Backlog }
-import ./board { Board, Slot, are_done_by, idle_means_finished, all_run_until, is_prompt, is_sound }
+import ./board { Board, all_run_until, are_done_by, idle_means_finished }
 import ./calendar { OutOfDates }
 import ./diary { Diary }
 import ./plan { CrewId, Kind, Plan, TaskId }
-import ./timeline { Day, Tick, ticks_per_day }
+import ./rules { are_holds, is_prompt, is_sound, keeps_reservations }
+import ./timeline { Day, Slot, Tick, ticks_per_day }
 
 pub data Schedule {
   slots: List<Slot>,          // For each task.
@@ -23,8 +24,8 @@ pub fn play(project: Plan, work: [Size]) -> Schedule {
   }
 
   claim if succeeds {
-    board.keeps_reservations(project, result.slots)
-      and board.are_holds(project.tasks, result.slots, result.holds)
+    keeps_reservations(project, result.slots)
+      and are_holds(project.tasks, result.slots, result.holds)
   }
 
   claim if succeeds { result.waited_for.size == work.size }

@@ -1,8 +1,8 @@
 // Who had a crew's people at any moment of a trial that has been played. Where those who were
 // reserved are counted, there can be many more than the crew has.
-import ./board { Slot, people_at, people_busy }
 import ./plan { CrewId, Plan, Task, TaskId }
-import ./timeline { Tick }
+import ./rules { people_at }
+import ./timeline { Slot, Tick }
 
 // A task takes some of the crew, or lets them go if `people` is negative.
 pub data Change { tick: Tick, task: TaskId, people: Int }

@@ -94,12 +94,6 @@ proof fn reserved_is_for_due_tasks(state: Board) {
   }
 }
 
-// A hold is just the task's slot, or else the task was due when it began.
-pub proof fn holds_begin_when_due(tasks: [Task], slots: [Slot], holds: [Slot]) {
-  require slots.size == tasks.size and are_holds(tasks, slots, holds)
-  claim every id, hold in holds { hold == slots[id] or was_due(tasks, slots, id, hold.start) }
-}
-
 // Once all are done, the times that the board noted agree with what it means to be due.
 proof fn due_since_is_exact(state: Board, slots: [Slot]) {
   require slots.size == state.progress.size
