@@ -353,6 +353,11 @@ pub spec fn Board.has_people_for(self, id: TaskId) -> Bool {
   }
 }
 
+// Whether every task is done, and these are their slots.
+pub spec fn Board.is_done_in(self, slots: [Slot]) -> Bool {
+  slots.size == @progress.size and every id, slot in slots { @progress[id] == :done(slot) }
+}
+
 // Whether one task's progress, and who is free, are all that has changed since `before`.
 pub spec fn Board.has_moved(self, before: Board, id: TaskId, next: Progress) -> Bool {
   id < before.progress.size
@@ -460,8 +465,7 @@ pub fn Board.advance_to(edit self, tick: Tick) {
 pub fn Board.slots(self) -> List<Slot> {
   proved require every state in @progress { state is :done(_) }
   claim is_sound(@project, @work, result) and is_prompt(@project, @work, result)
-  claim keeps_reservations(@project, result)
-  claim result.size == @progress.size and every id, slot in result { @progress[id] == :done(slot) }
+  claim keeps_reservations(@project, result) and @is_done_in(result)
 
   var slots = List<Slot>()
   slots.reserve(@progress.size)
@@ -472,50 +476,13 @@ pub fn Board.slots(self) -> List<Slot> {
     slots.push(slot)
   }
 
-  prove every crew in 0..@free.size {
-    every tick: Int {
-      people_busy(@project.tasks, slots, crew, tick)
-        == busy_at(@project.tasks, @progress, crew, tick)
-    }
-  } by {
-    sum_same(
-      range_list(0, slots.size),
-      id => people_at(@project.tasks[id], slots.get(id), crew, tick),
-      id => people_at(@project.tasks[id], @progress[id].slot(), crew, tick),
-    )
-  }
-
-  proof due_since_is_exact(self, slots)
-  prove every crew in 0..@free.size {
-    every tick: Int {
-      people_reserved(@project.tasks, slots, crew, tick)
-        == reserved_at(@project.tasks, @progress, @due_since, crew, tick)
-    }
-  } by {
-    sum_same(
-      range_list(0, slots.size),
-      id => if was_due(@project.tasks, slots, id, tick) {
-        @project.tasks[id].needs.get(crew) else 0
-      } else {
-        0
-      },
-      id => people_reserved_for(
-        @project.tasks[id],
-        @progress[id].slot(),
-        @due_since.get(id),
-        crew,
-        tick,
-      ),
-    )
-  }
-
+  proof counts_match_slots(self, slots)
   slots
 }
 
 // Returns the same slots, but with each booked task's from when it fell due.
 pub fn Board.holds(self, slots: [Slot]) -> List<Slot> {
-  proved require slots.size == @progress.size
-    and every id, slot in slots { @progress[id] == :done(slot) }
+  proved require @is_done_in(slots)
   claim are_holds(@project.tasks, slots, result)
 
   proof due_since_is_exact(self, slots)
@@ -567,127 +534,5 @@ fn add_reserved(edit reserved: [i128], task: Task, sign: Int) {
     }
 
     reserved[needed] += sign * people
-  }
-}
-
-// Whether this is the task's state on the first morning.
-spec fn is_first_state(project: Plan, work: [Size], id: Int, state: Progress) -> Bool {
-  task = project.tasks.get(id) else return false
-  amount = work.get(id) else return false
-  morning = timeline.start_of(project.first_day)
-  match state {
-    :waiting => task.stage is :not_started
-    :running(slot) =>
-      task.is_under_way() and amount > 0 and slot.start == morning and fits_work(task, slot, amount)
-    :done(slot) =>
-      task.stage is not :not_started and amount == 0 and slot.start == slot.finish == morning
-  }
-}
-
-// Only the tasks under way have people at first, and the plan has enough for those.
-proof fn first_states_fit_crews(project: Plan, work: [Size], progress: [Progress]) {
-  require progress.size == project.tasks.size
-  require every id, state in progress { is_first_state(project, work, id, state) }
-  claim every id, crew in project.crews { busy_now(project.tasks, progress, id) <= crew.people }
-
-  claim every crew: CrewId {
-    every tick: Int {
-      busy_at(project.tasks, progress, crew, tick) <= busy_now(project.tasks, progress, crew)
-    }
-  }
-}
-
-// Changing one task's progress changes each total by that task's share.
-proof fn changing_one_task(tasks: [Task], progress: [Progress], id: TaskId, next: Progress) {
-  require id < tasks.size and tasks.size == progress.size
-
-  spec changed = progress.with_item_at(id, next)
-  claim every crew: CrewId {
-    busy_now(tasks, changed, crew) - people_if_running(tasks[id], next, crew)
-      == busy_now(tasks, progress, crew) - people_if_running(tasks[id], progress[id], crew)
-  } by {
-    sum_differs_at(
-      range_list(0, tasks.size),
-      id,
-      at => people_if_running(tasks[at], changed[at], crew),
-      at => people_if_running(tasks[at], progress[at], crew),
-    )
-  }
-
-  claim every crew: CrewId {
-    every tick: Int {
-      busy_at(tasks, changed, crew, tick) - people_at(tasks[id], next.slot(), crew, tick)
-        == busy_at(tasks, progress, crew, tick)
-          - people_at(tasks[id], progress[id].slot(), crew, tick)
-    }
-  }
-}
-
-// From now on, nobody is busy apart from those on the running tasks.
-proof fn only_running_tasks_remain(tasks: [Task], progress: [Progress], now: Int) {
-  require tasks.size == progress.size
-  require every state in progress {
-    if state is :done(slot) { slot.finish <= now }
-  }
-
-  claim every crew: CrewId {
-    every tick: Int {
-      if tick >= now {
-        busy_at(tasks, progress, crew, tick) <= busy_now(tasks, progress, crew)
-      }
-    }
-  }
-}
-
-// With nobody at work, any task can have its people. So if none is ready, any that were still
-// waiting would each be waiting for another, and that would be a loop.
-pub proof fn idle_means_finished(state: Board) {
-  require every progress in state.progress { progress is not :running(_) }
-  require every id in 0..state.progress.size {
-    not (state.is_ready(id) and state.has_people_for(id))
-  }
-
-  claim every progress in state.progress { progress is :done(_) }
-
-  prove every crew in 0..state.free.size {
-    busy_now(state.project.tasks, state.progress, crew) == 0
-  }
-
-  prove every id, _ in state.due_since { state.has_people_for(id) }
-
-  reserved_is_for_due_tasks(state)
-  prove every id, progress in state.progress {
-    progress is not :waiting or state.has_people_for(id)
-  }
-
-  spec ids = List
-    .filled_by(state.progress.size, id => TaskId(id))
-    .filter(id => state.progress[id] is :waiting)
-  prove every id in 0..state.progress.size { ids.has(id) == (state.progress[id] is :waiting) }
-  prove not is_loop(state.project.tasks, ids)
-}
-
-// What makes one task wait makes all of its kind wait.
-pub proof fn kinds_wait_together(state: Board) {
-  claim every id, kind in state.project.kind_of {
-    state.has_people_for(id) == state.has_people_for(kind)
-      and state.is_open_to(id) == state.is_open_to(kind)
-  } by {
-    prove plan.are_alike(state.project.tasks[id], state.project.tasks[kind])
-    prove state.has_people_for(id) == state.has_people_for(kind)
-  }
-}
-
-// Until the next finish, everyone on a running task stays busy.
-proof fn running_tasks_stay(tasks: [Task], progress: [Progress], now: Int, until: Int) {
-  require tasks.size == progress.size and all_run_until(progress, until)
-  require every state in progress {
-    if state is :running(slot) { slot.start <= now }
-  }
-
-  claim every crew: CrewId {
-    every tick in now..until {
-      busy_at(tasks, progress, crew, tick) >= busy_now(tasks, progress, crew)
-    }
   }
 }
