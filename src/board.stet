@@ -3,7 +3,7 @@
 // rules.stet says what they come to once every task is done.
 part board_terms, proofs/board
 
-import ./plan { CrewId, Plan, Task, TaskId, is_loop }
+import ./plan { CrewId, People, Plan, Task, TaskId, is_loop }
 import ./rules {
   are_holds, fits_work, is_prompt, is_sound, keeps_reservations, people_at, people_busy,
   people_reserved, was_due,
@@ -145,7 +145,7 @@ pub fn Board.new(project: Plan, work: [Size]) -> Board {
     slot = Slot { start: now, finish: task.calendar.finish(now, work[id]) }
     state: Progress = if work[id] == 0 { :done(slot) } else { :running(slot) }
     proof changing_one_task(project.tasks, progress, id, state)
-    if state is :running(_) { add_people(edit free, task, -1) }
+    if state is :running(_) { add_people(edit free, task, people => -people) }
     progress[id] = state
   }
 
@@ -209,7 +209,7 @@ pub fn Board.reserve(edit self, id: TaskId) {
   }
 
   spec before = @due_since
-  add_reserved(edit @reserved, @project.tasks[id], 1)
+  add_people(edit @reserved, @project.tasks[id], people => i128(people))
   @due_since[id] = @now
   proof falling_due(@project.tasks, @progress, before, @due_since, id, @now)
 }
@@ -236,8 +236,8 @@ pub fn Board.start(edit self, id: TaskId) -> Tick {
   proof changing_one_task(@project.tasks, @progress, id, :running(slot))
   proof changing_one_reservation(@project.tasks, @progress, @due_since, id, :running(slot))
   proof only_running_tasks_remain(@project.tasks, @progress, @now)
-  add_people(edit @free, task, -1)
-  if task.is_booked() { add_reserved(edit @reserved, task, -1) }
+  add_people(edit @free, task, people => -people)
+  if task.is_booked() { add_people(edit @reserved, task, people => -i128(people)) }
   @progress[id] = :running(slot)
   slot.finish
 }
@@ -252,7 +252,7 @@ pub fn Board.finish(edit self, id: TaskId) {
   :running(slot) = @progress[id] else panic("only a running task can finish")
   proof changing_one_task(@project.tasks, @progress, id, :done(slot))
   proof changing_one_reservation(@project.tasks, @progress, @due_since, id, :done(slot))
-  add_people(edit @free, @project.tasks[id], 1)
+  add_people(edit @free, @project.tasks[id], people => Int(people))
   @progress[id] = :done(slot)
 }
 
@@ -333,35 +333,20 @@ pub fn Board.holds(self, slots: [Slot]) -> List<Slot> {
   holds
 }
 
-fn add_people(edit free: [Int], task: Task, sign: Int) {
-  require sign == 1 or sign == -1
-  claim every crew in 0..free.size {
-    free[crew] == (old free)[crew] + sign * (task.needs.get(crew) else 0)
+// Adds `change(people)` to the count of each crew that the task needs. Only the count of reserved
+// people needs an i128, and the walk is up to a fifth slower if that of free people has one too.
+fn add_people<N: Addable>(edit counts: [N], task: Task, change: fn(People) -> N) {
+  claim every crew in 0..counts.size {
+    counts[crew] == (old counts)[crew] + (task.needs.get(crew).map(change) else 0)
   }
 
   for needed, people in task.needs {
-    invariant every crew in 0..free.size {
-      free[crew]
-        == (old free)[crew] + if _rest.has(crew) { 0 } else { sign * (task.needs.get(crew) else 0) }
+    invariant every crew in 0..counts.size {
+      counts[crew]
+        == (old counts)[crew]
+          + if _rest.has(crew) { 0 } else { task.needs.get(crew).map(change) else 0 }
     }
 
-    free[needed] += sign * people
-  }
-}
-
-fn add_reserved(edit reserved: [i128], task: Task, sign: Int) {
-  require sign == 1 or sign == -1
-  claim every crew in 0..reserved.size {
-    reserved[crew] == (old reserved)[crew] + sign * (task.needs.get(crew) else 0)
-  }
-
-  for needed, people in task.needs {
-    invariant every crew in 0..reserved.size {
-      reserved[crew]
-        == (old reserved)[crew]
-          + if _rest.has(crew) { 0 } else { sign * (task.needs.get(crew) else 0) }
-    }
-
-    reserved[needed] += sign * people
+    counts[needed] += change(people)
   }
 }
