@@ -1,11 +1,15 @@
 // Finds the tasks that held up the end of a trial, by going back from the last to finish and asking
-// of each task what it was waiting for.
+// of each task what it was waiting for. blame.stet has the rule that this follows.
 part proofs/drivers
 
+import ./blame {
+  are_drivers, is_blamed, is_chain, is_last, left_it_short, lists_chain, seen_by, was_unfinished,
+  was_waiting_for,
+}
 import ./loans { Handover, Loans }
 import ./plan { CrewId, Plan, Task, TaskId }
 import ./predecessors { Steps, follows, follows_within, is_in_order, took_no_time }
-import ./rules { people_at, people_busy }
+import ./rules { people_busy }
 import ./schedule { Schedule }
 import ./timeline { Slot }
 import ./usage { Usage }
@@ -379,95 +383,6 @@ fn next_holder(
   }
 
   none
-}
-
-// Whether these are just the tasks that held up the end.
-pub spec fn are_drivers(project: Plan, played: Schedule, ids: [TaskId]) -> Bool {
-  any on_chain: List<Bool> {
-    is_chain(project, played, on_chain)
-      and lists_chain(played.slots, on_chain, played.slots.size, ids)
-  }
-}
-
-// Whether the list has each of the first `count` tasks that's on the chain and took some time,
-// once, and has no others.
-spec fn lists_chain(slots: [Slot], on_chain: [Bool], count: Int, ids: [TaskId]) -> Bool {
-  count <= slots.size and on_chain.size == slots.size and every id: TaskId {
-    ids.count_of(id) == if id < count and on_chain[id] and took_time(slots[id]) { 1 } else { 0 }
-  }
-}
-
-spec fn took_time(slot: Slot) -> Bool { slot.start < slot.finish }
-
-// A task is on the chain just if it finished last, or one that's on the chain was waiting for it.
-spec fn is_chain(project: Plan, played: Schedule, on_chain: [Bool]) -> Bool {
-  on_chain.size == played.slots.size
-    and every id, is_on in on_chain { is_on == is_blamed(project, played, on_chain, id) }
-}
-
-spec fn is_blamed(project: Plan, played: Schedule, on_chain: [Bool], id: TaskId) -> Bool {
-  is_last(played.slots, id)
-    or any later, is_on in on_chain { is_on and was_waiting_for(project, played, later, id) }
-}
-
-spec fn is_last(slots: [Slot], id: TaskId) -> Bool {
-  id < slots.size and every slot in slots { slot.finish <= slots[id].finish }
-}
-
-// A task that took time goes by its last working tick before it started. If it had none, that's the
-// tick before the project's first, when no predecessor had finished and nobody was at work. A
-// milestone has no days off and needs nobody.
-spec fn was_waiting_for(project: Plan, played: Schedule, later: TaskId, earlier: TaskId) -> Bool {
-  opaque
-
-  slots = played.slots
-  if later >= min(project.tasks.size, slots.size) { return false }
-  (task, slot) = (project.tasks[later], slots[later])
-  if not took_time(slot) {
-    return was_unfinished(project.tasks, slots, later, slot.start - 1, earlier)
-  }
-
-  moment = task.calendar.last_tick(timeline.start_of(project.first_day), slot.start)
-  was_unfinished(project.tasks, slots, later, moment, earlier) or any crew, _ in task.needs {
-    left_it_short(project, seen_by(task, played), later, crew, moment, earlier)
-  }
-}
-
-// To a task that isn't booked, one that's due counts as already having its people.
-spec fn seen_by(task: Task, played: Schedule) -> [Slot] {
-  if task.is_booked() { played.slots } else { played.holds }
-}
-
-spec fn was_unfinished(
-  tasks: [Task],
-  slots: [Slot],
-  later: TaskId,
-  moment: Int,
-  earlier: TaskId,
-) -> Bool {
-  earlier < slots.size and slots[earlier].finish > moment and follows(tasks, slots, later, earlier)
-}
-
-// Whether `earlier` had people of a crew that had too few free for `later`, and let them go by the
-// time that it started. Those on its own predecessors count as free.
-spec fn left_it_short(
-  project: Plan,
-  slots: [Slot],
-  later: TaskId,
-  crew: CrewId,
-  moment: Int,
-  earlier: TaskId,
-) -> Bool {
-  tasks = project.tasks
-  later < min(tasks.size, slots.size)
-    and crew < project.crews.size
-    and earlier < min(tasks.size, slots.size)
-    and people_at(tasks[earlier], slots[earlier], crew, moment) > 0
-    and slots[earlier].finish <= slots[later].start
-    and project.crews[crew].people
-        - people_busy(tasks, slots, crew, moment)
-        + loans.lent(tasks, slots, later, crew, moment)
-      < (tasks[later].needs.get(crew) else 0)
 }
 
 // What the search relies on. It's true of every schedule that was played.

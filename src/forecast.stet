@@ -1,6 +1,7 @@
 // Plays a plan many times, and counts what happened.
 import bitset { BitSet }
 import parallel
+import ./blame
 import ./drivers
 import ./finishes { Finishes }
 import ./luck { Luck }
@@ -95,7 +96,7 @@ pub fn play_trial(project: Plan, seed: Int, number: Trials) -> Trial {
   }
 
   claim if succeeds and not project.is_finished() { result.last_day >= project.first_day }
-  claim if succeeds { drivers.are_drivers(project, result.played, result.driving) }
+  claim if succeeds { blame.are_drivers(project, result.played, result.driving) }
 
   drawn = luck.draw(project, seed, number)
   played = schedule.play(project, drawn.work)

@@ -1,6 +1,7 @@
 // Counts the people of a crew who were on a task's own predecessors at some moment.
 part proofs/loans
 
+import ./blame { lent }
 import ./plan { CrewId, Plan, Task, TaskId }
 import ./predecessors { Steps, follows, follows_within, is_in_order, took_no_time }
 import ./rules { people_at }
@@ -259,15 +260,4 @@ fn Lenders.add(edit self, tasks: [Task], slots: [Slot], handover: Handover, id: 
       at => if (old @tasks).has(at) { people_of(tasks, slots, handover, at) } else { 0 },
     )
   }
-}
-
-// How many of the crew were on the task's predecessors at that moment.
-pub spec fn lent(tasks: [Task], slots: [Slot], id: TaskId, crew: CrewId, moment: Int) -> Int {
-  range_list(0, tasks.size).sum(other => {
-    if follows(tasks, slots, id, other) {
-      people_at(tasks[other], slots.get(other), crew, moment)
-    } else {
-      0
-    }
-  })
 }
