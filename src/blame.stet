@@ -8,7 +8,7 @@ import ./plan { CrewId, Plan, Task, TaskId }
 import ./predecessors { follows }
 import ./rules { people_at, people_busy }
 import ./schedule { Schedule }
-import ./timeline { Slot }
+import ./timeline { Span }
 
 // Whether these are just the tasks that held up the end.
 pub spec fn are_drivers(project: Plan, played: Schedule, ids: [TaskId]) -> Bool {
@@ -20,7 +20,7 @@ pub spec fn are_drivers(project: Plan, played: Schedule, ids: [TaskId]) -> Bool 
 
 // Whether the list has each of the first `count` tasks that's on the chain and took some time,
 // once, and has no others.
-pub spec fn lists_chain(slots: [Slot], on_chain: [Bool], count: Int, ids: [TaskId]) -> Bool {
+pub spec fn lists_chain(slots: [Span], on_chain: [Bool], count: Int, ids: [TaskId]) -> Bool {
   count <= slots.size and on_chain.size == slots.size and every id: TaskId {
     ids.count_of(id) == if id < count and on_chain[id] and took_time(slots[id]) { 1 } else { 0 }
   }
@@ -37,7 +37,7 @@ pub spec fn is_blamed(project: Plan, played: Schedule, on_chain: [Bool], id: Tas
     or any later, is_on in on_chain { is_on and was_waiting_for(project, played, later, id) }
 }
 
-pub spec fn is_last(slots: [Slot], id: TaskId) -> Bool {
+pub spec fn is_last(slots: [Span], id: TaskId) -> Bool {
   id < slots.size and every slot in slots { slot.finish <= slots[id].finish }
 }
 
@@ -65,12 +65,12 @@ pub spec fn was_waiting_for(
   }
 }
 
-spec fn took_time(slot: Slot) -> Bool { slot.start < slot.finish }
+spec fn took_time(slot: Span) -> Bool { slot.start < slot.finish }
 
 // Whether `earlier` is a predecessor of `later`, and hadn't finished by that moment.
 pub spec fn was_unfinished(
   tasks: [Task],
-  slots: [Slot],
+  slots: [Span],
   later: TaskId,
   moment: Int,
   earlier: TaskId,
@@ -78,8 +78,9 @@ pub spec fn was_unfinished(
   earlier < slots.size and slots[earlier].finish > moment and follows(tasks, slots, later, earlier)
 }
 
-// To a task that isn't booked, one that's due counts as already having its people.
-pub spec fn seen_by(task: Task, played: Schedule) -> [Slot] {
+// When each task had its people, as this one sees it. To a task that isn't booked, one that's due
+// counts as already having them. A parameter called `spans` can be given either list.
+pub spec fn seen_by(task: Task, played: Schedule) -> [Span] {
   if task.is_booked() { played.slots } else { played.holds }
 }
 
@@ -87,29 +88,29 @@ pub spec fn seen_by(task: Task, played: Schedule) -> [Slot] {
 // time that it started. Those on its own predecessors count as free.
 pub spec fn left_it_short(
   project: Plan,
-  slots: [Slot],
+  spans: [Span],
   later: TaskId,
   crew: CrewId,
   moment: Int,
   earlier: TaskId,
 ) -> Bool {
   tasks = project.tasks
-  later < min(tasks.size, slots.size)
+  later < min(tasks.size, spans.size)
     and crew < project.crews.size
-    and earlier < min(tasks.size, slots.size)
-    and people_at(tasks[earlier], slots[earlier], crew, moment) > 0
-    and slots[earlier].finish <= slots[later].start
+    and earlier < min(tasks.size, spans.size)
+    and people_at(tasks[earlier], spans[earlier], crew, moment) > 0
+    and spans[earlier].finish <= spans[later].start
     and project.crews[crew].people
-        - people_busy(tasks, slots, crew, moment)
-        + lent(tasks, slots, later, crew, moment)
+        - people_busy(tasks, spans, crew, moment)
+        + lent(tasks, spans, later, crew, moment)
       < (tasks[later].needs.get(crew) else 0)
 }
 
 // How many of the crew were on the task's predecessors at that moment.
-pub spec fn lent(tasks: [Task], slots: [Slot], id: TaskId, crew: CrewId, moment: Int) -> Int {
+pub spec fn lent(tasks: [Task], spans: [Span], id: TaskId, crew: CrewId, moment: Int) -> Int {
   range_list(0, tasks.size).sum(other => {
-    if follows(tasks, slots, id, other) {
-      people_at(tasks[other], slots.get(other), crew, moment)
+    if follows(tasks, spans, id, other) {
+      people_at(tasks[other], spans.get(other), crew, moment)
     } else {
       0
     }

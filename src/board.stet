@@ -8,9 +8,9 @@ import ./rules {
   are_holds, fits_work, is_prompt, is_sound, keeps_reservations, people_at, people_busy,
   people_reserved, was_due,
 }
-import ./timeline { Day, Slot, Tick, ticks_per_day }
+import ./timeline { Day, Span, Tick, ticks_per_day }
 
-pub type Progress = waiting | running(Slot) | done(Slot)
+pub type Progress = waiting | running(Span) | done(Span)
 
 // When each booked task fell due, if it has. It stays here once it has started.
 pub type DueSince = Map<TaskId, Tick>
@@ -142,7 +142,7 @@ pub fn Board.new(project: Plan, work: [Size]) -> Board {
     }
 
     if task.stage is :not_started { continue }
-    slot = Slot { start: now, finish: task.calendar.finish(now, work[id]) }
+    slot = Span { start: now, finish: task.calendar.finish(now, work[id]) }
     state: Progress = if work[id] == 0 { :done(slot) } else { :running(slot) }
     proof changing_one_task(project.tasks, progress, id, state)
     if state is :running(_) { add_people(edit free, task, people => -people) }
@@ -222,7 +222,7 @@ pub fn Board.start(edit self, id: TaskId) -> Tick {
   proved require not @project.tasks[id].is_early(@now)
   proved require @due_since.has(id) or not @project.tasks[id].is_booked()
   claim if succeeds {
-    @has_moved(old self, id, :running(Slot { start: @now, finish: result }))
+    @has_moved(old self, id, :running(Span { start: @now, finish: result }))
   }
 
   claim if fails { identical(self, old self) }
@@ -232,7 +232,7 @@ pub fn Board.start(edit self, id: TaskId) -> Tick {
   }
 
   task = @project.tasks[id]
-  slot = Slot { start: @now, finish: task.calendar.finish(@now, @work[id]) }
+  slot = Span { start: @now, finish: task.calendar.finish(@now, @work[id]) }
   proof changing_one_task(@project.tasks, @progress, id, :running(slot))
   proof changing_one_reservation(@project.tasks, @progress, @due_since, id, :running(slot))
   proof only_running_tasks_remain(@project.tasks, @progress, @now)
@@ -261,9 +261,9 @@ pub fn Board.pass_milestone(edit self, id: TaskId) {
   require id < @progress.size and @progress[id] is :waiting
   proved require are_done_by(@progress, @project.tasks[id].after, @now) and @work[id] == 0
   proved require @is_first_chance(id)
-  claim @has_moved(old self, id, :done(Slot { start: @now, finish: @now }))
+  claim @has_moved(old self, id, :done(Span { start: @now, finish: @now }))
 
-  slot = Slot { start: @now, finish: @now }
+  slot = Span { start: @now, finish: @now }
   proof changing_one_task(@project.tasks, @progress, id, :done(slot))
   proof changing_one_reservation(@project.tasks, @progress, @due_since, id, :done(slot))
   prove not @due_since.has(id)
@@ -291,12 +291,12 @@ pub fn Board.advance_to(edit self, tick: Tick) {
 }
 
 // Returns when each task ran, once all of them are done.
-pub fn Board.slots(self) -> List<Slot> {
+pub fn Board.slots(self) -> List<Span> {
   proved require every state in @progress { state is :done(_) }
   claim is_sound(@project, @work, result) and is_prompt(@project, @work, result)
   claim keeps_reservations(@project, result) and @is_done_in(result)
 
-  var slots = List<Slot>()
+  var slots = List<Span>()
   slots.reserve(@progress.size)
   for at, state in @progress {
     invariant slots.size == at and every id in 0..at { @progress[id] == :done(slots[id]) }
@@ -310,7 +310,7 @@ pub fn Board.slots(self) -> List<Slot> {
 }
 
 // Returns the same slots, but with each booked task's from when it fell due.
-pub fn Board.holds(self, slots: [Slot]) -> List<Slot> {
+pub fn Board.holds(self, slots: [Span]) -> List<Span> {
   proved require @is_done_in(slots)
   claim are_holds(@project.tasks, slots, result)
 

@@ -16,5 +16,5 @@ test "a task keeps its people and blocks its successors until it finishes" {
 
   board.pass_milestone(2)
   expect board.progress
-    == [:done(Slot { start: 200, finish: 300 }), :waiting, :done(Slot { start: 300, finish: 300 })]
+    == [:done(Span { start: 200, finish: 300 }), :waiting, :done(Span { start: 300, finish: 300 })]
 }

@@ -1,7 +1,7 @@
 // The terms that the board's claims are written in. None of this runs.
 part of board
 
-pub spec fn Progress.slot(self) -> Slot? {
+pub spec fn Progress.slot(self) -> Span? {
   match self {
     :waiting => none
     :running(slot) | :done(slot) => slot
@@ -88,7 +88,7 @@ pub spec fn Board.has_moved(self, before: Board, id: TaskId, next: Progress) -> 
 }
 
 // Whether every task is done, and these are their slots.
-pub spec fn Board.is_done_in(self, slots: [Slot]) -> Bool {
+pub spec fn Board.is_done_in(self, slots: [Span]) -> Bool {
   slots.size == @progress.size and every id, slot in slots { @progress[id] == :done(slot) }
 }
 
@@ -169,7 +169,7 @@ spec fn reserved_at(
 }
 
 // How many of a crew are reserved for a task at some time.
-spec fn people_reserved_for(task: Task, slot: Slot?, since: Tick?, crew: CrewId, tick: Int) -> Int {
+spec fn people_reserved_for(task: Task, slot: Span?, since: Tick?, crew: CrewId, tick: Int) -> Int {
   if since is some(from) and from <= tick and not (slot is some(known) and known.start <= tick) {
     task.needs.get(crew) else 0
   } else {

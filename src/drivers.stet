@@ -11,7 +11,7 @@ import ./plan { CrewId, Plan, Task, TaskId }
 import ./predecessors { Steps, follows, follows_within, is_in_order, took_no_time }
 import ./rules { people_busy }
 import ./schedule { Schedule }
-import ./timeline { Slot }
+import ./timeline { Span }
 import ./usage { Usage }
 
 // Where there's a tie, all the tied tasks count. A task that took no time passes the blame along,
@@ -188,7 +188,7 @@ fn Trace.blame_predecessors(edit self, id: TaskId, moment: Int) {
 
 fn search(
   tasks: [Task],
-  slots: [Slot],
+  slots: [Span],
   id: TaskId,
   moment: Int,
   edit searched_from: [Int],
@@ -266,22 +266,22 @@ type Holders {
   lent: Loans,
 }
 
-fn Holders.new(project: Plan, slots: [Slot]) -> Holders {
-  proved require is_in_order(project.tasks, slots)
-  claim every chain: Chain { result.describes(project, slots, chain) }
+fn Holders.new(project: Plan, spans: [Span]) -> Holders {
+  proved require is_in_order(project.tasks, spans)
+  claim every chain: Chain { result.describes(project, spans, chain) }
 
-  usages = usage.of_crews(project, slots)
+  usages = usage.of_crews(project, spans)
   cleared = usages.map(used => List.filled(used.busy.size, Size(0)))
-  Holders { usages, cleared, lent: Loans.new(project, slots) }
+  Holders { usages, cleared, lent: Loans.new(project, spans) }
 }
 
-spec fn Holders.describes(self, project: Plan, slots: [Slot], chain: Chain) -> Bool {
+spec fn Holders.describes(self, project: Plan, spans: [Span], chain: Chain) -> Bool {
   identical(@lent.project, project)
-    and @lent.slots == slots
+    and @lent.spans == spans
     and @usages.size == project.crews.size
     and @cleared.size == @usages.size
-    and (every crew, used in @usages { used.describes(project.tasks, slots, crew) })
-    and every crew, used in @usages { is_cleared(slots, used, @cleared[crew], chain) }
+    and (every crew, used in @usages { used.describes(project.tasks, spans, crew) })
+    and every crew, used in @usages { is_cleared(spans, used, @cleared[crew], chain) }
 }
 
 // Adds the tasks that had people of the crew at `moment` and let them go by the time that this one
@@ -289,62 +289,62 @@ spec fn Holders.describes(self, project: Plan, slots: [Slot], chain: Chain) -> B
 inline fn Holders.blame(
   edit self,
   project: Plan,
-  slots: [Slot],
+  spans: [Span],
   id: TaskId,
   crew: CrewId,
   moment: Int,
   edit chain: Chain,
 ) {
-  proved require @describes(project, slots, chain) and chain.is_on.size == slots.size
-  proved require id < slots.size
-    and moment < slots[id].start < slots[id].finish
+  proved require @describes(project, spans, chain) and chain.is_on.size == spans.size
+  proved require id < spans.size
+    and moment < spans[id].start < spans[id].finish
     and project.tasks[id].needs.has(crew)
-  claim @describes(project, slots, chain) and chain.grew_from(old chain)
+  claim @describes(project, spans, chain) and chain.grew_from(old chain)
   claim every other: TaskId {
     chain.has(other)
-      == ((old chain).has(other) or left_it_short(project, slots, id, crew, moment, other))
+      == ((old chain).has(other) or left_it_short(project, spans, id, crew, moment, other))
   }
 
   used = @usages[crew]
   first = used.count_by(moment)
-  prove used.busy[first] == people_busy(project.tasks, slots, crew, moment)
+  prove used.busy[first] == people_busy(project.tasks, spans, crew, moment)
   free = project.crews[crew].people - used.busy[first]
   lacking = project.tasks[id].needs[crew] - free
   if lacking <= 0 { return }
 
-  handover = Handover { crew, moment, until: slots[id].start, free }
+  handover = Handover { crew, moment, until: spans[id].start, free }
 
   // Predecessors' people cost the most to count, so that's only done if it could add to the chain.
-  if next_holder(project.tasks, slots, used, handover, first, chain, edit @cleared[crew]) is none {
+  if next_holder(project.tasks, spans, used, handover, first, chain, edit @cleared[crew]) is none {
     return
   }
 
   if @lent.cover(id, handover, used, lacking) { return }
-  add_holders(project.tasks, slots, used, handover, first, edit chain, edit @cleared[crew])
+  add_holders(project.tasks, spans, used, handover, first, edit chain, edit @cleared[crew])
 }
 
 fn add_holders(
   tasks: [Task],
-  slots: [Slot],
+  spans: [Span],
   used: Usage,
   handover: Handover,
   first: Size,
   edit chain: Chain,
   edit cleared: [Size],
 ) {
-  proved require used.describes(tasks, slots, handover.crew)
-    and is_cleared(slots, used, cleared, chain)
+  proved require used.describes(tasks, spans, handover.crew)
+    and is_cleared(spans, used, cleared, chain)
   proved require first <= used.changes.size
     and every at, change in used.changes { (at < first) == (change.tick <= handover.moment) }
-  claim chain.grew_from(old chain) and is_cleared(slots, used, cleared, chain)
+  claim chain.grew_from(old chain) and is_cleared(spans, used, cleared, chain)
   claim every other: TaskId {
-    chain.has(other) == ((old chain).has(other) or let_go(tasks, slots, handover, other))
+    chain.has(other) == ((old chain).has(other) or let_go(tasks, spans, handover, other))
   }
 
-  while next_holder(tasks, slots, used, handover, first, chain, edit cleared) is some(holder) {
+  while next_holder(tasks, spans, used, handover, first, chain, edit cleared) is some(holder) {
     invariant every other: TaskId {
       if chain.has(other) {
-        (old chain).has(other) or let_go(tasks, slots, handover, other)
+        (old chain).has(other) or let_go(tasks, spans, handover, other)
       }
     }
 
@@ -356,26 +356,26 @@ fn add_holders(
 // `first` is the crew's first change after the handover's moment.
 fn next_holder(
   tasks: [Task],
-  slots: [Slot],
+  spans: [Span],
   used: Usage,
   handover: Handover,
   first: Size,
   chain: Chain,
   edit cleared: [Size],
 ) -> TaskId? {
-  proved require used.describes(tasks, slots, handover.crew)
-    and is_cleared(slots, used, cleared, chain)
+  proved require used.describes(tasks, spans, handover.crew)
+    and is_cleared(spans, used, cleared, chain)
   proved require first <= used.changes.size
     and every at, change in used.changes { (at < first) == (change.tick <= handover.moment) }
-  claim is_cleared(slots, used, cleared, chain)
+  claim is_cleared(spans, used, cleared, chain)
   claim if result is some(id) {
-    let_go(tasks, slots, handover, id)
+    let_go(tasks, spans, handover, id)
   } else {
-    every id: TaskId { not let_go(tasks, slots, handover, id) or chain.has(id) }
+    every id: TaskId { not let_go(tasks, spans, handover, id) or chain.has(id) }
   }
 
   while used.changes.get(first + cleared[first]) is some(change) and change.tick <= handover.until {
-    if slots[change.task].start <= handover.moment and not chain.is_on[change.task] {
+    if spans[change.task].start <= handover.moment and not chain.is_on[change.task] {
       return change.task
     }
 
@@ -393,8 +393,8 @@ pub spec fn is_traceable(project: Plan, played: Schedule) -> Bool {
     and every id, task in project.tasks { task.is_booked() or played.holds[id] == played.slots[id] }
 }
 
-spec fn let_go(tasks: [Task], slots: [Slot], handover: Handover, id: TaskId) -> Bool {
-  id < min(tasks.size, slots.size)
+spec fn let_go(tasks: [Task], spans: [Span], handover: Handover, id: TaskId) -> Bool {
+  id < min(tasks.size, spans.size)
     and tasks[id].needs.has(handover.crew)
-    and slots[id].start <= handover.moment < slots[id].finish <= handover.until
+    and spans[id].start <= handover.moment < spans[id].finish <= handover.until
 }

@@ -76,7 +76,7 @@ test "people who were reserved for a task's own predecessors count as free, howe
   tasks = [task(5, people: 1), lift, lift, task(0, [1, 2]), task(1, [3], people: 1)]
   project = plan_of(tasks, most)
   played = schedule.play(project, project.likely_work())
-  expect played.holds[1..3] == [Slot { start: 600, finish: 800 }, Slot { start: 600, finish: 900 }]
+  expect played.holds[1..3] == [Span { start: 600, finish: 800 }, Span { start: 600, finish: 900 }]
   expect played.slots[4].start == 900 and drivers_of(project) == [0, 1, 2, 4]
 }
 
@@ -103,7 +103,7 @@ test "a task that's short of two crews blames both, and is said to wait for the 
 
 // The last moment when a task could have been working but hadn't started. It's 199, just before the
 // project begins, if there was none.
-fn model_moment(project: Plan, slots: [Slot], id: TaskId) -> Int {
+fn model_moment(project: Plan, slots: [Span], id: TaskId) -> Int {
   var moment = slots[id].start - 1
   while moment >= 200 and not project.tasks[id].calendar.works_on(moment / 100) { moment -= 1 }
 
@@ -114,7 +114,7 @@ fn model_moment(project: Plan, slots: [Slot], id: TaskId) -> Int {
 // due count too.
 fn model_holders(
   project: Plan,
-  slots: [Slot],
+  slots: [Span],
   id: TaskId,
   crew: CrewId,
   moment: Int,
@@ -126,7 +126,7 @@ fn model_holders(
   })
 }
 
-fn model_is_due(project: Plan, slots: [Slot], id: TaskId, moment: Int) -> Bool {
+fn model_is_due(project: Plan, slots: [Span], id: TaskId, moment: Int) -> Bool {
   project.tasks[id].booked is some(day)
     and day * 100 <= moment < slots[id].start
     and project.tasks[id].after.all(earlier => slots[earlier].finish <= moment)
@@ -138,7 +138,7 @@ fn model_is_short(project: Plan, id: TaskId, crew: CrewId, holders: [TaskId]) ->
 }
 
 // The "Waited for" column: the first crew that a task lacked at that moment, if it was ready.
-fn model_waited_for(project: Plan, slots: [Slot], id: TaskId) -> CrewId? {
+fn model_waited_for(project: Plan, slots: [Span], id: TaskId) -> CrewId? {
   waiter = project.tasks[id]
   moment = model_moment(project, slots, id)
   if slots[id].start == slots[id].finish or moment < 200 { return none }
@@ -150,7 +150,7 @@ fn model_waited_for(project: Plan, slots: [Slot], id: TaskId) -> CrewId? {
 }
 
 // Returns the tasks that this one blames. It only sees the slots.
-fn model_blame(project: Plan, slots: [Slot], id: TaskId) -> List<TaskId> {
+fn model_blame(project: Plan, slots: [Span], id: TaskId) -> List<TaskId> {
   waiter = project.tasks[id]
   start = slots[id].start
   if start == slots[id].finish {

@@ -8,7 +8,7 @@ import ./luck { Luck }
 import ./plan { Plan, Risk, Task, TaskId }
 import ./rules
 import ./schedule { Schedule }
-import ./timeline { Day, Slot }
+import ./timeline { Day, Span }
 
 // A count of trials, or the number of one of them.
 pub type Trials = Int where it >= 1
@@ -108,7 +108,7 @@ pub fn play_trial(project: Plan, seed: Int, number: Trials) -> Trial {
 }
 
 // Whether a predecessor was unfinished at that moment, or other tasks left it too few of a crew.
-spec fn was_blocked(project: Plan, slots: [Slot], task: Task, tick: Int) -> Bool {
+spec fn was_blocked(project: Plan, slots: [Span], task: Task, tick: Int) -> Bool {
   (any earlier in task.after { earlier < slots.size and slots[earlier].finish > tick })
     or any crew, people in task.needs {
       crew < project.crews.size

@@ -5,7 +5,7 @@ import ./blame { lent }
 import ./plan { CrewId, Plan, Task, TaskId }
 import ./predecessors { Steps, follows, follows_within, is_in_order, took_no_time }
 import ./rules { people_at }
-import ./timeline { Slot, Tick }
+import ./timeline { Span, Tick }
 import ./usage { Usage }
 
 // The tasks that start at `until` may take people of the crew whom others had at `moment`, when
@@ -22,140 +22,140 @@ type Behind = Map<TaskId, Lenders>
 // so that waits until one does.
 pub type Loans {
   pub readonly project: read Plan,
-  pub readonly slots: [Slot],
+  pub readonly spans: [Span],
   next_milestones: List<List<TaskId>> = [],  // For each task, those that come right after it.
   behind: Map<Handover, Behind> = Map(),
 }
-  claim is_in_order(@project.tasks, @slots)
-  claim @next_milestones.is_empty() or are_next(@project.tasks, @slots, @next_milestones)
-  claim every handover, behind in @behind { is_complete(@project.tasks, @slots, handover, behind) }
+  claim is_in_order(@project.tasks, @spans)
+  claim @next_milestones.is_empty() or are_next(@project.tasks, @spans, @next_milestones)
+  claim every handover, behind in @behind { is_complete(@project.tasks, @spans, handover, behind) }
 
-pub fn Loans.new(project: Plan, slots: [Slot]) -> Loans {
-  proved require is_in_order(project.tasks, slots)
-  claim identical(result.project, project) and result.slots == slots
+pub fn Loans.new(project: Plan, spans: [Span]) -> Loans {
+  proved require is_in_order(project.tasks, spans)
+  claim identical(result.project, project) and result.spans == spans
 
-  Loans { project, slots }
+  Loans { project, spans }
 }
 
 // Whether the task's predecessors had at least `wanted` of the crew.
 pub fn Loans.cover(edit self, id: TaskId, handover: Handover, used: Usage, wanted: i128) -> Bool {
-  proved require used.describes(@project.tasks, @slots, handover.crew)
+  proved require used.describes(@project.tasks, @spans, handover.crew)
     and handover.moment < handover.until
-  proved require id < @slots.size and handover.until == @slots[id].start < @slots[id].finish
+  proved require id < @spans.size and handover.until == @spans[id].start < @spans[id].finish
   proved require @project.tasks[id].needs.get(handover.crew) is some(people)
     and wanted <= people - handover.free
-  claim identical(@project, old @project) and @slots == old @slots
-  claim result == (lent(@project.tasks, @slots, id, handover.crew, handover.moment) >= wanted)
+  claim identical(@project, old @project) and @spans == old @spans
+  claim result == (lent(@project.tasks, @spans, id, handover.crew, handover.moment) >= wanted)
 
-  (tasks, slots) = (@project.tasks, @slots)
+  (tasks, spans) = (@project.tasks, @spans)
   is_after_milestone =
-    tasks[id].after.any(earlier => handover.moment < slots[earlier].start == slots[earlier].finish)
-  if not is_after_milestone { return has_lent(tasks, slots, id, handover, Map(), wanted) }
+    tasks[id].after.any(earlier => handover.moment < spans[earlier].start == spans[earlier].finish)
+  if not is_after_milestone { return has_lent(tasks, spans, id, handover, Map(), wanted) }
 
-  if @next_milestones.is_empty() { @next_milestones = next_milestones(@project, slots) }
+  if @next_milestones.is_empty() { @next_milestones = next_milestones(@project, spans) }
   if not @behind.has(handover) {
-    @behind[handover] = find_behind(tasks, slots, @next_milestones, handover, used)
+    @behind[handover] = find_behind(tasks, spans, @next_milestones, handover, used)
   }
 
-  has_lent(tasks, slots, id, handover, @behind[handover], wanted)
+  has_lent(tasks, spans, id, handover, @behind[handover], wanted)
 }
 
 fn has_lent(
   tasks: [Task],
-  slots: [Slot],
+  spans: [Span],
   id: TaskId,
   handover: Handover,
   behind: Behind,
   wanted: i128,
 ) -> Bool {
-  proved require is_in_order(tasks, slots)
+  proved require is_in_order(tasks, spans)
     and id < tasks.size
-    and are_true_lenders(tasks, slots, handover, behind)
+    and are_true_lenders(tasks, spans, handover, behind)
   proved require every direct in tasks[id].after {
-    if took_no_time(slots, direct) and handover.moment < slots[direct].start {
-      people_behind(behind, direct) >= wanted or has_all(tasks, slots, handover, behind, direct)
+    if took_no_time(spans, direct) and handover.moment < spans[direct].start {
+      people_behind(behind, direct) >= wanted or has_all(tasks, spans, handover, behind, direct)
     }
   }
 
-  claim result == (lent(tasks, slots, id, handover.crew, handover.moment) >= wanted)
+  claim result == (lent(tasks, spans, id, handover.crew, handover.moment) >= wanted)
 
   var found = Lenders {}
   for at, direct in tasks[id].after {
-    invariant found.are_behind(tasks, slots, handover, id)
+    invariant found.are_behind(tasks, spans, handover, id)
     invariant every seen in tasks[id].after[..at] {
-      found.has_all_via(tasks, slots, handover, behind, seen)
+      found.has_all_via(tasks, spans, handover, behind, seen)
     }
 
-    proof predecessors.follows_by_one_step(tasks, slots, id, direct)
-    found.add(tasks, slots, handover, direct)
+    proof predecessors.follows_by_one_step(tasks, spans, id, direct)
+    found.add(tasks, spans, handover, direct)
     lenders = behind.get(direct) else continue
 
     // Where many people are reserved, many tasks can each want thousands, so this saves listing
     // them.
     if lenders.people >= wanted {
-      prove every lender in lenders.tasks { follows(tasks, slots, id, lender) } by {
-        predecessors.follows_by_one_step(tasks, slots, id, lender)
+      prove every lender in lenders.tasks { follows(tasks, spans, id, lender) } by {
+        predecessors.follows_by_one_step(tasks, spans, id, lender)
       }
 
-      prove lenders.people <= lent(tasks, slots, id, handover.crew, handover.moment)
+      prove lenders.people <= lent(tasks, spans, id, handover.crew, handover.moment)
       return true
     }
 
     spec before = found
     for lender in lenders.tasks {
-      invariant found.are_behind(tasks, slots, handover, id)
+      invariant found.are_behind(tasks, spans, handover, id)
       invariant every other in before.tasks { found.tasks.has(other) }
       invariant every other in lenders.tasks { _rest.has(other) or found.tasks.has(other) }
 
       if found.people >= wanted { return true }
 
-      proof predecessors.follows_by_one_step(tasks, slots, id, lender)
-      found.add(tasks, slots, handover, lender)
+      proof predecessors.follows_by_one_step(tasks, spans, id, lender)
+      found.add(tasks, spans, handover, lender)
     }
   }
 
-  proof all_or_enough(tasks, slots, handover, behind, found, id, wanted)
+  proof all_or_enough(tasks, spans, handover, behind, found, id, wanted)
   found.people >= wanted
 }
 
-fn next_milestones(project: Plan, slots: [Slot]) -> List<List<TaskId>> {
-  proved require slots.size == project.tasks.size
-  claim are_next(project.tasks, slots, result)
+fn next_milestones(project: Plan, spans: [Span]) -> List<List<TaskId>> {
+  proved require spans.size == project.tasks.size
+  claim are_next(project.tasks, spans, result)
 
-  project.successors.map(laters => laters.keys().filter(id => slots[id].start == slots[id].finish))
+  project.successors.map(laters => laters.keys().filter(id => spans[id].start == spans[id].finish))
 }
 
 fn find_behind(
   tasks: [Task],
-  slots: [Slot],
+  spans: [Span],
   next: [List<TaskId>],
   handover: Handover,
   used: Usage,
 ) -> Behind {
-  proved require is_in_order(tasks, slots) and are_next(tasks, slots, next)
-  proved require used.describes(tasks, slots, handover.crew) and handover.moment < handover.until
-  claim is_complete(tasks, slots, handover, result)
+  proved require is_in_order(tasks, spans) and are_next(tasks, spans, next)
+  proved require used.describes(tasks, spans, handover.crew) and handover.moment < handover.until
+  claim is_complete(tasks, spans, handover, result)
 
   // No task wants more people than it takes, less those who were free.
   changes = used.between(handover.moment, handover.until)
   enough = (changes.map(change => change.people).max() else 0) - handover.free
   var behind = Map<TaskId, Lenders>()
   for at, change in changes {
-    invariant are_true_lenders(tasks, slots, handover, behind)
-    invariant every lender: TaskId { is_passed_on(tasks, slots, handover, behind, enough, lender) }
+    invariant are_true_lenders(tasks, spans, handover, behind)
+    invariant every lender: TaskId { is_passed_on(tasks, spans, handover, behind, enough, lender) }
     invariant every seen in changes[..at] {
-      people_of(tasks, slots, handover, seen.task) == 0
-        or is_handed_in(tasks, slots, handover, behind, enough, seen.task)
+      people_of(tasks, spans, handover, seen.task) == 0
+        or is_handed_in(tasks, spans, handover, behind, enough, seen.task)
     }
 
-    if slots[change.task].start <= handover.moment {
-      pass_on(tasks, slots, next, handover, enough, change.task, edit behind)
+    if spans[change.task].start <= handover.moment {
+      pass_on(tasks, spans, next, handover, enough, change.task, edit behind)
     }
   }
 
-  prove is_enough(tasks, slots, handover, enough)
+  prove is_enough(tasks, spans, handover, enough)
 
-  proof passing_on_is_complete(tasks, slots, handover, behind, enough)
+  proof passing_on_is_complete(tasks, spans, handover, behind, enough)
   behind
 }
 
@@ -163,36 +163,36 @@ fn find_behind(
 // it already, or else every lender would go through every milestone.
 fn pass_on(
   tasks: [Task],
-  slots: [Slot],
+  spans: [Span],
   next: [List<TaskId>],
   handover: Handover,
   enough: i128,
   lender: TaskId,
   edit behind: Behind,
 ) {
-  proved require is_in_order(tasks, slots) and are_next(tasks, slots, next)
-  proved require people_of(tasks, slots, handover, lender) > 0
-    and are_true_lenders(tasks, slots, handover, behind)
-  proved require is_passed_on(tasks, slots, handover, behind, enough, lender)
-  claim are_true_lenders(tasks, slots, handover, behind) and only_gains(old behind, behind, lender)
-  claim is_passed_on(tasks, slots, handover, behind, enough, lender)
-  claim is_handed_in(tasks, slots, handover, behind, enough, lender)
+  proved require is_in_order(tasks, spans) and are_next(tasks, spans, next)
+  proved require people_of(tasks, spans, handover, lender) > 0
+    and are_true_lenders(tasks, spans, handover, behind)
+  proved require is_passed_on(tasks, spans, handover, behind, enough, lender)
+  claim are_true_lenders(tasks, spans, handover, behind) and only_gains(old behind, behind, lender)
+  claim is_passed_on(tasks, spans, handover, behind, enough, lender)
+  claim is_handed_in(tasks, spans, handover, behind, enough, lender)
 
   var pending: List<TaskId> = [lender]
   while pending.pop() is some(earlier) {
-    invariant are_true_lenders(tasks, slots, handover, behind)
+    invariant are_true_lenders(tasks, spans, handover, behind)
       and only_gains(old behind, behind, lender)
     invariant every id in pending { id == lender or is_behind(behind, id, lender) }
     invariant every id: TaskId {
       if (id == lender or is_behind(behind, id, lender)) and not pending.has(id) {
-        has_reached_next(tasks, slots, handover, behind, enough, lender, id)
+        has_reached_next(tasks, spans, handover, behind, enough, lender, id)
       }
     }
 
     spec before = behind
     spec waiting = pending
     for at, id in next[earlier] {
-      invariant are_true_lenders(tasks, slots, handover, behind)
+      invariant are_true_lenders(tasks, spans, handover, behind)
         and only_gains(before, behind, lender)
       invariant every other: TaskId {
         pending.has(other)
@@ -201,12 +201,12 @@ fn pass_on(
       }
 
       invariant every seen in next[earlier][..at] {
-        has_reached(slots, handover, behind, enough, lender, seen)
+        has_reached(spans, handover, behind, enough, lender, seen)
       }
 
-      proof predecessors.follows_by_one_step(tasks, slots, id, lender)
-      if slots[id].start <= handover.until
-          and add_behind(tasks, slots, handover, enough, lender, id, edit behind) {
+      proof predecessors.follows_by_one_step(tasks, spans, id, lender)
+      if spans[id].start <= handover.until
+          and add_behind(tasks, spans, handover, enough, lender, id, edit behind) {
         pending.push(id)
       }
     }
@@ -216,17 +216,17 @@ fn pass_on(
 // Returns false if the milestone has that lender already, or has enough.
 fn add_behind(
   tasks: [Task],
-  slots: [Slot],
+  spans: [Span],
   handover: Handover,
   enough: i128,
   lender: TaskId,
   id: TaskId,
   edit behind: Behind,
 ) -> Bool {
-  proved require slots.size == tasks.size and are_true_lenders(tasks, slots, handover, behind)
-  proved require people_of(tasks, slots, handover, lender) > 0
-  proved require took_no_time(slots, id) and follows(tasks, slots, id, lender)
-  claim are_true_lenders(tasks, slots, handover, behind) and only_gains(old behind, behind, lender)
+  proved require spans.size == tasks.size and are_true_lenders(tasks, spans, handover, behind)
+  proved require people_of(tasks, spans, handover, lender) > 0
+  proved require took_no_time(spans, id) and follows(tasks, spans, id, lender)
+  claim are_true_lenders(tasks, spans, handover, behind) and only_gains(old behind, behind, lender)
   claim is_behind(behind, id, lender) or people_behind(behind, id) >= enough
   claim every other: TaskId {
     (is_behind(behind, other, lender) and not is_behind(old behind, other, lender))
@@ -235,29 +235,29 @@ fn add_behind(
 
   edit lenders = behind.get_or_insert(id, Lenders {})
   if lenders.people >= enough or lenders.tasks.has(lender) { return false }
-  lenders.add(tasks, slots, handover, lender)
+  lenders.add(tasks, spans, handover, lender)
   true
 }
 
 // Adds the task, if it had any of the crew.
-fn Lenders.add(edit self, tasks: [Task], slots: [Slot], handover: Handover, id: TaskId) {
+fn Lenders.add(edit self, tasks: [Task], spans: [Span], handover: Handover, id: TaskId) {
   proved require id < tasks.size
-    and slots.size == tasks.size
-    and @people == total(tasks, slots, handover, @tasks)
-  claim @people == total(tasks, slots, handover, @tasks) and @people >= old @people
+    and spans.size == tasks.size
+    and @people == total(tasks, spans, handover, @tasks)
+  claim @people == total(tasks, spans, handover, @tasks) and @people >= old @people
   claim every other: TaskId {
     @tasks.has(other)
-      == ((old @tasks).has(other) or (other == id and people_of(tasks, slots, handover, id) > 0))
+      == ((old @tasks).has(other) or (other == id and people_of(tasks, spans, handover, id) > 0))
   }
 
   people = tasks[id].needs.get(handover.crew) else return
-  if slots[id].start <= handover.moment < slots[id].finish and @tasks.add(id) {
+  if spans[id].start <= handover.moment < spans[id].finish and @tasks.add(id) {
     @people += people
     proof sum_differs_at(
       range_list(0, tasks.size),
       id,
-      at => if @tasks.has(at) { people_of(tasks, slots, handover, at) } else { 0 },
-      at => if (old @tasks).has(at) { people_of(tasks, slots, handover, at) } else { 0 },
+      at => if @tasks.has(at) { people_of(tasks, spans, handover, at) } else { 0 },
+      at => if (old @tasks).has(at) { people_of(tasks, spans, handover, at) } else { 0 },
     )
   }
 }

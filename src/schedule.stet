@@ -6,11 +6,11 @@ import ./calendar { OutOfDates }
 import ./diary { Diary }
 import ./plan { CrewId, Kind, Plan, TaskId }
 import ./rules { are_holds, is_prompt, is_sound, keeps_reservations }
-import ./timeline { Day, Slot, Tick, ticks_per_day }
+import ./timeline { Day, Span, Tick, ticks_per_day }
 
 pub data Schedule {
-  slots: List<Slot>,          // For each task.
-  holds: List<Slot>,          // For each task, when it had its people or they were reserved for it.
+  slots: List<Span>,          // For each task.
+  holds: List<Span>,          // For each task, when it had its people or they were reserved for it.
   waited_for: List<CrewId?>,  // For each task, the last crew that it had to wait for, if any.
 }
 

@@ -16,8 +16,9 @@ pub type Tick = Int where 0 <= it <= end_of_time
 // An amount of working time, in ticks.
 pub type Work = Int where 0 <= it <= end_of_time
 
-// A task has its people from `start` up to `finish`, including any days off in between.
-pub data Slot { start: Tick, finish: Tick }
+// The time from `start` up to `finish`, including any days off in between. A task's slot is one,
+// and so is its hold.
+pub data Span { start: Tick, finish: Tick }
 
 pub table Weekday | label: Str {
   monday          | "Mon"

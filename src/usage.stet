@@ -1,8 +1,9 @@
-// Who had a crew's people at any moment of a trial that has been played. Where those who were
-// reserved are counted, there can be many more than the crew has.
+// Who had a crew's people at any moment of a trial that has been played. It goes by `spans`, which
+// are the tasks' slots or their holds. Holds count those who were reserved, so they can add up to
+// many more than the crew has.
 import ./plan { CrewId, Plan, Task, TaskId }
 import ./rules { people_at }
-import ./timeline { Slot, Tick }
+import ./timeline { Span, Tick }
 
 // A task takes some of the crew, or lets them go if `people` is negative.
 pub data Change { tick: Tick, task: TaskId, people: Int }
@@ -18,21 +19,21 @@ pub type Usage {
   claim @busy.size == @changes.size + 1
   claim every at, people in @busy { people == @changes[..at].sum(change => change.people) }
 
-pub fn of_crews(project: Plan, slots: [Slot]) -> List<Usage> {
-  proved require slots.size == project.tasks.size
+pub fn of_crews(project: Plan, spans: [Span]) -> List<Usage> {
+  proved require spans.size == project.tasks.size
   claim result.size == project.crews.size
-  claim every crew, used in result { used.describes(project.tasks, slots, crew) }
+  claim every crew, used in result { used.describes(project.tasks, spans, crew) }
 
   var changes = List.filled(project.crews.size, List<Change>())
-  for id in 0..slots.size {
-    invariant every crew, listed in changes { are_changes(listed, project.tasks, slots, crew, id) }
+  for id in 0..spans.size {
+    invariant every crew, listed in changes { are_changes(listed, project.tasks, spans, crew, id) }
 
     spec before = changes
-    add_changes(edit changes, id, project.tasks[id], slots[id])
+    add_changes(edit changes, id, project.tasks[id], spans[id])
     prove every crew, listed in changes {
-      are_changes(listed, project.tasks, slots, crew, id + 1)
+      are_changes(listed, project.tasks, spans, crew, id + 1)
     } by {
-      one_more_task(before[crew], project.tasks, slots, crew, id)
+      one_more_task(before[crew], project.tasks, spans, crew, id)
     }
   }
 
@@ -42,31 +43,31 @@ pub fn of_crews(project: Plan, slots: [Slot]) -> List<Usage> {
 
     spec unsorted = listed
     used = Usage.of(listed)
-    proof order_is_ignored(unsorted, used.changes, project.tasks, slots, at)
+    proof order_is_ignored(unsorted, used.changes, project.tasks, spans, at)
     usages.push(used)
   }
 
   usages
 }
 
-fn add_changes(edit changes: [List<Change>], id: TaskId, task: Task, slot: Slot) {
+fn add_changes(edit changes: [List<Change>], id: TaskId, task: Task, span: Span) {
   claim every crew, listed in changes {
-    listed == (old changes)[crew] + changes_of(id, task, slot, crew)
+    listed == (old changes)[crew] + changes_of(id, task, span, crew)
   }
 
-  if slot.start >= slot.finish { return }
+  if span.start >= span.finish { return }
   for needed, people in task.needs {
     invariant every crew, listed in changes {
       listed
         == if _rest.has(crew) {
           (old changes)[crew][..]
         } else {
-          (old changes)[crew] + changes_of(id, task, slot, crew)
+          (old changes)[crew] + changes_of(id, task, span, crew)
         }
     }
 
-    changes[needed].push(Change { tick: slot.start, task: id, people })
-    changes[needed].push(Change { tick: slot.finish, task: id, people: -people })
+    changes[needed].push(Change { tick: span.start, task: id, people })
+    changes[needed].push(Change { tick: span.finish, task: id, people: -people })
   }
 }
 
@@ -99,43 +100,43 @@ pub fn Usage.between(self, moment: Int, until: Tick) -> [Change] {
   @changes[@count_by(moment)..@count_by(until)]
 }
 
-pub spec fn Usage.describes(self, tasks: [Task], slots: [Slot], crew: CrewId) -> Bool {
-  are_changes(@changes, tasks, slots, crew, tasks.size)
+pub spec fn Usage.describes(self, tasks: [Task], spans: [Span], crew: CrewId) -> Bool {
+  are_changes(@changes, tasks, spans, crew, tasks.size)
 }
 
 // Whether these are the changes that the first `count` tasks made to the crew.
 pub spec fn are_changes(
   changes: [Change],
   tasks: [Task],
-  slots: [Slot],
+  spans: [Span],
   crew: CrewId,
   count: Int,
 ) -> Bool {
   0 <= count <= tasks.size
-    and tasks.size == slots.size
+    and tasks.size == spans.size
     and (every change in changes {
       change.task < count
         and tasks[change.task].needs.has(crew)
-        and slots[change.task].start < slots[change.task].finish
-        and (change.tick == slots[change.task].start or change.tick == slots[change.task].finish)
+        and spans[change.task].start < spans[change.task].finish
+        and (change.tick == spans[change.task].start or change.tick == spans[change.task].finish)
     })
     and (every id in 0..count {
-      if slots[id].start < slots[id].finish and tasks[id].needs.get(crew) is some(people) {
-        changes.has(Change { tick: slots[id].start, task: id, people })
-          and changes.has(Change { tick: slots[id].finish, task: id, people: -people })
+      if spans[id].start < spans[id].finish and tasks[id].needs.get(crew) is some(people) {
+        changes.has(Change { tick: spans[id].start, task: id, people })
+          and changes.has(Change { tick: spans[id].finish, task: id, people: -people })
       }
     })
     and every moment: Int {
       taken_by(changes, moment)
-        == range_list(0, count).sum(id => people_at(tasks[id], slots.get(id), crew, moment))
+        == range_list(0, count).sum(id => people_at(tasks[id], spans.get(id), crew, moment))
     }
 }
 
-spec fn changes_of(id: TaskId, task: Task, slot: Slot, crew: CrewId) -> [Change] {
-  if slot.start < slot.finish and task.needs.get(crew) is some(people) {
+spec fn changes_of(id: TaskId, task: Task, span: Span, crew: CrewId) -> [Change] {
+  if span.start < span.finish and task.needs.get(crew) is some(people) {
     [
-      Change { tick: slot.start, task: id, people },
-      Change { tick: slot.finish, task: id, people: -people },
+      Change { tick: span.start, task: id, people },
+      Change { tick: span.finish, task: id, people: -people },
     ]
   } else {
     []
@@ -146,23 +147,23 @@ pub spec fn taken_by(changes: [Change], moment: Int) -> Int {
   changes.sum(change => if change.tick <= moment { change.people } else { 0 })
 }
 
-proof fn one_more_task(changes: [Change], tasks: [Task], slots: [Slot], crew: CrewId, id: TaskId) {
-  require id < tasks.size and are_changes(changes, tasks, slots, crew, id)
+proof fn one_more_task(changes: [Change], tasks: [Task], spans: [Span], crew: CrewId, id: TaskId) {
+  require id < tasks.size and are_changes(changes, tasks, spans, crew, id)
   claim are_changes(
-    changes + changes_of(id, tasks[id], slots[id], crew),
+    changes + changes_of(id, tasks[id], spans[id], crew),
     tasks,
-    slots,
+    spans,
     crew,
     id + 1,
   )
 
-  spec added = changes_of(id, tasks[id], slots[id], crew)
+  spec added = changes_of(id, tasks[id], spans[id], crew)
   prove every moment: Int {
-    taken_by(added, moment) == people_at(tasks[id], slots.get(id), crew, moment)
+    taken_by(added, moment) == people_at(tasks[id], spans.get(id), crew, moment)
   }
 }
 
-proof fn order_is_ignored(a: [Change], b: [Change], tasks: [Task], slots: [Slot], crew: CrewId) {
-  require is_permutation(b, a) and are_changes(a, tasks, slots, crew, tasks.size)
-  claim are_changes(b, tasks, slots, crew, tasks.size)
+proof fn order_is_ignored(a: [Change], b: [Change], tasks: [Task], spans: [Span], crew: CrewId) {
+  require is_permutation(b, a) and are_changes(a, tasks, spans, crew, tasks.size)
+  claim are_changes(b, tasks, spans, crew, tasks.size)
 }

@@ -179,7 +179,7 @@ proof fn reserved_is_for_due_tasks(state: Board) {
 }
 
 // Once all are done, the times that the board noted agree with what it means to be due.
-proof fn due_since_is_exact(state: Board, slots: [Slot]) {
+proof fn due_since_is_exact(state: Board, slots: [Span]) {
   require state.is_done_in(slots)
   claim every id, slot in slots {
     every tick: Int {
@@ -190,7 +190,7 @@ proof fn due_since_is_exact(state: Board, slots: [Slot]) {
 }
 
 // The board's counts of busy and reserved people are also those of its slots.
-proof fn counts_match_slots(state: Board, slots: [Slot]) {
+proof fn counts_match_slots(state: Board, slots: [Span]) {
   require state.is_done_in(slots)
 
   spec tasks = state.project.tasks

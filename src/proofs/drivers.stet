@@ -5,7 +5,7 @@ part of drivers
 // unless they're still to be searched from `moment`.
 spec fn is_searched(
   tasks: [Task],
-  slots: [Slot],
+  slots: [Span],
   searched_from: [Int],
   chain: Chain,
   moment: Int,
@@ -27,18 +27,18 @@ spec fn is_searched(
 
 // Whether, of the changes that are cleared from each one on, those of tasks that had started before
 // it are all of tasks on the chain.
-spec fn is_cleared(slots: [Slot], used: Usage, cleared: [Size], chain: Chain) -> Bool {
+spec fn is_cleared(spans: [Span], used: Usage, cleared: [Size], chain: Chain) -> Bool {
   cleared.size == used.changes.size + 1 and every first, count in cleared {
     every at in first..min(first + count, used.changes.size) {
       id = used.changes[at].task
-      id >= slots.size or slots[id].start >= used.changes[first].tick or chain.has(id)
+      id >= spans.size or spans[id].start >= used.changes[first].tick or chain.has(id)
     }
   }
 }
 
 proof fn search_reaches(
   tasks: [Task],
-  slots: [Slot],
+  slots: [Span],
   searched_from: [Int],
   chain: Chain,
   id: TaskId,

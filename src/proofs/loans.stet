@@ -1,23 +1,23 @@
 // Why the count of lent people is exact, though milestones keep only enough of their lenders.
 part of loans
 
-spec fn people_of(tasks: [Task], slots: [Slot], handover: Handover, id: TaskId) -> Int {
+spec fn people_of(tasks: [Task], spans: [Span], handover: Handover, id: TaskId) -> Int {
   if id < tasks.size {
-    people_at(tasks[id], slots.get(id), handover.crew, handover.moment)
+    people_at(tasks[id], spans.get(id), handover.crew, handover.moment)
   } else {
     0
   }
 }
 
-spec fn total(tasks: [Task], slots: [Slot], handover: Handover, ids: Set<TaskId>) -> Int {
+spec fn total(tasks: [Task], spans: [Span], handover: Handover, ids: Set<TaskId>) -> Int {
   range_list(0, tasks.size)
-    .sum(at => if ids.has(at) { people_of(tasks, slots, handover, at) } else { 0 })
+    .sum(at => if ids.has(at) { people_of(tasks, spans, handover, at) } else { 0 })
 }
 
-spec fn are_next(tasks: [Task], slots: [Slot], next: [List<TaskId>]) -> Bool {
+spec fn are_next(tasks: [Task], spans: [Span], next: [List<TaskId>]) -> Bool {
   next.size == tasks.size and every earlier, ids in next {
     every id: TaskId {
-      ids.has(id) == (id < tasks.size and took_no_time(slots, id) and tasks[id].after.has(earlier))
+      ids.has(id) == (id < tasks.size and took_no_time(spans, id) and tasks[id].after.has(earlier))
     }
   }
 }
@@ -26,12 +26,12 @@ spec fn are_next(tasks: [Task], slots: [Slot], next: [List<TaskId>]) -> Bool {
 spec fn Lenders.are_behind(
   self,
   tasks: [Task],
-  slots: [Slot],
+  spans: [Span],
   handover: Handover,
   id: TaskId,
 ) -> Bool {
-  @people == total(tasks, slots, handover, @tasks) and every lender in @tasks {
-    people_of(tasks, slots, handover, lender) > 0 and follows(tasks, slots, id, lender)
+  @people == total(tasks, spans, handover, @tasks) and every lender in @tasks {
+    people_of(tasks, spans, handover, lender) > 0 and follows(tasks, spans, id, lender)
   }
 }
 
@@ -39,12 +39,12 @@ spec fn Lenders.are_behind(
 spec fn Lenders.has_all_via(
   self,
   tasks: [Task],
-  slots: [Slot],
+  spans: [Span],
   handover: Handover,
   behind: Behind,
   id: TaskId,
 ) -> Bool {
-  (people_of(tasks, slots, handover, id) == 0 or @tasks.has(id))
+  (people_of(tasks, spans, handover, id) == 0 or @tasks.has(id))
     and every lender: TaskId { not is_behind(behind, id, lender) or @tasks.has(lender) }
 }
 
@@ -54,41 +54,41 @@ spec fn is_behind(behind: Behind, id: TaskId, lender: TaskId) -> Bool {
 
 spec fn people_behind(behind: Behind, id: TaskId) -> Int { behind.get(id)?.people else 0 }
 
-spec fn are_true_lenders(tasks: [Task], slots: [Slot], handover: Handover, behind: Behind) -> Bool {
+spec fn are_true_lenders(tasks: [Task], spans: [Span], handover: Handover, behind: Behind) -> Bool {
   every id, lenders in behind {
-    took_no_time(slots, id) and lenders.are_behind(tasks, slots, handover, id)
+    took_no_time(spans, id) and lenders.are_behind(tasks, spans, handover, id)
   }
 }
 
 spec fn has_all(
   tasks: [Task],
-  slots: [Slot],
+  spans: [Span],
   handover: Handover,
   behind: Behind,
   id: TaskId,
 ) -> Bool {
   every lender: TaskId {
-    if people_of(tasks, slots, handover, lender) > 0 and follows(tasks, slots, id, lender) {
+    if people_of(tasks, spans, handover, lender) > 0 and follows(tasks, spans, id, lender) {
       is_behind(behind, id, lender)
     }
   }
 }
 
 // Whether no task that started at the end of the handover was short of more people than this.
-spec fn is_enough(tasks: [Task], slots: [Slot], handover: Handover, people: Int) -> Bool {
-  tasks.size == slots.size and every id, slot in slots {
-    if handover.until == slot.start < slot.finish
+spec fn is_enough(tasks: [Task], spans: [Span], handover: Handover, people: Int) -> Bool {
+  tasks.size == spans.size and every id, span in spans {
+    if handover.until == span.start < span.finish
         and tasks[id].needs.get(handover.crew) is some(needed) {
       needed - handover.free <= people
     }
   }
 }
 
-spec fn is_complete(tasks: [Task], slots: [Slot], handover: Handover, behind: Behind) -> Bool {
-  are_true_lenders(tasks, slots, handover, behind) and every id, slot in slots {
-    if slot.start == slot.finish <= handover.until {
-      is_enough(tasks, slots, handover, people_behind(behind, id))
-        or has_all(tasks, slots, handover, behind, id)
+spec fn is_complete(tasks: [Task], spans: [Span], handover: Handover, behind: Behind) -> Bool {
+  are_true_lenders(tasks, spans, handover, behind) and every id, span in spans {
+    if span.start == span.finish <= handover.until {
+      is_enough(tasks, spans, handover, people_behind(behind, id))
+        or has_all(tasks, spans, handover, behind, id)
     }
   }
 }
@@ -106,15 +106,15 @@ spec fn only_gains(before: Behind, after: Behind, lender: TaskId) -> Bool {
 
 // Whether the milestone has the lender, or has no use for it.
 spec fn has_reached(
-  slots: [Slot],
+  spans: [Span],
   handover: Handover,
   behind: Behind,
   enough: Int,
   lender: TaskId,
   id: TaskId,
 ) -> Bool {
-  id >= slots.size
-    or slots[id].start > handover.until
+  id >= spans.size
+    or spans[id].start > handover.until
     or is_behind(behind, id, lender)
     or people_behind(behind, id) >= enough
 }
@@ -122,7 +122,7 @@ spec fn has_reached(
 // Whether the lender has reached each milestone that comes right after `earlier`.
 spec fn has_reached_next(
   tasks: [Task],
-  slots: [Slot],
+  spans: [Span],
   handover: Handover,
   behind: Behind,
   enough: Int,
@@ -130,26 +130,26 @@ spec fn has_reached_next(
   earlier: TaskId,
 ) -> Bool {
   every id, task in tasks {
-    if took_no_time(slots, id) and task.after.has(earlier) {
-      has_reached(slots, handover, behind, enough, lender, id)
+    if took_no_time(spans, id) and task.after.has(earlier) {
+      has_reached(spans, handover, behind, enough, lender, id)
     }
   }
 }
 
 spec fn is_handed_in(
   tasks: [Task],
-  slots: [Slot],
+  spans: [Span],
   handover: Handover,
   behind: Behind,
   enough: Int,
   lender: TaskId,
 ) -> Bool {
-  has_reached_next(tasks, slots, handover, behind, enough, lender, lender)
+  has_reached_next(tasks, spans, handover, behind, enough, lender, lender)
 }
 
 spec fn is_passed_on(
   tasks: [Task],
-  slots: [Slot],
+  spans: [Span],
   handover: Handover,
   behind: Behind,
   enough: Int,
@@ -157,69 +157,69 @@ spec fn is_passed_on(
 ) -> Bool {
   every id: TaskId {
     if is_behind(behind, id, lender) {
-      has_reached_next(tasks, slots, handover, behind, enough, lender, id)
+      has_reached_next(tasks, spans, handover, behind, enough, lender, id)
     }
   }
 }
 
 proof fn more_lenders_have_more(
   tasks: [Task],
-  slots: [Slot],
+  spans: [Span],
   handover: Handover,
   few: Set<TaskId>,
   many: Set<TaskId>,
 ) {
-  claim total(tasks, slots, handover, many) >= 0
+  claim total(tasks, spans, handover, many) >= 0
   claim if (every id in few { many.has(id) }) {
-    total(tasks, slots, handover, few) <= total(tasks, slots, handover, many)
+    total(tasks, spans, handover, few) <= total(tasks, spans, handover, many)
   }
 }
 
 // Either some milestone alone has enough behind it, or every lender has been found.
 proof fn all_or_enough(
   tasks: [Task],
-  slots: [Slot],
+  spans: [Span],
   handover: Handover,
   behind: Behind,
   found: Lenders,
   id: TaskId,
   wanted: Int,
 ) {
-  require is_in_order(tasks, slots)
+  require is_in_order(tasks, spans)
     and id < tasks.size
-    and are_true_lenders(tasks, slots, handover, behind)
-  require found.are_behind(tasks, slots, handover, id)
+    and are_true_lenders(tasks, spans, handover, behind)
+  require found.are_behind(tasks, spans, handover, id)
   require every direct in tasks[id].after {
-    found.has_all_via(tasks, slots, handover, behind, direct)
+    found.has_all_via(tasks, spans, handover, behind, direct)
   }
 
   require every direct in tasks[id].after {
-    if took_no_time(slots, direct) and handover.moment < slots[direct].start {
-      people_behind(behind, direct) >= wanted or has_all(tasks, slots, handover, behind, direct)
+    if took_no_time(spans, direct) and handover.moment < spans[direct].start {
+      people_behind(behind, direct) >= wanted or has_all(tasks, spans, handover, behind, direct)
     }
   }
 
   claim found.people >= wanted
-    or found.people == lent(tasks, slots, id, handover.crew, handover.moment)
+    or found.people == lent(tasks, spans, id, handover.crew, handover.moment)
 
   prove every direct in tasks[id].after { people_behind(behind, direct) <= found.people } by {
-    more_lenders_have_more(tasks, slots, handover, found.tasks, found.tasks)
+    more_lenders_have_more(tasks, spans, handover, found.tasks, found.tasks)
     if behind.get(direct) is some(lenders) {
-      more_lenders_have_more(tasks, slots, handover, lenders.tasks, found.tasks)
+      more_lenders_have_more(tasks, spans, handover, lenders.tasks, found.tasks)
     }
   }
 
   if found.people < wanted {
     prove every lender in 0..tasks.size {
-      if people_of(tasks, slots, handover, lender) > 0 and follows(tasks, slots, id, lender) {
+      if people_of(tasks, spans, handover, lender) > 0 and follows(tasks, spans, id, lender) {
         found.tasks.has(lender)
       }
     } by {
-      predecessors.follows_by_one_step(tasks, slots, id, lender)
+      predecessors.follows_by_one_step(tasks, spans, id, lender)
       prove every direct in tasks[id].after {
-        if follows(tasks, slots, direct, lender) { handover.moment < slots[direct].start }
+        if follows(tasks, spans, direct, lender) { handover.moment < spans[direct].start }
       } by {
-        predecessors.follows_in_time(tasks, slots, direct, lender)
+        predecessors.follows_in_time(tasks, spans, direct, lender)
       }
     }
   }
@@ -227,40 +227,40 @@ proof fn all_or_enough(
 
 proof fn passing_on_is_complete(
   tasks: [Task],
-  slots: [Slot],
+  spans: [Span],
   handover: Handover,
   behind: Behind,
   enough: Int,
 ) {
-  require is_in_order(tasks, slots) and are_true_lenders(tasks, slots, handover, behind)
-  require is_enough(tasks, slots, handover, enough)
-  require every lender: TaskId { is_passed_on(tasks, slots, handover, behind, enough, lender) }
+  require is_in_order(tasks, spans) and are_true_lenders(tasks, spans, handover, behind)
+  require is_enough(tasks, spans, handover, enough)
+  require every lender: TaskId { is_passed_on(tasks, spans, handover, behind, enough, lender) }
   require every lender in 0..tasks.size {
-    if people_of(tasks, slots, handover, lender) > 0 and slots[lender].finish <= handover.until {
-      is_handed_in(tasks, slots, handover, behind, enough, lender)
+    if people_of(tasks, spans, handover, lender) > 0 and spans[lender].finish <= handover.until {
+      is_handed_in(tasks, spans, handover, behind, enough, lender)
     }
   }
 
-  claim is_complete(tasks, slots, handover, behind)
+  claim is_complete(tasks, spans, handover, behind)
 
-  prove every id, slot in slots {
+  prove every id, span in spans {
     every lender: TaskId {
       every steps: Steps {
-        if slot.start == slot.finish
-            and people_of(tasks, slots, handover, lender) > 0
-            and follows_within(tasks, slots, id, lender, steps.count) {
-          has_reached(slots, handover, behind, enough, lender, id)
+        if span.start == span.finish
+            and people_of(tasks, spans, handover, lender) > 0
+            and follows_within(tasks, spans, id, lender, steps.count) {
+          has_reached(spans, handover, behind, enough, lender, id)
         }
       }
     }
   } by {
-    reaches_within(tasks, slots, handover, behind, enough, lender, id, steps.count)
+    reaches_within(tasks, spans, handover, behind, enough, lender, id, steps.count)
   }
 }
 
 proof fn reaches_within(
   tasks: [Task],
-  slots: [Slot],
+  spans: [Span],
   handover: Handover,
   behind: Behind,
   enough: Int,
@@ -268,23 +268,23 @@ proof fn reaches_within(
   id: TaskId,
   steps: Int,
 ) {
-  require is_in_order(tasks, slots) and are_true_lenders(tasks, slots, handover, behind)
-  require every other: TaskId { is_passed_on(tasks, slots, handover, behind, enough, other) }
+  require is_in_order(tasks, spans) and are_true_lenders(tasks, spans, handover, behind)
+  require every other: TaskId { is_passed_on(tasks, spans, handover, behind, enough, other) }
   require lender < tasks.size
-    and (slots[lender].finish > handover.until
-      or is_handed_in(tasks, slots, handover, behind, enough, lender))
-  require took_no_time(slots, id) and follows_within(tasks, slots, id, lender, steps)
+    and (spans[lender].finish > handover.until
+      or is_handed_in(tasks, spans, handover, behind, enough, lender))
+  require took_no_time(spans, id) and follows_within(tasks, spans, id, lender, steps)
   decreases steps
-  claim has_reached(slots, handover, behind, enough, lender, id)
+  claim has_reached(spans, handover, behind, enough, lender, id)
 
   prove every direct in tasks[id].after {
-    if took_no_time(slots, direct) and follows_within(tasks, slots, direct, lender, steps - 1) {
-      has_reached(slots, handover, behind, enough, lender, id)
+    if took_no_time(spans, direct) and follows_within(tasks, spans, direct, lender, steps - 1) {
+      has_reached(spans, handover, behind, enough, lender, id)
     }
   } by {
-    reaches_within(tasks, slots, handover, behind, enough, lender, direct, steps - 1)
+    reaches_within(tasks, spans, handover, behind, enough, lender, direct, steps - 1)
     few = behind.get(direct) else Lenders {}
     many = behind.get(id) else Lenders {}
-    more_lenders_have_more(tasks, slots, handover, few.tasks, many.tasks)
+    more_lenders_have_more(tasks, spans, handover, few.tasks, many.tasks)
   }
 }
