@@ -3,12 +3,13 @@
 part proofs/drivers
 
 import ./blame {
-  are_drivers, is_blamed, is_chain, is_last, left_it_short, lists_chain, seen_by, was_unfinished,
-  was_waiting_for,
+  are_drivers, is_blamed, is_chain, is_last, left_it_short, lists_chain, seen_by, was_waiting_for,
 }
+import ./chain { Chain }
 import ./loans { Handover, Loans }
 import ./plan { CrewId, Plan, Task, TaskId }
-import ./predecessors { Steps, follows, follows_within, is_in_order, took_no_time }
+import ./predecessor_search { PredecessorSearch }
+import ./predecessors { is_in_order }
 import ./rules { people_busy }
 import ./schedule { Schedule }
 import ./timeline { Span }
@@ -47,7 +48,7 @@ fn trace_back(project: Plan, played: Schedule) -> List<Bool> {
       is_on: slots.map(slot => slot.finish == end),
       pending: ids.filter(id => slots[id].finish == end),
     },
-    searched_from: List.filled(slots.size, timeline.end_of_time),
+    predecessor_search: PredecessorSearch.new(project.tasks, slots),
     for_unbooked: Holders.new(project, played.holds),
     for_booked: if project.bookings.is_empty() { none } else { Holders.new(project, slots) },
   }
@@ -77,39 +78,19 @@ fn trace_back(project: Plan, played: Schedule) -> List<Bool> {
   trace.chain.is_on
 }
 
-// The tasks that have been blamed so far. Those in `pending` have yet to pass the blame on.
-data Chain { is_on: List<Bool>, pending: List<TaskId> }
-
-fn Chain.add(edit self, id: TaskId) {
-  claim @grew_from(old self)
-  claim every other: TaskId { @has(other) == ((old self).has(other) or other == id) }
-
-  if @is_on[id] { return }
-  @is_on[id] = true
-  @pending.push(id)
-}
-
-spec fn Chain.has(self, id: TaskId) -> Bool { id < @is_on.size and @is_on[id] }
-
-spec fn Chain.grew_from(self, before: Chain) -> Bool {
-  @is_on.size == before.is_on.size and every id: TaskId {
-    (@has(id) or not before.has(id))
-      and @pending.has(id) == (before.pending.has(id) or (@has(id) and not before.has(id)))
-  }
-}
-
 // Many tasks can blame the same many others, so this notes what needn't be gone through again.
 type Trace {
   project: read Plan,
   played: read Schedule,
   chain: Chain,
-  // For each task, a moment such that its predecessors that finished later are all on the chain.
-  searched_from: List<Int>,
+  predecessor_search: PredecessorSearch,
   for_unbooked: Holders,  // To these tasks, one that's due already has its people.
   for_booked: Holders?,   // These ignore reservations. It's left out if there are none.
 }
   claim is_traceable(@project, @played) and @chain.is_on.size == @played.slots.size
-  claim is_searched(@project.tasks, @played.slots, @searched_from, @chain, 0, [])
+  claim identical(@predecessor_search.tasks, @project.tasks)
+    and @predecessor_search.slots == @played.slots
+    and @predecessor_search.agrees_with(@chain)
   claim @for_unbooked.describes(@project, @played.holds, @chain)
   claim if @for_booked is some(holders) {
     holders.describes(@project, @played.slots, @chain)
@@ -128,11 +109,13 @@ inline fn Trace.blame_awaited(edit self, id: TaskId) {
   }
 
   slot = @played.slots[id]
-  if slot.start == slot.finish { return @blame_predecessors(id, slot.start - 1) }
+  if slot.start == slot.finish {
+    return @predecessor_search.blame_unfinished(id, slot.start - 1, edit @chain)
+  }
 
   task = @project.tasks[id]
   moment = task.calendar.last_working(timeline.start_of(@project.first_day), slot.start)
-  @blame_predecessors(id, moment)
+  @predecessor_search.blame_unfinished(id, moment, edit @chain)
   spec before = @chain
   for crew, _ in task.needs {
     invariant identical(@project, old @project)
@@ -168,93 +151,6 @@ inline fn Trace.blame_holders(edit self, id: TaskId, crew: CrewId, moment: Int) 
     holders.blame(@project, @played.slots, id, crew, moment, edit @chain)
   } else {
     @for_unbooked.blame(@project, @played.holds, id, crew, moment, edit @chain)
-  }
-}
-
-// Adds the task's predecessors that hadn't finished by `moment`.
-fn Trace.blame_predecessors(edit self, id: TaskId, moment: Int) {
-  proved require id < @played.slots.size
-  claim identical(@project, old @project)
-    and identical(@played, old @played)
-    and @chain.grew_from(old @chain)
-  claim every other: TaskId {
-    @chain.has(other)
-      == ((old @chain).has(other)
-        or was_unfinished(@project.tasks, @played.slots, id, moment, other))
-  }
-
-  search(@project.tasks, @played.slots, id, moment, edit @searched_from, edit @chain)
-}
-
-fn search(
-  tasks: [Task],
-  slots: [Span],
-  id: TaskId,
-  moment: Int,
-  edit searched_from: [Int],
-  edit chain: Chain,
-) {
-  proved require is_in_order(tasks, slots)
-    and id < slots.size
-    and is_searched(tasks, slots, searched_from, chain, 0, [])
-  claim chain.grew_from(old chain) and is_searched(tasks, slots, searched_from, chain, 0, [])
-  claim every other: TaskId {
-    chain.has(other) == ((old chain).has(other) or was_unfinished(tasks, slots, id, moment, other))
-  }
-
-  var pending: List<TaskId> = [id]
-  while pending.pop() is some(later) {
-    invariant chain.grew_from(old chain)
-      and is_searched(tasks, slots, searched_from, chain, moment, pending)
-    invariant searched_from[id] <= moment or pending.has(id)
-    invariant every other in pending {
-      other < slots.size
-        and (other == id or (took_no_time(slots, other) and follows(tasks, slots, id, other)))
-    }
-
-    invariant every other: TaskId {
-      if chain.has(other) {
-        (old chain).has(other) or was_unfinished(tasks, slots, id, moment, other)
-      }
-    }
-
-    if searched_from[later] <= moment { continue }
-    searched_from[later] = moment
-    spec before = chain
-    spec waiting = pending
-    for at, earlier in tasks[later].after {
-      invariant every other: TaskId {
-        chain.has(other)
-          == (before.has(other)
-            or (tasks[later].after[..at].has(other) and slots[other].finish > moment))
-      }
-
-      invariant every other: TaskId {
-        pending.has(other)
-          == (waiting.has(other)
-            or (tasks[later].after[..at].has(other)
-              and slots[other].finish > moment
-              and took_no_time(slots, other)))
-      }
-
-      if slots[earlier].finish <= moment { continue }
-      chain.add(earlier)
-      if slots[earlier].start == slots[earlier].finish { pending.push(earlier) }
-    }
-
-    prove every earlier in tasks[later].after { follows(tasks, slots, id, earlier) } by {
-      predecessors.follows_further(tasks, slots, id, later, earlier)
-    }
-  }
-
-  prove every other in 0..slots.size {
-    every steps: Steps {
-      if follows_within(tasks, slots, id, other, steps.count) and slots[other].finish > moment {
-        chain.has(other)
-      }
-    }
-  } by {
-    search_reaches(tasks, slots, searched_from, chain, id, other, steps.count)
   }
 }
 
