@@ -167,7 +167,8 @@ pub fn Board.is_unblocked(self, id: TaskId, edit checked: Size) -> Bool {
 }
 
 // Returns the first of the task's crews that has too few people free, if any has. Only a booked
-// task may take those who are reserved.
+// task may take those who are reserved. This and `can_start` are inline only for speed: as calls,
+// they add up to a quarter to the work of a plan that has many queues.
 pub inline fn Board.short_crew(self, id: TaskId) -> CrewId? {
   claim (result is none) == @has_people_for(id)
 

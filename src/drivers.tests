@@ -1,10 +1,11 @@
 import random
 import ./luck
-import ./plan { Crew, Task }
+import ./plan { Crew, CrewId, Task }
 import ./samples {
   Extra, Shape, Sketch, booked, crowd, every_day, for_each_plan, monday, plan_of, sketched, task,
   ties,
 }
+import ./timeline { Span }
 
 fn drivers_of(project: Plan) -> List<TaskId> {
   find(project, schedule.play(project, project.likely_work()))

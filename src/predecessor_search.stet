@@ -26,7 +26,7 @@ pub fn PredecessorSearch.new(tasks: [Task], slots: [Span]) -> PredecessorSearch 
 }
 
 // Adds the task's predecessors that hadn't finished by `moment`.
-pub fn PredecessorSearch.blame_unfinished(edit self, id: TaskId, moment: Int, edit chain: Chain) {
+pub fn PredecessorSearch.add_unfinished(edit self, id: TaskId, moment: Int, edit chain: Chain) {
   proved require @agrees_with(chain) and id < @slots.size
   claim @agrees_with(chain) and chain.grew_from(old chain)
   claim identical(@tasks, old @tasks) and @slots == old @slots

@@ -258,6 +258,7 @@ fn Walk.keep_bookings(edit self) {
   }
 }
 
+// It's inline only for speed, to save a call for each task.
 inline fn Walk.start(edit self, id: TaskId) {
   proved require may_start(@state, id) and @state.is_open_to(id)
 
