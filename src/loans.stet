@@ -1,4 +1,9 @@
-// Counts the people of a crew who were on a task's own predecessors at some moment.
+// Counts the people of a crew who were on a task's own predecessors at some moment. Blame counts
+// them as free, as if they were only on loan, so such a predecessor is called a *lender*.
+//
+// Those that a task comes right after are easy to count. The rest are *behind* a milestone that it
+// follows, and most of this module is there to find them quickly. It all goes by `spans`, which are
+// a trial's slots or its holds.
 part proofs/loans
 
 import ./blame { lent }
@@ -6,7 +11,7 @@ import ./plan { CrewId, Plan, Task, TaskId }
 import ./predecessors { Steps, follows, follows_within, is_in_order, took_no_time }
 import ./rules { people_at }
 import ./timeline { Span, Tick }
-import ./usage { Usage }
+import ./usage { Change, Usage }
 
 // The tasks that start at `until` may take people of the crew whom others had at `moment`, when
 // `free` were free. That's negative if more were reserved than there were.
@@ -50,35 +55,29 @@ pub fn Loans.cover(edit self, id: TaskId, handover: Handover, used: Usage, wante
   (tasks, spans) = (@project.tasks, @spans)
   is_after_milestone =
     tasks[id].after.any(earlier => handover.moment < spans[earlier].start == spans[earlier].finish)
-  if not is_after_milestone { return has_lent(tasks, spans, id, handover, Map(), wanted) }
+  if not is_after_milestone { return @has_lent(id, handover, Map(), wanted) }
 
   if @next_milestones.is_empty() { @next_milestones = next_milestones(@project, spans) }
-  if not @behind.has(handover) {
-    @behind[handover] = find_behind(tasks, spans, @next_milestones, handover, used)
-  }
+  if not @behind.has(handover) { @behind[handover] = @find_behind(handover, used) }
 
-  has_lent(tasks, spans, id, handover, @behind[handover], wanted)
+  @has_lent(id, handover, @behind[handover], wanted)
 }
 
-fn has_lent(
-  tasks: [Task],
-  spans: [Span],
-  id: TaskId,
-  handover: Handover,
-  behind: Behind,
-  wanted: i128,
-) -> Bool {
-  proved require is_in_order(tasks, spans)
-    and id < tasks.size
-    and are_true_lenders(tasks, spans, handover, behind)
-  proved require every direct in tasks[id].after {
-    if took_no_time(spans, direct) and handover.moment < spans[direct].start {
-      people_behind(behind, direct) >= wanted or has_all(tasks, spans, handover, behind, direct)
+// Adds up the task's own lenders, and those behind the milestones that it comes right after. One
+// that it follows in several ways only counts once.
+fn Loans.has_lent(self, id: TaskId, handover: Handover, behind: Behind, wanted: i128) -> Bool {
+  proved require id < @project.tasks.size
+    and are_true_lenders(@project.tasks, @spans, handover, behind)
+  proved require every direct in @project.tasks[id].after {
+    if took_no_time(@spans, direct) and handover.moment < @spans[direct].start {
+      people_behind(behind, direct) >= wanted
+        or has_all(@project.tasks, @spans, handover, behind, direct)
     }
   }
 
-  claim result == (lent(tasks, spans, id, handover.crew, handover.moment) >= wanted)
+  claim result == (lent(@project.tasks, @spans, id, handover.crew, handover.moment) >= wanted)
 
+  (tasks, spans) = (@project.tasks, @spans)
   var found = Lenders {}
   for at, direct in tasks[id].after {
     invariant found.are_behind(tasks, spans, handover, id)
@@ -125,20 +124,20 @@ fn next_milestones(project: Plan, spans: [Span]) -> List<List<TaskId>> {
   project.successors.map(laters => laters.keys().filter(id => spans[id].start == spans[id].finish))
 }
 
-fn find_behind(
-  tasks: [Task],
-  spans: [Span],
-  next: [List<TaskId>],
-  handover: Handover,
-  used: Usage,
-) -> Behind {
-  proved require is_in_order(tasks, spans) and are_next(tasks, spans, next)
-  proved require used.describes(tasks, spans, handover.crew) and handover.moment < handover.until
-  claim is_complete(tasks, spans, handover, result)
+// Passes each task that let people go in the handover on to the milestones that follow it.
+fn Loans.find_behind(self, handover: Handover, used: Usage) -> Behind {
+  proved require are_next(@project.tasks, @spans, @next_milestones)
+  proved require used.describes(@project.tasks, @spans, handover.crew)
+    and handover.moment < handover.until
+  claim is_complete(@project.tasks, @spans, handover, result)
+
+  (tasks, spans) = (@project.tasks, @spans)
 
   // No task wants more people than it takes, less those who were free.
   changes = used.between(handover.moment, handover.until)
   enough = (changes.map(change => change.people).max() else 0) - handover.free
+  proof most_taken_is_enough(tasks, spans, handover, changes, enough)
+
   var behind = Map<TaskId, Lenders>()
   for at, change in changes {
     invariant are_true_lenders(tasks, spans, handover, behind)
@@ -149,11 +148,9 @@ fn find_behind(
     }
 
     if spans[change.task].start <= handover.moment {
-      pass_on(tasks, spans, next, handover, enough, change.task, edit behind)
+      @pass_on(handover, enough, change.task, edit behind)
     }
   }
-
-  prove is_enough(tasks, spans, handover, enough)
 
   proof passing_on_is_complete(tasks, spans, handover, behind, enough)
   behind
@@ -161,23 +158,17 @@ fn find_behind(
 
 // Adds a lender to each milestone that follows it. It stops at one that has `enough` people behind
 // it already, or else every lender would go through every milestone.
-fn pass_on(
-  tasks: [Task],
-  spans: [Span],
-  next: [List<TaskId>],
-  handover: Handover,
-  enough: i128,
-  lender: TaskId,
-  edit behind: Behind,
-) {
-  proved require is_in_order(tasks, spans) and are_next(tasks, spans, next)
-  proved require people_of(tasks, spans, handover, lender) > 0
-    and are_true_lenders(tasks, spans, handover, behind)
-  proved require is_passed_on(tasks, spans, handover, behind, enough, lender)
-  claim are_true_lenders(tasks, spans, handover, behind) and only_gains(old behind, behind, lender)
-  claim is_passed_on(tasks, spans, handover, behind, enough, lender)
-  claim is_handed_in(tasks, spans, handover, behind, enough, lender)
+fn Loans.pass_on(self, handover: Handover, enough: i128, lender: TaskId, edit behind: Behind) {
+  proved require are_next(@project.tasks, @spans, @next_milestones)
+  proved require people_of(@project.tasks, @spans, handover, lender) > 0
+    and are_true_lenders(@project.tasks, @spans, handover, behind)
+  proved require is_passed_on(@project.tasks, @spans, handover, behind, enough, lender)
+  claim are_true_lenders(@project.tasks, @spans, handover, behind)
+    and only_gains(old behind, behind, lender)
+  claim is_passed_on(@project.tasks, @spans, handover, behind, enough, lender)
+  claim is_handed_in(@project.tasks, @spans, handover, behind, enough, lender)
 
+  (tasks, spans) = (@project.tasks, @spans)
   var pending: List<TaskId> = [lender]
   while pending.pop() is some(earlier) {
     invariant are_true_lenders(tasks, spans, handover, behind)
@@ -191,7 +182,7 @@ fn pass_on(
 
     spec before = behind
     spec waiting = pending
-    for at, id in next[earlier] {
+    for at, id in @next_milestones[earlier] {
       invariant are_true_lenders(tasks, spans, handover, behind)
         and only_gains(before, behind, lender)
       invariant every other: TaskId {
@@ -200,33 +191,33 @@ fn pass_on(
             or (is_behind(behind, other, lender) and not is_behind(before, other, lender)))
       }
 
-      invariant every seen in next[earlier][..at] {
+      invariant every seen in @next_milestones[earlier][..at] {
         has_reached(spans, handover, behind, enough, lender, seen)
       }
 
       proof predecessors.follows_by_one_step(tasks, spans, id, lender)
       if spans[id].start <= handover.until
-          and add_behind(tasks, spans, handover, enough, lender, id, edit behind) {
+          and @add_behind(handover, enough, lender, id, edit behind) {
         pending.push(id)
       }
     }
   }
 }
 
-// Returns false if the milestone has that lender already, or has enough.
-fn add_behind(
-  tasks: [Task],
-  spans: [Span],
+// Adds a lender to one milestone. Returns false if it has that lender already, or has enough.
+fn Loans.add_behind(
+  self,
   handover: Handover,
   enough: i128,
   lender: TaskId,
   id: TaskId,
   edit behind: Behind,
 ) -> Bool {
-  proved require spans.size == tasks.size and are_true_lenders(tasks, spans, handover, behind)
-  proved require people_of(tasks, spans, handover, lender) > 0
-  proved require took_no_time(spans, id) and follows(tasks, spans, id, lender)
-  claim are_true_lenders(tasks, spans, handover, behind) and only_gains(old behind, behind, lender)
+  proved require are_true_lenders(@project.tasks, @spans, handover, behind)
+  proved require people_of(@project.tasks, @spans, handover, lender) > 0
+  proved require took_no_time(@spans, id) and follows(@project.tasks, @spans, id, lender)
+  claim are_true_lenders(@project.tasks, @spans, handover, behind)
+    and only_gains(old behind, behind, lender)
   claim is_behind(behind, id, lender) or people_behind(behind, id) >= enough
   claim every other: TaskId {
     (is_behind(behind, other, lender) and not is_behind(old behind, other, lender))
@@ -235,7 +226,7 @@ fn add_behind(
 
   edit lenders = behind.get_or_insert(id, Lenders {})
   if lenders.people >= enough or lenders.tasks.has(lender) { return false }
-  lenders.add(tasks, spans, handover, lender)
+  lenders.add(@project.tasks, @spans, handover, lender)
   true
 }
 

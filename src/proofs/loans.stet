@@ -162,6 +162,26 @@ spec fn is_passed_on(
   }
 }
 
+// A task that starts at the end of the handover has a change in it, for all the people that it
+// takes.
+proof fn most_taken_is_enough(
+  tasks: [Task],
+  spans: [Span],
+  handover: Handover,
+  changes: [Change],
+  enough: Int,
+) {
+  require tasks.size == spans.size and every id, span in spans {
+    if handover.until == span.start < span.finish
+        and tasks[id].needs.get(handover.crew) is some(people) {
+      changes.has(Change { tick: span.start, task: id, people })
+    }
+  }
+
+  require every change in changes { change.people - handover.free <= enough }
+  claim is_enough(tasks, spans, handover, enough)
+}
+
 proof fn more_lenders_have_more(
   tasks: [Task],
   spans: [Span],
