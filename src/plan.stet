@@ -114,9 +114,7 @@ pub type Refusal =
   | circular(List<TaskId>)  // Each task comes after the next, and the last comes after the first.
   | crew_too_small(task: TaskId, crew: CrewId)
   | no_working_day(TaskId)
-  | booking_lapsed(TaskId)
-  | booked_day_off(TaskId)
-  | booked_milestone(TaskId)
+  | bad_booking(task: TaskId, fault: BookingFault)
   | predecessor_unfinished(task: TaskId, earlier: TaskId)
   | predecessor_finished_later(task: TaskId, earlier: TaskId)
   | too_many_under_way(under_way: List<TaskId>, crew: CrewId)
@@ -153,7 +151,7 @@ pub fn Plan.new(
       }
     }
 
-    check_booking(task, id, first_day)
+    if task.booking_fault(first_day) is some(fault) { fail Refusal.bad_booking(id, fault) }
     check_predecessors(tasks, id)
   }
 
@@ -189,17 +187,17 @@ pub spec fn can_be_booked(task: Task) -> Bool {
   }
 }
 
-fn check_booking(task: Task, id: TaskId, first_day: Day) {
-  claim succeeds == (can_be_booked(task) and (task.booking() else first_day) >= first_day)
-  claim succeeds
-    or fails :booking_lapsed(_)
-    or fails :booked_day_off(_)
-    or fails :booked_milestone(_)
+pub type BookingFault = too_early | day_off | no_likely_work
 
-  day = task.booking() else return
-  if day < first_day { fail Refusal.booking_lapsed(id) }
-  if not task.calendar.works_on(day) { fail Refusal.booked_day_off(id) }
-  if task.estimate.likely == 0 { fail Refusal.booked_milestone(id) }
+// Returns the first thing that's wrong with the task's booking, if anything is.
+pub fn Task.booking_fault(self, first_day: Day) -> BookingFault? {
+  claim (result is none) == (can_be_booked(self) and (@booking() else first_day) >= first_day)
+
+  day = try @booking()
+  if day < first_day { return :too_early }
+  if not @calendar.works_on(day) { return :day_off }
+  if @estimate.likely == 0 { return :no_likely_work }
+  none
 }
 
 // Whether the task's progress is possible, given that of one of its predecessors.

@@ -1,7 +1,7 @@
 // Turns the text of a plan file into a Plan, or fails with the first Mistake that it finds.
 import ./calendar { Calendar }
 import ./outline { Heading, Line, Mistake, Names, Section }
-import ./plan { Crew, CrewId, Estimate, People, Plan, Refusal, Risk, Stage, Task }
+import ./plan { BookingFault, Crew, CrewId, Estimate, People, Plan, Refusal, Risk, Stage, Task }
 import ./timeline { Day }
 import ./values
 
@@ -27,7 +27,7 @@ pub fn read(text: Str) -> PlanFile {
 
   first_day = dates.status else dates.start
   project = Plan.new(first_day, crews.list, tasks, risks) catch refusal {
-    fail explain(refusal, task_sections, crews.list)
+    fail explain(refusal, task_sections, crews.list, dates)
   }
 
   // This comes last, since a misspelt `follows` is the better thing to show.
@@ -147,9 +147,9 @@ fn read_task(
     booked: section.optional(:booked).map(values.day),
   }
 
-  // With a status date, such a booking has lapsed, and Plan.new refuses it.
-  if dates.status is none and task.booking() is some(day) and day < dates.start {
-    fail section.required(:booked).mistake("'{task.name}' is booked for a date before the start")
+  // Plan.new would refuse this too, but with no status it's reported ahead of later mistakes.
+  if dates.status is none and task.booking_fault(dates.start) is some(:too_early) {
+    fail explain_booking(:too_early, section, dates)
   }
 
   task
@@ -215,7 +215,7 @@ fn read_risks(sections: [Section], task_names: Names) -> List<Risk> {
   })
 }
 
-fn explain(refusal: Refusal, tasks: [Section], crews: [Crew]) -> Mistake {
+fn explain(refusal: Refusal, tasks: [Section], crews: [Crew], dates: Dates) -> Mistake {
   match refusal {
     :circular(ids) => {
       first = tasks[ids[0]].heading
@@ -233,20 +233,7 @@ fn explain(refusal: Refusal, tasks: [Section], crews: [Crew]) -> Mistake {
       line = tasks[id].heading
       line.mistake("the calendars of '{line.value}' and its crews have no working day in common")
     }
-    :booking_lapsed(id) => {
-      (line, name) = (tasks[id].required(:booked), tasks[id].heading.value)
-      line.mistake(
-        "'{name}' is booked for a date before the status date, so rebook it or remove the line"
-      )
-    }
-    :booked_day_off(id) => {
-      (line, name) = (tasks[id].required(:booked), tasks[id].heading.value)
-      line.mistake("'{name}' is booked for a date that isn't one of its working days")
-    }
-    :booked_milestone(id) => {
-      (line, name) = (tasks[id].required(:booked), tasks[id].heading.value)
-      line.mistake("'{name}' can't be booked, since its likely 'days' is 0")
-    }
+    :bad_booking(id, fault) => explain_booking(fault, tasks[id], dates)
     :predecessor_unfinished(id, earlier) => {
       (line, before) = (tasks[id].heading, tasks[earlier].heading)
       line.mistake(
@@ -265,4 +252,15 @@ fn explain(refusal: Refusal, tasks: [Section], crews: [Crew]) -> Mistake {
       )
     }
   }
+}
+
+fn explain_booking(fault: BookingFault, task: Section, dates: Dates) -> Mistake {
+  reason = match fault {
+    :too_early if dates.status is none => "is booked for a date before the start"
+    :too_early => "is booked for a date before the status date, so rebook it or remove the line"
+    :day_off => "is booked for a date that isn't one of its working days"
+    :no_likely_work => "can't be booked, since its likely 'days' is 0"
+  }
+
+  task.required(:booked).mistake("'{task.heading.value}' {reason}")
 }

@@ -305,6 +305,22 @@ test "a task can't be booked if its likely days are 0" {
   expect mistake_in(before + "\nafter a") == "2: circular dependency: 'a' is after 'a'"
 }
 
+test "a booking before the start is reported ahead of later mistakes, unless it has lapsed" {
+  early = "task a\ndays 1\nbooked 2027-01-29\n"
+  later = each("task b\ndays soon", "risk r", "task b\ndays 1\nafter b")
+  expect mistake_in(early + later) == "4: 'a' is booked for a date before the start"
+  expect mistake_in(status + early + later) == mistake_in("{status}task a\ndays 1\n\n{later}")
+  expect mistake_in("task b\n{early}") == "2: task 'b' has no 'days' line"
+}
+
+test "a booking with several faults is refused for being too early, and then for a day off" {
+  before = "{status}task a\ndays 0\nbooked "
+  expect mistake_in("{before}2027-02-06")
+    == "5: 'a' is booked for a date before the status date, so rebook it or remove the line"
+  expect mistake_in("{before}2027-02-13")
+    == "5: 'a' is booked for a date that isn't one of its working days"
+}
+
 test "once a task has started, its booking only has to be a date" {
   before = "{status}task a\ndays {each(0, 1)}\n{each("left 1", "finished 2027-02-02")}\nbooked "
   date = each("2027-01-29", "2027-02-06", "2027-03-01")

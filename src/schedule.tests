@@ -69,7 +69,7 @@ test "a booking doesn't start a task before its predecessors finish, or its peop
 
 test "a booking can be for the first day, but no earlier" {
   expect starts(Plan.new(monday + 3, [], [booked(task(1), 3)], [])) == [500]
-  expect Plan.new(monday + 3, [], [booked(task(1), 2)], []) fails :booking_lapsed(0)
+  expect Plan.new(monday + 3, [], [booked(task(1), 2)], []) fails :bad_booking(0, :too_early)
 }
 
 test "a booking has no effect on a task that's under way or finished" {
