@@ -1,121 +1,11 @@
 // Plays a plan many times, and counts what happened.
 import bitset { BitSet }
 import parallel
-import ./blame
-import ./drivers
 import ./finishes { Finishes }
-import ./luck { Luck }
 import ./plan { Plan, Risk, Task, TaskId }
-import ./rules
-import ./schedule { Schedule }
-import ./timeline { Day, Span }
-
-// A count of trials, or the number of one of them.
-pub type Trials = Int where it >= 1
-
-pub data Trial { drawn: Luck, played: Schedule, driving: List<TaskId>, last_day: Day }
-
-pub fn play_trial(project: Plan, seed: Int, number: Trials) -> Trial {
-  claim if succeeds {
-    rules.is_sound(project, result.drawn.work, result.played.slots)
-      and rules.is_prompt(project, result.drawn.work, result.played.slots)
-  }
-
-  claim if succeeds { result.drawn == luck.draw(project, seed, number) }
-
-  // Finished work stays finished: it gets no time, no delay and no blame, and so has nobody.
-  claim if succeeds {
-    every id, slot in result.played.slots {
-      if project.tasks[id].is_finished() {
-        result.drawn.work[id] == 0
-          and slot.start == slot.finish == timeline.start_of(project.first_day)
-          and not result.driving.has(id)
-      }
-    }
-  }
-
-  // A task under way has its people from the first morning, and works on every one of its working
-  // days from then until it's done.
-  claim if succeeds {
-    every id, slot in result.played.slots {
-      if project.tasks[id].stage is :under_way(left) {
-        slot.start == timeline.start_of(project.first_day)
-          and project.tasks[id].calendar.work_between(slot.start, slot.finish)
-            == result.drawn.work[id]
-          and (left.high == 0 or result.drawn.work[id] > 0)
-      }
-    }
-  }
-
-  // Of the rest, only a milestone can be done without its people and one of its working days.
-  claim if succeeds {
-    every id, slot in result.played.slots {
-      project.tasks[id].stage is not :not_started
-        or project.tasks[id].estimate.high == 0
-        or (slot.start < slot.finish and project.tasks[id].calendar.works_at(slot.start))
-    }
-  }
-
-  // A booked task that hasn't started never starts before its date. It starts that very morning,
-  // unless a predecessor isn't done or too few people are left for it.
-  claim if succeeds {
-    every id, task in project.tasks {
-      if task.stage is :not_started and task.booked is some(day) {
-        result.played.slots[id].start >= day * timeline.ticks_per_day
-          and (result.played.slots[id].start == day * timeline.ticks_per_day
-            or was_blocked(project, result.played.slots, task, day * timeline.ticks_per_day))
-      }
-    }
-  }
-
-  // No task that isn't booked starts with people whom a due task needs.
-  claim if succeeds { rules.keeps_reservations(project, result.played.slots) }
-
-  // Blame goes by the holds, in which a task has its people from when it fell due.
-  claim if succeeds {
-    rules.are_holds(project.tasks, result.played.slots, result.played.holds)
-  }
-
-  // If every task is finished, so is the plan, on the latest of their dates.
-  claim if succeeds and project.is_finished() { project.is_latest_finish(result.last_day) }
-
-  // Otherwise, no work is left over after the day that a trial is said to finish.
-  claim if succeeds and not project.is_finished() {
-    every slot in result.played.slots {
-      slot.finish <= (result.last_day + 1) * timeline.ticks_per_day
-    }
-  }
-
-  // And that day is no later than it has to be: it's the plan's first, or some task works on it.
-  claim if succeeds and not project.is_finished() {
-    result.last_day == project.first_day or any id, slot in result.played.slots {
-      slot.start < slot.finish
-        and (slot.finish - 1) / timeline.ticks_per_day == result.last_day
-        and project.tasks[id].calendar.works_on(result.last_day)
-    }
-  }
-
-  claim if succeeds and not project.is_finished() { result.last_day >= project.first_day }
-  claim if succeeds { blame.are_drivers(project, result.played, result.driving) }
-
-  drawn = luck.draw(project, seed, number)
-  played = schedule.play(project, drawn.work)
-  proof rules.milestones_follow_work(project, drawn.work, played.slots, played.finish())
-  proof rules.holds_begin_when_due(project.tasks, played.slots, played.holds)
-  driving = drivers.find(project, played)
-  last_day = project.last_day(played.finish())
-  Trial { drawn, played, driving, last_day }
-}
-
-// Whether a predecessor was unfinished at that moment, or other tasks left it too few of a crew.
-spec fn was_blocked(project: Plan, slots: [Span], task: Task, tick: Int) -> Bool {
-  (any earlier in task.after { earlier < slots.size and slots[earlier].finish > tick })
-    or any crew, people in task.needs {
-      crew < project.crews.size
-        and rules.people_busy(project.tasks, slots, crew, tick) + people
-          > project.crews[crew].people
-    }
-}
+import ./schedule
+import ./timeline { Day }
+import ./trial { Trial, Trials, play_trial }
 
 // In how many trials a risk struck, and in how many of those it hit a task that held up the end.
 pub data Strikes { struck: Int = 0, held_up: Int = 0 }

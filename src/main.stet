@@ -4,11 +4,12 @@ import io
 import time { Date }
 import ./calendar { OutOfDates }
 import ./finishes { Level }
-import ./forecast { Trials }
+import ./forecast
 import ./outline { Mistake }
 import ./plan_file
 import ./report
 import ./timeline
+import ./trial { Trials, play_trial }
 
 // Plays a project plan many times, and reports likely finish dates and the tasks that drive them.
 data Options {
@@ -37,7 +38,7 @@ const output_lost: u8 = 3
 fn answer(options: Options, text: Str) -> Text uses nothing {
   file = plan_file.read(text)
   if options.show_trial is some(number) {
-    trial = forecast.play_trial(file.project, options.seed, number)
+    trial = play_trial(file.project, options.seed, number)
     return report.of_trial(file, options.seed, number, trial)
   }
 

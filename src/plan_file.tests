@@ -1,9 +1,9 @@
 import random { Rng }
 import time { Date }
-import ./forecast
 import ./plan { Estimate, Hundredths }
 import ./samples { clinic, clinic_update }
 import ./timeline
+import ./trial { play_trial }
 
 const opening = "start 2027-02-01\n"
 
@@ -467,5 +467,5 @@ test "a damaged plan is either refused or played to its end" (position: u16, new
   at = Int(position) % damaged.size
   if new_byte is some(byte) { damaged[at] = byte } else { damaged.truncate(at) }
   file = read(damaged.utf8_lossy()) catch _ { return }
-  expect forecast.play_trial(file.project, 1, 1).played.slots.size == file.project.tasks.size
+  expect play_trial(file.project, 1, 1).played.slots.size == file.project.tasks.size
 }

@@ -2,10 +2,11 @@
 import printf
 import unicode
 import ./finishes { Level }
-import ./forecast { Forecast, Trial }
+import ./forecast { Forecast }
 import ./plan { Hundredths, Plan, Task, TaskId }
 import ./plan_file { PlanFile }
 import ./timeline { Day, Weekday, finish_day, ticks_per_day }
+import ./trial { Trial }
 
 const bar_width = 20
 

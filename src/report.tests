@@ -3,6 +3,7 @@ import ./finishes { Finishes }
 import ./forecast { Strikes }
 import ./plan_file { Dates }
 import ./samples { crowd, monday, sketched, with_bookings, with_progress }
+import ./trial { play_trial }
 
 const kitchen = """
   start 2027-02-01
@@ -126,7 +127,7 @@ test "a schedule is in order of starts, with each task's own first day and crew"
       needs 1 Joiners
     """)
 
-  expect schedule_table(file.project, forecast.play_trial(file.project, 1, 1)) == """
+  expect schedule_table(file.project, play_trial(file.project, 1, 1)) == """
     Task        Start           Finish          Days  Held up the end  Waited for
     Floor       Mon 2027-02-01  Tue 2027-02-02  2.00
     Units       Mon 2027-02-01  Mon 2027-02-08  6.00  yes
@@ -143,7 +144,7 @@ test "a name can't send the terminal a command" {
   )
   summary = of_forecast(file, forecast.run(file.project, 1, 1), [50], [])
   expect summary.contains("2 tasks, 1 trial, seed 1.") and not summary.has('\u{1b}')
-  expect not of_trial(file, 1, 1, forecast.play_trial(file.project, 1, 1)).has('\u{1b}')
+  expect not of_trial(file, 1, 1, play_trial(file.project, 1, 1)).has('\u{1b}')
 }
 
 const partly_done = """
@@ -171,7 +172,7 @@ fn printed_for(text: Str) -> List<Text> {
   file = plan_file.read(text)
   [
     of_forecast(file, forecast.run(file.project, 1, 10), [50], []),
-    of_trial(file, 1, 1, forecast.play_trial(file.project, 1, 1)),
+    of_trial(file, 1, 1, play_trial(file.project, 1, 1)),
   ]
 }
 
@@ -227,7 +228,7 @@ test "every booking still to be kept is listed, with the share of trials that be
   for seed in 0..300 {
     whole = with_bookings(sketched(crowd(seed)), seed)
     project = if seed % 2 == 0 { whole } else { with_progress(whole, seed) }
-    trials = List.filled_by(20, index => forecast.play_trial(project, seed, index + 1))
+    trials = List.filled_by(20, index => play_trial(project, seed, index + 1))
     var expected: List<Text> = ["Booked task Date On time"]
     for day in monday..monday + 20 {
       for id, task in project.tasks {
