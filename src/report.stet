@@ -88,7 +88,7 @@ fn chance_by(odds: Forecast, day: Day) -> Text { share(odds.finishes.count_by(da
 fn booking_table(project: Plan, odds: Forecast) -> Text {
   var rows: List<List<Text>> = [["Booked task", "Date", "On time"]]
   for (day, id) in project.bookings.map((id, day) => (day, id)).sorted() {
-    rows.push([project.tasks[id].name, date(day), share(odds.on_time[id], odds.trials())])
+    rows.push([project.tasks[id].name, date(day), share(odds.counts.on_time[id], odds.trials())])
   }
 
   unicode.format_table(rows, [:left, :left, :right])
@@ -96,8 +96,8 @@ fn booking_table(project: Plan, odds: Forecast) -> Text {
 
 fn driver_table(project: Plan, odds: Forecast) -> Text {
   var rows: List<List<Text>> = [["Task", "Held up the end"]]
-  for id in unfinished_tasks(project).sorted_by(id => -odds.held_up[id]) {
-    count = odds.held_up[id]
+  for id in unfinished_tasks(project).sorted_by(id => -odds.counts.held_up[id]) {
+    count = odds.counts.held_up[id]
     is_milestone = project.tasks[id].remaining().high == 0
     if is_milestone and count == 0 { continue }
     bar = "#".repeat(count * bar_width / odds.trials())
@@ -109,8 +109,8 @@ fn driver_table(project: Plan, odds: Forecast) -> Text {
 
 fn risk_table(project: Plan, odds: Forecast) -> Text {
   var rows: List<List<Text>> = [["Risk", "Struck", "Held up the end"]]
-  for at in open_risks(project).sorted_by(at => -odds.strikes[at].held_up) {
-    strikes = odds.strikes[at]
+  for at in open_risks(project).sorted_by(at => -odds.counts.strikes[at].held_up) {
+    strikes = odds.counts.strikes[at]
     rows.push([
       project.risks[at].name,
       share(strikes.struck, odds.trials()),

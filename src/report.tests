@@ -1,6 +1,6 @@
 import time { Date }
 import ./finishes { Finishes }
-import ./forecast { Strikes }
+import ./forecast { Counts, Strikes }
 import ./plan_file { Dates }
 import ./samples { crowd, monday, sketched, with_bookings, with_progress }
 import ./trial { play_trial }
@@ -35,9 +35,11 @@ test "each number is printed in its own row and column" {
     seed: 7,
     finishes: Finishes.of(List.filled_by(12, later => Day(first + later))),
     likely_day: first + 1,
-    held_up: [0, 4, 0, 5, 11],
-    on_time: [0, 0, 0, 0, 0],
-    strikes: [Strikes { struck: 9, held_up: 1 }, Strikes { struck: 7, held_up: 3 }],
+    counts: Counts {
+      held_up: [0, 4, 0, 5, 11],
+      on_time: [0, 0, 0, 0, 0],
+      strikes: [Strikes { struck: 9, held_up: 1 }, Strikes { struck: 7, held_up: 3 }],
+    },
   }
 
   expect of_forecast(file, odds, [90, 25], [first + 9, first + 5]) == """
@@ -75,9 +77,7 @@ test "going down the printed table, levels rise, and each has the first date tha
     seed: 1,
     finishes: Finishes.of(days),
     likely_day: monday,
-    held_up: [],
-    on_time: [],
-    strikes: [],
+    counts: Counts { held_up: [], on_time: [], strikes: [] },
   }
 
   var shown = List<(Hundredths, Day)>()
