@@ -33,15 +33,10 @@ fn trace_back(project: Plan, played: Schedule) -> List<Bool> {
   claim is_chain(project, played, result)
 
   slots = played.slots
-  end = played.finish()
-  ids = List.filled_by(slots.size, id => TaskId(id))
   var trace = Trace {
     project,
     played,
-    chain: Chain {
-      is_on: slots.map(slot => slot.finish == end),
-      pending: ids.filter(id => slots[id].finish == end),
-    },
+    chain: last_to_finish(played),
     predecessor_search: PredecessorSearch.new(project.tasks, slots),
     for_unbooked: HolderSearch.new(project, played.holds),
     for_booked: HolderSearch.new(project, slots),
@@ -70,6 +65,26 @@ fn trace_back(project: Plan, played: Schedule) -> List<Bool> {
   }
 
   trace.chain.is_on
+}
+
+// Returns the chain as it begins.
+fn last_to_finish(played: Schedule) -> Chain {
+  claim result.is_on.size == played.slots.size and every id: TaskId {
+    result.has(id) == is_last(played.slots, id) and result.pending.has(id) == result.has(id)
+  }
+
+  end = played.finish()
+  var chain = Chain { is_on: List.filled(played.slots.size, false), pending: [] }
+  for id, slot in played.slots {
+    invariant chain.is_on.size == played.slots.size and every other: TaskId {
+      chain.has(other) == (other < id and played.slots[other].finish == end)
+        and chain.pending.has(other) == chain.has(other)
+    }
+
+    if slot.finish == end { chain.add(id) }
+  }
+
+  chain
 }
 
 // The chain so far, and the searches that add to it.
