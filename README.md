@@ -76,7 +76,8 @@ option or an unreadable file, and 3 if the report couldn't be written.
 ## Writing a plan
 
 A plan is a text file of headings, each followed by its details. Headings can come in any order.
-Indents are optional, names can be in any case, and a line that begins with `#` is a comment.
+Indents are optional, names can be in any case, and a line that begins with `#` is a comment. This is
+examples/garden-wall.plan:
 
     project Garden wall
     start 2027-02-01
@@ -159,16 +160,18 @@ Two sorts of plan are slower, and `--trials` can make up for it:
 
 ## Booking a date
 
-If an inspection or a crane is booked ahead, give its task one `booked` date. Here the clinic's
-scanner installation is booked, in a copy of the plan called booked.plan:
+If an inspection or a crane is booked ahead, give its task one `booked` date. In
+examples/clinic-booked.plan, the clinic's scanner installation is booked:
 
     task Install scanner
+      days 2 3 6
+      after Deliver scanner, Dry out
+      needs 2 Electricians, 1 Builders
       booked 2027-04-19
-      ...
 
 The even chance moves from 13 April to the 26th, and the earlier work seldom holds up the end.
 
-    $ tmp/main booked.plan --by 2027-04-30
+    $ tmp/main examples/clinic-booked.plan --by 2027-04-30
     Clinic fit-out
     Starts Mon 2027-02-01. 12 tasks, 10,000 trials, seed 1.
 
@@ -243,29 +246,22 @@ A plan is refused if a booked task hasn't started, and:
 ## A weekly update
 
 Once work has begun, leave `start` and `days` as they are. Add one `status` date, and say which tasks
-had finished by that morning and which were under way. Five weeks into the clinic, these lines are
-added, which gives examples/clinic-update.plan:
+had finished by that morning and which were under way. examples/clinic-update.plan is the clinic
+after five weeks. Three of its tasks are finished and two are under way, as these parts of it show:
 
     status 2027-03-08
 
-    task Permit
-      ...
-      finished 2027-02-17
-
-    task Strip out
-      ...
-      finished 2027-02-12
-
-    task Deliver scanner
-      ...
-      left 5 12 25
-
     task Partitions
-      ...
+      days 6 8 13
+      after Permit, Strip out
+      needs 3 Builders
       finished 2027-03-04
 
     task Fire alarm
-      ...
+      days 4 6 12
+      after Partitions
+      needs 1 Electricians
+      priority 2
       left 3 5 10
 
 The fire alarm keeps its electrician, so the wiring has to wait, though its priority is higher.

@@ -1,33 +1,55 @@
 // README.md's examples, run as it shows them.
-import server/scenarios { run_command }
+import server/scenarios { CommandResult, run_command, write_file }
 import ../main { with_tool }
-import ../samples { clinic, clinic_update }
 
 const readme: [u8] = embed "../../README.md"
+const examples = embed "../../examples/"
 
-fn indented_report(plan: [u8]) -> Text {
-  printed = run_command("- --by 2027-04-30", input: plan).stdout
-  printed.lines().map(line => if line.is_empty() { Text("") } else { "    {line}" }).join("\n")
+const prompt = "$ tmp/main "
+
+// Returns each run of indented lines, with the blank lines inside it, and without its indent.
+fn indented_blocks() -> List<Text> {
+  var blocks = List<Text>(), block = ""
+  for line in readme.utf8_lossy().lines() {
+    // As in Markdown, a block only begins after a blank line.
+    if not block.is_empty() and line.strip_prefix("    ") is some(shown) {
+      block.add("{shown}\n")
+    } else if line.is_empty() {
+      block.add("\n")
+    } else {
+      if not block.is_blank() { blocks.push("{block.trim()}\n") }
+      block.clear()
+    }
+  }
+
+  expect block.is_blank()
+  blocks
 }
 
 // A change to the order of the draws would change every report that users have kept.
-test "the sample plan still gives the report that README.md shows" with scenarios {
+test "each command in README.md prints what it shows, from the project's top" with scenarios {
+  commands = indented_blocks().filter(block => block.starts_with(prompt))
+  expect commands.size == 3
+
   with_tool(() => {
-    expect readme.contains("clinic.plan --by 2027-04-30\n{indented_report(clinic)}\n\nThe date")
+    for (name, plan) in examples { write_file("examples/{name}", plan) }
+    for command in commands {
+      (arguments, some(shown)) = command.trim_prefix(prompt).cut('\n') else panic("its output")
+      expect run_command(arguments) == CommandResult { stdout: shown }
+    }
   })
 }
 
-test "the weekly update still gives the report that README.md shows" with scenarios {
-  with_tool(() => {
-    report = indented_report(clinic_update)
-    expect readme.contains("clinic-update.plan --by 2027-04-30\n{report}\n\nEach week")
-  })
+test "each piece of a plan in README.md is from an example" {
+  for block in indented_blocks().filter(block => not block.starts_with("$ ")) {
+    for piece in block.split_text("\n\n") {
+      expect examples.any(((_, plan)) => plan.contains(piece))
+    }
+  }
 }
 
-test "the plan with its scanner booked still gives the report that README.md shows" with scenarios {
-  heading = "task Install scanner\n"
-  plan = clinic.utf8_lossy().replace(heading, "{heading}booked 2027-04-19\n")
+test "every example is accepted" with scenarios {
   with_tool(() => {
-    expect readme.contains("booked.plan --by 2027-04-30\n{indented_report(plan)}\n\nA booked")
+    for (_, plan) in examples { expect run_command("- -n 10", input: plan).exit_code == 0 }
   })
 }
