@@ -9,7 +9,7 @@ A plan's *first day* is its status date, or its start date if it has no `status`
 starts.
 
 1. No work is played before the first day, and no task starts before its predecessors finish.
-2. No task uses more people than are free, so no crew ever has more in use than it has.
+2. No task uses more people than are free, so no crew ever has more busy than it has.
 3. A task gets all the time that it needs, and only working days count toward it. In a trial, only a
    milestone or a finished task can be done without its people and one of its working days.
 4. A task only waits for a predecessor, a working day, people or its booked date. So a missed booking
@@ -42,7 +42,7 @@ starts.
 - A task takes all its people at once, and keeps them until it's done, even over its days off. Spare
   people don't make it faster.
 - The report leaves a milestone out, unless a risk made it hold up the end.
-- Tasks that tie for last all held up the end.
+- Tasks that tie for last all count as finishing last.
 - "Waited for" names a crew only if the task was ready, and short of it, just before it started. If
   it was short of several, it names the first that the task lists.
 - A risk whose delay is drawn as 0 has struck, but hasn't held up the end.
@@ -61,6 +61,5 @@ starts.
 - A finished task's crews still have to be in the plan, with at least one person each.
 - `left` decides whether a task under way is a milestone, so one with `days 0` no longer is. On likely
   estimates alone, one whose likely `left` is 0 is done on the status morning, and holds nobody.
-- A crew that no task needs still follows its calendar.
 - A name can't contain a comma.
 - Percentages are rounded down, so 100.0% means every trial. One that's too small to show is `<0.1%`.

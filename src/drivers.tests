@@ -289,3 +289,15 @@ test "where calendars differ, a task whose slip would move the end can go unblam
   work[0] += 1
   expect schedule.play(project, work).finish() > end
 }
+
+// README.md gives this limit too.
+test "where tasks start together, one whose slip would leave them short can go unblamed" {
+  project =
+    plan_of([task(2, people: 1), task(2), task(1, [1], people: 1), task(5, [1], people: 1)], 2)
+  expect drivers_of(project) == [1, 3]
+
+  var work = project.likely_work()
+  end = schedule.play(project, work).finish()
+  work[0] += 1
+  expect schedule.play(project, work).finish() > end
+}
