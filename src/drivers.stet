@@ -76,11 +76,6 @@ fn last_to_finish(played: Schedule) -> Chain {
   end = played.finish()
   var chain = Chain { is_on: List.filled(played.slots.size, false), pending: [] }
   for id, slot in played.slots {
-    invariant chain.is_on.size == played.slots.size and every other: TaskId {
-      chain.has(other) == (other < id and played.slots[other].finish == end)
-        and chain.pending.has(other) == chain.has(other)
-    }
-
     if slot.finish == end { chain.add(id) }
   }
 

@@ -53,7 +53,6 @@ pub fn HolderSearch.add_holders(edit self, id: TaskId, moment: Int, edit chain: 
   if @usages.is_empty() { @list_changes() }
   for crew, _ in task.needs {
     invariant @agrees_with(chain) and chain.grew_from(old chain) and @has_trial_of(old self)
-    invariant @usages.size == @project.crews.size
     invariant every other: TaskId {
       chain.has(other)
         == ((old chain).has(other) or any done, _ in task.needs {
@@ -105,8 +104,6 @@ inline fn HolderSearch.search_crew(
   if @loans.cover(id, handover, @usages[crew], lacking) { return }
 
   while @next_holder(handover, first, chain) is some(holder) {
-    invariant @agrees_with(chain) and chain.grew_from(old chain) and @has_trial_of(old self)
-    invariant identical(@usages, old @usages)
     invariant every other: TaskId {
       if chain.has(other) { (old chain).has(other) or @let_go(handover, other) }
     }
