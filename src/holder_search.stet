@@ -9,12 +9,12 @@ import ./rules { people_busy }
 import ./timeline { Span }
 import ./usage { Usage }
 
-// A task looks for holders among a crew's changes, from the first after its moment. Thousands of
-// tasks can begin at the same change, so `cleared` counts how many from there on can be skipped.
+// A search goes through a crew's changes, from the first after its moment. Thousands of searches
+// can have the same first change, so `cleared` counts how many from there on they can all skip.
 //
-// A change is cleared if its task is on the chain already, or hadn't started at that moment. The
-// first stays true, since nothing leaves the chain. The second is true for every task that begins
-// at the same change, since nobody took people of the crew between their moments.
+// A change is cleared if its task is on the chain already, which stays true, since nothing leaves
+// the chain. It's also cleared if its task hadn't started at the search's moment. That's then true
+// for all of those searches, since no task took people of the crew between their moments.
 pub type HolderSearch {
   pub readonly project: read Plan,
   pub readonly spans: [Span],

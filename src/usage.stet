@@ -10,7 +10,7 @@ pub data Change { tick: Tick, task: TaskId, people: Int }
 
 pub type Usage {
   pub readonly changes: List<Change>,  // In order of time.
-  pub readonly busy: List<i128>,       // How many were at work before each change, and at the end.
+  pub readonly busy: List<i128>,       // How many were taken before each change, and at the end.
 }
   claim every later in 0..@changes.size {
     every earlier in 0..later { @changes[earlier].tick <= @changes[later].tick }
